@@ -1,0 +1,20 @@
+# Notes
+
+## Open questions about the spec
+- **Does "steps toward the edge" limit the goat?** We take it that it doesn't. The goat may step to
+  any open neighbor, even away from the edge, since a winnable level has to hold against "every goat
+  move". So a level that's called unwinnable might still be won against a goat that always takes a
+  shortest route.
+- **When has the goat escaped?** We take it to be as soon as it stands on an edge cell, which is a
+  cell with fewer than six neighbors in the drawing. Edge cells can be fenced like any others.
+- **Is the field a hexagon, or made of hexagons?** We allow both: the author draws any shape.
+
+## Rules that must always hold
+1. A level that's marked winnable can be won, whatever the goat does, from each fence that's listed.
+2. A level that's marked unwinnable can't be won: each of the goat's answers really escapes.
+3. Skipping the fences outside an escape's zone never changes the verdict.
+4. The goat counts as penned only when no open path to the edge remains.
+5. A search that didn't finish is labeled undecided, and is never passed off as a win or a loss.
+
+## Other rules
+- The player moves first, and neither side may pass.
