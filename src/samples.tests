@@ -1,0 +1,27 @@
+// Fields for the tests of several modules.
+import random
+import ./field { Cell, Field }
+
+// An open field whose second row is shifted right. The goat is in the middle.
+pub fn open_field(rows: Size, columns: Size) -> Field {
+  var cells = Set<Cell>()
+  for row in 0..rows {
+    for column in 0..columns { cells.add(Cell { row, x: 2 * column + row % 2 }) }
+  }
+
+  goat = Cell { row: rows / 2, x: columns / 2 * 2 + rows / 2 % 2 }
+  Field { height: rows, width: 2 * columns, cells, fences: Set(), goat }
+}
+
+// Puts the goat on any inland cell, and fences about the given percentages of the others.
+pub fn scattered(seed: u64, side: Size, inland_percent: Int, edge_percent: Int) -> Field {
+  var rng = random.new(seed), field = open_field(side, side)
+  inland = field.cells.keys().filter(cell => not field.is_edge(cell))
+  field.goat = inland[rng.below(inland.size)]
+  for cell in field.cells.keys() {
+    percent = if field.is_edge(cell) { edge_percent } else { inland_percent }
+    if cell != field.goat and rng.below(100) < percent { field.fences.add(cell) }
+  }
+
+  field
+}
