@@ -25,3 +25,14 @@ pub fn scattered(seed: u64, side: Size, inland_percent: Int, edge_percent: Int) 
 
   field
 }
+
+pub fn with_fence(field: Field, cell: Cell) -> Field {
+  Field { ..field, fences: field.fences.union(Set.of([cell])) }
+}
+
+pub fn with_goat(field: Field, cell: Cell) -> Field { Field { ..field, goat: cell } }
+
+// Fences everything but the goat's cell and the given ones.
+pub fn with_only(field: Field, open: Set<Cell>) -> Field {
+  Field { ..field, fences: field.cells.filter(cell => cell != field.goat and not open.has(cell)) }
+}

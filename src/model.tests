@@ -1,0 +1,62 @@
+// The game as the spec words it, with no zones, floods or other shortcuts. It tries every fence and
+// every step, so it's only for fields with a dozen or so open cells.
+import ./field { Cell, Field }
+
+// The cells are numbered, and a set of fences has a bit for each.
+type Model { touching: List<List<Int>>, is_edge: List<Bool>, wins: Map<(Int, u64), Bool> }
+
+// With the player to move, says whether the goat can be penned whatever it does.
+pub fn player_wins(field: Field) -> Bool {
+  var model = model_of(field)
+  not model.is_edge[0] and model.player_wins(0, 0)
+}
+
+// The goat's cell is number 0.
+fn model_of(field: Field) -> Model {
+  cells =
+    [field.goat] + field.cells.difference(field.fences).keys().filter(cell => cell != field.goat)
+  numbers = List.filled_by(cells.size, i => i)
+  Model {
+    touching: cells.map(cell => numbers.filter(i => touch(cell, cells[i]))),
+    is_edge: cells.map(cell => field.cells.count(other => touch(cell, other)) < 6),
+    wins: Map(),
+  }
+}
+
+fn touch(a: Cell, b: Cell) -> Bool {
+  ((a.row - b.row).abs(), (a.x - b.x).abs()) is (0, 2) | (1, 1)
+}
+
+fn Model.player_wins(edit self, goat: Int, fences: u64) -> Bool {
+  if @wins.get((goat, fences)) is some(known) { return known }
+  var wins = not @reaches_edge(goat, fences)
+  for fence in 0..@is_edge.size {
+    if wins { break }
+    if fence != goat and not has(fences, fence) { wins = @goat_loses(goat, fences | bit(fence)) }
+  }
+
+  @wins[(goat, fences)] = wins
+  wins
+}
+
+fn Model.goat_loses(edit self, goat: Int, fences: u64) -> Bool {
+  steps = @touching[goat].filter(step => not has(fences, step))
+  not steps.any(step => @is_edge[step]) and steps.all(step => @player_wins(step, fences))
+}
+
+fn Model.reaches_edge(self, goat: Int, fences: u64) -> Bool {
+  var to_visit: List<Int> = [goat], closed = fences | bit(goat)
+  while to_visit.pop() is some(cell) {
+    if @is_edge[cell] { return true }
+    for next in @touching[cell] {
+      if not has(closed, next) { to_visit.push(next) }
+      closed |= bit(next)
+    }
+  }
+
+  false
+}
+
+fn bit(cell: Int) -> u64 { u64(1) << cell }
+
+fn has(cells: u64, cell: Int) -> Bool { cells & bit(cell) != 0 }

@@ -1,0 +1,115 @@
+import random
+import ./field { Cell, Field }
+import ./model
+import ./samples { open_field, scattered, with_goat, with_only }
+import ./window { Window }
+
+const plenty = 10_000_000
+
+// The model takes about twice as long for each open cell.
+const model_cells = 15
+
+// Searches with nothing remembered. The player is to move.
+fn zone_of(field: Field) -> Set<Cell>? {
+  window = Window<11>(field)
+  var search = Search.new(window.exits), budget = Budget { limit: plenty }
+  window.cells_of(try search.player_turn(window.goat, window.open, edit budget))
+}
+
+test "it agrees with the model on every way to fence a field with three inland cells" {
+  field = with_goat(open_field(3, 5), Cell { row: 1, x: each(3, 5) })
+  others = field.cells.keys().filter(cell => cell != field.goat and cell.x > 0 and cell.x < 9)
+  var open = Set<Cell>()
+  for choice in 0..1 << others.size {
+    open.clear()
+    for i, cell in others {
+      if (choice >> i) & 1 == 1 { open.add(cell) }
+    }
+
+    position = with_only(field, open)
+    expect (zone_of(position) is none) == model.player_wins(position)
+  }
+}
+
+// A random field that's small enough for the model is nearly always won or lost at once. A zone is
+// a close call, and so is a zone with a cell or two moved.
+test "by the model, a zone is enough to escape, and the fields near it are judged right" {
+  var compared = 0, won = 0
+  for seed in 0..3000 {
+    field = scattered(u64(seed), 8, 15, 55)
+    var zone = zone_of(field) else continue
+    if not (5 <= zone.size < model_cells) { continue }
+    expect not model.player_wins(with_only(field, zone))
+
+    var rng = random.new(u64(seed))
+    for _ in 0..2 {
+      cell = zone.keys()[rng.below(zone.size)].neighbors()[rng.below(6)]
+      if field.cells.has(cell) and cell != field.goat { zone.add(cell) }
+    }
+
+    _ = zone.swap_remove(zone.keys()[rng.below(zone.size)])
+    changed = with_only(field, zone)
+    expect (zone_of(changed) is none) == model.player_wins(changed)
+    compared += 1
+    won += Int(zone_of(changed) is none)
+  }
+
+  expect won >= 100 and compared - won >= 20  // Both verdicts have to come up often.
+}
+
+// A verdict that always follows from the verdicts one move later is right, by induction. That can
+// be tried on fields that are far too large for the model.
+test "a verdict is the same as from trying every fence and every step" (seed: u64) {
+  field = scattered(seed, 9, 10, 40)
+  window = Window<11>(field)
+  var search = Search.new(window.exits), budget = Budget { limit: plenty }, some_fence_wins = false
+  window.open.for_each(fence => {
+    open = window.open.minus(fence)
+    var good_steps = Mask<11>.empty()
+    Mask<11>.of(window.goat).neighbors().within(open).for_each(step => {
+      after = open.minus(step).plus(window.goat)
+      if window.exits.has(step) or search.player_turn(step, after, edit budget) is not none {
+        good_steps = good_steps.plus(step)
+      }
+    })
+
+    match search.escape(window.goat, open, edit budget) {
+      some(escape) => expect good_steps.has(escape.step) and escape.zone.is_subset_of(open)
+      none => expect good_steps.is_empty()
+    }
+
+    if good_steps.is_empty() { some_fence_wins = true }
+  })
+
+  expect (zone_of(field) is none) == some_fence_wins
+}
+
+test "a search that was cut short remembers nothing false" (seed: u64) {
+  field = scattered(seed, 9, 10, 40)
+  window = Window<11>(field)
+  var search = Search.new(window.exits)
+  for limit in 0..plenty {
+    var budget = Budget { limit }
+    zone = search.player_turn(window.goat, window.open, edit budget) catch _ { continue }
+    expect budget.spent <= limit and (zone is none) == (zone_of(field) is none)
+    return
+  }
+
+  expect false
+}
+
+test "zones settle the open 11 by 11 field in a few thousand positions" {
+  window = Window<11>(open_field(11, 11))
+  var search = Search.new(window.exits), budget = Budget { limit: 10_000 }
+  expect search.player_turn(window.goat, window.open, edit budget) is not none
+}
+
+test "the oldest results are forgotten, and a recalled one counts as new" {
+  var results = List<Mask<31>>()
+  for bit in 0..results_per_cell { remember(edit results, Mask<31>.of(bit)) }
+  expect recall(edit results, result => result.has(0)) == Mask<31>.of(0)
+  remember(edit results, Mask<31>.of(900))
+  expect results.size == results_per_cell
+  expect results[..3].map(result => result.first()) == [900, 0, results_per_cell - 1]
+  expect recall(edit results, result => result.has(1)) is none
+}
