@@ -1,5 +1,6 @@
 // Fields for the tests of several modules.
 import random
+import ./drawing
 import ./field { Cell, Field }
 
 // An open field whose second row is shifted right. The goat is in the middle.
@@ -35,4 +36,12 @@ pub fn with_goat(field: Field, cell: Cell) -> Field { Field { ..field, goat: cel
 // Fences everything but the goat's cell and the given ones.
 pub fn with_only(field: Field, open: Set<Cell>) -> Field {
   Field { ..field, fences: field.cells.filter(cell => cell != field.goat and not open.has(cell)) }
+}
+
+// A lane along the top edge, in which each step threatens a new exit, and so forces the next fence.
+// The goat starts at the left, and gets out if the far end is open.
+pub fn lane(length: Size, is_open_at_end: Bool) -> Field {
+  top = "# # " + ". ".repeat(length + 1)
+  middle = " # G " + ". ".repeat(length) + if is_open_at_end { "." } else { "#" }
+  drawing.parse([top, middle, "# ".repeat(length + 3)].join("\n"))
 }

@@ -1,0 +1,60 @@
+// Finds the goat's reply to a fence, on a field of any size.
+//
+// It searches a small window around the goat first, and counts the window's rim as a way out. That
+// can only help the goat, so a win for the player holds on the whole field. So does an escape whose
+// zone has no false exit. Any other escape is searched again in a larger window.
+import ./field { Cell, Field }
+import ./search { Budget, Search }
+import ./window { Window }
+
+pub const widest_window = 31
+
+// The goat gets away by taking this step, as long as there's no fence in the zone.
+pub data Answer { step: Cell, zone: Set<Cell> }
+
+pub type Reply =
+  | escapes(Answer)
+  | loses
+  | leaves_window(zone: Set<Cell>)  // The goat gets out of sight, so nobody knows who wins.
+
+type View<side> { window: Window<side>, search: Search<side> }
+
+fn View.new<side>(field: Field) -> View<side> {
+  window = Window<side>(field)
+  View { search: Search.new(window.exits), window }
+}
+
+fn View.reply<side>(edit self, fence: Cell?, edit budget: Budget) -> Reply {
+  var open = @window.open
+  if fence is some(cell) and @window.bit_of(cell) is some(bit) { open = open.minus(bit) }
+  escape = @search.escape(@window.goat, open, edit budget) else return :loses
+  zone = @window.cells_of(escape.zone)
+  if not escape.zone.within(@window.false_exits).is_empty() { return :leaves_window(zone) }
+  :escapes(Answer { step: @window.cell_at(escape.step), zone })
+}
+
+pub type Solver {
+  small: View<11>,
+  medium: View<15>,
+  large: View<widest_window>,
+  pub readonly budget: Budget,
+}
+
+pub fn Solver.new(field: Field, max_positions: Size) -> Solver {
+  require not field.has_escaped()
+
+  Solver {
+    small: View<11>(field),
+    medium: View<15>(field),
+    large: View<widest_window>(field),
+    budget: Budget { limit: max_positions },
+  }
+}
+
+// With no fence, it's the goat's move on the field as it stands.
+pub fn Solver.reply(edit self, fence: Cell?) -> Reply {
+  var reply = @small.reply(fence, edit @budget)
+  if reply is :leaves_window(_) { reply = @medium.reply(fence, edit @budget) }
+  if reply is :leaves_window(_) { reply = @large.reply(fence, edit @budget) }
+  reply
+}

@@ -1,0 +1,40 @@
+import ./drawing { name }
+import ./samples { lane, open_field, scattered, with_only }
+
+const plenty = 10_000_000
+
+// The goat starts beside the exit c1, so this is the only fence worth trying.
+fn reply_in_lane(length: Size, is_open_at_end: Bool) -> Reply {
+  var solver = Solver(lane(length, is_open_at_end), plenty)
+  solver.reply(Cell { row: 0, x: 4 })
+}
+
+test "the far end of a lane decides the game, in whichever window it shows up" {
+  length = each(1..=28)
+  :escapes(answer) = reply_in_lane(length, true) else panic("the goat should escape")
+  expect name(answer.step) == "c2" and answer.zone.size == 2 * length + 1
+  expect reply_in_lane(length, false) == :loses
+}
+
+test "a lane that's longer than the widest window isn't judged" {
+  expect reply_in_lane(40, each(true, false)) is :leaves_window(_)
+}
+
+test "a goat in the middle of a large field loses, even if it moves first" {
+  var solver = Solver(open_field(60, 60), plenty)
+  expect solver.reply(none) == :loses
+}
+
+test "a reply from a small window holds on the whole field" (seed: u64) {
+  field = scattered(seed, 18, 15, 60)
+  var solver = Solver(field, plenty), budget = Budget { limit: plenty }, whole = View<31>(field)
+  match solver.reply(none) {
+    :escapes(answer) => {
+      var zone_alone = View<31>(with_only(field, answer.zone))
+      expect answer.zone.all(cell => field.is_open(cell))
+      expect zone_alone.reply(none, edit budget) is :escapes(_)
+    }
+    :loses => expect whole.reply(none, edit budget) == :loses
+    :leaves_window(_) => panic("the field fits in the widest window")
+  }
+}
