@@ -11,6 +11,12 @@ pub fn player_wins(field: Field) -> Bool {
   not model.is_edge[0] and model.player_wins(0, 0)
 }
 
+// The same, with the goat to move.
+pub fn goat_loses(field: Field) -> Bool {
+  var model = model_of(field)
+  not model.is_edge[0] and model.goat_loses(0, 0)
+}
+
 // The goat's cell is number 0.
 fn model_of(field: Field) -> Model {
   cells =

@@ -1,0 +1,73 @@
+// Works out what comes of each fence that the player could put down next.
+import ./field { Cell, Field }
+import ./search { OutOfBudget }
+import ./solver { Answer, Solver }
+
+pub type Verdict = winnable | unwinnable | undecided
+
+// An answered fence holds the position of its answer in `Analysis.answers`.
+pub type Outcome = wins | answered(Size) | undecided
+
+// `outcomes` is in reading order. `searched` counts the fences that got a search of their own.
+pub data Analysis { outcomes: Map<Cell, Outcome>, answers: List<Answer> = [], searched: Size = 0 }
+
+pub fn Analysis.verdict(self) -> Verdict {
+  claim (result == :winnable) == any _, outcome in @outcomes { outcome == :wins }
+  claim (result == :unwinnable) == every _, outcome in @outcomes { outcome is :answered(_) }
+
+  if @outcomes.any((_, outcome) => outcome == :wins) { return :winnable }
+  if @outcomes.any((_, outcome) => outcome == :undecided) { :undecided } else { :unwinnable }
+}
+
+// Every fence starts out undecided, and stays so if the solver's budget ends before its turn.
+pub fn analyze(field: Field, edit solver: Solver) -> Analysis {
+  var analysis = Analysis { outcomes: Map() }
+  for cell in field.cells {
+    if field.is_open(cell) and cell != field.goat { analysis.outcomes[cell] = :undecided }
+  }
+
+  analysis.settle_fences(field.goat, edit solver) catch OutOfBudget(_) {}
+  analysis
+}
+
+fn Analysis.settle_fences(edit self, goat: Cell, edit solver: Solver) {
+  var untried = @outcomes.keys()
+
+  // Letting the goat move first settles most fences, since one outside the zone is as bad as none.
+  match solver.reply(none) {
+    :loses => for fence in replace(edit untried, []) { @outcomes[fence] = :wins }
+    :escapes(answer) => @answer_outside_zone(answer, edit untried)
+    :leaves_window(zone) => untried.retain(cell => zone.has(cell))
+  }
+
+  // The nearest fence is the likeliest to win, so it's tried first.
+  untried.sort_by(cell => -distance(cell, goat))
+  while untried.last() is some(fence) {
+    // A zone has only open cells, so each of these cases takes `fence` off the list.
+    match solver.reply(fence) {
+      :loses => {
+        @outcomes[fence] = :wins
+        _ = untried.pop()
+      }
+      :escapes(answer) => @answer_outside_zone(answer, edit untried)
+      :leaves_window(zone) => untried.retain(cell => zone.has(cell))
+    }
+
+    @searched += 1
+  }
+}
+
+fn Analysis.answer_outside_zone(edit self, take answer: Answer, edit untried: List<Cell>) {
+  for fence in untried {
+    if not answer.zone.has(fence) { @outcomes[fence] = :answered(@answers.size) }
+  }
+
+  untried.retain(fence => answer.zone.has(fence))
+  @answers.push(answer)
+}
+
+// Counts the steps between two cells, on a field with no fences.
+fn distance(a: Cell, b: Cell) -> Int {
+  (rows, across) = ((a.row - b.row).abs(), (a.x - b.x).abs())
+  max(rows, (rows + across) / 2)
+}

@@ -1,0 +1,96 @@
+import ./drawing { name, parse }
+import ./model
+import ./samples { lane, open_field, scattered, with_fence, with_goat, with_only }
+
+fn analysis_of(field: Field, max_positions: Size = 10_000_000) -> Analysis {
+  var solver = Solver(field, max_positions)
+  analyze(field, edit solver)
+}
+
+fn Analysis.fences(self, wanted: Outcome) -> List<Text> {
+  @outcomes.filter_map((cell, outcome) => if outcome == wanted { name(cell) } else { none })
+}
+
+test "one exit beside the goat has to be fenced, and two can't be" {
+  expect analysis_of(parse(" # . #\n# G . #\n # # #")).fences(:wins) == ["b1"]
+  expect analysis_of(parse(" . . #\n# G . #\n # # #")).verdict() == :unwinnable
+}
+
+test "the goat escapes from the open 11 by 11 field, and not from 15 by 15" {
+  classic = analysis_of(open_field(11, 11))
+  expect classic.verdict() == :unwinnable and classic.outcomes.size == 120
+  expect classic.searched < 30
+  expect analysis_of(open_field(15, 15)).verdict() == :winnable
+}
+
+// The fields are cut down to a zone and a few more cells, so that they're close calls.
+test "each fence's outcome, and each of the goat's answers, agrees with the model" {
+  var winnable = 0, unwinnable = 0
+  for seed in 0..1500 {
+    whole = scattered(u64(seed), 7, 10, 50)
+    var open = Set<Cell>()
+    for answer in analysis_of(whole).answers.first_items(2) { open.add_all(answer.zone) }
+    if not (6 <= open.size <= 12) { continue }
+
+    field = with_only(whole, open)
+    analysis = analysis_of(field)
+    expect Set.of(analysis.outcomes.keys()) == open
+    expect analysis.verdict() == if model.player_wins(field) { :winnable } else { :unwinnable }
+    for fence, outcome in analysis.outcomes { check_outcome(field, analysis, fence, outcome) }
+    if analysis.verdict() == :winnable { winnable += 1 } else { unwinnable += 1 }
+  }
+
+  expect winnable >= 30 and unwinnable >= 30
+}
+
+fn check_outcome(field: Field, analysis: Analysis, fence: Cell, outcome: Outcome) {
+  fenced = with_fence(field, fence)
+  if outcome is :answered(index) {
+    step = analysis.answers[index].step
+    expect field.goat.neighbors().has(step) and fenced.is_open(step)
+    expect not model.player_wins(with_goat(fenced, step))
+  } else {
+    expect outcome == :wins and model.goat_loses(fenced)
+  }
+}
+
+test "a skipped fence has the same outcome as when it's searched afresh" (seed: u64) {
+  field = scattered(seed, 8, 10, 30)
+  for fence, outcome in analysis_of(field).outcomes {
+    var solver = Solver(with_fence(field, fence), 10_000_000)
+    expect outcome != :undecided and (outcome == :wins) == (solver.reply(none) == :loses)
+  }
+}
+
+test "mirroring a field mirrors its winning fences" (seed: u64) {
+  field = scattered(seed, 12, 12, 12)
+  image = analysis_of(Field {
+    ..field,
+    cells: Set.of(field.cells.map(cell => mirrored(field, cell))),
+    fences: Set.of(field.fences.map(cell => mirrored(field, cell))),
+    goat: mirrored(field, field.goat),
+  })
+
+  for fence, outcome in analysis_of(field).outcomes {
+    expect (outcome == :wins) == (image.outcomes.get(mirrored(field, fence)) == :wins)
+  }
+}
+
+fn mirrored(field: Field, cell: Cell) -> Cell { Cell { ..cell, x: field.width - 1 - cell.x } }
+
+test "a smaller budget only turns outcomes into undecided" (seed: u64, max_positions: u8) {
+  field = scattered(seed, 9, 10, 40)
+  (full, cut_short) = (analysis_of(field), analysis_of(field, max_positions))
+  expect cut_short.verdict() == :undecided or cut_short.verdict() == full.verdict()
+  expect cut_short.outcomes.size == full.outcomes.size
+  for fence, outcome in cut_short.outcomes {
+    expect outcome == :undecided or full.outcomes.get(fence) == outcome
+  }
+}
+
+test "a search that can't finish is undecided" {
+  expect analysis_of(open_field(11, 11), each(0, 1, 1000)).verdict() == :undecided
+
+  too_long = analysis_of(lane(40, each(true, false)))
+  expect too_long.verdict() == :undecided and too_long.fences(:undecided) == ["c1"]
+}
