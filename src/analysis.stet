@@ -40,7 +40,7 @@ fn Analysis.settle_fences(edit self, goat: Cell, edit solver: Solver) {
     :leaves_window(zone) => untried.retain(cell => zone.has(cell))
   }
 
-  // The nearest fence is the likeliest to win, so it's tried first.
+  // The nearest fence is tried first, since it tends to leave the most different zone.
   untried.sort_by(cell => -distance(cell, goat))
   while untried.last() is some(fence) {
     // A zone has only open cells, so each of these cases takes `fence` off the list.

@@ -76,7 +76,7 @@ pub fn draw(field: Field, mark: fn(Cell) -> u8) -> Text {
     line.push(symbol)
   }
 
-  lines.join("\n") + "\n"
+  lines.join("\n")
 }
 
 // A name of several letters is written downward, so that it fits above its column.

@@ -19,7 +19,6 @@ test "a drawing is read, and drawn again with its names" {
     3  # . G . .
     4   . . . .
     5    . . .
-
     """
 }
 

@@ -1,16 +1,29 @@
 import cli
 import io
 import system
+import ./analysis { Verdict }
 import ./drawing
 import ./field { Field }
+import ./report
 
 // Works out whether a runaway goat can be fenced in. Draw the field with . for an open cell, # for
 // a fence and G for the goat. Put a space between cells, and shift every other row by one space.
-data Options { file: cli.FileOrDash? }
+// The exit code is 0 for winnable, 1 for unwinnable, 2 for bad input and 3 for undecided.
+data Options {
+  file: cli.FileOrDash?,
+  zones: Bool,                       // draw the cells that each of the goat's escapes depends on
+  max_positions: Size = 20_000_000,  // give up after searching N positions
+}
 
 Options is cli.Cli { file as "FILE" }
 
 const bad_input_code: u8 = 2
+
+table exit_code(verdict: Verdict) -> u8 {
+  :winnable   => 0
+  :unwinnable => 1
+  :undecided  => 3
+}
 
 type BadInput { message: Text }
 
@@ -32,6 +45,8 @@ fn main() -> u8 {
     return io.report(bad_input_code, "goat: {system.unquoted_line(e.message)}")
   }
 
-  Console.print(drawing.draw(field, _ => '.').trim_end())
-  0
+  request = report.Request { max_positions: options.max_positions, shows_zones: options.zones }
+  solved = report.solve(field, request)
+  Console.print(solved.text)
+  exit_code(solved.verdict)
 }

@@ -1,7 +1,7 @@
 // These tests run the real main on a simulated machine.
 import server/scenarios { CommandResult, run_command }
 
-const level = ". # #\n # G .\n. # .\n"
+const level = ". # #\n # G .\n. # .\n"  // The goat is beside two exits.
 
 fn with_tool(scene: fn()) {
   scenarios.run(main, autostart: false, files: [("level", level)], scene)
@@ -13,9 +13,18 @@ fn refusal(message: Str) -> CommandResult {
 
 test "the field comes from a file or from standard input" with scenarios {
   with_tool(() => {
-    expect run_command("level").stdout.contains("2   # G .\n")
+    expect run_command("level").stdout.contains("2   # G 2\n")
     expect run_command("", input: level) == run_command("level")
     expect run_command("-", input: level) == run_command("level")
+  })
+}
+
+test "the exit code gives the verdict" with scenarios {
+  with_tool(() => {
+    expect run_command("", input: " # . #\n# G . #\n # # #").exit_code == 0
+    expect run_command("level").exit_code == 1
+    expect run_command("level --max-positions 0").exit_code == 3
+    expect run_command("level --zones").stdout.contains("outside this zone")
   })
 }
 

@@ -1,0 +1,12 @@
+// The classic field, with no fences. The goat gets away.
+. . . . . . . . . . .
+ . . . . . . . . . . .
+. . . . . . . . . . .
+ . . . . . . . . . . .
+. . . . . . . . . . .
+ . . . . . G . . . . .
+. . . . . . . . . . .
+ . . . . . . . . . . .
+. . . . . . . . . . .
+ . . . . . . . . . . .
+. . . . . . . . . . .

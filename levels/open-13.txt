@@ -1,0 +1,14 @@
+// One more cell on each side is enough to catch it.
+. . . . . . . . . . . . .
+ . . . . . . . . . . . . .
+. . . . . . . . . . . . .
+ . . . . . . . . . . . . .
+. . . . . . . . . . . . .
+ . . . . . . . . . . . . .
+. . . . . . G . . . . . .
+ . . . . . . . . . . . . .
+. . . . . . . . . . . . .
+ . . . . . . . . . . . . .
+. . . . . . . . . . . . .
+ . . . . . . . . . . . . .
+. . . . . . . . . . . . .

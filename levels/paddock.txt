@@ -1,0 +1,8 @@
+// A small level, with just one way to start.
+   . . . .
+  . . # . .
+ # # . . . .
+. . . G . . .
+ . # . . . .
+  . . # # #
+   . . . .

@@ -1,0 +1,122 @@
+// Puts a level's verdict into words and maps.
+import ./analysis { Analysis, Outcome, Verdict }
+import ./drawing { draw, name }
+import ./field { Cell, Field }
+import ./solver { Answer, Solver, widest_window }
+
+// The text begins with the verdict's name.
+pub data Report { verdict: Verdict, text: Text }
+
+pub data Request { max_positions: Size, shows_zones: Bool = false }
+
+pub fn solve(field: Field, request: Request) -> Report {
+  if field.has_escaped() {
+    return report(:unwinnable, "the goat is on the edge, so it has escaped", [bare_map(field)])
+  }
+
+  if field.is_penned() {
+    return report(:winnable, "the goat is penned", [bare_map(field)])
+  }
+
+  var solver = Solver(field, request.max_positions)
+  found = analysis.analyze(field, edit solver)
+  var sections = if found.verdict() == :winnable {
+    winning_fences(field, found)
+  } else {
+    goat_answers(field, found)
+  }
+
+  undecided = fences_with(found, :undecided).size
+  if undecided > 0 {
+    sections.push("Still undecided (?): {undecided.with_noun("fence", "fences")}. {why(solver)}")
+  }
+
+  if request.shows_zones {
+    sections.append(found.answers.map(answer => zone_map(field, answer)))
+  }
+
+  sections.push(effort(found, solver))
+  report(found.verdict(), summary(found), sections)
+}
+
+fn report(verdict: Verdict, headline: Str, sections: [Text]) -> Report {
+  Report { verdict, text: "{verdict.name}: {headline}\n\n{sections.join("\n\n")}" }
+}
+
+fn summary(found: Analysis) -> Text {
+  match found.verdict() {
+    :winnable => {
+      at_least = if fences_with(found, :undecided).is_empty() { "" } else { "at least " }
+      wins = fences_with(found, :wins).size.with_commas()
+      "the goat can be penned, starting with {at_least}{wins} of the {fence_count(found)}"
+    }
+    :unwinnable => "the goat has an answer to every fence"
+    :undecided => "the search didn't finish"
+  }
+}
+
+fn winning_fences(field: Field, found: Analysis) -> List<Text> {
+  map = draw(field, cell => match outcome_at(found, cell) {
+    :wins => '*'
+    :answered(_) => '.'
+    :undecided => '?'
+  })
+
+  winning = fences_with(found, :wins)
+  if winning.size == found.outcomes.size { return [map, "Winning fences (*): any"] }
+  [map, "Winning fences (*): {winning.map(cell => name(cell)).join(" ")}"]
+}
+
+// Each open cell shows the number of the step that answers a fence there.
+fn goat_answers(field: Field, found: Analysis) -> List<Text> {
+  neighbors = field.goat.neighbors()
+  map = draw(field, cell => {
+    step = step_after(found, cell) else return '?'
+    u8('1' + (neighbors.find(step) else panic("the goat only steps to a neighbor")))
+  })
+
+  var lines = List<Text>()
+  for direction, step in neighbors {
+    count = found.outcomes.count((fence, _) => step_after(found, fence) == step)
+    if count > 0 {
+      lines.push("  {direction + 1}: step to {name(step)} ({count.with_noun("fence", "fences")})")
+    }
+  }
+
+  if lines.is_empty() { return [map] }
+  [map, "The goat's answers, by the number on the cell that's fenced:\n{lines.join("\n")}"]
+}
+
+fn zone_map(field: Field, answer: Answer) -> Text {
+  map = draw(field, cell => if answer.zone.has(cell) { 'o' } else { '.' })
+  "A step to {name(answer.step)} answers any fence outside this zone (o):\n\n{map}"
+}
+
+fn bare_map(field: Field) -> Text { draw(field, _ => '.') }
+
+fn why(solver: Solver) -> Text {
+  if solver.budget.spent == solver.budget.limit {
+    return "The search reached its limit, which --max-positions can raise."
+  }
+
+  "The goat can run out of the {widest_window} by {widest_window} cells that are searched."
+}
+
+fn effort(found: Analysis, solver: Solver) -> Text {
+  positions = solver.budget.spent.with_noun("position", "positions")
+  "Searched {positions}, and had to try {found.searched} of the {fence_count(found)}."
+}
+
+fn fence_count(found: Analysis) -> Text { found.outcomes.size.with_noun("fence", "fences") }
+
+fn fences_with(found: Analysis, wanted: Outcome) -> List<Cell> {
+  found.outcomes.filter_map((fence, outcome) => if outcome == wanted { fence } else { none })
+}
+
+fn step_after(found: Analysis, fence: Cell) -> Cell? {
+  if outcome_at(found, fence) is :answered(index) { found.answers[index].step } else { none }
+}
+
+fn outcome_at(found: Analysis, fence: Cell) -> Outcome {
+  found.outcomes.get(fence) else panic("every open cell has an outcome")
+}

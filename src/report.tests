@@ -1,0 +1,82 @@
+import ./drawing { parse }
+import ./samples { lane, open_field }
+
+const plenty = Request { max_positions: 10_000_000 }
+const paddock: [u8] = embed "../levels/paddock.txt"
+
+test "a winnable level lists its winning fences" {
+  expect solve(parse(paddock.utf8_lossy()), plenty).text == """
+    winnable: the goat can be penned, starting with 1 of the 29 fences
+
+       a b c d e f g
+    1     . . . .
+    2    . . # . .
+    3   # # . . * .
+    4  . . . G . . .
+    5   . # . . . .
+    6    . . # # #
+    7     . . . .
+
+    Winning fences (*): e3
+
+    Searched 29 positions, and had to try 5 of the 29 fences.
+    """
+}
+
+test "an unwinnable level shows the goat's answers, and their zones if asked" {
+  field = parse(". # #\n # G .\n. # .")
+  expect solve(field, Request { ..plenty, shows_zones: true }).text == """
+    unwinnable: the goat has an answer to every fence
+
+       a b c
+    1  1 # #
+    2   # G 2
+    3  1 # 1
+
+    The goat's answers, by the number on the cell that's fenced:
+      1: step to c2 (3 fences)
+      2: step to c3 (1 fence)
+
+    A step to c2 answers any fence outside this zone (o):
+
+       a b c
+    1  . # #
+    2   # G o
+    3  . # .
+
+    A step to c3 answers any fence outside this zone (o):
+
+       a b c
+    1  . # #
+    2   # G .
+    3  . # o
+
+    Searched 2 positions, and had to try 1 of the 4 fences.
+    """
+}
+
+test "a game that's over needs no search" {
+  request = Request { max_positions: 0 }
+  expect solve(parse(" # #\n# G #\n # #"), request).text
+    .starts_with("winnable: the goat is penned\n")
+  expect solve(parse("G"), request).text.starts_with("unwinnable: the goat is on the edge")
+}
+
+test "a goat that can't win is only called penned once its last path is shut" {
+  text = solve(parse(" # # # #\n# G . . .\n # # # #"), plenty).text
+  expect text.starts_with("winnable: the goat can be penned") and text.contains("(*): any\n")
+}
+
+test "an undecided level says why" {
+  cut_short = solve(open_field(11, 11), Request { max_positions: 100 })
+  expect cut_short.verdict == :undecided and cut_short.text.starts_with("undecided: ")
+  expect cut_short.text.contains("(?): 120 fences. The search reached its limit")
+  expect solve(lane(40, true), plenty).text
+    .contains("(?): 1 fence. The goat can run out of the 31 by")
+}
+
+test "a list of winning fences that's unfinished says so" {
+  text = solve(parse(paddock.utf8_lossy()), Request { max_positions: 28 }).text
+  expect text.starts_with("winnable: the goat can be penned, starting with at least 1 of")
+  expect text.contains("Still undecided")
+}
