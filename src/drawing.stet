@@ -1,6 +1,8 @@
 // Reads and draws fields, and names their cells.
 import ./field { Cell, Field }
 
+const letters = ascii_set_where(c => c is 'a'..='z')
+
 pub table Problem | message: Str {
   unknown_symbol  | "draw an open cell as ., a fence as # and the goat as G, with spaces between"
   out_of_line     | "put a space between cells, and shift each row one character from the row above"
@@ -57,6 +59,19 @@ fn without_margin(marks: [(Cell, u8)], height: Size, goat: Cell) -> Field {
 
 // Names a cell as a spreadsheet would, such as f6.
 pub fn name(cell: Cell) -> Text { "{column_name(cell.x / 2)}{cell.row + 1}" }
+
+// Finds the cell that has this name, in upper or lower case.
+pub fn cell_named(field: Field, wanted: Str) -> Cell? {
+  lower = wanted.lower_ascii()
+  number = try lower[lower.skip(0, letters)..].parse_digits(10)
+  row = try Size.of(number)
+  for x in 0..field.width {
+    cell = Cell { row: row - 1, x }
+    if field.cells.has(cell) and name(cell) == lower { return cell }
+  }
+
+  none
+}
 
 fn column_name(column: Size) -> Text {
   letter = Char(u8('a' + column % 26))

@@ -50,6 +50,13 @@ test "columns after z have longer names" {
   expect lines.lines().map(line => line.last_bytes(5)) == ["  a a", "z a b", ". . G"]
 }
 
+test "every cell is found by its name, and nothing else is" {
+  field = parse(hexagon)
+  for cell in field.cells { expect cell_named(field, name(cell).upper_ascii()) == cell }
+  wrong = each("", "c", "3", "a1", "c0", "c6", "c3x", "é3", "c99999999999999999999")
+  expect cell_named(field, wrong) is none
+}
+
 type Symbol = open | fence | goat | space | newline
 
 test "any text is either refused or drawn" (symbols: List<Symbol>) {

@@ -4,6 +4,7 @@ import system
 import ./analysis { Verdict }
 import ./drawing
 import ./field { Field }
+import ./game { Game }
 import ./report
 
 // Works out whether a runaway goat can be fenced in. Draw the field with . for an open cell, # for
@@ -11,11 +12,12 @@ import ./report
 // The exit code is 0 for winnable, 1 for unwinnable, 2 for bad input and 3 for undecided.
 data Options {
   file: cli.FileOrDash?,
-  zones: Bool,                       // draw the cells that each of the goat's escapes depends on
+  play: Text = "",  // first make these moves, a fence and a step in turn, as in e3,c5
+  zones: Bool,  // draw the cells that each of the goat's escapes depends on
   max_positions: Size = 20_000_000,  // give up after searching N positions
 }
 
-Options is cli.Cli { file as "FILE" }
+Options is cli.Cli { file as "FILE", play as "--play MOVES" }
 
 const bad_input_code: u8 = 2
 
@@ -39,14 +41,26 @@ fn read_field(file: cli.FileOrDash?) -> Field {
   }
 }
 
+fn play_moves(take field: Field, moves: Str) -> Game {
+  var game = Game { field }
+  for index, move in moves.replace(",", " ").words().list() {
+    place = "move {index + 1}, {move}"
+    cell = drawing.cell_named(game.field, move)
+      else fail BadInput { message: "{place}: the field has no such cell" }
+    game.play(cell) catch e { fail BadInput { message: "{place}: {e.message}" } }
+  }
+
+  game
+}
+
 fn main() -> u8 {
   options = cli.read<Options>("goat") catch e { return cli.report(e) }
-  field = read_field(options.file) catch e {
+  game = play_moves(read_field(options.file), options.play) catch e {
     return io.report(bad_input_code, "goat: {system.unquoted_line(e.message)}")
   }
 
   request = report.Request { max_positions: options.max_positions, shows_zones: options.zones }
-  solved = report.solve(field, request)
+  solved = report.solve(game, request)
   Console.print(solved.text)
   exit_code(solved.verdict)
 }

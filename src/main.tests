@@ -24,7 +24,17 @@ test "the exit code gives the verdict" with scenarios {
     expect run_command("", input: " # . #\n# G . #\n # # #").exit_code == 0
     expect run_command("level").exit_code == 1
     expect run_command("level --max-positions 0").exit_code == 3
-    expect run_command("level --zones").stdout.contains("outside this zone")
+    expect run_command("level --zones").stdout.contains("this zone (o)")
+  })
+}
+
+test "--play makes moves before the search" with scenarios {
+  with_tool(() => {
+    expect run_command("level --play c2").stdout.contains("gets away by stepping to c3")
+    expect run_command("level --play c2,c3").stdout.contains("it has escaped")
+    expect run_command("level --play c2,a1")
+      == refusal("move 2, a1: the goat can only step to a neighbor")
+    expect run_command("level --play z9") == refusal("move 1, z9: the field has no such cell")
   })
 }
 

@@ -2,6 +2,8 @@
 import ./analysis { Analysis, Outcome, Verdict }
 import ./drawing { draw, name }
 import ./field { Cell, Field }
+import ./game { Game }
+import ./search { OutOfBudget }
 import ./solver { Answer, Solver, widest_window }
 
 // The text begins with the verdict's name.
@@ -9,7 +11,8 @@ pub data Report { verdict: Verdict, text: Text }
 
 pub data Request { max_positions: Size, shows_zones: Bool = false }
 
-pub fn solve(field: Field, request: Request) -> Report {
+pub fn solve(game: Game, request: Request) -> Report {
+  field = game.field
   if field.has_escaped() {
     return report(:unwinnable, "the goat is on the edge, so it has escaped", [bare_map(field)])
   }
@@ -19,6 +22,13 @@ pub fn solve(field: Field, request: Request) -> Report {
   }
 
   var solver = Solver(field, request.max_positions)
+  match game.turn {
+    :player => player_to_move(field, edit solver, request)
+    :goat => goat_to_move(field, edit solver, request)
+  }
+}
+
+fn player_to_move(field: Field, edit solver: Solver, request: Request) -> Report {
   found = analysis.analyze(field, edit solver)
   var sections = if found.verdict() == :winnable {
     winning_fences(field, found)
@@ -37,6 +47,22 @@ pub fn solve(field: Field, request: Request) -> Report {
 
   sections.push(effort(found, solver))
   report(found.verdict(), summary(found), sections)
+}
+
+fn goat_to_move(field: Field, edit solver: Solver, request: Request) -> Report {
+  reply = solver.reply(none) catch OutOfBudget(_) { return unfinished(field, solver) }
+  match reply {
+    :escapes(answer) => {
+      map = if request.shows_zones { zone_map(field, answer) } else { bare_map(field) }
+      report(:unwinnable, "the goat gets away by stepping to {name(answer.step)}", [map])
+    }
+    :loses => report(:winnable, "the goat can be penned, wherever it steps", [bare_map(field)])
+    :leaves_window(_) => unfinished(field, solver)
+  }
+}
+
+fn unfinished(field: Field, solver: Solver) -> Report {
+  report(:undecided, "the search didn't finish", [bare_map(field), why(solver)])
 }
 
 fn report(verdict: Verdict, headline: Str, sections: [Text]) -> Report {
@@ -89,7 +115,7 @@ fn goat_answers(field: Field, found: Analysis) -> List<Text> {
 
 fn zone_map(field: Field, answer: Answer) -> Text {
   map = draw(field, cell => if answer.zone.has(cell) { 'o' } else { '.' })
-  "A step to {name(answer.step)} answers any fence outside this zone (o):\n\n{map}"
+  "A step to {name(answer.step)} escapes as long as this zone (o) is open:\n\n{map}"
 }
 
 fn bare_map(field: Field) -> Text { draw(field, _ => '.') }

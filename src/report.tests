@@ -1,11 +1,13 @@
 import ./drawing { parse }
-import ./samples { lane, open_field }
+import ./samples { lane, open_field, with_fence }
 
 const plenty = Request { max_positions: 10_000_000 }
 const paddock: [u8] = embed "../levels/paddock.txt"
 
+fn solve_field(field: Field, request: Request) -> Report { solve(Game { field }, request) }
+
 test "a winnable level lists its winning fences" {
-  expect solve(parse(paddock.utf8_lossy()), plenty).text == """
+  expect solve_field(parse(paddock.utf8_lossy()), plenty).text == """
     winnable: the goat can be penned, starting with 1 of the 29 fences
 
        a b c d e f g
@@ -25,7 +27,7 @@ test "a winnable level lists its winning fences" {
 
 test "an unwinnable level shows the goat's answers, and their zones if asked" {
   field = parse(". # #\n # G .\n. # .")
-  expect solve(field, Request { ..plenty, shows_zones: true }).text == """
+  expect solve_field(field, Request { ..plenty, shows_zones: true }).text == """
     unwinnable: the goat has an answer to every fence
 
        a b c
@@ -37,14 +39,14 @@ test "an unwinnable level shows the goat's answers, and their zones if asked" {
       1: step to c2 (3 fences)
       2: step to c3 (1 fence)
 
-    A step to c2 answers any fence outside this zone (o):
+    A step to c2 escapes as long as this zone (o) is open:
 
        a b c
     1  . # #
     2   # G o
     3  . # .
 
-    A step to c3 answers any fence outside this zone (o):
+    A step to c3 escapes as long as this zone (o) is open:
 
        a b c
     1  . # #
@@ -57,26 +59,37 @@ test "an unwinnable level shows the goat's answers, and their zones if asked" {
 
 test "a game that's over needs no search" {
   request = Request { max_positions: 0 }
-  expect solve(parse(" # #\n# G #\n # #"), request).text
+  expect solve_field(parse(" # #\n# G #\n # #"), request).text
     .starts_with("winnable: the goat is penned\n")
-  expect solve(parse("G"), request).text.starts_with("unwinnable: the goat is on the edge")
+  expect solve_field(parse("G"), request).text.starts_with("unwinnable: the goat is on the edge")
 }
 
 test "a goat that can't win is only called penned once its last path is shut" {
-  text = solve(parse(" # # # #\n# G . . .\n # # # #"), plenty).text
+  text = solve_field(parse(" # # # #\n# G . . .\n # # # #"), plenty).text
   expect text.starts_with("winnable: the goat can be penned") and text.contains("(*): any\n")
 }
 
 test "an undecided level says why" {
-  cut_short = solve(open_field(11, 11), Request { max_positions: 100 })
+  cut_short = solve_field(open_field(11, 11), Request { max_positions: 100 })
   expect cut_short.verdict == :undecided and cut_short.text.starts_with("undecided: ")
   expect cut_short.text.contains("(?): 120 fences. The search reached its limit")
-  expect solve(lane(40, true), plenty).text
+  expect solve_field(lane(40, true), plenty).text
     .contains("(?): 1 fence. The goat can run out of the 31 by")
 }
 
 test "a list of winning fences that's unfinished says so" {
-  text = solve(parse(paddock.utf8_lossy()), Request { max_positions: 28 }).text
+  text = solve_field(parse(paddock.utf8_lossy()), Request { max_positions: 28 }).text
   expect text.starts_with("winnable: the goat can be penned, starting with at least 1 of")
   expect text.contains("Still undecided")
+}
+
+test "with the goat to move, the verdict is about its next step" {
+  game = Game { field: parse(" # . #\n# G . #\n # # #"), turn: :goat }
+  expect solve(game, plenty).text.starts_with("unwinnable: the goat gets away by stepping to b1\n")
+  expect solve(game, Request { max_positions: 0 }).verdict == :undecided
+  expect solve(Game { field: parse(" # # # #\n# G . . .\n # # # #"), turn: :goat }, plenty).verdict
+    == :winnable
+
+  too_long = with_fence(lane(40, true), Cell { row: 0, x: 4 })
+  expect solve(Game { field: too_long, turn: :goat }, plenty).verdict == :undecided
 }

@@ -1,0 +1,51 @@
+// Referees a game, one move at a time.
+import ./field { Cell, Field, touches }
+
+pub type Turn = player | goat
+
+pub table IllegalMove | message: Str {
+  game_over           | "the game is over by then"
+  not_open            | "that cell isn't open"
+  goat_is_there       | "the goat is on that cell"
+  too_far             | "the goat can only step to a neighbor"
+}
+
+pub data Game { field: Field, turn: Turn = :player }
+
+// Fences the cell if it's the player's turn, and otherwise moves the goat there.
+pub fn Game.play(edit self, cell: Cell) {
+  spec before = old @field
+  claim succeeds
+    == (not before.has_escaped()
+      and not before.is_penned()
+      and before.cells.has(cell)
+      and not before.fences.has(cell)
+      and cell != before.goat
+      and (old @turn == :player or touches(before.goat, cell)))
+  claim if fails { identical(self, old self) }
+  claim if succeeds { @turn != old @turn and identical(@field.cells, before.cells) }
+  claim if succeeds and old @turn == :goat {
+    @field.goat == cell and identical(@field.fences, before.fences)
+  }
+
+  claim if succeeds and old @turn == :player {
+    @field.goat == before.goat and every other: Cell {
+      @field.fences.has(other) == (other == cell or before.fences.has(other))
+    }
+  }
+
+  if @field.has_escaped() or @field.is_penned() { fail IllegalMove.game_over }
+  if not @field.is_open(cell) { fail IllegalMove.not_open }
+  if cell == @field.goat { fail IllegalMove.goat_is_there }
+  match @turn {
+    :player => {
+      @field.fences.add(cell)
+      @turn = :goat
+    }
+    :goat => {
+      if not @field.goat.neighbors().has(cell) { fail IllegalMove.too_far }
+      @field.goat = cell
+      @turn = :player
+    }
+  }
+}

@@ -1,0 +1,35 @@
+import ./drawing { cell_named, name, parse }
+
+const picture = """
+  . # # # #
+   # G . . .
+  . # # # .
+  """
+
+fn after(moves: Str) -> Game {
+  var game = Game { field: parse(picture) }
+  for move in moves.words() {
+    game.play(cell_named(game.field, move) else panic("no such cell"))
+  }
+
+  game
+}
+
+test "the sides take turns" {
+  expect after("a1").turn == :goat and after("a1 c2").turn == :player
+  expect name(after("a1 c2 a3 b2").field.goat) == "b2"
+}
+
+test "nobody moves once the goat is penned or out" {
+  expect after("d2").field.is_penned() and after("a1 c2 b2 d2 e2 e3").field.has_escaped()
+  expect after("d2 c2") fails :game_over
+  expect after("a1 c2 b2 d2 e2 e3 a3") fails :game_over
+}
+
+test "an illegal move is refused" {
+  expect after("b1") fails :not_open
+  expect after("b2") fails :goat_is_there
+  expect after("a1 b2") fails :goat_is_there
+  expect after("a1 d2") fails :too_far
+  expect after("a1 c2 b2 b2") fails :not_open
+}
