@@ -49,3 +49,17 @@ pub fn Game.play(edit self, cell: Cell) {
     }
   }
 }
+
+// Plays the solver's moves by the rules, and returns as many of them as it takes to pen the goat.
+pub fn Game.play_until_penned(edit self, moves: [Cell]) -> List<Cell> {
+  claim @field.is_penned()
+
+  var played = List<Cell>()
+  while not @field.is_penned() {
+    move = moves.get(played.size) else panic("the solver's game ends with a way out still open")
+    @play(move) catch e { panic("the solver made an illegal move: {e.name}") }
+    played.push(move)
+  }
+
+  played
+}

@@ -33,3 +33,9 @@ test "an illegal move is refused" {
   expect after("a1 d2") fails :too_far
   expect after("a1 c2 b2 b2") fails :not_open
 }
+
+test "a planned game stops as soon as the goat is penned" {
+  var game = after("")
+  plan = ["d2", "c2", "b2"].filter_map(move => cell_named(game.field, move))
+  expect game.play_until_penned(plan) == plan[..1]
+}

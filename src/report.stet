@@ -41,6 +41,7 @@ fn player_to_move(field: Field, edit solver: Solver, request: Request) -> Report
     sections.push("Still undecided (?): {undecided.with_noun("fence", "fences")}. {why(solver)}")
   }
 
+  if found.verdict() == :winnable { sections.append(sample_game(field, edit solver)) }
   if request.shows_zones {
     sections.append(found.answers.map(answer => zone_map(field, answer)))
   }
@@ -91,6 +92,20 @@ fn winning_fences(field: Field, found: Analysis) -> List<Text> {
   winning = fences_with(found, :wins)
   if winning.size == found.outcomes.size { return [map, "Winning fences (*): any"] }
   [map, "Winning fences (*): {winning.map(cell => name(cell)).join(" ")}"]
+}
+
+fn sample_game(field: Field, edit solver: Solver) -> List<Text> {
+  planned = solver.play_out() catch OutOfBudget(_) {
+    return ["There's no sample game, since the search reached its limit."]
+  }
+
+  var game = Game { field }
+  moves = game.play_until_penned(planned else panic("a winnable level has a winning fence"))
+  turns = moves.chunks(2).map(turn => turn.map(cell => name(cell)).join(","))
+  [
+    "A sample game, with each fence and the goat's step after it:\n  {turns.join(" ")}",
+    bare_map(game.field),
+  ]
 }
 
 // Each open cell shows the number of the step that answers a fence there.

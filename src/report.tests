@@ -21,7 +21,19 @@ test "a winnable level lists its winning fences" {
 
     Winning fences (*): e3
 
-    Searched 29 positions, and had to try 5 of the 29 fences.
+    A sample game, with each fence and the goat's step after it:
+      e3,c3 c2,d3 e2,e4 f4,e5 f5,d5 c5,d4 b4
+
+       a b c d e f g
+    1     . . . .
+    2    . # # # .
+    3   # # . . # .
+    4  . # . G . # .
+    5   . # # . . #
+    6    . . # # #
+    7     . . . .
+
+    Searched 39 positions, and had to try 5 of the 29 fences.
     """
 }
 
@@ -80,7 +92,7 @@ test "an undecided level says why" {
 test "a list of winning fences that's unfinished says so" {
   text = solve_field(parse(paddock.utf8_lossy()), Request { max_positions: 28 }).text
   expect text.starts_with("winnable: the goat can be penned, starting with at least 1 of")
-  expect text.contains("Still undecided")
+  expect text.contains("Still undecided") and text.contains("There's no sample game")
 }
 
 test "with the goat to move, the verdict is about its next step" {

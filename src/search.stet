@@ -32,7 +32,11 @@ type Known<side> {
   pens: List<Mask<side>> = [],
 }
 
-pub type Search<side> { exits: Mask<side>, around: List<Mask<side>>, known: List<Known<side>> }
+pub type Search<side> {
+  pub readonly exits: Mask<side>,
+  around: List<Mask<side>>,
+  known: List<Known<side>>,
+}
 
 pub fn Search.new<side>(exits: Mask<side>) -> Search<side> {
   bit_count = mask.bit_at<side>(side - 1, 2 * side - 1) + 1

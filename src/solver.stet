@@ -4,6 +4,7 @@
 // can only help the goat, so a win for the player holds on the whole field. So does an escape whose
 // zone has no false exit. Any other escape is searched again in a larger window.
 import ./field { Cell, Field }
+import ./playout
 import ./search { Budget, Search }
 import ./window { Window }
 
@@ -33,6 +34,11 @@ fn View.reply<side>(edit self, fence: Cell?, edit budget: Budget) -> Reply {
   :escapes(Answer { step: @window.cell_at(escape.step), zone })
 }
 
+fn View.play_out<side>(edit self, edit budget: Budget) -> List<Cell>? {
+  bits = try playout.play_out(edit @search, @window.goat, @window.open, edit budget)
+  bits.map(bit => @window.cell_at(bit))
+}
+
 pub type Solver {
   small: View<11>,
   medium: View<15>,
@@ -57,4 +63,12 @@ pub fn Solver.reply(edit self, fence: Cell?) -> Reply {
   if reply is :leaves_window(_) { reply = @medium.reply(fence, edit @budget) }
   if reply is :leaves_window(_) { reply = @large.reply(fence, edit @budget) }
   reply
+}
+
+// With the player to move, returns the moves of a game that shuts the goat off from a window's
+// exits. Fences outside that window may pen it sooner. Returns none if no window has a win.
+pub fn Solver.play_out(edit self) -> List<Cell>? {
+  @small.play_out(edit @budget)
+    else @medium.play_out(edit @budget)
+    else @large.play_out(edit @budget)
 }

@@ -1,0 +1,46 @@
+import ./drawing { name, parse }
+import ./field { Field }
+import ./game { Game }
+import ./samples { lane, scattered }
+import ./solver { Solver }
+import ./window { Window }
+
+fn sample_game(field: Field) -> List<Text>? {
+  var solver = Solver(field, 10_000_000), game = Game { field }
+  game.play_until_penned(try solver.play_out()).map(cell => name(cell))
+}
+
+test "a fence that pens the goat at once is chosen, though others win too" {
+  expect sample_game(parse(" # # # #\n# G . . .\n # . # #\n# # # #")) is some([_])
+}
+
+test "there's no game if the goat gets away" { expect sample_game(lane(3, true)) is none }
+
+test "a game may need the widest window" {
+  expect sample_game(lane(20, false)) is some(moves) and moves.size > 30
+}
+
+test "a sample game is legal, and ends with the goat penned" (seed: u64) {
+  var game = Game { field: scattered(seed, 13, 20, 50) }, solver = Solver(game.field, 10_000_000)
+  moves = solver.play_out() else return
+  for move in moves {
+    if not game.field.is_penned() { game.play(move) }
+  }
+
+  expect game.field.is_penned()
+}
+
+test "the flood finds a route just when the goat isn't penned" (seed: u64) {
+  field = scattered(seed, 11, 45, 70)
+  window = Window<11>(field)
+  route = shortest_route(window.goat, window.open, window.exits).map(bit => window.cell_at(bit))
+  expect route.is_empty() == field.is_penned()
+
+  var here = field.goat
+  for step in route {
+    expect not field.is_edge(here) and here.neighbors().has(step) and field.is_open(step)
+    here = step
+  }
+
+  expect route.is_empty() or field.is_edge(here)
+}
