@@ -1,4 +1,6 @@
+import random
 import ./drawing { name, parse }
+import ./game { Game }
 import ./model
 import ./samples { lane, open_field, scattered, with_fence, with_goat, with_only }
 
@@ -93,4 +95,41 @@ test "a search that can't finish is undecided" {
 
   too_long = analysis_of(lane(40, each(true, false)))
   expect too_long.verdict() == :undecided and too_long.fences(:undecided) == ["c1"]
+}
+
+// Whole games, refereed by the plain rules. Whichever side should win follows the analysis, and the
+// other plays at random, though mostly near the goat or toward the edge so as to put up a fight.
+test "following the analysis wins the game" (seed: u64) {
+  var game = Game { field: scattered(seed, 9, 12, 45) }, rng = random.new(seed)
+  verdict = analysis_of(game.field).verdict()
+  while not game.field.is_penned() and not game.field.has_escaped() {
+    analysis = analysis_of(game.field)
+    expect analysis.verdict() == verdict
+    fence = pick_fence(game.field.goat, analysis, edit rng)
+    game.play(fence)
+    if game.field.is_penned() { break }
+    if analysis.outcomes.get(fence) is some(:answered(index)) {
+      game.play(analysis.answers[index].step)
+    } else {
+      game.play(pick_step(game.field, edit rng))
+    }
+  }
+
+  expect verdict == if game.field.is_penned() { :winnable } else { :unwinnable }
+}
+
+fn pick_fence(goat: Cell, analysis: Analysis, edit rng: random.Rng) -> Cell {
+  winning = analysis.outcomes.keys().filter(fence => analysis.outcomes.get(fence) == :wins)
+  if rng.choice(winning) is some(fence) { return fence }
+  nearest = analysis.outcomes.keys().sorted_by(fence => distance(fence, goat))
+  rng.choice(nearest.first_items(12)) else panic("a goat that isn't penned has an open neighbor")
+}
+
+fn pick_step(field: Field, edit rng: random.Rng) -> Cell {
+  exits = field.cells.keys().filter(cell => field.is_edge(cell) and field.is_open(cell))
+  steps = field.goat.neighbors()
+    .filter(cell => field.is_open(cell))
+    .sorted_by(step => exits.map(exit => distance(step, exit)).min() else panic("no exit is open"))
+  choices = if field.is_edge(steps[0]) { 1 } else { min(2, steps.size) }
+  steps[rng.below(choices)]
 }
