@@ -21,6 +21,14 @@ pub fn Analysis.verdict(self) -> Verdict {
 
 // Every fence starts out undecided, and stays so if the solver's budget ends before its turn.
 pub fn analyze(field: Field, edit solver: Solver) -> Analysis {
+  // No fence is overlooked.
+  claim every cell: Cell {
+    result.outcomes.has(cell)
+      == (field.cells.has(cell) and not field.fences.has(cell) and cell != field.goat)
+  }
+
+  claim answers_fit(result)
+
   var analysis = Analysis { outcomes: Map() }
   for cell in field.cells {
     if field.is_open(cell) and cell != field.goat { analysis.outcomes[cell] = :undecided }
@@ -31,6 +39,9 @@ pub fn analyze(field: Field, edit solver: Solver) -> Analysis {
 }
 
 fn Analysis.settle_fences(edit self, goat: Cell, edit solver: Solver) {
+  proved require answers_fit(self)
+  claim answers_fit(self), has_same_fences(self, old self)
+
   var untried = @outcomes.keys()
 
   // Letting the goat move first settles most fences, since one outside the zone is as bad as none.
@@ -43,6 +54,9 @@ fn Analysis.settle_fences(edit self, goat: Cell, edit solver: Solver) {
   // The nearest fence is tried first, since it tends to leave the most different zone.
   untried.sort_by(cell => -distance(cell, goat))
   while untried.last() is some(fence) {
+    invariant answers_fit(self) and has_same_fences(self, old self)
+    invariant every cell in untried { @outcomes.has(cell) }
+
     // A zone has only open cells, so each of these cases takes `fence` off the list.
     match solver.reply(fence) {
       :loses => {
@@ -58,12 +72,29 @@ fn Analysis.settle_fences(edit self, goat: Cell, edit solver: Solver) {
 }
 
 fn Analysis.answer_outside_zone(edit self, take answer: Answer, edit untried: List<Cell>) {
+  proved require answers_fit(self), every cell in untried { @outcomes.has(cell) }
+  claim answers_fit(self), has_same_fences(self, old self)
+  claim every cell in untried { @outcomes.has(cell) }
+
   for fence in untried {
     if not answer.zone.has(fence) { @outcomes[fence] = :answered(@answers.size) }
   }
 
   untried.retain(fence => answer.zone.has(fence))
   @answers.push(answer)
+}
+
+// A fence is only given an answer whose zone it leaves open.
+spec fn answers_fit(analysis: Analysis) -> Bool {
+  every fence, outcome in analysis.outcomes {
+    if outcome is :answered(index) {
+      index < analysis.answers.size and not analysis.answers[index].zone.has(fence)
+    }
+  }
+}
+
+spec fn has_same_fences(a: Analysis, b: Analysis) -> Bool {
+  every cell: Cell { a.outcomes.has(cell) == b.outcomes.has(cell) }
 }
 
 // Counts the steps between two cells, on a field with no fences.

@@ -25,7 +25,11 @@ pub fn Field.is_edge(self, cell: Cell) -> Bool {
   cell.neighbors().any(neighbor => not @cells.has(neighbor))
 }
 
-pub fn Field.has_escaped(self) -> Bool { @is_edge(@goat) }
+pub fn Field.has_escaped(self) -> Bool {
+  claim result == not is_inland(self, @goat)
+
+  @is_edge(@goat)
+}
 
 pub fn Field.is_penned(self) -> Bool {
   claim result == every path: List<Cell> { not is_way_out(self, path) }

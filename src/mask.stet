@@ -88,6 +88,10 @@ pub inline fn Mask.for_each<side>(self, visit: fn(Size)) {
 
 // Moves every cell one step.
 pub inline fn Mask.stepped<side>(self, direction: Direction) -> Mask<side> {
+  claim every bit in 0..64 * @words.size {
+    holds(result, bit) == holds(self, bit - offset<side>(direction))
+  }
+
   distance = offset<side>(direction).abs()
   var words = @words
   for i in 0..words.size {
@@ -107,4 +111,8 @@ pub inline fn Mask.neighbors<side>(self) -> Mask<side> {
   var touched = Mask<side>.empty()
   for direction in 0..6 { touched = touched.union(@stepped(direction)) }
   touched
+}
+
+spec fn holds<side>(cells: Mask<side>, bit: Int) -> Bool {
+  0 <= bit < 64 * cells.words.size and (cells.words[bit / 64] >> (bit % 64)) & 1 == 1
 }
