@@ -84,6 +84,23 @@ test "a verdict is the same as from trying every fence and every step" (seed: u6
   expect (zone_of(field) is none) == some_fence_wins
 }
 
+// Each position differs from the field by one cell beside the goat, so that what's remembered about
+// one nearly fits the next.
+test "what's remembered never changes a verdict" {
+  for seed in 0..100 {
+    window = Window<11>(scattered(u64(seed), 8, 15, 40))
+    var search = Search.new(window.exits), budget = Budget { limit: plenty }
+    for direction in 0..6 {
+      neighbor = window.goat + mask.offset<11>(direction)
+      for open in [window.open.minus(neighbor), window.open.plus(neighbor)] {
+        var fresh = Search.new(window.exits)
+        expect (search.player_turn(window.goat, open, edit budget) is none)
+          == (fresh.player_turn(window.goat, open, edit budget) is none)
+      }
+    }
+  }
+}
+
 test "a search that was cut short remembers nothing false" (seed: u64) {
   field = scattered(seed, 9, 10, 40)
   window = Window<11>(field)
