@@ -1,15 +1,19 @@
 // Works out what comes of each fence that the player could put down next.
 import ./field { Cell, Field }
 import ./search { OutOfBudget }
-import ./solver { Answer, Solver }
+import ./solver { Answer, Solver, WindowSize }
 
 pub type Verdict = winnable | unwinnable | undecided
 
 // An answered fence holds the position of its answer in `Analysis.answers`.
 pub type Outcome = wins | answered(Size) | undecided
 
-// `outcomes` is in reading order. `searched` counts the fences that got a search of their own.
-pub data Analysis { outcomes: Map<Cell, Outcome>, answers: List<Answer> = [], searched: Size = 0 }
+// `outcomes` is in reading order. `searched` has the fences that got a search of their own.
+pub data Analysis {
+  outcomes: Map<Cell, Outcome>,
+  answers: List<Answer> = [],
+  searched: Set<Cell> = Set(),
+}
 
 pub fn Analysis.verdict(self) -> Verdict {
   claim (result == :winnable) == any _, outcome in @outcomes { outcome == :wins }
@@ -34,18 +38,24 @@ pub fn analyze(field: Field, edit solver: Solver) -> Analysis {
     if field.is_open(cell) and cell != field.goat { analysis.outcomes[cell] = :undecided }
   }
 
-  analysis.settle_fences(field.goat, edit solver) catch OutOfBudget(_) {}
+  // Every fence gets its turn in a window before any goes on to the next. Otherwise one hard
+  // question could use up the budget, on a level that's easily won.
+  for size in WindowSize.all {
+    analysis.settle_fences(field.goat, size, edit solver) catch OutOfBudget(_) { break }
+  }
+
   analysis
 }
 
-fn Analysis.settle_fences(edit self, goat: Cell, edit solver: Solver) {
+fn Analysis.settle_fences(edit self, goat: Cell, size: WindowSize, edit solver: Solver) {
   proved require answers_fit(self)
   claim answers_fit(self), has_same_fences(self, old self)
 
-  var untried = @outcomes.keys()
+  var untried = @outcomes.keys().filter(fence => @outcomes.get(fence) == :undecided)
+  if untried.is_empty() { return }
 
   // Letting the goat move first settles most fences, since one outside the zone is as bad as none.
-  match solver.reply(none) {
+  match solver.reply_in(size, none) {
     :loses => for fence in replace(edit untried, []) { @outcomes[fence] = :wins }
     :escapes(answer) => @answer_outside_zone(answer, edit untried)
     :leaves_window(zone) => untried.retain(cell => zone.has(cell))
@@ -58,7 +68,7 @@ fn Analysis.settle_fences(edit self, goat: Cell, edit solver: Solver) {
     invariant every cell in untried { @outcomes.has(cell) }
 
     // A zone has only open cells, so each of these cases takes `fence` off the list.
-    match solver.reply(fence) {
+    match solver.reply_in(size, fence) {
       :loses => {
         @outcomes[fence] = :wins
         _ = untried.pop()
@@ -67,7 +77,7 @@ fn Analysis.settle_fences(edit self, goat: Cell, edit solver: Solver) {
       :leaves_window(zone) => untried.retain(cell => zone.has(cell))
     }
 
-    @searched += 1
+    @searched.add(fence)
   }
 }
 

@@ -21,7 +21,7 @@ test "one exit beside the goat has to be fenced, and two can't be" {
 test "the goat escapes from the open 11 by 11 field, and not from 15 by 15" {
   classic = analysis_of(open_field(11, 11))
   expect classic.verdict() == :unwinnable and classic.outcomes.size == 120
-  expect classic.searched < 30
+  expect classic.searched.size < 30
   expect analysis_of(open_field(15, 15)).verdict() == :winnable
 }
 
@@ -88,6 +88,11 @@ test "a smaller budget only turns outcomes into undecided" (seed: u64, max_posit
   for fence, outcome in cut_short.outcomes {
     expect outcome == :undecided or full.outcomes.get(fence) == outcome
   }
+}
+
+test "an easy win is found, though it's hard to tell who wins if the goat moves first" {
+  field = with_goat(open_field(31, 31), Cell { row: 25, x: 45 })
+  expect analysis_of(field, 100_000).verdict() == :winnable
 }
 
 test "a search that can't finish is undecided" {

@@ -14,7 +14,7 @@ data Options {
   file: cli.FileOrDash?,
   play: Text = "",  // first make these moves, a fence and a step in turn, as in e3,c5
   zones: Bool,  // draw the cells that each of the goat's escapes depends on
-  max_positions: Size = 20_000_000,  // give up after searching N positions
+  max_positions: Size = 5_000_000,  // give up after searching N positions
 }
 
 Options is cli.Cli { file as "FILE", play as "--play MOVES" }

@@ -145,7 +145,7 @@ fn why(solver: Solver) -> Text {
 
 fn effort(found: Analysis, solver: Solver) -> Text {
   positions = solver.budget.spent.with_noun("position", "positions")
-  "Searched {positions}, and had to try {found.searched} of the {fence_count(found)}."
+  "Searched {positions}, and had to try {found.searched.size} of the {fence_count(found)}."
 }
 
 fn fence_count(found: Analysis) -> Text { found.outcomes.size.with_noun("fence", "fences") }

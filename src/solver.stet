@@ -10,6 +10,8 @@ import ./window { Window }
 
 pub const widest_window = 31
 
+pub type WindowSize = small | medium | large
+
 // The goat gets away by taking this step, as long as there's no fence in the zone.
 pub data Answer { step: Cell, zone: Set<Cell> }
 
@@ -58,10 +60,19 @@ pub fn Solver.new(field: Field, max_positions: Size) -> Solver {
 }
 
 // With no fence, it's the goat's move on the field as it stands.
+pub fn Solver.reply_in(edit self, size: WindowSize, fence: Cell?) -> Reply {
+  match size {
+    :small => @small.reply(fence, edit @budget)
+    :medium => @medium.reply(fence, edit @budget)
+    :large => @large.reply(fence, edit @budget)
+  }
+}
+
+// Uses the smallest window that's enough.
 pub fn Solver.reply(edit self, fence: Cell?) -> Reply {
-  var reply = @small.reply(fence, edit @budget)
-  if reply is :leaves_window(_) { reply = @medium.reply(fence, edit @budget) }
-  if reply is :leaves_window(_) { reply = @large.reply(fence, edit @budget) }
+  var reply = @reply_in(:small, fence)
+  if reply is :leaves_window(_) { reply = @reply_in(:medium, fence) }
+  if reply is :leaves_window(_) { reply = @reply_in(:large, fence) }
   reply
 }
 
