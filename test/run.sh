@@ -17,3 +17,29 @@ check() {
 
 check 0 usage --help
 check 2 'no such file or folder' missing
+
+# Draws an open square field with the goat in the middle.
+open_field() {
+  awk -v side="$1" 'BEGIN {
+    middle = int(side / 2)
+    for (row = 0; row < side; row++) {
+      printf "%s", row % 2 ? " " : ""
+      for (column = 0; column < side; column++)
+        printf "%s", row == middle && column == middle ? "G " : ". "
+      print ""
+    }
+  }'
+}
+
+open_field 11 > classic
+check 1 'unwinnable: the goat has an answer to every fence' classic --max-positions 10000
+check 3 'undecided: ' classic --max-positions 100
+
+# This is the hardest of the open squares. Its sample game has to end in a pen when it's replayed.
+open_field 13 > hardest
+check 0 'Winning fences (*): e1 f1 g1 h1 d2 d12 e13 f13 g13 h13' hardest
+moves=$(sed -n '/^A sample game/{n;p;}' out)
+check 0 'winnable: the goat is penned' hardest --play "$moves"
+
+open_field 1000 > huge
+check 0 'starting with 999,999 of the 999,999 fences' huge
