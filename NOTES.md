@@ -18,3 +18,14 @@
 
 ## Other rules
 - The player moves first, and neither side may pass.
+- A goat that starts on the edge has escaped, so the level is unwinnable. One that starts penned
+  makes it winnable.
+- A gap in the drawing is outside the field, even in the middle, so the cells around it are edge
+  cells. Blank lines and comment lines don't count as rows.
+- A level is winnable as soon as one fence is known to win. If the search ends before the others are
+  settled, they're drawn as `?`, and the count of winning fences says "at least".
+- `--max-positions` covers the whole run, so the sample game is left out if it runs out first.
+- The sample game's goat always takes a shortest route. The game isn't always the shortest win, and
+  the goat's answers aren't always its quickest escapes.
+- If `--play` ends on a fence, the verdict is for the goat to move. Its moves may be separated by
+  commas or spaces, and a move after the game is over is refused.

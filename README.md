@@ -1,3 +1,80 @@
 # Pen the Runaway Goat
 
-A solver for fencing in a goat on a field of hexagons. SPEC.md describes it.
+Tells a puzzle author whether a level can be won. Each turn, the player fences one cell of a field
+of hexagons, and then the goat steps to an open neighbor. The goat escapes if it reaches the edge,
+and it's penned once no open path leads there. The command prints the winning fences, or the goat's
+answer to every fence.
+
+## Running it
+Draw a field of any shape, with `.` for an open cell, `#` for a fence and `G` for the goat. Put a
+space between cells, and shift each row one character from the row above. `//` begins a comment.
+
+    $ stet build
+    $ tmp/main levels/paddock.txt
+    winnable: the goat can be penned, starting with 1 of the 29 fences
+
+       a b c d e f g
+    1     . . . .
+    2    . . # . .
+    3   # # . . * .
+    4  . . . G . . .
+    5   . # . . . .
+    6    . . # # #
+    7     . . . .
+
+    Winning fences (*): e3
+
+    A sample game, with each fence and the goat's step after it:
+      e3,c3 c2,d3 e2,e4 f4,e5 f5,d5 c5,d4 b4
+    ...
+
+A cell is named by its column and row. In a shifted row, the column's letter is just to its left.
+
+    tmp/main levels/paddock.txt --play e3,c5          # what wins if the goat steps to c5 instead?
+    tmp/main levels/open-11.txt --zones               # the goat's answers, and the cells they need
+    tmp/main levels/open-13.txt --max-positions 1000  # gives up early, and says undecided
+
+With no file, it reads standard input. The exit code is 0 for winnable, 1 for unwinnable, 2 for bad
+input and 3 for undecided. A search is undecided if it reaches `--max-positions` (5 million by
+default), or if the goat can run out of the 31 by 31 cells around it on a field larger than that.
+
+## How it works
+- **Zones** (src/search.stet). Each escape returns a mask of the cells that it needs. Only a fence
+  that's inside every such zone can win, so the others aren't tried. Zones are also remembered, and
+  settle any later position in which they're still open.
+- **Floods** (src/flood.stet, src/mask.stet). Before a position is searched, bitboard floods drop
+  the cells from which the goat couldn't keep two ways forward.
+- **Windows** (src/solver.stet). The search looks at 11 by 11 cells, which fit in two words, and
+  only widens to 15 or 31 where that doesn't settle a fence.
+
+These times are for the outcome of every first fence, with the goat in the middle, on one core.
+
+| Field | Verdict | Positions | Time |
+|-|-|-:|-:|
+| 11 by 11, open | unwinnable | 3,700 | 3 ms |
+| 11 by 11, six random fences | either | 9,000 on average | 5 ms |
+| 13 by 13, open | winnable | 850,000 | 0.9 s |
+| 1,000 by 1,000, open | winnable | 74,000 | 0.5 s |
+
+A large, nearly open field with the edge a few steps away can reach the default limit, which takes
+about 15 seconds.
+
+## What's proved, and what isn't
+**Proved:**
+- The goat counts as penned exactly when no open path leads from it to the edge, and as escaped
+  exactly when it's on the edge.
+- A move is accepted exactly when it's legal, and it changes only what it should.
+- When it's the player's turn, every possible fence gets an outcome, which may be undecided. Their
+  verdict is unwinnable exactly when each has an answer, and winnable exactly when one is marked as
+  winning. A fence is only given an answer whose zone it leaves open.
+- The bitboard's shifts move every bit by the same distance, even from one word to the next.
+
+**Checked on every run:** a sample game is replayed by the rules before it's printed, and has to end
+with the goat penned.
+
+**Only tested:** the search itself, that is, that a winning fence wins against every goat move, that
+an answer escapes, that a zone is enough, and that a search that's cut short settles nothing wrongly.
+On fields of up to about 15 open cells, the tests compare it with a plain model that tries every
+move. On larger ones they check each verdict against those one move later, search the skipped fences
+afresh, and play whole games. Reading a field, laying it on the bitboard and writing the report are
+only tested too.
