@@ -5,7 +5,6 @@
 // straight on, or one sixth of a turn to either side. And at least two of those three have to be
 // good, or the player just fences the one. The floods forget where the player has fenced along the
 // way, so they may keep a cell that's no use, but they never drop one that's needed.
-import hint
 import ./mask { Direction, Mask }
 
 // Some of the goat's neighbors, as bits, with the most promising first.
@@ -29,8 +28,6 @@ type Arrivals<side> = [Mask<side>; 6]
 pub data Prospects<side> { steps: Steps, cells: Mask<side> }
 
 pub simd fn prospects<side>(goat: Size, open: Mask<side>, exits: Mask<side>) -> Prospects<side> {
-  hint.no_inline()  // This keeps the floods' arrays out of the search's recursive stack frames.
-
   around = Mask<side>.of(goat).neighbors()
   (steps, viable) = flood_from_exits(goat, open, open.without(around), exits)
   var arrivals = [Mask<side>.empty(); 6]
