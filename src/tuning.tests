@@ -1,0 +1,66 @@
+// Compares the whole solver with the plain search, which sees the whole field at once.
+import ./analysis { analyze }
+import ./drawing { parse }
+import ./field { Cell, Field }
+import ./plain
+import ./samples { open_field, scattered, with_goat }
+import ./solver { Solver }
+import ./window { Window }
+
+const plenty = 10_000_000
+
+fn check_fences<side>(field: Field) {
+  window = Window<side>(field)
+  expect window.false_exits.is_empty()
+
+  var search = plain.Search.new(window.exits), solver = Solver(field, plenty)
+  winning = search.winning_fences(window.goat, window.open).map(bit => window.cell_at(bit))
+  for fence, outcome in analyze(field, edit solver).outcomes {
+    expect outcome != :undecided and (outcome == :wins) == winning.has(fence)
+  }
+}
+
+// The sample game is played in the first window that has a win.
+fn check_game(field: Field) {
+  var solver = Solver(field, plenty)
+  expect solver.play_out()
+    == (plain_game<11>(field) else plain_game<15>(field) else plain_game<31>(field))
+}
+
+fn plain_game<side>(field: Field) -> List<Cell>? {
+  window = Window<side>(field)
+  var search = plain.Search.new(window.exits)
+  (try search.play_out(window.goat, window.open)).map(bit => window.cell_at(bit))
+}
+
+const paddock: [u8] = embed "../levels/paddock.txt"
+
+test "the sample levels" {
+  field = each(parse(paddock.utf8_lossy()), open_field(11, 11))
+  check_fences<11>(field)
+  check_game(field)
+}
+
+test "draft levels, with the goat in the middle" {
+  for seed in 0..12 {
+    middle = open_field(11, 11).goat
+    var field = with_goat(scattered(u64(seed), 11, 8, 8), middle)
+    _ = field.fences.swap_remove(middle)
+    check_fences<11>(field)
+    check_game(field)
+  }
+}
+
+test "generated fields" (seed: u64) {
+  field = scattered(seed, 8 + Int(seed % 8), 15, 40)
+  check_fences<15>(field)
+  check_game(field)
+}
+
+test "fields that need the widest window" {
+  for seed in 0..12 {
+    field = scattered(u64(seed), 16 + seed, 22, 30)
+    check_fences<31>(field)
+    check_game(field)
+  }
+}
