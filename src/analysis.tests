@@ -96,7 +96,7 @@ test "an easy win is found, though it's hard to tell who wins if the goat moves 
 }
 
 test "a search that can't finish is undecided" {
-  expect analysis_of(open_field(11, 11), each(0, 1, 1000)).verdict() == :undecided
+  expect analysis_of(open_field(11, 11), each(0, 1, 300)).verdict() == :undecided
 
   too_long = analysis_of(lane(40, each(true, false)))
   expect too_long.verdict() == :undecided and too_long.fences(:undecided) == ["c1"]

@@ -7,8 +7,12 @@
 // Directions are numbered clockwise from east, in the order of `Cell.neighbors`.
 pub type Direction = Int where 0 <= it < 6
 
-// An 11 by 11 square takes two words, 15 by 15 takes four, and 31 by 31 takes sixteen.
-pub type Mask<side> { words: [u64; (side * side + side / 2 + 63) / 64] }
+// An 11 by 11 square takes two words, 15 by 15 takes four, and 31 by 31 takes sixteen. The count is
+// even, since the compiler only keeps whole vectors in registers.
+pub data Mask<side> { words: [u64; (side * side + side / 2 + 127) / 128 * 2] }
+
+// Every cell's bit is below this.
+pub inline fn bit_count<side>() -> Size { side * side + side / 2 }
 
 // Returns the bit for a place in the square. As in a drawing, `x` counts half cells.
 pub fn bit_at<side>(row: Int, x: Int) -> Int {
@@ -23,18 +27,25 @@ pub inline fn offset<side>(direction: Direction) -> Int {
 }
 
 pub inline fn Mask.empty<side>() -> Mask<side> {
-  Mask { words: [0; (side * side + side / 2 + 63) / 64] }
+  Mask { words: [0; (side * side + side / 2 + 127) / 128 * 2] }
 }
 
-pub inline fn Mask.of<side>(bit: Size) -> Mask<side> { Mask<side>.empty().plus(bit) }
+// This has the bits that belong to no cell, too.
+pub inline fn Mask.full<side>() -> Mask<side> { Mask<side>.empty().complement() }
+
+// Every word is worked out, since writing to just one would keep the mask out of registers.
+pub inline fn Mask.of<side>(bit: Size) -> Mask<side> {
+  var words = Mask<side>.empty().words
+  for i in 0..words.size {
+    words[i] = if i == bit / 64 { u64(1) << (bit % 64) } else { 0 }
+  }
+
+  Mask { words }
+}
 
 pub inline fn Mask.has<side>(self, bit: Size) -> Bool { (@words[bit / 64] >> (bit % 64)) & 1 == 1 }
 
-pub inline fn Mask.plus<side>(self, bit: Size) -> Mask<side> {
-  var words = @words
-  words[bit / 64] |= u64(1) << (bit % 64)
-  Mask { words }
-}
+pub inline fn Mask.plus<side>(self, bit: Size) -> Mask<side> { @union(Mask<side>.of(bit)) }
 
 pub inline fn Mask.minus<side>(self, bit: Size) -> Mask<side> { @without(Mask<side>.of(bit)) }
 
@@ -50,16 +61,23 @@ pub inline fn Mask.without<side>(self, other: Mask<side>) -> Mask<side> {
   @combined(other, (a, b) => a & ~b)
 }
 
+// The result also has the bits that belong to no cell.
+pub inline fn Mask.complement<side>(self) -> Mask<side> { @combined(self, (a, _) => ~a) }
+
 inline fn Mask.combined<side>(self, other: Mask<side>, combine: fn(u64, u64) -> u64) -> Mask<side> {
   var words = @words
   for i in 0..words.size { words[i] = combine(words[i], other.words[i]) }
   Mask { words }
 }
 
+// Written this way, it's one vector comparison.
 pub inline fn Mask.is_empty<side>(self) -> Bool {
-  var all_bits: u64 = 0
-  for word in @words { all_bits |= word }
-  all_bits == 0
+  var in_use: u32 = 0
+  for i in 0..@words.size {
+    in_use |= if @words[i] != 0 { u32(1) << i } else { 0 }
+  }
+
+  in_use == 0
 }
 
 pub inline fn Mask.is_subset_of<side>(self, other: Mask<side>) -> Bool {
@@ -104,6 +122,14 @@ pub inline fn Mask.stepped<side>(self, direction: Direction) -> Mask<side> {
   }
 
   Mask { words }
+}
+
+// Returns these cells and all that touch them. These mustn't be on the rim. Three steps that are
+// a third of a turn apart add up to nothing, and any two of them add up to one of the other steps.
+pub inline fn Mask.grown<side>(self) -> Mask<side> {
+  east = @union(@stepped(0))
+  southwest = east.union(east.stepped(2))
+  southwest.union(southwest.stepped(4))
 }
 
 // Returns every cell that touches one of these.

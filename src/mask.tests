@@ -16,6 +16,7 @@ fn check_square<side>(parity: Int) {
       if row == 0 or row == side - 1 or x < 2 or x >= 2 * side - 2 { continue }
       neighbors = Cell { row, x }.neighbors().map(cell => bit_at<side>(cell.row, cell.x))
       expect Mask<side>.of(bit).neighbors().bits() == neighbors.sorted()
+      expect Mask<side>.of(bit).grown() == Mask<side>.of(bit).neighbors().plus(bit)
       for direction in 0..6 {
         expect Mask<side>.of(bit).stepped(direction).bits() == [neighbors[direction]]
       }

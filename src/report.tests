@@ -33,7 +33,7 @@ test "a winnable level lists its winning fences" {
     6    . . # # #
     7     . . . .
 
-    Searched 39 positions, and had to try 5 of the 29 fences.
+    Searched 25 positions, and had to try 4 of the 29 fences.
     """
 }
 
@@ -90,7 +90,7 @@ test "an undecided level says why" {
 }
 
 test "a list of winning fences that's unfinished says so" {
-  text = solve_field(parse(paddock.utf8_lossy()), Request { max_positions: 28 }).text
+  text = solve_field(parse(paddock.utf8_lossy()), Request { max_positions: 12 }).text
   expect text.starts_with("winnable: the goat can be penned, starting with at least 1 of")
   expect text.contains("Still undecided") and text.contains("There's no sample game")
 }

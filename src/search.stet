@@ -3,12 +3,18 @@
 // Each escape comes with a zone: some open cells that are enough for it, even if every other cell
 // were fenced. More open cells never hurt the goat. So a fence outside the zone fails in the same
 // way and needs no search, and the zone settles any later position in which it's still open.
-import ./flood { Steps }
-import ./mask { Mask }
-
-// How many results of each kind are kept for each of the goat's cells. Keeping more saves very few
-// positions, and every lookup reads them all.
-const results_per_cell = 256
+//
+// Each win for the player comes with a pen: some closed cells that are enough for it, even if the
+// rest of the level were as it began. It settles any later position in which they're closed. Where
+// just one or two of them are open, it suggests a fence.
+//
+// The goat never needs to come back beside a cell that it has left, as flood.stet explains. So
+// those cells count as closed, and it has at most three steps, which depend on how it arrived.
+import cpu/simd512
+import ./flood { Arrivals, left_of, right_of }
+import ./guide { Directions, Guide, Hints }
+import ./mask { Direction, Mask, bit_count }
+import ./store { Shelf, Store }
 
 // The zone includes the step, but not the cell that the goat steps from.
 pub data Escape<side> { step: Size, zone: Mask<side> }
@@ -23,136 +29,275 @@ inline fn Budget.spend(edit self) {
   @spent += 1
 }
 
-// What's known about positions with the goat on one cell and the player to move. The most recently
-// used come first.
-type Known<side> {
-  // The goat escapes if all of one of these is open.
-  zones: List<Mask<side>> = [],
-  // The player wins if nothing outside one of these is open.
-  pens: List<Mask<side>> = [],
+// The goat has just stepped to this cell, and it's the player's move.
+type Arrival { cell: u16 = 0, direction: u8 = 0 }
+
+inline fn Arrival.from<side>(cell: Size, direction: Direction) -> Arrival {
+  Arrival { cell: u16(cell + mask.offset<side>(direction)), direction: u8(direction) }
 }
+
+inline fn Arrival.index(self) -> Size { 6 * Int(@cell) + @direction }
+
+// What's known about one arrival. Its zones include its cell.
+type Known {
+  zones: Shelf = Shelf(),
+  pens: Shelf = Shelf(),
+  steps: Directions = Directions(),
+  has_listed_steps: Bool = false,
+  // Set while its pens are large, which means that they lean on the goat's trail.
+  is_wandering: Bool = false,
+}
+
+// `cells` is the zone if the goat escapes, and otherwise the pen.
+data Result<side> { escapes: Bool, cells: Mask<side> }
 
 pub type Search<side> {
   pub readonly exits: Mask<side>,
+  // The cells that had no fence when the level began.
+  unfenced: Mask<side>,
+  // Any other arrival loses, even with no more fences.
+  viable: Arrivals<side>,
+  guide: Guide<side>,
   around: List<Mask<side>>,
-  known: List<Known<side>>,
+  known: List<Known>,
+  store: Store<side>,
+  // The order in which `escape` tries the steps from `last_goat`.
+  first_steps: [Direction; 6],
+  last_goat: Size,
+  scratch: List<Mask<side>> = [],
 }
 
-pub fn Search.new<side>(exits: Mask<side>) -> Search<side> {
-  bit_count = mask.bit_at<side>(side - 1, 2 * side - 1) + 1
+// A goat with room to wander leaves trails that are all different, so a pen that needs this many
+// cells seldom fits again unless a flood shows what else is as good as closed. On a small bitboard,
+// that flood seldom saves what it costs.
+inline fn large_pen<side>() -> Size {
+  if side < 15 { 40 } else { 10 }
+}
+
+// The search can then be asked about any position that has at least these fences. Keeping more
+// zones and pens for an arrival saves few positions, and each lookup reads them all.
+pub fn Search.new<side>(
+  goat: Size,
+  open: Mask<side>,
+  exits: Mask<side>,
+  results_per_arrival: Size = 128,
+) -> Search<side> {
+  unfenced = open.plus(goat)
+  var known = List.filled(6 * bit_count<side>(), Known {})
+  var store = Store<side>(if side <= 15 { results_per_arrival } else { results_per_arrival / 2 })
+
+  // An exit is a zone by itself.
+  exits.within(open).for_each(exit => {
+    var zones = Shelf()
+    store.add(edit zones, Mask<side>.of(exit))
+    for direction in 0..6 { known[6 * exit + direction].zones = zones }
+  })
+
   Search {
     exits,
-    around: List.filled_by(bit_count, bit => Mask<side>.of(bit).neighbors()),
-    known: List.filled_by(bit_count, _ => Known<side> {}),
+    unfenced,
+    viable: flood.viable(unfenced, exits),
+    guide: Guide(goat, unfenced, exits),
+    around: List.filled_by(bit_count<side>(), bit => Mask<side>.of(bit).neighbors()),
+    known,
+    store,
+    first_steps: guide.first_steps(goat, unfenced, exits),
+    last_goat: goat,
   }
 }
 
 // With the goat to move, returns a step after which it can't be stopped, or none if the player can
 // pen it whatever it does.
-pub fn Search.escape<side>(
+pub simd fn Search.escape<side>(
   edit self,
   goat: Size,
   open: Mask<side>,
   edit budget: Budget,
 ) -> Escape<side>? {
-  require not @exits.has(goat), not open.has(goat)
+  require not @exits.has(goat), not open.has(goat), open.is_subset_of(@unfenced)
 
+  simd512.enable()
   budget.spend()
   if @around[goat].within(open).within(@exits).first() is some(exit) {
     return Escape { step: exit, zone: Mask<side>.of(exit) }
   }
 
-  var prospects = flood.prospects(goat, open, @exits)
-  @goat_turn(goat, prospects.cells, edit prospects.steps, edit budget)
-}
+  if goat != @last_goat {
+    (@first_steps, @last_goat) = (guide.first_steps(goat, @unfenced, @exits), goat)
+  }
 
-// No exit is open beside the goat. The step that works is moved to the front of `steps`, since it's
-// likely to answer the player's next try too.
-inline fn Search.goat_turn<side>(
-  edit self,
-  goat: Size,
-  open: Mask<side>,
-  edit steps: Steps,
-  edit budget: Budget,
-) -> Escape<side>? {
-  // The goat never needs to come back beside this cell, as flood.stet explains.
-  beyond = open.without(@around[goat])
-  for i in 0..steps.size {
-    step = steps.at(i)
-    if not open.has(step) { continue }
-    if recall(edit @known[step].zones, zone => zone.is_subset_of(beyond)) is some(zone) {
-      return Escape { step, zone: zone.plus(step) }
+  for direction in @first_steps {
+    step = Arrival.from<side>(goat, direction)
+    if @store.one_within(@known[step.index()].zones, open) is some(zone) {
+      return Escape { step: step.cell, zone }
     }
   }
 
-  for i in 0..steps.size {
-    step = steps.at(i)
-    if open.has(step) and @player_turn(step, beyond, edit budget) is some(zone) {
-      steps.promote(i)
-      return Escape { step, zone: zone.plus(step) }
+  useful = flood.useful_cells(goat, open, @exits)
+  beyond = useful.without(@around[goat])
+  for i in 0..6 {
+    step = Arrival.from<side>(goat, @first_steps[i])
+    if not useful.has(step.cell) or @known_pen(step, beyond) is not none { continue }
+    result = @player_turn(step, beyond, edit budget)
+    if result.escapes {
+      // A step that works is likely to answer the player's next try too.
+      for k in reverse 0..i { @first_steps.swap(k, k + 1) }
+      return Escape { step: step.cell, zone: result.cells }
     }
   }
 
   none
 }
 
-// Returns a zone in which the goat escapes from every fence, or none if some fence wins.
+inline fn Search.known_pen<side>(self, arrival: Arrival, open: Mask<side>) -> Mask<side>? {
+  @store.one_within(@known[arrival.index()].pens, open.complement())
+}
+
+// Nothing on or beside the cell that the goat came from is in `all_open`.
 simd fn Search.player_turn<side>(
   edit self,
-  goat: Size,
-  open: Mask<side>,
+  goat: Arrival,
+  all_open: Mask<side>,
   edit budget: Budget,
-) -> Mask<side>? {
+) -> Result<side> {
+  simd512.enable()
   budget.spend()
-  threats = @around[goat].within(open).within(@exits)
-  if threats.first() is some(one) and threats.minus(one).first() is some(another) {
-    return Mask<side>.of(one).plus(another)
+  around = @around[goat.cell]
+  var open = all_open
+  if @known[goat.index()].is_wandering {
+    open = flood.useful_cells(goat.cell, all_open, @exits)
+    if open.within(around).count() < 2 { return @penned(goat, @border(goat, all_open)) }
+    if @known_pen(goat, open) is some(pen) { return @penned_in(goat, all_open, pen) }
   }
 
-  var prospects = flood.prospects(goat, open, @exits)
-  cells = prospects.cells
-  if prospects.steps.size < 2 { return none }
-  if recall(edit @known[goat].pens, pen => cells.is_subset_of(pen)) is not none { return none }
+  var steps = [Arrival {}; 3], zones = [Shelf(); 3], count = 0, viable_steps = Mask<side>.empty()
+  var directions = @steps_onward(goat)
+  while directions.pop_front() is some(direction) {
+    step = Arrival.from<side>(goat.cell, direction)
+    (steps[count], zones[count]) = (step, @known[step.index()].zones)
+    count += Int(open.has(step.cell))
+    viable_steps = viable_steps.plus(step.cell)
+  }
 
-  // An exit beside the goat is a zone by itself. Only a fence that's in every zone so far can win.
-  var zone = threats, candidates = if threats.is_empty() { cells } else { threats }
-  while @most_central(candidates) is some(fence) {
-    escape = @goat_turn(goat, cells.minus(fence), edit prospects.steps, edit budget) else {
-      remember(edit @known[goat].pens, open)
-      return none
+  // Only a fence that's in every zone so far can win.
+  var candidates = @store.common_within(zones[..count], open)
+  if count > 0 and candidates.is_empty() { return @escaped(goat, steps[..count], open) }
+
+  beyond = open.without(around)
+  var hints = [Hints<side>.for_lost_step(); 3]
+  for i, step in steps[..count] {
+    lacking = @store.small_overlaps(@known[step.index()].pens, beyond) else continue
+    hints[i] = Hints {
+      sure: lacking.single.plus(step.cell),
+      likely: lacking.double.plus(step.cell),
+    }
+  }
+
+  loop {
+    fence = @guide.pick_fence(goat.cell, candidates, hints[..count])
+    reply = @goat_turn(steps[..count], edit hints, beyond, fence, edit budget)
+    if not reply.escapes {
+      pen = reply.cells.without(around).union(viable_steps.without(open)).without(fence)
+      return @penned_in(goat, all_open, pen)
     }
 
-    candidates = candidates.within(escape.zone)
-    zone = zone.union(escape.zone)
+    candidates = candidates.within(reply.cells)
+    if candidates.is_empty() { return @escaped(goat, steps[..count], open) }
+  }
+}
+
+// Returns the zone of a step that escapes after the fence, or else the union of the steps' pens.
+inline fn Search.goat_turn<side>(
+  edit self,
+  steps: [Arrival],
+  edit hints: [Hints<side>; 3],
+  beyond: Mask<side>,
+  fence: Mask<side>,
+  edit budget: Budget,
+) -> Result<side> {
+  open = beyond.without(fence)
+  var pens = Mask<side>.empty()
+  for i, step in steps {
+    if fence.has(step.cell) { continue }
+    if fence.is_subset_of(hints[i].sure) and @known_pen(step, open) is some(pen) {
+      pens = pens.union(pen)
+      continue
+    }
+
+    result = @player_turn(step, open, edit budget)
+    if result.escapes { return result }
+    pens = pens.union(result.cells)
+    hints[i] = if result.cells.within(beyond).is_empty() {
+      Hints<side>.for_lost_step()
+    } else {
+      Hints { sure: hints[i].sure.union(fence), likely: hints[i].likely.union(fence) }
+    }
   }
 
-  remember(edit @known[goat].zones, zone)
-  zone
+  Result { escapes: false, cells: pens }
 }
 
-// Picks the cell that touches most of the others, as a fence there tends to break the most routes.
-inline fn Search.most_central<side>(self, candidates: Mask<side>) -> Size? {
-  var best: Size? = none, most_touched = -1
-  candidates.for_each(bit => {
-    touched = @around[bit].within(candidates).count()
-    if touched > most_touched { (best, most_touched) = (bit, touched) }
-  })
+inline fn Search.steps_onward<side>(edit self, goat: Arrival) -> Directions {
+  edit known = @known[goat.index()]
+  if not known.has_listed_steps {
+    known.steps = @guide.steps_onward(goat.cell, goat.direction, @viable)
+    known.has_listed_steps = true
+  }
 
-  best
+  known.steps
 }
 
-inline fn recall<side>(
-  edit results: List<Mask<side>>,
-  fits: fn(Mask<side>) -> Bool,
-) -> Mask<side>? {
-  at = try results.find_where(fits)
-  found = results[at]
-  results.copy_items(0, 1, at)
-  results[0] = found
-  found
+// Returns the closed cells that keep the goat to the open ones. They're a pen for any won position.
+inline fn Search.border<side>(self, goat: Arrival, open: Mask<side>) -> Mask<side> {
+  inside = open.plus(goat.cell)
+  inside.without(@exits).grown().within(@unfenced).without(inside)
 }
 
-fn remember<side>(edit results: List<Mask<side>>, result: Mask<side>) {
-  results.truncate(results_per_cell - 1)
-  results.insert(0, result)
+// After a flood, a pen may have cells that are open but useless. The caller can't rely on those.
+inline fn Search.penned_in<side>(
+  edit self,
+  goat: Arrival,
+  open: Mask<side>,
+  pen: Mask<side>,
+) -> Result<side> {
+  @penned(goat, if pen.within(open).is_empty() { pen } else { @border(goat, open) })
+}
+
+inline fn Search.penned<side>(edit self, goat: Arrival, pen: Mask<side>) -> Result<side> {
+  edit known = @known[goat.index()]
+  @store.add(edit known.pens, pen)
+  known.is_wandering = pen.count() >= large_pen<side>()
+  Result { escapes: false, cells: pen }
+}
+
+// Every fence has been answered, so this puts a zone together from those of the steps.
+inline fn Search.escaped<side>(
+  edit self,
+  goat: Arrival,
+  steps: [Arrival],
+  open: Mask<side>,
+) -> Result<side> {
+  @scratch.clear()
+  var common = open
+  for step in steps {
+    @store.visit_within(@known[step.index()].zones, open, found => {
+      @scratch.push(found)
+      common = common.within(found)
+      false
+    })
+  }
+
+  // If one of the answers has been forgotten since, all the open cells will do as the zone.
+  zone = (if common.is_empty() { guide.small_cover(@scratch) } else { open }).plus(goat.cell)
+  @store.add(edit @known[goat.index()].zones, zone)
+
+  // A zone that doesn't use the step to one side also serves a goat that faces the other side.
+  (left, right) = (left_of(goat.direction), right_of(goat.direction))
+  for (unused, facing) in [(left, right), (right, left)] {
+    if not zone.has(Arrival.from<side>(goat.cell, unused).cell) {
+      @store.add(edit @known[Arrival { ..goat, direction: u8(facing) }.index()].zones, zone)
+    }
+  }
+
+  Result { escapes: true, cells: zone }
 }

@@ -9,11 +9,29 @@ const plenty = 10_000_000
 // The model takes about twice as long for each open cell.
 const model_cells = 15
 
+// With the player to move, returns a zone in which the goat escapes from every fence.
+fn Search.zone_at<side>(
+  edit self,
+  goat: Size,
+  open: Mask<side>,
+  edit budget: Budget,
+) -> Mask<side>? {
+  var zone = (try @escape(goat, open, edit budget)).zone, candidates = zone
+  while candidates.first() is some(fence) {
+    escape = try @escape(goat, open.minus(fence), edit budget)
+    (zone, candidates) = (zone.union(escape.zone), candidates.within(escape.zone))
+  }
+
+  zone
+}
+
+fn search_of(window: Window<11>) -> Search<11> { Search(window.goat, window.open, window.exits) }
+
 // Searches with nothing remembered. The player is to move.
 fn zone_of(field: Field) -> Set<Cell>? {
   window = Window<11>(field)
-  var search = Search.new(window.exits), budget = Budget { limit: plenty }
-  window.cells_of(try search.player_turn(window.goat, window.open, edit budget))
+  var search = search_of(window), budget = Budget { limit: plenty }
+  window.cells_of(try search.zone_at(window.goat, window.open, edit budget))
 }
 
 test "it agrees with the model on every way to fence a field with three inland cells" {
@@ -62,13 +80,13 @@ test "by the model, a zone is enough to escape, and the fields near it are judge
 test "a verdict is the same as from trying every fence and every step" (seed: u64) {
   field = scattered(seed, 9, 10, 40)
   window = Window<11>(field)
-  var search = Search.new(window.exits), budget = Budget { limit: plenty }, some_fence_wins = false
+  var search = search_of(window), budget = Budget { limit: plenty }, some_fence_wins = false
   window.open.for_each(fence => {
     open = window.open.minus(fence)
     var good_steps = Mask<11>.empty()
     Mask<11>.of(window.goat).neighbors().within(open).for_each(step => {
       after = open.minus(step).plus(window.goat)
-      if window.exits.has(step) or search.player_turn(step, after, edit budget) is not none {
+      if window.exits.has(step) or search.zone_at(step, after, edit budget) is not none {
         good_steps = good_steps.plus(step)
       }
     })
@@ -89,13 +107,15 @@ test "a verdict is the same as from trying every fence and every step" (seed: u6
 test "what's remembered never changes a verdict" {
   for seed in 0..100 {
     window = Window<11>(scattered(u64(seed), 8, 15, 40))
-    var search = Search.new(window.exits), budget = Budget { limit: plenty }
+    around = Mask<11>.of(window.goat).neighbors()
+    var search = Search(window.goat, window.open.union(around), window.exits)
+    var budget = Budget { limit: plenty }
     for direction in 0..6 {
       neighbor = window.goat + mask.offset<11>(direction)
       for open in [window.open.minus(neighbor), window.open.plus(neighbor)] {
-        var fresh = Search.new(window.exits)
-        expect (search.player_turn(window.goat, open, edit budget) is none)
-          == (fresh.player_turn(window.goat, open, edit budget) is none)
+        var fresh = Search(window.goat, open, window.exits)
+        expect (search.zone_at(window.goat, open, edit budget) is none)
+          == (fresh.zone_at(window.goat, open, edit budget) is none)
       }
     }
   }
@@ -104,10 +124,10 @@ test "what's remembered never changes a verdict" {
 test "a search that was cut short remembers nothing false" (seed: u64) {
   field = scattered(seed, 9, 10, 40)
   window = Window<11>(field)
-  var search = Search.new(window.exits)
+  var search = search_of(window)
   for limit in 0..plenty {
     var budget = Budget { limit }
-    zone = search.player_turn(window.goat, window.open, edit budget) catch _ { continue }
+    zone = search.zone_at(window.goat, window.open, edit budget) catch _ { continue }
     expect budget.spent <= limit and (zone is none) == (zone_of(field) is none)
     return
   }
@@ -117,16 +137,19 @@ test "a search that was cut short remembers nothing false" (seed: u64) {
 
 test "zones settle the open 11 by 11 field in a few thousand positions" {
   window = Window<11>(open_field(11, 11))
-  var search = Search.new(window.exits), budget = Budget { limit: 10_000 }
-  expect search.player_turn(window.goat, window.open, edit budget) is not none
+  var search = search_of(window), budget = Budget { limit: 10_000 }
+  expect search.zone_at(window.goat, window.open, edit budget) is not none
 }
 
-test "the oldest results are forgotten, and a recalled one counts as new" {
-  var results = List<Mask<31>>()
-  for bit in 0..results_per_cell { remember(edit results, Mask<31>.of(bit)) }
-  expect recall(edit results, result => result.has(0)) == Mask<31>.of(0)
-  remember(edit results, Mask<31>.of(900))
-  expect results.size == results_per_cell
-  expect results[..3].map(result => result.first()) == [900, 0, results_per_cell - 1]
-  expect recall(edit results, result => result.has(1)) is none
+test "forgetting results never changes a verdict, and a zone is still enough" {
+  for seed in 0..40 {
+    window = Window<11>(with_goat(scattered(u64(seed), 11, 0, 12), open_field(11, 11).goat))
+    var forgetful = Search(window.goat, window.open, window.exits, results_per_arrival: 8)
+    var search = search_of(window), budget = Budget { limit: plenty }
+    zone = forgetful.zone_at(window.goat, window.open, edit budget)
+    expect (zone is none) == (search.zone_at(window.goat, window.open, edit budget) is none)
+    if zone is some(cells) {
+      expect search.zone_at(window.goat, cells, edit budget) is not none
+    }
+  }
 }

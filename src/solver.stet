@@ -24,7 +24,7 @@ type View<side> { window: Window<side>, search: Search<side> }
 
 fn View.new<side>(field: Field) -> View<side> {
   window = Window<side>(field)
-  View { search: Search.new(window.exits), window }
+  View { search: Search(window.goat, window.open, window.exits), window }
 }
 
 fn View.reply<side>(edit self, fence: Cell?, edit budget: Budget) -> Reply {

@@ -1,0 +1,148 @@
+// Guesses which moves to try first. Its choices change how long a search takes, but not who wins.
+import ./flood { Arrivals, left_of, right_of }
+import ./mask { Direction, Mask, bit_count }
+
+// Up to six directions in order, with three bits for each, below a leading 1.
+pub type Directions { packed: u32 }
+
+pub inline fn Directions.new() -> Directions { Directions { packed: 1 } }
+
+pub inline fn Directions.push_front(edit self, direction: Direction) {
+  @packed = 8 * @packed + u32(direction)
+}
+
+pub inline fn Directions.pop_front(edit self) -> Direction? {
+  if @packed == 1 { return none }
+  first = @packed % 8
+  @packed /= 8
+  Int(first)
+}
+
+// The fences that are known to stop one of the goat's steps, and those that would with one more.
+pub data Hints<side> { sure: Mask<side>, likely: Mask<side> }
+
+// Every fence stops a step that loses anyway.
+pub inline fn Hints.for_lost_step<side>() -> Hints<side> {
+  Hints { sure: Mask<side>.full(), likely: Mask<side>.empty() }
+}
+
+pub type Guide<side> {
+  // Where the goat stood when the level began.
+  start: Size,
+  // How many steps each cell is from an open exit.
+  depths: List<u16>,
+  // Roughly how far apart two cells are, by the difference between their bits.
+  distances: List<u8>,
+}
+
+pub fn Guide.new<side>(start: Size, open: Mask<side>, exits: Mask<side>) -> Guide<side> {
+  var depths = List.filled(bit_count<side>(), u16(0))
+  var ring = exits.within(open), unreached = open.without(exits), depth: u16 = 0
+  while not ring.is_empty() {
+    ring = ring.neighbors().within(unreached)
+    unreached = unreached.without(ring)
+    depth += 1
+    ring.for_each(bit => { depths[bit] = depth })
+  }
+
+  var distances = List.filled(2 * bit_count<side>(), u8(side))
+  for rows in -(side / 2)..=side / 2 {
+    for along in -(side / 2)..=side / 2 {
+      steps = max(max(rows.abs(), along.abs()), (rows - along).abs())
+      distances[bit_count<side>() + rows * side + along] = u8(steps)
+    }
+  }
+
+  Guide { start, depths, distances }
+}
+
+inline fn Guide.distance<side>(self, a: Size, b: Size) -> Int {
+  @distances[bit_count<side>() + a - b]
+}
+
+// Lists the viable steps for a goat that arrived in this direction, nearest to an exit first.
+pub inline fn Guide.steps_onward<side>(
+  self,
+  goat: Size,
+  heading: Direction,
+  viable: Arrivals<side>,
+) -> Directions {
+  var keys = [-1; 3], steps = Directions()
+  for i, direction in [heading, left_of(heading), right_of(heading)] {
+    cell = goat + mask.offset<side>(direction)
+    rank = 32 * Int(@depths[cell]) + side - @distance(cell, @start)
+    if viable[direction].has(cell) { keys[i] = (4 * rank + i) * 8 + direction }
+  }
+
+  (low, high) = (min(keys[0], keys[1]), max(keys[0], keys[1]))
+  for key in [max(high, keys[2]), max(low, min(high, keys[2])), min(low, keys[2])] {
+    if key >= 0 { steps.push_front(key % 8) }
+  }
+
+  steps
+}
+
+// Lists all six directions, starting with those that have many exits close by.
+pub fn first_steps<side>(goat: Size, open: Mask<side>, exits: Mask<side>) -> [Direction; 6] {
+  var directions: [Direction; 6] = [0, 1, 2, 3, 4, 5], pull = [0; 6]
+  for direction in directions {
+    var reached = Mask<side>.of(goat + mask.offset<side>(direction))
+    for _ in 0..8 {
+      reached = reached.union(reached.without(exits).grown().within(open))
+      pull[direction] = 8 * pull[direction] + reached.within(exits).count()
+    }
+  }
+
+  directions.sort_by(direction => -pull[direction])
+  directions
+}
+
+// Picks one of the candidates: by choice one that's known to stop every step, or else many of them,
+// and then the nearest. The result is empty if every step loses anyway.
+pub inline fn Guide.pick_fence<side>(
+  self,
+  goat: Size,
+  candidates: Mask<side>,
+  steps: [Hints<side>],
+) -> Mask<side> {
+  var stops_all = Mask<side>.full(), sure = Mask<side>.empty()
+  var twice_sure = sure, likely = sure, twice_likely = sure
+  for hints in steps {
+    if hints.likely.is_empty() { continue }
+    stops_all = stops_all.within(hints.sure)
+    (twice_sure, sure) = (twice_sure.union(sure.within(hints.sure)), sure.union(hints.sure))
+    twice_likely = twice_likely.union(likely.within(hints.likely))
+    likely = likely.union(hints.likely)
+  }
+
+  if sure.is_empty() { return sure }
+  var choices = candidates, best = Int.max_value()
+  for preferred in [stops_all, twice_sure, sure, twice_likely, likely] {
+    if not choices.within(preferred).is_empty() { choices = choices.within(preferred) }
+  }
+
+  choices.for_each(bit => {
+    best = min(best, (32 * @distance(bit, goat) + @distance(bit, @start)) * 1024 + bit)
+  })
+
+  Mask<side>.of(best % 1024)
+}
+
+// Picks some of the zones, which have no cell that's common to all, and returns their union. It's
+// kept small, so as to dismiss more fences.
+pub inline fn small_cover<side>(zones: [Mask<side>]) -> Mask<side> {
+  if zones.size == 2 { return zones[0].union(zones[1]) }
+  var cover = Mask<side>.empty(), common = Mask<side>.full()
+  while not common.is_empty() {
+    var best = Int.max_value()
+    for i, zone in zones {
+      cost = zone.without(cover).count() + zone.within(common).count()
+      best = min(best, if common.is_subset_of(zone) { best } else { cost * (1 << 32) + i })
+    }
+
+    chosen = zones[best % (1 << 32)]
+    (cover, common) = (cover.union(chosen), common.within(chosen))
+  }
+
+  cover
+}
