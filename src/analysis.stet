@@ -1,5 +1,6 @@
 // Works out what comes of each fence that the player could put down next.
-import ./field { Cell, Field }
+import ./field { Field, is_unfenced }
+import ./grid { Cell }
 import ./search { OutOfBudget }
 import ./solver { Answer, Solver, WindowSize }
 
@@ -27,15 +28,17 @@ pub fn Analysis.verdict(self) -> Verdict {
 pub fn analyze(field: Field, edit solver: Solver) -> Analysis {
   // No fence is overlooked.
   claim every cell: Cell {
-    result.outcomes.has(cell)
-      == (field.cells.has(cell) and not field.fences.has(cell) and cell != field.goat)
+    result.outcomes.has(cell) == (is_unfenced(field, cell) and cell != field.goat)
   }
 
   claim answers_fit(result)
 
   var analysis = Analysis { outcomes: Map() }
-  for cell in field.cells {
-    if field.is_open(cell) and cell != field.goat { analysis.outcomes[cell] = :undecided }
+  for row, line in field.ground.rows {
+    for x, ground in line {
+      cell = Cell { row, x }
+      if ground == :open and cell != field.goat { analysis.outcomes[cell] = :undecided }
+    }
   }
 
   // Every fence gets its turn in a window before any goes on to the next. Otherwise one hard

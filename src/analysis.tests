@@ -2,7 +2,7 @@ import random
 import ./drawing { name, parse }
 import ./game { Game }
 import ./model
-import ./samples { lane, open_field, scattered, with_fence, with_goat, with_only }
+import ./samples { cells_of, lane, open_field, scattered, with_fence, with_goat, with_only }
 
 fn analysis_of(field: Field, max_positions: Size = 10_000_000) -> Analysis {
   var solver = Solver(field, max_positions)
@@ -66,13 +66,13 @@ test "a skipped fence has the same outcome as when it's searched afresh" (seed: 
 
 test "mirroring a field mirrors its winning fences" (seed: u64) {
   field = scattered(seed, 12, 12, 12)
-  image = analysis_of(Field {
-    ..field,
-    cells: Set.of(field.cells.map(cell => mirrored(field, cell))),
-    fences: Set.of(field.fences.map(cell => mirrored(field, cell))),
-    goat: mirrored(field, field.goat),
-  })
+  var flipped = with_goat(field, mirrored(field, field.goat))
+  for edit line in flipped.ground.rows {
+    line.grow_to(field.width, :outside)
+    line.reverse()
+  }
 
+  image = analysis_of(flipped)
   for fence, outcome in analysis_of(field).outcomes {
     expect (outcome == :wins) == (image.outcomes.get(mirrored(field, fence)) == :wins)
   }
@@ -131,7 +131,7 @@ fn pick_fence(goat: Cell, analysis: Analysis, edit rng: random.Rng) -> Cell {
 }
 
 fn pick_step(field: Field, edit rng: random.Rng) -> Cell {
-  exits = field.cells.keys().filter(cell => field.is_edge(cell) and field.is_open(cell))
+  exits = cells_of(field).keys().filter(cell => field.is_edge(cell) and field.is_open(cell))
   steps = field.goat.neighbors()
     .filter(cell => field.is_open(cell))
     .sorted_by(step => exits.map(exit => distance(step, exit)).min() else panic("no exit is open"))

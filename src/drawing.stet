@@ -1,5 +1,6 @@
 // Reads and draws fields, and names their cells.
-import ./field { Cell, Field }
+import ./field { Field, Ground }
+import ./grid { Cell, Grid }
 
 const letters = ascii_set_where(c => c is 'a'..='z')
 
@@ -14,51 +15,57 @@ pub type DrawingError = no_goat | mistake(line: Int, character: Int, Problem)
 
 // Reads a drawing. It skips blank lines, and comments that begin with //.
 pub fn parse(drawing: Str) -> Field {
-  var marks = List<(Cell, u8)>(), height = 0, goat: Cell? = none
+  var rows = List<List<Ground>>(), first: Cell? = none, goat: Cell? = none
+  var left = drawing.size, right = 0
   for index, line in drawing.lines() {
     content = line.cut_text("//").0
     if content.is_blank() { continue }
+    var row = List.filled(content.size, Ground.outside)
     for x, symbol in content.bytes {
       if symbol == ' ' { continue }
-      cell = Cell { row: height, x }
-      if problem_with(cell, symbol, marks.first()?.0, goat) is some(problem) {
+      cell = Cell { row: rows.size, x }
+      if problem_with(cell, symbol, first, goat) is some(problem) {
         fail DrawingError.mistake(index + 1, x + 1, problem)
       }
 
+      if first is none { first = cell }
       if symbol == 'G' { goat = cell }
-      marks.push((cell, symbol))
+      row[x] = if symbol == '#' { :fenced } else { :open }
+      (left, right) = (min(left, x), max(right, x))
     }
 
-    height += 1
+    row.truncate(content.trim_end().size)
+    rows.push(row)
   }
 
-  without_margin(marks, height, goat else fail DrawingError.no_goat)
+  // The cells are moved left, so that indenting a whole drawing doesn't change their names.
+  drawn = goat else fail DrawingError.no_goat
+  for edit row in rows { row.remove_range(0, left) }
+  Field {
+    width: right - left + 1,
+    ground: Grid { rows },
+    goat: Cell { ..drawn, x: drawn.x - left },
+  }
 }
 
-fn problem_with(cell: Cell, symbol: u8, first: Cell?, goat: Cell?) -> Problem? {
+inline fn problem_with(cell: Cell, symbol: u8, first: Cell?, goat: Cell?) -> Problem? {
   if symbol is not '.' | '#' | 'G' { return :unknown_symbol }
   if first is some(start) and (cell.row + cell.x - start.x) % 2 != 0 { return :out_of_line }
   if symbol == 'G' and goat is not none { return :second_goat }
   none
 }
 
-// Moves the cells left, so that indenting a whole drawing doesn't change their names.
-fn without_margin(marks: [(Cell, u8)], height: Size, goat: Cell) -> Field {
-  var left = goat.x, right = goat.x
-  for (cell, _) in marks { (left, right) = (min(left, cell.x), max(right, cell.x)) }
-
-  var cells = Set<Cell>(), fences = Set<Cell>()
-  for (drawn, symbol) in marks {
-    cell = Cell { ..drawn, x: drawn.x - left }
-    cells.add(cell)
-    if symbol == '#' { fences.add(cell) }
-  }
-
-  Field { height, width: right - left + 1, cells, fences, goat: Cell { ..goat, x: goat.x - left } }
+// Names a cell as a spreadsheet would, such as f6.
+pub fn name(cell: Cell) -> Text {
+  var text = ""
+  add_name(edit text, cell)
+  text
 }
 
-// Names a cell as a spreadsheet would, such as f6.
-pub fn name(cell: Cell) -> Text { "{column_name(cell.x / 2)}{cell.row + 1}" }
+pub fn add_name(edit text: Text, cell: Cell) {
+  add_column_name(edit text, cell.x / 2)
+  text.add_int(cell.row + 1)
+}
 
 // Finds the cell that has this name, in upper or lower case.
 pub fn cell_named(field: Field, wanted: Str) -> Cell? {
@@ -67,36 +74,51 @@ pub fn cell_named(field: Field, wanted: Str) -> Cell? {
   row = try Size.of(number)
   for x in 0..field.width {
     cell = Cell { row: row - 1, x }
-    if field.cells.has(cell) and name(cell) == lower { return cell }
+    if field.has(cell) and name(cell) == lower { return cell }
   }
 
   none
 }
 
-fn column_name(column: Size) -> Text {
-  letter = Char(u8('a' + column % 26))
-  if column < 26 { "{letter}" } else { "{column_name(column / 26 - 1)}{letter}" }
+fn add_column_name(edit text: Text, column: Size) {
+  if column >= 26 { add_column_name(edit text, column / 26 - 1) }
+  text.push(u8('a' + column % 26))
 }
 
 // Draws the field with the names of its rows and columns. `mark` gives each open cell's symbol.
 pub fn draw(field: Field, mark: fn(Cell) -> u8) -> Text {
-  margin = "{field.height}".size
-  var lines = column_headings(field.width.ceil_div(2)).map(line => " ".repeat(margin + 2) + line)
-  first_row = lines.size
-  for row in 0..field.height { lines.push("{row + 1}".pad_start(margin)) }
-  for cell in field.cells {
-    edit line = lines[first_row + cell.row]
-    line.add(" ".repeat(margin + 2 + cell.x - line.size))
-    symbol = if cell == field.goat { 'G' } else if field.is_open(cell) { mark(cell) } else { '#' }
-    line.push(symbol)
+  margin = "{field.height()}".size
+  var text = column_headings(field.width.ceil_div(2), margin + 2)
+  for row, line in field.ground.rows {
+    text.add("\n{"{row + 1}".pad_start(margin)}  ")
+    for x, ground in line {
+      cell = Cell { row, x }
+      text.push(match ground {
+        :outside => ' '
+        :fenced => '#'
+        :open => if cell == field.goat { 'G' } else { mark(cell) }
+      })
+    }
   }
 
-  lines.join("\n")
+  text
 }
 
 // A name of several letters is written downward, so that it fits above its column.
-fn column_headings(columns: Size) -> List<Text> {
-  depth = column_name(columns - 1).size
-  names = List.filled_by(columns, column => column_name(column).pad_start(depth))
-  List.filled_by(depth, level => names.map(each => "{Char(each[level])}").join(" "))
+fn column_headings(columns: Size, indent: Size) -> Text {
+  var heading = "", text = ""
+  add_column_name(edit heading, columns - 1)
+  for from_end in reverse 1..=heading.size {
+    text.add(" ".repeat(indent - 1))
+    for column in 0..columns {
+      heading.clear()
+      add_column_name(edit heading, column)
+      text.push(' ')
+      text.push(if from_end <= heading.size { heading[heading.size - from_end] } else { ' ' })
+    }
+
+    if from_end > 1 { text.push('\n') }
+  }
+
+  text
 }

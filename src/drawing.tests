@@ -1,3 +1,5 @@
+import ./samples { cells_of, fences_of }
+
 const hexagon = """
   // A comment, and then a blank line.
 
@@ -10,8 +12,8 @@ const hexagon = """
 
 test "a drawing is read, and drawn again with its names" {
   field = parse(hexagon)
-  expect field.cells.size == 19 and name(field.goat) == "c3"
-  expect field.fences.map(cell => name(cell)) == ["d1", "a3"]
+  expect cells_of(field).size == 19 and name(field.goat) == "c3"
+  expect fences_of(field).map(cell => name(cell)) == ["d1", "a3"]
   expect draw(field, _ => '.') == """
        a b c d e
     1    . . #
@@ -24,7 +26,7 @@ test "a drawing is read, and drawn again with its names" {
 
 test "the edge is the cells that lack a neighbor, even beside a hole" {
   field = parse(hexagon)
-  expect field.cells.count(cell => field.is_edge(cell)) == 12
+  expect cells_of(field).count(cell => field.is_edge(cell)) == 12
 
   ring = parse(hexagon.replace("G .", "G  "))
   expect ring.is_edge(ring.goat)
@@ -45,14 +47,15 @@ test "a mistake is reported with its place" {
 }
 
 test "columns after z have longer names" {
-  expect [0, 25, 26, 701, 702].map(column => column_name(column)) == ["a", "z", "aa", "zz", "aaa"]
+  expect [0, 25, 26, 701, 702].map(column => name(Cell { row: 0, x: 2 * column }))
+    == ["a1", "z1", "aa1", "zz1", "aaa1"]
   lines = draw(parse(". ".repeat(27) + "G"), _ => '.')
   expect lines.lines().map(line => line.last_bytes(5)) == ["  a a", "z a b", ". . G"]
 }
 
 test "every cell is found by its name, and nothing else is" {
   field = parse(hexagon)
-  for cell in field.cells { expect cell_named(field, name(cell).upper_ascii()) == cell }
+  for cell in cells_of(field) { expect cell_named(field, name(cell).upper_ascii()) == cell }
   wrong = each("", "c", "3", "a1", "c0", "c6", "c3x", "é3", "c99999999999999999999")
   expect cell_named(field, wrong) is none
 }

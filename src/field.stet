@@ -1,28 +1,20 @@
-// The field and the rules of the game, written plainly. Nothing here has to be fast.
+// The field and the rules of the game, written plainly.
+import ./grid { Cell, Grid }
 
-// A cell's place in the author's drawing. `x` counts characters, so it's 2 more for the next cell
-// in a row, and 1 more or less for the cells that touch it in the rows above and below.
-pub data Cell { row: Int, x: Int }
+// The spaces between cells are outside, too.
+pub type Ground = outside | open | fenced
 
-pub fn Cell.neighbors(self) -> [Cell; 6] {
-  [
-    Cell { row: @row, x: @x + 2 },
-    Cell { row: @row + 1, x: @x + 1 },
-    Cell { row: @row + 1, x: @x - 1 },
-    Cell { row: @row, x: @x - 2 },
-    Cell { row: @row - 1, x: @x - 1 },
-    Cell { row: @row - 1, x: @x + 1 },
-  ]
-}
+// No row is longer than `width`. The goat's cell is open.
+pub data Field { width: Size, ground: Grid<Ground>, goat: Cell }
 
-// Every cell has a row in 0..height and an x in 0..width. `cells` is in reading order, and includes
-// the fenced cells and the goat's.
-pub data Field { height: Size, width: Size, cells: Set<Cell>, fences: Set<Cell>, goat: Cell }
+pub inline fn Field.height(self) -> Size { @ground.rows.size }
 
-pub fn Field.is_open(self, cell: Cell) -> Bool { @cells.has(cell) and not @fences.has(cell) }
+pub inline fn Field.has(self, cell: Cell) -> Bool { @ground.get(cell) is some(:open | :fenced) }
+
+pub inline fn Field.is_open(self, cell: Cell) -> Bool { @ground.get(cell) == :open }
 
 pub fn Field.is_edge(self, cell: Cell) -> Bool {
-  cell.neighbors().any(neighbor => not @cells.has(neighbor))
+  cell.neighbors().any(neighbor => not @has(neighbor))
 }
 
 pub fn Field.has_escaped(self) -> Bool {
@@ -37,21 +29,29 @@ pub fn Field.is_penned(self) -> Bool {
   @way_out() is none
 }
 
-// Finds some open path from the goat to the edge, by a depth-first search.
+// Finds some open path from the goat to the edge, by a depth-first search. It fences each cell that
+// it has seen, on a copy of the ground.
 fn Field.way_out(self) -> List<Cell>? {
   claim if result is some(found) { is_way_out(self, found) }
   claim if result is none {
     every other: List<Cell> { not is_way_out(self, other) }
   }
 
-  var path: List<Cell> = [@goat], seen = Set.of([@goat])
+  var path: List<Cell> = [@goat], unseen = copy @ground
+  if @is_open(@goat) { unseen.set(@goat, :fenced) }
   while path.last() is some(here) {
-    invariant seen.has(@goat) and (path.is_empty() or is_walk(self, path))
-    invariant every cell in seen { path.has(cell) or is_dead_end(self, seen, cell) }
+    invariant path.is_empty() or is_walk(self, path)
+    invariant every cell: Cell {
+      if unseen.get(cell) == :open { is_unfenced(self, cell) and cell != @goat }
+    }
+
+    invariant every cell: Cell {
+      if is_seen(self, unseen, cell) { path.has(cell) or is_dead_end(self, unseen, cell) }
+    }
 
     if @is_edge(here) { return path }
-    if here.neighbors().first_where(cell => @is_open(cell) and not seen.has(cell)) is some(next) {
-      seen.add(next)
+    if here.neighbors().first_where(cell => unseen.get(cell) == :open) is some(next) {
+      unseen.set(next, :fenced)
       path.push(next)
     } else {
       _ = path.pop()
@@ -59,7 +59,7 @@ fn Field.way_out(self) -> List<Cell>? {
   }
 
   prove every other: List<Cell> { not is_way_out(self, other) } by {
-    walk_stays_inside(self, seen, other)
+    walk_stays_inside(self, unseen, other)
   }
 
   none
@@ -72,13 +72,11 @@ pub spec fn touches(a: Cell, b: Cell) -> Bool {
     or ((a.row - b.row == 1 or b.row - a.row == 1) and (a.x - b.x == 1 or b.x - a.x == 1))
 }
 
-spec fn is_unfenced(field: Field, cell: Cell) -> Bool {
-  field.cells.has(cell) and not field.fences.has(cell)
-}
+pub spec fn is_unfenced(field: Field, cell: Cell) -> Bool { field.ground.get(cell) == :open }
 
 spec fn is_inland(field: Field, cell: Cell) -> Bool {
   every other: Cell {
-    if touches(cell, other) { field.cells.has(other) }
+    if touches(cell, other) { field.ground.get(other) is some(:open | :fenced) }
   }
 }
 
@@ -92,16 +90,23 @@ spec fn is_way_out(field: Field, path: [Cell]) -> Bool {
   is_walk(field, path) and not is_inland(field, path[path.size - 1])
 }
 
-// The cell isn't on the edge, and leads nowhere outside `seen`.
-spec fn is_dead_end(field: Field, seen: Set<Cell>, cell: Cell) -> Bool {
+spec fn is_seen(field: Field, unseen: Grid<Ground>, cell: Cell) -> Bool {
+  cell == field.goat or (is_unfenced(field, cell) and unseen.get(cell) != :open)
+}
+
+// The cell isn't on the edge, and leads nowhere that hasn't been seen.
+spec fn is_dead_end(field: Field, unseen: Grid<Ground>, cell: Cell) -> Bool {
   is_inland(field, cell) and every other: Cell {
-    if touches(cell, other) and is_unfenced(field, other) { seen.has(other) }
+    if touches(cell, other) { unseen.get(other) != :open }
   }
 }
 
-proof fn walk_stays_inside(field: Field, seen: Set<Cell>, path: [Cell]) {
-  require seen.has(field.goat), every cell in seen { is_dead_end(field, seen, cell) }
-  claim if is_walk(field, path) { seen.has(path[path.size - 1]) }
+proof fn walk_stays_inside(field: Field, unseen: Grid<Ground>, path: [Cell]) {
+  require every cell: Cell {
+    if is_seen(field, unseen, cell) { is_dead_end(field, unseen, cell) }
+  }
 
-  if path.size > 1 { walk_stays_inside(field, seen, path[..path.size - 1]) }
+  claim if is_walk(field, path) { is_seen(field, unseen, path[path.size - 1]) }
+
+  if path.size > 1 { walk_stays_inside(field, unseen, path[..path.size - 1]) }
 }

@@ -8,7 +8,7 @@ test "a ring of fences pens the goat, however much room is inside" {
 test "one gap is a way out, in any direction" {
   ring = parse(" # #\n# G #\n # #")
   var field = copy ring
-  _ = field.fences.swap_remove(ring.goat.neighbors()[each(0..6)])
+  field.ground.set(ring.goat.neighbors()[each(0..6)], :open)
   expect not field.is_penned() and not field.has_escaped()
 }
 

@@ -1,5 +1,6 @@
 // Referees a game, one move at a time.
-import ./field { Cell, Field, touches }
+import ./field { Field, is_unfenced, touches }
+import ./grid { Cell }
 
 pub type Turn = player | goat
 
@@ -18,19 +19,18 @@ pub fn Game.play(edit self, cell: Cell) {
   claim succeeds
     == (not before.has_escaped()
       and not before.is_penned()
-      and before.cells.has(cell)
-      and not before.fences.has(cell)
+      and is_unfenced(before, cell)
       and cell != before.goat
       and (old @turn == :player or touches(before.goat, cell)))
   claim if fails { identical(self, old self) }
-  claim if succeeds { @turn != old @turn and identical(@field.cells, before.cells) }
+  claim if succeeds { @turn != old @turn and @field.width == before.width }
   claim if succeeds and old @turn == :goat {
-    @field.goat == cell and identical(@field.fences, before.fences)
+    @field.goat == cell and identical(@field.ground, before.ground)
   }
 
   claim if succeeds and old @turn == :player {
     @field.goat == before.goat and every other: Cell {
-      @field.fences.has(other) == (other == cell or before.fences.has(other))
+      @field.ground.get(other) == if other == cell { :fenced } else { before.ground.get(other) }
     }
   }
 
@@ -39,7 +39,7 @@ pub fn Game.play(edit self, cell: Cell) {
   if cell == @field.goat { fail IllegalMove.goat_is_there }
   match @turn {
     :player => {
-      @field.fences.add(cell)
+      @field.ground.set(cell, :fenced)
       @turn = :goat
     }
     :goat => {

@@ -1,4 +1,4 @@
-import ./field { Cell }
+import ./grid { Cell }
 
 fn Mask.bits<side>(self) -> List<Int> {
   var bits = List<Int>()

@@ -1,6 +1,8 @@
 // The game as the spec words it, with no zones, floods or other shortcuts. It tries every fence and
 // every step, so it's only for fields with a dozen or so open cells.
-import ./field { Cell, Field }
+import ./field { Field }
+import ./grid { Cell }
+import ./samples { cells_of, fences_of }
 
 // The cells are numbered, and a set of fences has a bit for each.
 type Model { touching: List<List<Int>>, is_edge: List<Bool>, wins: Map<(Int, u64), Bool> }
@@ -19,12 +21,12 @@ pub fn goat_loses(field: Field) -> Bool {
 
 // The goat's cell is number 0.
 fn model_of(field: Field) -> Model {
-  cells =
-    [field.goat] + field.cells.difference(field.fences).keys().filter(cell => cell != field.goat)
+  cells = [field.goat]
+    + cells_of(field).difference(fences_of(field)).keys().filter(cell => cell != field.goat)
   numbers = List.filled_by(cells.size, i => i)
   Model {
     touching: cells.map(cell => numbers.filter(i => touch(cell, cells[i]))),
-    is_edge: cells.map(cell => field.cells.count(other => touch(cell, other)) < 6),
+    is_edge: cells.map(cell => cells_of(field).count(other => touch(cell, other)) < 6),
     wins: Map(),
   }
 }

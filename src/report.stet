@@ -1,7 +1,8 @@
 // Puts a level's verdict into words and maps.
 import ./analysis { Analysis, Outcome, Verdict }
 import ./drawing { draw, name }
-import ./field { Cell, Field }
+import ./field { Field }
+import ./grid { Cell }
 import ./game { Game }
 import ./search { OutOfBudget }
 import ./solver { Answer, Solver, widest_window }

@@ -1,41 +1,64 @@
 // Fields for the tests of several modules.
 import random
 import ./drawing
-import ./field { Cell, Field }
+import ./field { Field, Ground }
+import ./grid { Cell, Grid }
+
+// In reading order.
+pub fn cells_of(field: Field) -> Set<Cell> {
+  var cells = Set<Cell>()
+  for row, line in field.ground.rows {
+    for x, ground in line {
+      if ground != :outside { cells.add(Cell { row, x }) }
+    }
+  }
+
+  cells
+}
+
+pub fn fences_of(field: Field) -> Set<Cell> {
+  cells_of(field).filter(cell => not field.is_open(cell))
+}
 
 // An open field whose second row is shifted right. The goat is in the middle.
 pub fn open_field(rows: Size, columns: Size) -> Field {
-  var cells = Set<Cell>()
-  for row in 0..rows {
-    for column in 0..columns { cells.add(Cell { row, x: 2 * column + row % 2 }) }
-  }
+  lines = List.filled_by(rows, row => List.filled_by(2 * columns - 1 + row % 2, x => {
+    if x % 2 == row % 2 { Ground.open } else { :outside }
+  }))
 
   goat = Cell { row: rows / 2, x: columns / 2 * 2 + rows / 2 % 2 }
-  Field { height: rows, width: 2 * columns, cells, fences: Set(), goat }
+  Field { width: 2 * columns, ground: Grid { rows: lines }, goat }
 }
 
 // Puts the goat on any inland cell, and fences about the given percentages of the others.
 pub fn scattered(seed: u64, side: Size, inland_percent: Int, edge_percent: Int) -> Field {
   var rng = random.new(seed), field = open_field(side, side)
-  inland = field.cells.keys().filter(cell => not field.is_edge(cell))
+  inland = cells_of(field).keys().filter(cell => not field.is_edge(cell))
   field.goat = inland[rng.below(inland.size)]
-  for cell in field.cells.keys() {
+  for cell in cells_of(field).keys() {
     percent = if field.is_edge(cell) { edge_percent } else { inland_percent }
-    if cell != field.goat and rng.below(100) < percent { field.fences.add(cell) }
+    if cell != field.goat and rng.below(100) < percent { field.ground.set(cell, :fenced) }
   }
 
   field
 }
 
 pub fn with_fence(field: Field, cell: Cell) -> Field {
-  Field { ..field, fences: field.fences.union(Set.of([cell])) }
+  var fenced = copy field
+  fenced.ground.set(cell, :fenced)
+  fenced
 }
 
 pub fn with_goat(field: Field, cell: Cell) -> Field { Field { ..field, goat: cell } }
 
 // Fences everything but the goat's cell and the given ones.
 pub fn with_only(field: Field, open: Set<Cell>) -> Field {
-  Field { ..field, fences: field.cells.filter(cell => cell != field.goat and not open.has(cell)) }
+  var changed = copy field
+  for cell in cells_of(field) {
+    changed.ground.set(cell, if cell == field.goat or open.has(cell) { :open } else { :fenced })
+  }
+
+  changed
 }
 
 // A lane along the top edge, in which each step threatens a new exit, and so forces the next fence.

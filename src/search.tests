@@ -1,7 +1,8 @@
 import random
-import ./field { Cell, Field }
+import ./field { Field }
+import ./grid { Cell }
 import ./model
-import ./samples { open_field, scattered, with_goat, with_only }
+import ./samples { cells_of, open_field, scattered, with_goat, with_only }
 import ./window { Window }
 
 const plenty = 10_000_000
@@ -36,7 +37,7 @@ fn zone_of(field: Field) -> Set<Cell>? {
 
 test "it agrees with the model on every way to fence a field with three inland cells" {
   field = with_goat(open_field(3, 5), Cell { row: 1, x: each(3, 5) })
-  others = field.cells.keys().filter(cell => cell != field.goat and cell.x > 0 and cell.x < 9)
+  others = cells_of(field).keys().filter(cell => cell != field.goat and cell.x > 0 and cell.x < 9)
   var open = Set<Cell>()
   for choice in 0..1 << others.size {
     open.clear()
@@ -62,7 +63,7 @@ test "by the model, a zone is enough to escape, and the fields near it are judge
     var rng = random.new(u64(seed))
     for _ in 0..2 {
       cell = zone.keys()[rng.below(zone.size)].neighbors()[rng.below(6)]
-      if field.cells.has(cell) and cell != field.goat { zone.add(cell) }
+      if field.has(cell) and cell != field.goat { zone.add(cell) }
     }
 
     _ = zone.swap_remove(zone.keys()[rng.below(zone.size)])

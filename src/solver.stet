@@ -3,7 +3,8 @@
 // It searches a small window around the goat first, and counts the window's rim as a way out. That
 // can only help the goat, so a win for the player holds on the whole field. So does an escape whose
 // zone has no false exit. Any other escape is searched again in a larger window.
-import ./field { Cell, Field }
+import ./field { Field }
+import ./grid { Cell }
 import ./playout
 import ./search { Budget, Search }
 import ./window { Window }

@@ -1,7 +1,8 @@
 // Compares the whole solver with the plain search, which sees the whole field at once.
 import ./analysis { analyze }
 import ./drawing { parse }
-import ./field { Cell, Field }
+import ./field { Field }
+import ./grid { Cell }
 import ./plain
 import ./samples { open_field, scattered, with_goat }
 import ./solver { Solver }
@@ -45,7 +46,7 @@ test "draft levels, with the goat in the middle" {
   for seed in 0..12 {
     middle = open_field(11, 11).goat
     var field = with_goat(scattered(u64(seed), 11, 8, 8), middle)
-    _ = field.fences.swap_remove(middle)
+    field.ground.set(middle, :open)
     check_fences<11>(field)
     check_game(field)
   }

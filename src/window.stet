@@ -1,11 +1,13 @@
 // Lays the part of a field that's around the goat onto a bitboard.
-import ./field { Cell, Field }
+import ./field { Field }
+import ./grid { Cell }
 import ./mask { Mask }
 
 pub type Window<side> {
   // The place in the drawing of the window's top left corner.
   corner: Cell,
-  cells_by_bit: Map<Int, Cell>,
+  // Whether a cell's row and x, counted from the corner, add up to an even or an odd number.
+  parity: Int,
   pub readonly goat: Size,
   // The cells that have no fence, apart from the goat's.
   pub readonly open: Mask<side>,
@@ -18,7 +20,7 @@ pub type Window<side> {
 // Centers the window on the goat, as far as it can without hanging over the drawing's sides.
 pub fn Window.new<side>(field: Field) -> Window<side> {
   corner = Cell {
-    row: (field.goat.row - side / 2).clamp(0, max(field.height - side, 0)),
+    row: (field.goat.row - side / 2).clamp(0, max(field.height() - side, 0)),
     x: (field.goat.x - side + 1).clamp(0, max(field.width - 2 * side, 0)),
   }
 
@@ -26,7 +28,7 @@ pub fn Window.new<side>(field: Field) -> Window<side> {
   goat = bit_from<side>(corner, field.goat) else panic("the window is placed over the goat")
   var window = Window {
     corner,
-    cells_by_bit: Map(),
+    parity: (field.goat.row - corner.row + field.goat.x - corner.x) % 2,
     goat,
     open: empty,
     exits: empty,
@@ -34,21 +36,23 @@ pub fn Window.new<side>(field: Field) -> Window<side> {
   }
 
   for row in 0..side {
-    for x in 0..2 * side {
+    for x in (row + window.parity) % 2..2 * side by 2 {
       cell = Cell { row: corner.row + row, x: corner.x + x }
-      if field.cells.has(cell) { window.add(field, cell, mask.bit_at<side>(row, x)) }
+      is_on_rim = not (0 < row < side - 1 and 2 <= x < 2 * side - 2)
+      if field.has(cell) {
+        window.add(field, cell, mask.bit_at<side>(row, x), is_on_rim)
+      }
     }
   }
 
   window
 }
 
-fn Window.add<side>(edit self, field: Field, cell: Cell, bit: Size) {
-  @cells_by_bit[bit] = cell
+inline fn Window.add<side>(edit self, field: Field, cell: Cell, bit: Size, is_on_rim: Bool) {
   if field.is_open(cell) and cell != field.goat { @open = @open.plus(bit) }
   if field.is_edge(cell) {
     @exits = @exits.plus(bit)
-  } else if cell.neighbors().any(neighbor => @bit_of(neighbor) is none) {
+  } else if is_on_rim {
     @exits = @exits.plus(bit)
     @false_exits = @false_exits.plus(bit)
   }
@@ -63,7 +67,9 @@ fn bit_from<side>(corner: Cell, cell: Cell) -> Size? {
 }
 
 pub fn Window.cell_at<side>(self, bit: Size) -> Cell {
-  @cells_by_bit.get(bit) else panic("the search left the field")
+  // This undoes `mask.bit_at`.
+  place = 2 * bit + @parity
+  Cell { row: @corner.row + place / (2 * side + 1), x: @corner.x + place % (2 * side + 1) }
 }
 
 pub fn Window.cells_of<side>(self, cells: Mask<side>) -> Set<Cell> {

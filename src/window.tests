@@ -1,13 +1,13 @@
 import ./drawing { parse }
-import ./samples { open_field, scattered }
+import ./samples { cells_of, open_field, scattered }
 
 test "a field that fits is copied whole" (seed: u64) {
   field = scattered(seed, 11, 20, 20)
   window = Window<11>(field)
   expect window.cell_at(window.goat) == field.goat and window.false_exits.is_empty()
-  expect window.cells_of(window.exits) == field.cells.filter(cell => field.is_edge(cell))
+  expect window.cells_of(window.exits) == cells_of(field).filter(cell => field.is_edge(cell))
   expect window.cells_of(window.open)
-    == field.cells.filter(cell => field.is_open(cell) and cell != field.goat)
+    == cells_of(field).filter(cell => field.is_open(cell) and cell != field.goat)
 }
 
 test "a field fits whichever of its rows are shifted" {
