@@ -2,7 +2,9 @@ import random
 import ./drawing { name, parse }
 import ./game { Game }
 import ./model
-import ./samples { cells_of, lane, open_field, scattered, with_fence, with_goat, with_only }
+import ./samples {
+  outcomes_of, cells_of, lane, open_field, scattered, with_fence, with_goat, with_only,
+}
 
 fn analysis_of(field: Field, max_positions: Size = 10_000_000) -> Analysis {
   var solver = Solver(field, max_positions)
@@ -10,7 +12,7 @@ fn analysis_of(field: Field, max_positions: Size = 10_000_000) -> Analysis {
 }
 
 fn Analysis.fences(self, wanted: Outcome) -> List<Text> {
-  @outcomes.filter_map((cell, outcome) => if outcome == wanted { name(cell) } else { none })
+  outcomes_of(self).filter_map((cell, outcome) => if outcome == wanted { name(cell) } else { none })
 }
 
 test "one exit beside the goat has to be fenced, and two can't be" {
@@ -20,7 +22,7 @@ test "one exit beside the goat has to be fenced, and two can't be" {
 
 test "the goat escapes from the open 11 by 11 field, and not from 15 by 15" {
   classic = analysis_of(open_field(11, 11))
-  expect classic.verdict() == :unwinnable and classic.outcomes.size == 120
+  expect classic.verdict() == :unwinnable and outcomes_of(classic).size == 120
   expect classic.searched.size < 30
   expect analysis_of(open_field(15, 15)).verdict() == :winnable
 }
@@ -31,14 +33,14 @@ test "each fence's outcome, and each of the goat's answers, agrees with the mode
   for seed in 0..1500 {
     whole = scattered(u64(seed), 7, 10, 50)
     var open = Set<Cell>()
-    for answer in analysis_of(whole).answers.first_items(2) { open.add_all(answer.zone) }
+    for answer in analysis_of(whole).answers.first_items(2) { open.extend(answer.zone.cells()) }
     if not (6 <= open.size <= 12) { continue }
 
     field = with_only(whole, open)
     analysis = analysis_of(field)
-    expect Set.of(analysis.outcomes.keys()) == open
+    expect Set.of(outcomes_of(analysis).keys()) == open
     expect analysis.verdict() == if model.player_wins(field) { :winnable } else { :unwinnable }
-    for fence, outcome in analysis.outcomes { check_outcome(field, analysis, fence, outcome) }
+    for fence, outcome in outcomes_of(analysis) { check_outcome(field, analysis, fence, outcome) }
     if analysis.verdict() == :winnable { winnable += 1 } else { unwinnable += 1 }
   }
 
@@ -58,7 +60,7 @@ fn check_outcome(field: Field, analysis: Analysis, fence: Cell, outcome: Outcome
 
 test "a skipped fence has the same outcome as when it's searched afresh" (seed: u64) {
   field = scattered(seed, 8, 10, 30)
-  for fence, outcome in analysis_of(field).outcomes {
+  for fence, outcome in outcomes_of(analysis_of(field)) {
     var solver = Solver(with_fence(field, fence), 10_000_000)
     expect outcome != :undecided and (outcome == :wins) == (solver.reply(none) == :loses)
   }
@@ -73,8 +75,8 @@ test "mirroring a field mirrors its winning fences" (seed: u64) {
   }
 
   image = analysis_of(flipped)
-  for fence, outcome in analysis_of(field).outcomes {
-    expect (outcome == :wins) == (image.outcomes.get(mirrored(field, fence)) == :wins)
+  for fence, outcome in outcomes_of(analysis_of(field)) {
+    expect (outcome == :wins) == (image.outcome(mirrored(field, fence)) == :wins)
   }
 }
 
@@ -84,9 +86,9 @@ test "a smaller budget only turns outcomes into undecided" (seed: u64, max_posit
   field = scattered(seed, 9, 10, 40)
   (full, cut_short) = (analysis_of(field), analysis_of(field, max_positions))
   expect cut_short.verdict() == :undecided or cut_short.verdict() == full.verdict()
-  expect cut_short.outcomes.size == full.outcomes.size
-  for fence, outcome in cut_short.outcomes {
-    expect outcome == :undecided or full.outcomes.get(fence) == outcome
+  expect outcomes_of(cut_short).size == outcomes_of(full).size
+  for fence, outcome in outcomes_of(cut_short) {
+    expect outcome == :undecided or full.outcome(fence) == outcome
   }
 }
 
@@ -113,7 +115,7 @@ test "following the analysis wins the game" (seed: u64) {
     fence = pick_fence(game.field.goat, analysis, edit rng)
     game.play(fence)
     if game.field.is_penned() { break }
-    if analysis.outcomes.get(fence) is some(:answered(index)) {
+    if analysis.outcome(fence) is :answered(index) {
       game.play(analysis.answers[index].step)
     } else {
       game.play(pick_step(game.field, edit rng))
@@ -124,9 +126,9 @@ test "following the analysis wins the game" (seed: u64) {
 }
 
 fn pick_fence(goat: Cell, analysis: Analysis, edit rng: random.Rng) -> Cell {
-  winning = analysis.outcomes.keys().filter(fence => analysis.outcomes.get(fence) == :wins)
+  winning = outcomes_of(analysis).keys().filter(fence => analysis.outcome(fence) == :wins)
   if rng.choice(winning) is some(fence) { return fence }
-  nearest = analysis.outcomes.keys().sorted_by(fence => distance(fence, goat))
+  nearest = outcomes_of(analysis).keys().sorted_by(fence => distance(fence, goat))
   rng.choice(nearest.first_items(12)) else panic("a goat that isn't penned has an open neighbor")
 }
 

@@ -1,4 +1,5 @@
 import ./drawing { name, parse }
+import ./samples { cells_in }
 import ./window { Window }
 
 // Returns the names of the useful steps, and of all the useful cells.
@@ -10,7 +11,7 @@ fn prospects_in(picture: Str) -> (Text, Text) {
 }
 
 fn names(window: Window<11>, cells: Mask<11>) -> Text {
-  window.cells_of(cells).map(cell => name(cell)).join(" ")
+  cells_in(window, cells).map(cell => name(cell)).join(" ")
 }
 
 test "a corridor is no use, since one fence shuts it" {

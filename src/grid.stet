@@ -34,3 +34,42 @@ pub inline fn Grid.set<T: Plain + Equal>(edit self, cell: Cell, value: T) {
 
   @rows[cell.row][cell.x] = value
 }
+
+pub inline fn Grid.map<T: Plain, U: Plain>(self, f: fn(T) -> U) -> Grid<U> {
+  Grid { rows: @rows.map(line => line.map(f)) }
+}
+
+// Visits every place, in reading order.
+pub inline fn Grid.for_each<T: Plain>(self, visit: fn(Cell, T)) {
+  for row, line in @rows {
+    for x, value in line { visit(Cell { row, x }, value) }
+  }
+}
+
+// A set of cells that all lie in a small square, such as a window.
+pub type Patch { corner: Cell, rows: [u64; 32] }
+
+pub fn Patch.new(corner: Cell) -> Patch { Patch { corner, rows: [0; 32] } }
+
+pub inline fn Patch.add(edit self, cell: Cell) {
+  @rows[cell.row - @corner.row] |= u64(1) << (cell.x - @corner.x)
+}
+
+pub inline fn Patch.has(self, cell: Cell) -> Bool {
+  (row, x) = (cell.row - @corner.row, cell.x - @corner.x)
+  0 <= row < 32 and 0 <= x < 64 and (@rows[row] >> x) & 1 == 1
+}
+
+// Lists them in reading order.
+pub fn Patch.cells(self) -> List<Cell> {
+  var cells = List<Cell>()
+  for row, word in @rows {
+    var rest = word
+    while rest != 0 {
+      cells.push(Cell { row: @corner.row + row, x: @corner.x + rest.trailing_zeros() })
+      rest &= rest - 1
+    }
+  }
+
+  cells
+}

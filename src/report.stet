@@ -1,6 +1,6 @@
 // Puts a level's verdict into words and maps.
-import ./analysis { Analysis, Outcome, Verdict }
-import ./drawing { draw, name }
+import ./analysis { Analysis, Verdict }
+import ./drawing { add_name, draw, name }
 import ./field { Field }
 import ./grid { Cell }
 import ./game { Game }
@@ -29,26 +29,44 @@ pub fn solve(game: Game, request: Request) -> Report {
   }
 }
 
+// How many fences there are, and how many have each outcome.
+type Counts { fences: Size = 0, wins: Size = 0, undecided: Size = 0 }
+
+fn Counts.new(found: Analysis) -> Counts {
+  var counts = Counts {}
+  for line in found.outcomes.rows {
+    counts.fences += line.count(outcome => outcome != :not_a_fence)
+    counts.wins += line.count(outcome => outcome == :wins)
+    counts.undecided += line.count(outcome => outcome == :undecided)
+  }
+
+  counts
+}
+
 fn player_to_move(field: Field, edit solver: Solver, request: Request) -> Report {
   found = analysis.analyze(field, edit solver)
-  var sections = if found.verdict() == :winnable {
-    winning_fences(field, found)
+  (verdict, counts) = (found.verdict(), Counts(found))
+  var sections = if verdict == :winnable {
+    winning_fences(field, found, counts)
   } else {
     goat_answers(field, found)
   }
 
-  undecided = fences_with(found, :undecided).size
-  if undecided > 0 {
-    sections.push("Still undecided (?): {undecided.with_noun("fence", "fences")}. {why(solver)}")
+  if counts.undecided > 0 {
+    sections.push("Still undecided (?): {fences(counts.undecided)}. {why(solver)}")
   }
 
-  if found.verdict() == :winnable { sections.append(sample_game(field, edit solver)) }
+  if verdict == :winnable { sections.append(sample_game(field, edit solver)) }
   if request.shows_zones {
     sections.append(found.answers.map(answer => zone_map(field, answer)))
   }
 
-  sections.push(effort(found, solver))
-  report(found.verdict(), summary(found), sections)
+  positions = solver.budget.spent.with_noun("position", "positions")
+  sections.push(
+    "Searched {positions}, and had to try {found.searched.size} of the {fences(counts.fences)}."
+  )
+
+  report(verdict, summary(verdict, counts), sections)
 }
 
 fn goat_to_move(field: Field, edit solver: Solver, request: Request) -> Report {
@@ -68,31 +86,41 @@ fn unfinished(field: Field, solver: Solver) -> Report {
 }
 
 fn report(verdict: Verdict, headline: Str, sections: [Text]) -> Report {
-  Report { verdict, text: "{verdict.name}: {headline}\n\n{sections.join("\n\n")}" }
+  var text = "{verdict.name}: {headline}"
+  for section in sections { text.add("\n\n{section}") }
+  Report { verdict, text }
 }
 
-fn summary(found: Analysis) -> Text {
-  match found.verdict() {
+fn summary(verdict: Verdict, counts: Counts) -> Text {
+  match verdict {
     :winnable => {
-      at_least = if fences_with(found, :undecided).is_empty() { "" } else { "at least " }
-      wins = fences_with(found, :wins).size.with_commas()
-      "the goat can be penned, starting with {at_least}{wins} of the {fence_count(found)}"
+      at_least = if counts.undecided == 0 { "" } else { "at least " }
+      wins = counts.wins.with_commas()
+      "the goat can be penned, starting with {at_least}{wins} of the {fences(counts.fences)}"
     }
     :unwinnable => "the goat has an answer to every fence"
     :undecided => "the search didn't finish"
   }
 }
 
-fn winning_fences(field: Field, found: Analysis) -> List<Text> {
-  map = draw(field, cell => match outcome_at(found, cell) {
+fn winning_fences(field: Field, found: Analysis, counts: Counts) -> List<Text> {
+  map = draw(field, cell => match found.outcome(cell) {
     :wins => '*'
     :answered(_) => '.'
     :undecided => '?'
+    :not_a_fence => panic("every open cell has an outcome")
   })
 
-  winning = fences_with(found, :wins)
-  if winning.size == found.outcomes.size { return [map, "Winning fences (*): any"] }
-  [map, "Winning fences (*): {winning.map(cell => name(cell)).join(" ")}"]
+  var list = "Winning fences (*):"
+  if counts.wins == counts.fences { return [map, "{list} any"] }
+  found.outcomes.for_each((fence, outcome) => {
+    if outcome == :wins {
+      list.push(' ')
+      add_name(edit list, fence)
+    }
+  })
+
+  [map, list]
 }
 
 fn sample_game(field: Field, edit solver: Solver) -> List<Text> {
@@ -102,26 +130,33 @@ fn sample_game(field: Field, edit solver: Solver) -> List<Text> {
 
   var game = Game { field }
   moves = game.play_until_penned(planned else panic("a winnable level has a winning fence"))
-  turns = moves.chunks(2).map(turn => turn.map(cell => name(cell)).join(","))
-  [
-    "A sample game, with each fence and the goat's step after it:\n  {turns.join(" ")}",
-    bare_map(game.field),
-  ]
+  var turns = "A sample game, with each fence and the goat's step after it:\n "
+  for i, move in moves {
+    turns.push(if i % 2 == 0 { ' ' } else { ',' })
+    add_name(edit turns, move)
+  }
+
+  [turns, bare_map(game.field)]
 }
 
 // Each open cell shows the number of the step that answers a fence there.
 fn goat_answers(field: Field, found: Analysis) -> List<Text> {
   neighbors = field.goat.neighbors()
+  directions = found.answers.map(answer => {
+    neighbors.find(answer.step) else panic("the goat only steps to a neighbor")
+  })
+
+  var counts = [0; 6]
   map = draw(field, cell => {
-    step = step_after(found, cell) else return '?'
-    u8('1' + (neighbors.find(step) else panic("the goat only steps to a neighbor")))
+    :answered(index) = found.outcome(cell) else return '?'
+    counts[directions[index]] += 1
+    u8('1' + directions[index])
   })
 
   var lines = List<Text>()
   for direction, step in neighbors {
-    count = found.outcomes.count((fence, _) => step_after(found, fence) == step)
-    if count > 0 {
-      lines.push("  {direction + 1}: step to {name(step)} ({count.with_noun("fence", "fences")})")
+    if counts[direction] > 0 {
+      lines.push("  {direction + 1}: step to {name(step)} ({fences(counts[direction])})")
     }
   }
 
@@ -144,21 +179,4 @@ fn why(solver: Solver) -> Text {
   "The goat can run out of the {widest_window} by {widest_window} cells that are searched."
 }
 
-fn effort(found: Analysis, solver: Solver) -> Text {
-  positions = solver.budget.spent.with_noun("position", "positions")
-  "Searched {positions}, and had to try {found.searched.size} of the {fence_count(found)}."
-}
-
-fn fence_count(found: Analysis) -> Text { found.outcomes.size.with_noun("fence", "fences") }
-
-fn fences_with(found: Analysis, wanted: Outcome) -> List<Cell> {
-  found.outcomes.filter_map((fence, outcome) => if outcome == wanted { fence } else { none })
-}
-
-fn step_after(found: Analysis, fence: Cell) -> Cell? {
-  if outcome_at(found, fence) is :answered(index) { found.answers[index].step } else { none }
-}
-
-fn outcome_at(found: Analysis, fence: Cell) -> Outcome {
-  found.outcomes.get(fence) else panic("every open cell has an outcome")
-}
+fn fences(count: Size) -> Text { count.with_noun("fence", "fences") }

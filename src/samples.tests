@@ -1,8 +1,11 @@
 // Fields for the tests of several modules.
 import random
+import ./analysis { Analysis, Outcome }
 import ./drawing
 import ./field { Field, Ground }
 import ./grid { Cell, Grid }
+import ./mask { Mask }
+import ./window { Window }
 
 // In reading order.
 pub fn cells_of(field: Field) -> Set<Cell> {
@@ -18,6 +21,20 @@ pub fn cells_of(field: Field) -> Set<Cell> {
 
 pub fn fences_of(field: Field) -> Set<Cell> {
   cells_of(field).filter(cell => not field.is_open(cell))
+}
+
+pub fn cells_in<side>(window: Window<side>, cells: Mask<side>) -> Set<Cell> {
+  Set.of(window.patch_of(cells).cells())
+}
+
+// Has each possible fence, in reading order.
+pub fn outcomes_of(analysis: Analysis) -> Map<Cell, Outcome> {
+  var outcomes = Map<Cell, Outcome>()
+  analysis.outcomes.for_each((cell, outcome) => {
+    if outcome != :not_a_fence { outcomes[cell] = outcome }
+  })
+
+  outcomes
 }
 
 // An open field whose second row is shifted right. The goat is in the middle.

@@ -2,7 +2,7 @@ import random
 import ./field { Field }
 import ./grid { Cell }
 import ./model
-import ./samples { cells_of, open_field, scattered, with_goat, with_only }
+import ./samples { cells_in, cells_of, open_field, scattered, with_goat, with_only }
 import ./window { Window }
 
 const plenty = 10_000_000
@@ -32,7 +32,7 @@ fn search_of(window: Window<11>) -> Search<11> { Search(window.goat, window.open
 fn zone_of(field: Field) -> Set<Cell>? {
   window = Window<11>(field)
   var search = search_of(window), budget = Budget { limit: plenty }
-  window.cells_of(try search.zone_at(window.goat, window.open, edit budget))
+  cells_in(window, try search.zone_at(window.goat, window.open, edit budget))
 }
 
 test "it agrees with the model on every way to fence a field with three inland cells" {

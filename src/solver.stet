@@ -4,7 +4,7 @@
 // can only help the goat, so a win for the player holds on the whole field. So does an escape whose
 // zone has no false exit. Any other escape is searched again in a larger window.
 import ./field { Field }
-import ./grid { Cell }
+import ./grid { Cell, Patch }
 import ./playout
 import ./search { Budget, Search }
 import ./window { Window }
@@ -14,12 +14,12 @@ pub const widest_window = 31
 pub type WindowSize = small | medium | large
 
 // The goat gets away by taking this step, as long as there's no fence in the zone.
-pub data Answer { step: Cell, zone: Set<Cell> }
+pub data Answer { step: Cell, zone: Patch }
 
 pub type Reply =
   | escapes(Answer)
   | loses
-  | leaves_window(zone: Set<Cell>)  // The goat gets out of sight, so nobody knows who wins.
+  | leaves_window(zone: Patch)  // The goat gets out of sight, so nobody knows who wins.
 
 type View<side> { window: Window<side>, search: Search<side> }
 
@@ -32,7 +32,7 @@ fn View.reply<side>(edit self, fence: Cell?, edit budget: Budget) -> Reply {
   var open = @window.open
   if fence is some(cell) and @window.bit_of(cell) is some(bit) { open = open.minus(bit) }
   escape = @search.escape(@window.goat, open, edit budget) else return :loses
-  zone = @window.cells_of(escape.zone)
+  zone = @window.patch_of(escape.zone)
   if not escape.zone.within(@window.false_exits).is_empty() { return :leaves_window(zone) }
   :escapes(Answer { step: @window.cell_at(escape.step), zone })
 }

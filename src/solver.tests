@@ -12,7 +12,7 @@ fn reply_in_lane(length: Size, is_open_at_end: Bool) -> Reply {
 test "the far end of a lane decides the game, in whichever window it shows up" {
   length = each(1..=28)
   :escapes(answer) = reply_in_lane(length, true) else panic("the goat should escape")
-  expect name(answer.step) == "c2" and answer.zone.size == 2 * length + 1
+  expect name(answer.step) == "c2" and answer.zone.cells().size == 2 * length + 1
   expect reply_in_lane(length, false) == :loses
 }
 
@@ -30,8 +30,8 @@ test "a reply from a small window holds on the whole field" (seed: u64) {
   var solver = Solver(field, plenty), budget = Budget { limit: plenty }, whole = View<31>(field)
   match solver.reply(none) {
     :escapes(answer) => {
-      var zone_alone = View<31>(with_only(field, answer.zone))
-      expect answer.zone.all(cell => field.is_open(cell))
+      var zone_alone = View<31>(with_only(field, Set.of(answer.zone.cells())))
+      expect answer.zone.cells().all(cell => field.is_open(cell))
       expect zone_alone.reply(none, edit budget) is :escapes(_)
     }
     :loses => expect whole.reply(none, edit budget) == :loses

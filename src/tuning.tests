@@ -4,7 +4,7 @@ import ./drawing { parse }
 import ./field { Field }
 import ./grid { Cell }
 import ./plain
-import ./samples { open_field, scattered, with_goat }
+import ./samples { outcomes_of, open_field, scattered, with_goat }
 import ./solver { Solver }
 import ./window { Window }
 
@@ -16,7 +16,7 @@ fn check_fences<side>(field: Field) {
 
   var search = plain.Search.new(window.exits), solver = Solver(field, plenty)
   winning = search.winning_fences(window.goat, window.open).map(bit => window.cell_at(bit))
-  for fence, outcome in analyze(field, edit solver).outcomes {
+  for fence, outcome in outcomes_of(analyze(field, edit solver)) {
     expect outcome != :undecided and (outcome == :wins) == winning.has(fence)
   }
 }

@@ -1,6 +1,6 @@
 // Lays the part of a field that's around the goat onto a bitboard.
 import ./field { Field }
-import ./grid { Cell }
+import ./grid { Cell, Patch }
 import ./mask { Mask }
 
 pub type Window<side> {
@@ -72,8 +72,8 @@ pub fn Window.cell_at<side>(self, bit: Size) -> Cell {
   Cell { row: @corner.row + place / (2 * side + 1), x: @corner.x + place % (2 * side + 1) }
 }
 
-pub fn Window.cells_of<side>(self, cells: Mask<side>) -> Set<Cell> {
-  var found = Set<Cell>()
-  cells.for_each(bit => { found.add(@cell_at(bit)) })
+pub fn Window.patch_of<side>(self, cells: Mask<side>) -> Patch {
+  var found = Patch(@corner)
+  cells.for_each(bit => found.add(@cell_at(bit)))
   found
 }

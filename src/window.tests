@@ -1,12 +1,12 @@
 import ./drawing { parse }
-import ./samples { cells_of, open_field, scattered }
+import ./samples { cells_in, cells_of, open_field, scattered }
 
 test "a field that fits is copied whole" (seed: u64) {
   field = scattered(seed, 11, 20, 20)
   window = Window<11>(field)
   expect window.cell_at(window.goat) == field.goat and window.false_exits.is_empty()
-  expect window.cells_of(window.exits) == cells_of(field).filter(cell => field.is_edge(cell))
-  expect window.cells_of(window.open)
+  expect cells_in(window, window.exits) == cells_of(field).filter(cell => field.is_edge(cell))
+  expect cells_in(window, window.open)
     == cells_of(field).filter(cell => field.is_open(cell) and cell != field.goat)
 }
 
@@ -28,6 +28,6 @@ test "from any cell that isn't an exit, the shifts lead to its neighbors" (seed:
   window = Window<11>(field)
   expect not window.exits.has(window.goat)
   window.open.plus(window.goat).without(window.exits).for_each(bit => {
-    expect window.cells_of(Mask<11>.of(bit).neighbors()) == Set.of(window.cell_at(bit).neighbors())
+    expect cells_in(window, Mask<11>.of(bit).neighbors()) == Set.of(window.cell_at(bit).neighbors())
   })
 }
