@@ -27,7 +27,9 @@ fn check_square<side>(parity: Int) {
 test "each cell has its own bit, and shifts take it to its neighbors" {
   parity = each(0, 1)
   check_square<11>(parity)
+  check_square<13>(parity)
   check_square<15>(parity)
+  check_square<22>(parity)
   check_square<31>(parity)
 }
 

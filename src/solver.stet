@@ -42,31 +42,54 @@ fn View.play_out<side>(edit self, edit budget: Budget) -> List<Cell>? {
   bits.map(bit => @window.cell_at(bit))
 }
 
-pub type Solver {
-  small: View<11>,
-  medium: View<15>,
-  large: View<widest_window>,
-  pub readonly budget: Budget,
+// A window is only set up when it's first used. If the whole field fits on a smaller bitboard than
+// the window's, that's used in its place.
+type AnyView =
+  | unopened
+  | side_11(View<11>)
+  | side_13(View<13>)
+  | side_15(View<15>)
+  | side_22(View<22>)
+  | side_31(View<widest_window>)
+
+fn AnyView.new(field: Field, size: WindowSize) -> AnyView {
+  side = max(field.height(), field.width.ceil_div(2))
+  match size {
+    :small => :side_11(View<11>(field))
+    :medium if side <= 13 => :side_13(View<13>(field))
+    :medium => :side_15(View<15>(field))
+    :large if side <= 22 => :side_22(View<22>(field))
+    :large => :side_31(View<widest_window>(field))
+  }
 }
 
-pub fn Solver.new(field: Field, max_positions: Size) -> Solver {
+pub type Solver { field: read Field, views: [AnyView; 3], pub readonly budget: Budget }
+
+pub fn Solver.new(field: read Field, max_positions: Size) -> Solver {
   require not field.has_escaped()
 
   Solver {
-    small: View<11>(field),
-    medium: View<15>(field),
-    large: View<widest_window>(field),
+    field,
+    views: [:unopened, :unopened, :unopened],
     budget: Budget { limit: max_positions },
   }
 }
 
 // With no fence, it's the goat's move on the field as it stands.
 pub fn Solver.reply_in(edit self, size: WindowSize, fence: Cell?) -> Reply {
-  match size {
-    :small => @small.reply(fence, edit @budget)
-    :medium => @medium.reply(fence, edit @budget)
-    :large => @large.reply(fence, edit @budget)
+  @open(size)
+  match edit @views[Int(size)] {
+    :unopened => panic("the window has just been opened")
+    :side_11(view) => view.reply(fence, edit @budget)
+    :side_13(view) => view.reply(fence, edit @budget)
+    :side_15(view) => view.reply(fence, edit @budget)
+    :side_22(view) => view.reply(fence, edit @budget)
+    :side_31(view) => view.reply(fence, edit @budget)
   }
+}
+
+fn Solver.open(edit self, size: WindowSize) {
+  if @views[Int(size)] is :unopened { @views[Int(size)] = AnyView(@field, size) }
 }
 
 // Uses the smallest window that's enough.
@@ -80,7 +103,17 @@ pub fn Solver.reply(edit self, fence: Cell?) -> Reply {
 // With the player to move, returns the moves of a game that shuts the goat off from a window's
 // exits. Fences outside that window may pen it sooner. Returns none if no window has a win.
 pub fn Solver.play_out(edit self) -> List<Cell>? {
-  @small.play_out(edit @budget)
-    else @medium.play_out(edit @budget)
-    else @large.play_out(edit @budget)
+  @play_out_in(:small) else @play_out_in(:medium) else @play_out_in(:large)
+}
+
+fn Solver.play_out_in(edit self, size: WindowSize) -> List<Cell>? {
+  @open(size)
+  match edit @views[Int(size)] {
+    :unopened => panic("the window has just been opened")
+    :side_11(view) => view.play_out(edit @budget)
+    :side_13(view) => view.play_out(edit @budget)
+    :side_15(view) => view.play_out(edit @budget)
+    :side_22(view) => view.play_out(edit @budget)
+    :side_31(view) => view.play_out(edit @budget)
+  }
 }

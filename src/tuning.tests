@@ -65,3 +65,9 @@ test "fields that need the widest window" {
     check_game(field)
   }
 }
+
+test "fields that just fit, and just don't fit, on the bitboards between the windows' sizes" {
+  field = scattered(each(1, 2, 3), each(13, 14, 22, 23), 20, 30)
+  check_fences<31>(field)
+  check_game(field)
+}
