@@ -1,4 +1,5 @@
 // Plays a won game to its end on a bitboard, against a goat that always takes a shortest route.
+import cpu/simd512
 import ./mask { Mask }
 import ./search { Budget, Search }
 
@@ -10,30 +11,47 @@ pub fn play_out<side>(
   start_open: Mask<side>,
   edit budget: Budget,
 ) -> List<Size>? {
-  var goat = start, open = start_open
-  var fence = try best_fence(edit search, goat, open, edit budget), moves = List<Size>()
+  var router = Router { exits: search.exits, around: search.around }
+  var goat = start, open = start_open, moves = List<Size>()
+  var fence = try best_fence(edit search, edit router, goat, open, edit budget)
   loop {
     moves.push(fence)
     open = open.minus(fence)
-    [step, ..] = shortest_route(goat, open, search.exits) else return moves
+    route = router.shortest_route(goat, open)
+    step = route.within(router.around[goat]).first() else return moves
     moves.push(step)
     (goat, open) = (step, open.minus(step).plus(goat))
-    fence = best_fence(edit search, goat, open, edit budget) else panic("a won game stays won")
+    fence = best_fence(edit search, edit router, goat, open, edit budget)
+      else panic("a won game stays won")
   }
 }
 
 // Of the fences that win, picks one that looks like it ends the game soon.
-fn best_fence<side>(
+simd fn best_fence<side>(
   edit search: Search<side>,
+  edit router: Router<side>,
   goat: Size,
   open: Mask<side>,
   edit budget: Budget,
 ) -> Size? {
-  var ranked = List<((Int, Int), Size)>(), candidates = open
-  open.for_each(fence => ranked.push((freedom(goat, open.minus(fence), search.exits), fence)))
-  ranked.sort()
-  for (_, fence) in ranked {
-    if not candidates.has(fence) { continue }
+  simd512.enable()
+
+  // A fence only changes the route that it's on, and those that are found after that one. So all
+  // the fences that are on none of them leave the same freedom.
+  var ranked = List<(Int, Mask<side>)>(), unused = open, so_far = 0
+  loop {
+    route = router.shortest_route(goat, unused)
+    if route.is_empty() { break }
+    route.for_each(fence => {
+      ranked.push((so_far + router.freedom(goat, unused.minus(fence)), Mask<side>.of(fence)))
+    })
+
+    (unused, so_far) = (unused.without(route), so_far + worth(route))
+  }
+
+  ranked.push((so_far, unused))
+  var candidates = open
+  while least_freeing(ranked, candidates) is some(fence) {
     escape = search.escape(goat, open.minus(fence), edit budget) else return fence
     candidates = candidates.within(escape.zone)
   }
@@ -41,37 +59,54 @@ fn best_fence<side>(
   none
 }
 
-// Each separate route will need a fence of its own, so fewer are better for the player. So are
-// longer ones, which is why their total length is negated.
-fn freedom<side>(goat: Size, open: Mask<side>, exits: Mask<side>) -> (Int, Int) {
-  var unused = open, routes = 0, length = 0
-  loop {
-    route = shortest_route(goat, unused, exits)
-    if route.is_empty() { return (routes, -length) }
-    for bit in route { unused = unused.minus(bit) }
-    routes += 1
-    length += route.size
+// Of the candidates that leave the least freedom, returns the first in reading order.
+inline fn least_freeing<side>(ranked: [(Int, Mask<side>)], candidates: Mask<side>) -> Size? {
+  var least = Int.max_value(), best = Mask<side>.empty()
+  for (freedom, fences) in ranked {
+    if freedom > least or fences.within(candidates).is_empty() { continue }
+    best = if freedom == least { best.union(fences) } else { fences }
+    least = freedom
   }
+
+  best.within(candidates).first()
 }
 
-// Returns the goat's steps to a nearest exit, or an empty list if it has no way out.
-fn shortest_route<side>(goat: Size, open: Mask<side>, exits: Mask<side>) -> List<Size> {
-  var rings = List<Mask<side>>(), ring = Mask<side>.of(goat), unreached = open
-  while ring.within(exits).is_empty() {
-    ring = ring.neighbors().within(unreached)
-    if ring.is_empty() { return [] }
+// Each separate route will need a fence of its own, so fewer are better for the player. So are
+// longer ones, but no length makes up for another route.
+inline fn worth<side>(route: Mask<side>) -> Int { mask.bit_count<side>() - route.count() }
+
+// `rings` is scratch space, for the cells at each distance from the goat.
+type Router<side> { exits: Mask<side>, around: List<Mask<side>>, rings: List<Mask<side>> = [] }
+
+inline fn Router.freedom<side>(edit self, goat: Size, open: Mask<side>) -> Int {
+  var unused = open, total = 0
+  while not @around[goat].within(unused).is_empty() {
+    route = @shortest_route(goat, unused)
+    if route.is_empty() { break }
+    (unused, total) = (unused.without(route), total + worth(route))
+  }
+
+  total
+}
+
+// Returns the cells on the goat's way to a nearest exit. There are none if it has no way out.
+inline fn Router.shortest_route<side>(edit self, goat: Size, open: Mask<side>) -> Mask<side> {
+  @rings.clear()
+  var ring = Mask<side>.of(goat), unreached = open
+  while ring.within(@exits).is_empty() {
+    ring = ring.grown().within(unreached)
+    if ring.is_empty() { return ring }
     unreached = unreached.without(ring)
-    rings.push(ring)
+    @rings.push(ring)
   }
 
   // Walk back from the exit, one ring at a time.
-  var route = List<Size>(), wanted = exits
-  for each_ring in reverse rings {
+  var route = Mask<side>.empty(), wanted = @exits
+  for each_ring in reverse @rings {
     bit = each_ring.within(wanted).first() else panic("each ring touches the one before it")
-    route.push(bit)
-    wanted = Mask<side>.of(bit).neighbors()
+    route = route.plus(bit)
+    wanted = @around[bit]
   }
 
-  route.reverse()
   route
 }

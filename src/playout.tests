@@ -1,7 +1,7 @@
 import ./drawing { name, parse }
 import ./field { Field }
 import ./game { Game }
-import ./samples { lane, scattered }
+import ./samples { cells_in, lane, scattered }
 import ./solver { Solver }
 import ./window { Window }
 
@@ -33,14 +33,21 @@ test "a sample game is legal, and ends with the goat penned" (seed: u64) {
 test "the flood finds a route just when the goat isn't penned" (seed: u64) {
   field = scattered(seed, 11, 45, 70)
   window = Window<11>(field)
-  route = shortest_route(window.goat, window.open, window.exits).map(bit => window.cell_at(bit))
+  var router = Router {
+    exits: window.exits,
+    around: Search(window.goat, window.open, window.exits).around,
+  }
+
+  var route = cells_in(window, router.shortest_route(window.goat, window.open))
   expect route.is_empty() == field.is_penned()
 
   var here = field.goat
-  for step in route {
-    expect not field.is_edge(here) and here.neighbors().has(step) and field.is_open(step)
+  while not route.is_empty() {
+    [step] = here.neighbors().filter(cell => route.has(cell)) else panic("a route has one way on")
+    expect not field.is_edge(here) and field.is_open(step)
+    _ = route.swap_remove(step)
     here = step
   }
 
-  expect route.is_empty() or field.is_edge(here)
+  expect field.is_penned() or field.is_edge(here)
 }

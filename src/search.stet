@@ -58,7 +58,8 @@ pub type Search<side> {
   // Any other arrival loses, even with no more fences.
   viable: Arrivals<side>,
   guide: Guide<side>,
-  around: List<Mask<side>>,
+  // The neighbors of each cell.
+  pub readonly around: List<Mask<side>>,
   known: List<Known>,
   store: Store<side>,
   // The order in which `escape` tries the steps from `last_goat`.
