@@ -127,22 +127,3 @@ pub inline fn Guide.pick_fence<side>(
 
   Mask<side>.of(best % 1024)
 }
-
-// Picks some of the zones, which have no cell that's common to all, and returns their union. It's
-// kept small, so as to dismiss more fences.
-pub inline fn small_cover<side>(zones: [Mask<side>]) -> Mask<side> {
-  if zones.size == 2 { return zones[0].union(zones[1]) }
-  var cover = Mask<side>.empty(), common = Mask<side>.full()
-  while not common.is_empty() {
-    var best = Int.max_value()
-    for i, zone in zones {
-      cost = zone.without(cover).count() + zone.within(common).count()
-      best = min(best, if common.is_subset_of(zone) { best } else { cost * (1 << 32) + i })
-    }
-
-    chosen = zones[best % (1 << 32)]
-    (cover, common) = (cover.union(chosen), common.within(chosen))
-  }
-
-  cover
-}

@@ -26,9 +26,3 @@ test "only viable steps are listed, and the nearest to an exit comes first" {
   expect steps_in(picture.replace("# . . # # # #", ". . . . . . ."), 5) == "e3 d3"
   expect steps_in(" # . .\n# G . .\n # # #", 0) == "b1 c2"
 }
-
-test "a cover leaves out a zone that isn't needed" {
-  empty = Mask<11>.empty()
-  zones = [empty.plus(1).plus(2).plus(9).plus(10), empty.plus(1).plus(2), empty.plus(3)]
-  expect small_cover(zones) == empty.plus(1).plus(2).plus(3)
-}

@@ -14,7 +14,7 @@ import cpu/simd512
 import ./flood { Arrivals, left_of, right_of }
 import ./guide { Directions, Guide, Hints }
 import ./mask { Direction, Mask, bit_count }
-import ./store { Shelf, Store }
+import ./store { Finds, Shelf, Store }
 
 // The zone includes the step, but not the cell that the goat steps from.
 pub data Escape<side> { step: Size, zone: Mask<side> }
@@ -65,7 +65,6 @@ pub type Search<side> {
   // The order in which `escape` tries the steps from `last_goat`.
   first_steps: [Direction; 6],
   last_goat: Size,
-  scratch: List<Mask<side>> = [],
 }
 
 // A goat with room to wander leaves trails that are all different, so a pen that needs this many
@@ -180,31 +179,44 @@ simd fn Search.player_turn<side>(
     viable_steps = viable_steps.plus(step.cell)
   }
 
+  // If the goat has just one step, the player fences that.
+  if count < 2 {
+    return @penned_in(goat, all_open, viable_steps.without(open))
+  }
+
   // Only a fence that's in every zone so far can win.
-  var candidates = @store.common_within(zones[..count], open)
-  if count > 0 and candidates.is_empty() { return @escaped(goat, steps[..count], open) }
+  var finds = Finds(), candidates = @store.common_within(zones[..count], open, edit finds)
+  if candidates.is_empty() { return @escaped(goat, finds, open) }
 
   beyond = open.without(around)
+  has_choice = candidates.count() > 1
   var hints = [Hints<side>.for_lost_step(); 3]
-  for i, step in steps[..count] {
-    lacking = @store.small_overlaps(@known[step.index()].pens, beyond) else continue
-    hints[i] = Hints {
-      sure: lacking.single.plus(step.cell),
-      likely: lacking.double.plus(step.cell),
-    }
+  if has_choice {
+    for i, step in steps[..count] { hints[i] = @hints_for(step, beyond) }
   }
 
   loop {
-    fence = @guide.pick_fence(goat.cell, candidates, hints[..count])
-    reply = @goat_turn(steps[..count], edit hints, beyond, fence, edit budget)
+    fence = if has_choice {
+      @guide.pick_fence(goat.cell, candidates, hints[..count])
+    } else {
+      candidates
+    }
+
+    reply = @goat_turn(steps[..count], edit hints, edit finds, beyond, fence, edit budget)
     if not reply.escapes {
       pen = reply.cells.without(around).union(viable_steps.without(open)).without(fence)
       return @penned_in(goat, all_open, pen)
     }
 
     candidates = candidates.within(reply.cells)
-    if candidates.is_empty() { return @escaped(goat, steps[..count], open) }
+    if candidates.is_empty() { return @escaped(goat, finds, open) }
   }
+}
+
+inline fn Search.hints_for<side>(self, step: Arrival, open: Mask<side>) -> Hints<side> {
+  lacking =
+    @store.small_overlaps(@known[step.index()].pens, open) else return Hints<side>.for_lost_step()
+  Hints { sure: lacking.single.plus(step.cell), likely: lacking.double.plus(step.cell) }
 }
 
 // Returns the zone of a step that escapes after the fence, or else the union of the steps' pens.
@@ -212,6 +224,7 @@ inline fn Search.goat_turn<side>(
   edit self,
   steps: [Arrival],
   edit hints: [Hints<side>; 3],
+  edit finds: Finds,
   beyond: Mask<side>,
   fence: Mask<side>,
   edit budget: Budget,
@@ -219,14 +232,18 @@ inline fn Search.goat_turn<side>(
   open = beyond.without(fence)
   var pens = Mask<side>.empty()
   for i, step in steps {
-    if fence.has(step.cell) { continue }
+    if not fence.within(Mask<side>.of(step.cell)).is_empty() { continue }
     if fence.is_subset_of(hints[i].sure) and @known_pen(step, open) is some(pen) {
       pens = pens.union(pen)
       continue
     }
 
     result = @player_turn(step, open, edit budget)
-    if result.escapes { return result }
+    if result.escapes {
+      finds.add_latest<side>(@known[step.index()].zones)
+      return result
+    }
+
     pens = pens.union(result.cells)
     hints[i] = if result.cells.within(beyond).is_empty() {
       Hints<side>.for_lost_step()
@@ -275,21 +292,11 @@ inline fn Search.penned<side>(edit self, goat: Arrival, pen: Mask<side>) -> Resu
 inline fn Search.escaped<side>(
   edit self,
   goat: Arrival,
-  steps: [Arrival],
+  finds: Finds,
   open: Mask<side>,
 ) -> Result<side> {
-  @scratch.clear()
-  var common = open
-  for step in steps {
-    @store.visit_within(@known[step.index()].zones, open, found => {
-      @scratch.push(found)
-      common = common.within(found)
-      false
-    })
-  }
-
   // If one of the answers has been forgotten since, all the open cells will do as the zone.
-  zone = (if common.is_empty() { guide.small_cover(@scratch) } else { open }).plus(goat.cell)
+  zone = (@store.small_cover(finds, open) else open).plus(goat.cell)
   @store.add(edit @known[goat.index()].zones, zone)
 
   // A zone that doesn't use the step to one side also serves a goat that faces the other side.

@@ -7,40 +7,52 @@ fn mask_of<side>(bits: [u8]) -> Mask<side> {
   cells
 }
 
-fn Store.all_within<side>(self, shelf: Shelf, cells: Mask<side>) -> List<Mask<side>> {
-  var all_found = List<Mask<side>>()
-  @visit_within(shelf, cells, found => {
-    all_found.push(found)
-    false
-  })
+fn common_to<side>(masks: [Mask<side>], cells: Mask<side>) -> Mask<side> {
+  var common = cells
+  for each_mask in masks {
+    if each_mask.is_subset_of(cells) { common = common.within(each_mask) }
+  }
 
-  all_found
+  common
 }
 
 // Two shelves are filled in turn, so that their blocks are mixed up in the pool.
 fn check_lookups<side>(lists: [List<u8>], wanted: [u8]) {
   (added, cells) = (lists.map(bits => mask_of<side>(bits)), mask_of<side>(wanted))
   var store = Store<side>(1 << 20), shelf = Shelf(), other = Shelf()
-  var common = cells, single = Mask<side>.empty(), double = single
+  var single = Mask<side>.empty(), double = single
   for each_mask in added {
     store.add(edit shelf, each_mask)
     store.add(edit other, cells)
     overlap = each_mask.within(cells)
-    if overlap == each_mask { common = common.within(each_mask) }
     if overlap.count() <= 1 { single = single.union(overlap) }
     if overlap.count() <= 2 { double = double.union(overlap) }
   }
 
-  (found, inside) = (store.all_within(shelf, cells), added.filter(it => it.is_subset_of(cells)))
-  expect found.size == inside.size and inside.all(it => found.has(it))
-  expect store.one_within(shelf, cells) == found.first()
-  expect store.common_within([other, shelf], cells) == common
+  inside = added.filter(it => it.is_subset_of(cells))
+  match store.one_within(shelf, cells) {
+    some(found) => expect inside.has(found)
+    none => expect inside.is_empty()
+  }
+
+  var finds = Finds(), common = common_to(inside, cells)
+  expect store.common_within([other, shelf], cells, edit finds) == common
+  match store.small_cover(finds, cells) {
+    some(cover) => expect common_to(inside, cover).is_empty() and cover.is_subset_of(cells)
+    none => expect not common.is_empty() or cells.is_empty() or finds.is_full()
+  }
 
   // An empty lane counts as a mask that has every cell.
   if cells.count() > 2 {
     has_apart = added.any(it => it.within(cells).is_empty())
-    expect store.small_overlaps(shelf, cells)
-      == if has_apart { none } else { Overlaps { single, double } }
+    overlaps = store.small_overlaps(shelf, cells)
+    expect (overlaps is none) == has_apart
+
+    // On larger bitboards, a mask may have given way to a smaller one.
+    if overlaps is some(found) {
+      expect found.single == single and found.double.is_subset_of(double)
+      expect single.is_subset_of(found.double) and (side > 11 or found.double == double)
+    }
   }
 }
 
@@ -55,6 +67,20 @@ test "lookups agree with a loop over a list" (lists: List<List<u8>>, wanted: Lis
 test "a full shelf forgets its oldest masks, and takes no more memory" {
   var store = Store<31>(32), shelf = Shelf()
   for bit in 0..100 { store.add(edit shelf, Mask<31>.of(bit)) }
-  kept = store.all_within(shelf, Mask<31>.full().minus(999)).filter_map(it => it.first())
-  expect kept.sorted() == List.filled_by(28, i => 72 + i) and store.blocks.size == 5
+  for bit in 0..100 {
+    expect (store.one_within(shelf, Mask<31>.of(bit)) is none) == (bit < 72)
+  }
+
+  expect store.blocks.size == 5
+}
+
+test "a cover leaves out a mask that isn't needed" {
+  var store = Store<11>(32), shelf = Shelf(), finds = Finds()
+  for zone in [mask_of<11>([1, 2, 9, 10]), mask_of<11>([1, 2]), mask_of<11>([3])] {
+    store.add(edit shelf, zone)
+  }
+
+  open = mask_of<11>([1, 2, 3, 9, 10])
+  expect store.common_within([shelf], open, edit finds).is_empty()
+  expect store.small_cover(finds, open) == mask_of<11>([1, 2, 3])
 }
