@@ -60,10 +60,11 @@ inline fn flood_from_goat<side>(
 ) -> Mask<side> {
   var reached = start, cells = Mask<side>.empty()
   loop {
+    // Each direction starts from the last pass's cells, so that it needn't wait for the others.
+    before = reached
     var added = Mask<side>.empty()
     for direction in 0..6 {
-      from =
-        reached[left_of(direction)].union(reached[direction]).union(reached[right_of(direction)])
+      from = before[left_of(direction)].union(before[direction]).union(before[right_of(direction)])
       next = from.without(exits).stepped(direction).within(viable_arrivals[direction])
       added = added.union(next.without(reached[direction]))
       reached[direction] = reached[direction].union(next)
