@@ -34,7 +34,12 @@ pub fn Game.play(edit self, cell: Cell) {
     }
   }
 
-  if @field.has_escaped() or @field.is_penned() { fail IllegalMove.game_over }
+  if @field.is_penned() { fail IllegalMove.game_over }
+  @play_unpenned(cell)
+}
+
+inline fn Game.play_unpenned(edit self, cell: Cell) {
+  if @field.has_escaped() { fail IllegalMove.game_over }
   if not @field.is_open(cell) { fail IllegalMove.not_open }
   if cell == @field.goat { fail IllegalMove.goat_is_there }
   match @turn {
@@ -57,7 +62,7 @@ pub fn Game.play_until_penned(edit self, moves: [Cell]) -> List<Cell> {
   var played = List<Cell>()
   while not @field.is_penned() {
     move = moves.get(played.size) else panic("the solver's game ends with a way out still open")
-    @play(move) catch e { panic("the solver made an illegal move: {e.name}") }
+    @play_unpenned(move) catch e { panic("the solver made an illegal move: {e.name}") }
     played.push(move)
   }
 

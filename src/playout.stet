@@ -35,14 +35,15 @@ simd fn best_fence<side>(
   edit budget: Budget,
 ) -> Size? {
   simd512.enable()
+  var candidates = search.candidates(goat, open)
 
   // A fence only changes the route that it's on, and those that are found after that one. So all
   // the fences that are on none of them leave the same freedom.
   var ranked = List<(Int, Mask<side>)>(), unused = open, so_far = 0
-  loop {
+  while candidates.count() > 1 {
     route = router.shortest_route(goat, unused)
     if route.is_empty() { break }
-    route.for_each(fence => {
+    route.within(candidates).for_each(fence => {
       ranked.push((so_far + router.freedom(goat, unused.minus(fence)), Mask<side>.of(fence)))
     })
 
@@ -50,7 +51,6 @@ simd fn best_fence<side>(
   }
 
   ranked.push((so_far, unused))
-  var candidates = open
   while least_freeing(ranked, candidates) is some(fence) {
     escape = search.escape(goat, open.minus(fence), edit budget) else return fence
     candidates = candidates.within(escape.zone)

@@ -2,7 +2,6 @@
 import ./analysis { Analysis, Verdict }
 import ./drawing { add_name, draw, name }
 import ./field { Field }
-import ./grid { Cell }
 import ./game { Game }
 import ./search { OutOfBudget }
 import ./solver { Answer, Solver, widest_window }

@@ -1,4 +1,5 @@
 import ./drawing { parse }
+import ./grid { Cell }
 import ./samples { lane, open_field, with_fence }
 
 const plenty = Request { max_positions: 10_000_000 }
@@ -33,7 +34,7 @@ test "a winnable level lists its winning fences" {
     6    . . # # #
     7     . . . .
 
-    Searched 25 positions, and had to try 4 of the 29 fences.
+    Searched 22 positions, and had to try 4 of the 29 fences.
     """
 }
 

@@ -149,6 +149,16 @@ pub simd fn Search.escape<side>(
   none
 }
 
+// With the player to move, returns the fences that no remembered escape rules out.
+pub inline fn Search.candidates<side>(self, goat: Size, open: Mask<side>) -> Mask<side> {
+  var zones = [Shelf(); 6], finds = Finds()
+  for direction in 0..6 {
+    zones[direction] = @known[Arrival.from<side>(goat, direction).index()].zones
+  }
+
+  @store.common_within(zones, open, edit finds)
+}
+
 inline fn Search.known_pen<side>(self, arrival: Arrival, open: Mask<side>) -> Mask<side>? {
   @store.one_within(@known[arrival.index()].pens, open.complement())
 }
