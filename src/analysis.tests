@@ -97,6 +97,12 @@ test "an easy win is found, though it's hard to tell who wins if the goat moves 
   expect analysis_of(field, 100_000).verdict() == :winnable
 }
 
+// After a fence on the edge, one ladder ends in a corner and the other runs out of the window.
+test "an escape that stays in the widest window is found, though another leaves it" {
+  field = with_goat(open_field(35, 33), Cell { row: 2, x: each(24, 26, 38, 40) })
+  expect analysis_of(field).verdict() == :unwinnable
+}
+
 test "a search that can't finish is undecided" {
   expect analysis_of(open_field(11, 11), each(0, 1, 300)).verdict() == :undecided
 
