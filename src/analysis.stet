@@ -22,13 +22,14 @@ pub fn Analysis.verdict(self) -> Verdict {
   claim (result == :unwinnable)
     == every cell: Cell { @outcome(cell) is :not_a_fence | :answered(_) }
 
-  if @has_any(:wins) { :winnable } else if @has_any(:undecided) { :undecided } else { :unwinnable }
-}
+  if @outcomes.find(:wins) is some(fence) {
+    prove @outcome(fence) == :wins
+    return :winnable
+  }
 
-fn Analysis.has_any(self, wanted: Outcome) -> Bool {
-  claim result == any cell: Cell { @outcomes.get(cell) == wanted }
-
-  @outcomes.rows.any(line => line.has(wanted))
+  fence = @outcomes.find(:undecided) else return :unwinnable
+  prove @outcome(fence) == :undecided
+  :undecided
 }
 
 // Every fence starts out undecided, and stays so if the solver's budget ends before its turn.
@@ -48,7 +49,7 @@ pub fn analyze(field: Field, edit solver: Solver) -> Analysis {
   // Every fence gets its turn in a window before any goes on to the next. Otherwise one hard
   // question could use up the budget, on a level that's easily won.
   for size in WindowSize.all {
-    if not analysis.has_any(:undecided) { break }
+    if analysis.outcomes.find(:undecided) is none { break }
     analysis.settle_fences(field.goat, size, edit solver) catch OutOfBudget(_) { break }
   }
 

@@ -65,7 +65,7 @@ fn Field.way_out(self) -> List<Cell>? {
   none
 }
 
-// The claims' terms are written from the rules, and share no code with the functions above.
+// The claims' terms are written from the rules, and share only `Grid.get` with the code above.
 
 pub spec fn touches(a: Cell, b: Cell) -> Bool {
   (a.row == b.row and (a.x - b.x == 2 or b.x - a.x == 2))

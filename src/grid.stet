@@ -1,4 +1,4 @@
-// A value for each place in a drawing.
+// Places in a drawing, and sets of them or values for them.
 
 // A cell's place in the author's drawing. `x` counts characters, so it's 2 more for the next cell
 // in a row, and 1 more or less for the cells that touch it in the rows above and below.
@@ -33,6 +33,23 @@ pub inline fn Grid.set<T: Plain + Equal>(edit self, cell: Cell, value: T) {
   }
 
   @rows[cell.row][cell.x] = value
+}
+
+pub fn Grid.find<T: Plain + Equal>(self, wanted: T) -> Cell? {
+  claim if result is some(found) { @get(found) == wanted }
+  claim if result is none {
+    every cell: Cell { @get(cell) != wanted }
+  }
+
+  for row, line in @rows {
+    invariant every cell: Cell {
+      if cell.row < row { @get(cell) != wanted }
+    }
+
+    if line.find(wanted) is some(x) { return Cell { row, x } }
+  }
+
+  none
 }
 
 pub inline fn Grid.map<T: Plain, U: Plain>(self, f: fn(T) -> U) -> Grid<U> {
