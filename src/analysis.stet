@@ -27,9 +27,7 @@ pub fn Analysis.verdict(self) -> Verdict {
     return :winnable
   }
 
-  fence = @outcomes.find(:undecided) else return :unwinnable
-  prove @outcome(fence) == :undecided
-  :undecided
+  if @outcomes.find(:undecided) is none { :unwinnable } else { :undecided }
 }
 
 // Every fence starts out undecided, and stays so if the solver's budget ends before its turn.

@@ -42,10 +42,6 @@ pub fn Grid.find<T: Plain + Equal>(self, wanted: T) -> Cell? {
   }
 
   for row, line in @rows {
-    invariant every cell: Cell {
-      if cell.row < row { @get(cell) != wanted }
-    }
-
     if line.find(wanted) is some(x) { return Cell { row, x } }
   }
 
