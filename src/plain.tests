@@ -61,7 +61,8 @@ fn Search.goat_turn<side>(
   none
 }
 
-fn Search.player_turn<side>(edit self, goat: Size, open: Mask<side>) -> Mask<side>? {
+// The same, with the player to move.
+pub fn Search.player_turn<side>(edit self, goat: Size, open: Mask<side>) -> Mask<side>? {
   threats = around<side>(goat).within(open).within(@exits)
   if threats.count() > 1 { return threats }
 

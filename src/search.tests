@@ -2,6 +2,7 @@ import random
 import ./field { Field }
 import ./grid { Cell }
 import ./model
+import ./plain
 import ./samples { cells_in, cells_of, open_field, scattered, with_goat, with_only }
 import ./window { Window }
 
@@ -153,4 +154,35 @@ test "forgetting results never changes a verdict, and a zone is still enough" {
       expect search.zone_at(window.goat, cells, edit budget) is not none
     }
   }
+}
+
+// A wrong pen seldom changes a verdict, as it has to be met again in just the wrong position. So
+// this checks them directly. A small field has no wandering goat, so the floods are forced.
+test "by the plain search, each pen wins with all else open, and each zone escapes alone" {
+  var checked = 0
+  for seed in 0..200 {
+    window = Window<11>(scattered(u64(seed), 9, 8, 35))
+    var search = search_of(window), budget = Budget { limit: plenty }
+    var oracle = plain.Search.new(window.exits)
+    window.open.for_each(fence => {
+      for edit known in search.known { known.is_wandering = seed % 3 > 0 }
+      _ = search.escape(window.goat, window.open.minus(fence), edit budget)
+    })
+
+    window.open.without(window.exits).for_each(cell => {
+      for direction in 0..6 {
+        known = search.known[6 * cell + direction]
+        if search.store.one_within(known.zones, search.unfenced) is some(zone) {
+          expect oracle.player_turn(cell, zone.minus(cell)) is not none
+        }
+
+        pen = search.store.one_within(known.pens, Mask<11>.full()) else continue
+        behind = Mask<11>.of(cell - mask.offset<11>(direction)).grown()
+        expect oracle.player_turn(cell, search.unfenced.without(pen).without(behind)) is none
+        checked += 1
+      }
+    })
+  }
+
+  expect checked > 1000
 }

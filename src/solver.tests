@@ -16,6 +16,13 @@ test "the far end of a lane decides the game, in whichever window it shows up" {
   expect reply_in_lane(length, false) == :loses
 }
 
+test "the medium window sees the whole of a field that's up to 15 across, and the large one 31" {
+  length = each(1..=28)
+  var solver = Solver(lane(length, true), plenty)
+  size = if length + 3 <= 15 { WindowSize.medium } else { :large }
+  expect solver.reply_in(size, Cell { row: 0, x: 4 }) is :escapes(_)
+}
+
 test "a lane that's longer than the widest window isn't judged" {
   expect reply_in_lane(40, each(true, false)) is :leaves_window(_)
 }
