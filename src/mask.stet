@@ -35,6 +35,8 @@ pub inline fn Mask.full<side>() -> Mask<side> { Mask<side>.empty().complement() 
 
 // Every word is worked out, since writing to just one would keep the mask out of registers.
 pub inline fn Mask.of<side>(bit: Size) -> Mask<side> {
+  require bit < 64 * Mask<side>.empty().words.size
+
   var words = Mask<side>.empty().words
   for i in 0..words.size {
     words[i] = if i == bit / 64 { u64(1) << (bit % 64) } else { 0 }

@@ -199,6 +199,8 @@ simd fn Search.player_turn<side>(
   if candidates.is_empty() { return @escaped(goat, finds, open) }
 
   beyond = open.without(around)
+
+  // With no choice of fence there's no need for hints, and these make it look up each step's pens.
   has_choice = candidates.count() > 1
   var hints = [Hints<side>.for_lost_step(); 3]
   if has_choice {
