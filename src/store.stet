@@ -28,7 +28,7 @@ inline fn Shelf.block<side>(self) -> u32 { @latest / u32(lanes<side>()) }
 
 pub type Store<side> { max_length: Size, blocks: List<Block<side>>, links: List<Link> }
 
-// A shelf that has `capacity` masks forgets its oldest block of them to make room.
+// A shelf that has `capacity` masks forgets a block of them to make room.
 pub fn Store.new<side>(capacity: Size) -> Store<side> {
   require capacity >= 2 * lanes<side>()
 
@@ -67,19 +67,21 @@ inline fn Store.replace_larger<side>(edit self, shelf: Shelf, cells: Mask<side>)
 
 inline fn Store.add_block<side>(edit self, latest: u32) -> Size {
   length = @links[latest].length
-  if length >= @max_length { return @reuse_oldest(latest) }
+  if length >= @max_length { return @reuse_block(latest) }
   @blocks.push(block_of<side>(u64.max_value()))
   @links.push(Link { older: latest, length: length + 1 })
   @links.size - 1
 }
 
-fn Store.reuse_oldest<side>(edit self, latest: u32) -> Size {
-  var kept = latest
-  for _ in 2..@max_length { kept = @links[kept].older }
-  oldest = replace(edit @links[kept].older, 0)
-  @links[oldest] = Link { older: latest, length: @links[latest].length }
-  @blocks[oldest] = block_of<side>(u64.max_value())
-  oldest
+// The oldest masks tend to be the most general, so the block is taken from the middle of the shelf.
+fn Store.reuse_block<side>(edit self, latest: u32) -> Size {
+  var newer = latest
+  for _ in 1..@max_length / 2 { newer = @links[newer].older }
+  reused = @links[newer].older
+  @links[newer].older = @links[reused].older
+  @links[reused] = Link { older: latest, length: @links[latest].length }
+  @blocks[reused] = block_of<side>(u64.max_value())
+  reused
 }
 
 // Returns one of the shelf's masks that lies within `cells`.

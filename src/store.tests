@@ -64,11 +64,11 @@ test "lookups agree with a loop over a list" (lists: List<List<u8>>, wanted: Lis
   }
 }
 
-test "a full shelf forgets its oldest masks, and takes no more memory" {
+test "a full shelf keeps its oldest and newest masks, and takes no more memory" {
   var store = Store<31>(32), shelf = Shelf()
   for bit in 0..100 { store.add(edit shelf, Mask<31>.of(bit)) }
   for bit in 0..100 {
-    expect (store.one_within(shelf, Mask<31>.of(bit)) is none) == (bit < 72)
+    expect (store.one_within(shelf, Mask<31>.of(bit)) is none) == (8 <= bit < 80)
   }
 
   expect store.blocks.size == 5
