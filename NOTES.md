@@ -24,8 +24,11 @@
   cells. Blank lines and comment lines don't count as rows.
 - A level is winnable as soon as one fence is known to win. If the search ends before the others are
   settled, they're drawn as `?`, and the count of winning fences says "at least".
+- On a field over 31 across, an escape counts if the goat can make it without leaving the 31 by 31
+  cells around it, even if it has other escapes that leave them.
 - `--max-positions` covers the whole run, so the sample game is left out if it runs out first.
 - The sample game's goat always takes a shortest route. The game isn't always the shortest win, and
-  the goat's answers aren't always its quickest escapes.
+  the goat's answers aren't always its quickest escapes. Where several steps escape, any of them may
+  be given.
 - If `--play` ends on a fence, the verdict is for the goat to move. Its moves may be separated by
   commas or spaces, and a move after the game is over is refused.
