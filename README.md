@@ -36,8 +36,8 @@ A cell is named by its column and row. In a shifted row, the column's letter is 
 
 With no file, it reads standard input. The exit code is 0 for winnable, 1 for unwinnable, 2 for bad
 input and 3 for undecided. A search is undecided if it reaches `--max-positions` (5 million by
-default), or if the goat can only get away by running out of the 31 by 31 cells around it, on a field
-larger than that.
+default), or if the goat can only get away by running out of the 31 by 31 cells around it, on a
+field larger than that.
 
 ## How it works
 - **Zones** (src/search.stet). Each escape returns a mask of the cells that it needs. Only a fence
@@ -45,7 +45,8 @@ larger than that.
   settle any later position in which they're still open.
 - **Pens** (src/search.stet). Each win for the player returns a mask of the closed cells that it
   needs. It settles any later position in which they're closed, and one that nearly fits suggests
-  the next fence to try (src/guide.stet). Zones and pens are looked up with vectors (src/store.stet).
+  the next fence to try (src/guide.stet). Zones and pens are looked up with vectors
+  (src/store.stet).
 - **Floods** (src/flood.stet, src/mask.stet). Bitboard floods drop the cells from which the goat
   couldn't keep two ways forward. They run for each first fence, and wherever the goat has room to
   wander.
@@ -63,8 +64,8 @@ AVX2, a long search takes up to 1.7 times as long.
 | 1,000 by 1,000, open | winnable | 22,000 | 30 ms |
 
 A large, open field with the edge a few steps away is the hardest kind. The worst that we've found
-takes 1.2 million positions and 1.5 s. `python3 bench/batch.py tmp/main` times a batch of 1,300 draft
-levels, which takes about 2 s, and at most 5 MB for a run.
+takes 1.2 million positions and 1.5 s. `python3 bench/batch.py tmp/main` times a batch of 1,300
+draft levels, which takes about 2 s, and at most 5 MB for a run.
 
 ## What's proved, and what isn't
 **Proved:**
@@ -80,9 +81,9 @@ levels, which takes about 2 s, and at most 5 MB for a run.
 with the goat penned.
 
 **Only tested:** the search itself, that is, that a winning fence wins against every goat move, that
-an answer escapes, that a zone is enough, and that a search that's cut short settles nothing wrongly.
-On fields of up to about 15 open cells, the tests compare it with a plain model that tries every
-move. On larger ones they check each verdict against those one move later, search the skipped fences
-afresh, and play whole games. They also compare the winning fences, the sample game and the
-remembered zones and pens with a plainer, slower search (src/plain.tests). Reading a field,
-laying it on the bitboard, reading a zone back off it and writing the report are only tested too.
+an answer escapes, that a zone is enough, and that a search that's cut short settles nothing
+wrongly. On fields of up to about 15 open cells, the tests compare it with a plain model that tries
+every move. On larger ones they check each verdict against those one move later, search the skipped
+fences afresh, and play whole games. They also compare the winning fences, the sample game and the
+remembered zones and pens with a plainer, slower search (src/plain.tests). Reading a field, laying
+it on the bitboard, reading a zone back off it and writing the report are only tested too.
