@@ -27,15 +27,22 @@ pub inline fn offset<side>(direction: Direction) -> Int {
 }
 
 pub inline fn Mask.empty<side>() -> Mask<side> {
+  claim every bit: Int { not result.holds(bit) }
+
   Mask { words: [0; (side * side + side / 2 + 127) / 128 * 2] }
 }
 
 // This has the bits that belong to no cell, too.
-pub inline fn Mask.full<side>() -> Mask<side> { Mask<side>.empty().complement() }
+pub inline fn Mask.full<side>() -> Mask<side> {
+  claim every bit: Int { result.holds(bit) == is_bit<side>(bit) }
+
+  Mask<side>.empty().complement()
+}
 
 // Every word is worked out, since writing to just one would keep the mask out of registers.
 pub inline fn Mask.of<side>(bit: Size) -> Mask<side> {
   require bit < 64 * Mask<side>.empty().words.size
+  claim every other: Int { result.holds(other) == (other == bit) }
 
   var words = Mask<side>.empty().words
   for i in 0..words.size {
@@ -45,26 +52,48 @@ pub inline fn Mask.of<side>(bit: Size) -> Mask<side> {
   Mask { words }
 }
 
-pub inline fn Mask.has<side>(self, bit: Size) -> Bool { (@words[bit / 64] >> (bit % 64)) & 1 == 1 }
+pub inline fn Mask.has<side>(self, bit: Size) -> Bool {
+  claim result == @holds(bit)
 
-pub inline fn Mask.plus<side>(self, bit: Size) -> Mask<side> { @union(Mask<side>.of(bit)) }
+  (@words[bit / 64] >> (bit % 64)) & 1 == 1
+}
 
-pub inline fn Mask.minus<side>(self, bit: Size) -> Mask<side> { @without(Mask<side>.of(bit)) }
+pub inline fn Mask.plus<side>(self, bit: Size) -> Mask<side> {
+  claim every other: Int { result.holds(other) == (@holds(other) or other == bit) }
+
+  @union(Mask<side>.of(bit))
+}
+
+pub inline fn Mask.minus<side>(self, bit: Size) -> Mask<side> {
+  claim every other: Int { result.holds(other) == (@holds(other) and other != bit) }
+
+  @without(Mask<side>.of(bit))
+}
 
 pub inline fn Mask.union<side>(self, other: Mask<side>) -> Mask<side> {
+  claim every bit: Int { result.holds(bit) == (@holds(bit) or other.holds(bit)) }
+
   @combined(other, (a, b) => a | b)
 }
 
 pub inline fn Mask.within<side>(self, other: Mask<side>) -> Mask<side> {
+  claim every bit: Int { result.holds(bit) == (@holds(bit) and other.holds(bit)) }
+
   @combined(other, (a, b) => a & b)
 }
 
 pub inline fn Mask.without<side>(self, other: Mask<side>) -> Mask<side> {
+  claim every bit: Int { result.holds(bit) == (@holds(bit) and not other.holds(bit)) }
+
   @combined(other, (a, b) => a & ~b)
 }
 
 // The result also has the bits that belong to no cell.
-pub inline fn Mask.complement<side>(self) -> Mask<side> { @combined(self, (a, _) => ~a) }
+pub inline fn Mask.complement<side>(self) -> Mask<side> {
+  claim every bit: Int { result.holds(bit) == (is_bit<side>(bit) and not @holds(bit)) }
+
+  @combined(self, (a, _) => ~a)
+}
 
 inline fn Mask.combined<side>(self, other: Mask<side>, combine: fn(u64, u64) -> u64) -> Mask<side> {
   var words = @words
@@ -74,6 +103,8 @@ inline fn Mask.combined<side>(self, other: Mask<side>, combine: fn(u64, u64) -> 
 
 // Written this way, it's one vector comparison.
 pub inline fn Mask.is_empty<side>(self) -> Bool {
+  claim result == every bit: Int { not @holds(bit) }
+
   var in_use: u32 = 0
   for i in 0..@words.size {
     in_use |= if @words[i] != 0 { u32(1) << i } else { 0 }
@@ -83,12 +114,23 @@ pub inline fn Mask.is_empty<side>(self) -> Bool {
 }
 
 pub inline fn Mask.is_subset_of<side>(self, other: Mask<side>) -> Bool {
+  claim result == every bit: Int { not @holds(bit) or other.holds(bit) }
+
   @without(other).is_empty()
 }
 
-pub inline fn Mask.count<side>(self) -> Int { @words.sum(word => word.count_ones()) }
+pub inline fn Mask.count<side>(self) -> Int {
+  claim if result < 2 { @has_one_at_most() } by { counts_both(self) }
+
+  @words.sum(word => word.count_ones())
+}
 
 pub inline fn Mask.first<side>(self) -> Size? {
+  claim if result is some(bit) { @holds(bit) }
+  claim if result is none {
+    every bit: Int { not @holds(bit) }
+  }
+
   for i, word in @words {
     if word != 0 { return 64 * i + word.trailing_zeros() }
   }
@@ -108,8 +150,8 @@ pub inline fn Mask.for_each<side>(self, visit: fn(Size)) {
 
 // Moves every cell one step.
 pub inline fn Mask.stepped<side>(self, direction: Direction) -> Mask<side> {
-  claim every bit in 0..64 * @words.size {
-    holds(result, bit) == holds(self, bit - offset<side>(direction))
+  claim every bit: Int {
+    result.holds(bit) == (is_bit<side>(bit) and @holds(bit - offset<side>(direction)))
   }
 
   distance = offset<side>(direction).abs()
@@ -129,6 +171,20 @@ pub inline fn Mask.stepped<side>(self, direction: Direction) -> Mask<side> {
 // Returns these cells and all that touch them. These mustn't be on the rim. Three steps that are
 // a third of a turn apart add up to nothing, and any two of them add up to one of the other steps.
 pub inline fn Mask.grown<side>(self) -> Mask<side> {
+  claim every bit: Int {
+    if result.holds(bit) { @holds(bit) or @is_beside(bit) }
+  }
+
+  claim every from: Int {
+    if @holds(from) and is_bit<side>(from + side) {
+      result.holds(from) and every direction in 0..6 {
+        if is_bit<side>(from + offset<side>(direction)) {
+          result.holds(from + offset<side>(direction))
+        }
+      }
+    }
+  }
+
   east = @union(@stepped(0))
   southwest = east.union(east.stepped(2))
   southwest.union(southwest.stepped(4))
@@ -136,11 +192,58 @@ pub inline fn Mask.grown<side>(self) -> Mask<side> {
 
 // Returns every cell that touches one of these.
 pub inline fn Mask.neighbors<side>(self) -> Mask<side> {
+  claim every bit: Int { result.holds(bit) == (is_bit<side>(bit) and @is_beside(bit)) }
+
   var touched = Mask<side>.empty()
   for direction in 0..6 { touched = touched.union(@stepped(direction)) }
   touched
 }
 
-spec fn holds<side>(cells: Mask<side>, bit: Int) -> Bool {
-  0 <= bit < 64 * cells.words.size and (cells.words[bit / 64] >> (bit % 64)) & 1 == 1
+pub spec fn is_bit<side>(bit: Int) -> Bool { 0 <= bit < (side * side + side / 2 + 127) / 128 * 128 }
+
+// The claims see a mask only through this.
+pub spec fn Mask.holds<side>(self, bit: Int) -> Bool {
+  opaque
+
+  claim if result { is_bit<side>(bit) }
+
+  is_bit<side>(bit) and has_bit(@words[bit / 64], bit % 64)
+}
+
+pub spec fn Mask.has_one_at_most<side>(self) -> Bool {
+  every a: Int {
+    every b: Int {
+      if @holds(a) and @holds(b) { a == b }
+    }
+  }
+}
+
+pub spec fn Mask.is_beside<side>(self, bit: Int) -> Bool {
+  @holds(bit - 1)
+    or @holds(bit + 1)
+    or @holds(bit - side)
+    or @holds(bit + side)
+    or @holds(bit - side - 1)
+    or @holds(bit + side + 1)
+}
+
+proof fn counts_both<side>(cells: Mask<side>) {
+  claim if cells.words.sum(word => word.count_ones()) < 2 { cells.has_one_at_most() }
+
+  prove every a: Int {
+    every b: Int {
+      if cells.holds(a) and cells.holds(b) and a != b {
+        cells.words.sum(word => word.count_ones()) >= 2
+      }
+    }
+  } by {
+    counts_bits(cells.words[a / 64], a % 64, b % 64)
+    counts_bits(cells.words[b / 64], b % 64, a % 64)
+  }
+}
+
+proof fn counts_bits(word: u64, a: Int, b: Int) {
+  require 0 <= a < 64, 0 <= b < 64
+  claim if has_bit(word, a) { word.count_ones() >= 1 } by bits
+  claim if has_bit(word, a) and has_bit(word, b) and a != b { word.count_ones() >= 2 } by bits
 }
