@@ -84,3 +84,8 @@ inline fn two_of<side>(a: Mask<side>, b: Mask<side>, c: Mask<side>) -> Mask<side
 pub inline fn left_of(direction: Direction) -> Direction { (direction + 5) % 6 }
 
 pub inline fn right_of(direction: Direction) -> Direction { (direction + 1) % 6 }
+
+// Straight on, or one sixth of a turn to either side.
+pub spec fn is_onward(heading: Int, direction: Int) -> Bool {
+  direction == heading or (direction - heading).abs() == 1 or (direction - heading).abs() == 5
+}

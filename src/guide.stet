@@ -1,17 +1,38 @@
 // Guesses which moves to try first. Its choices change how long a search takes, but not who wins.
-import ./flood { Arrivals, left_of, right_of }
+import ./flood { Arrivals, is_onward, left_of, right_of }
 import ./mask { Direction, Mask, bit_count }
 
 // Up to six directions in order, with three bits for each, below a leading 1.
 pub type Directions { packed: u32 }
+  claim is_packed(@packed) and unpacked(@packed).size <= 6
 
-pub inline fn Directions.new() -> Directions { Directions { packed: 1 } }
+pub spec fn Directions.items(self) -> [Int] { unpacked(@packed) }
+
+spec fn unpacked(packed: Int) -> [Int] {
+  if packed < 8 { [] } else { [packed % 8] + unpacked(packed / 8) }
+}
+
+spec fn is_packed(packed: Int) -> Bool {
+  if packed < 8 { packed == 1 } else { packed % 8 < 6 and is_packed(packed / 8) }
+}
+
+pub inline fn Directions.new() -> Directions {
+  claim result.items() == []
+
+  Directions { packed: 1 }
+}
 
 pub inline fn Directions.push_front(edit self, direction: Direction) {
+  proved require @items().size < 6
+  claim @items() == [direction] + old @items()
+
   @packed = 8 * @packed + u32(direction)
 }
 
 pub inline fn Directions.pop_front(edit self) -> Direction? {
+  claim if result is some(taken) { old @items() == [taken] + @items() }
+  claim if result is none { old @items() == [] and @items() == [] }
+
   if @packed == 1 { return none }
   first = @packed % 8
   @packed /= 8
@@ -34,6 +55,8 @@ pub type Guide<side> {
   // Roughly how far apart two cells are, by the difference between their bits.
   distances: List<u8>,
 }
+  // This keeps a step's rank from being negative, which would drop it from the list.
+  claim every distance in @distances { distance <= side }
 
 pub fn Guide.new<side>(start: Size, open: Mask<side>, exits: Mask<side>) -> Guide<side> {
   var depths = List.filled(bit_count<side>(), u16(0))
@@ -67,6 +90,14 @@ pub inline fn Guide.steps_onward<side>(
   heading: Direction,
   viable: Arrivals<side>,
 ) -> Directions {
+  claim every direction in 0..6 {
+    result.items().has(direction)
+      == (is_onward(heading, direction)
+        and viable[direction].holds(goat + mask.offset<side>(direction)))
+  }
+
+  claim result.items().size <= 3
+
   var keys = [-1; 3], steps = Directions()
   for i, direction in [heading, left_of(heading), right_of(heading)] {
     cell = goat + mask.offset<side>(direction)
@@ -75,7 +106,14 @@ pub inline fn Guide.steps_onward<side>(
   }
 
   (low, high) = (min(keys[0], keys[1]), max(keys[0], keys[1]))
-  for key in [max(high, keys[2]), max(low, min(high, keys[2])), min(low, keys[2])] {
+  sorted = [max(high, keys[2]), max(low, min(high, keys[2])), min(low, keys[2])]
+  for at, key in sorted {
+    invariant steps.items().size <= at
+    invariant every direction in 0..6 {
+      steps.items().has(direction)
+        == any k in 0..at { sorted[k] >= 0 and sorted[k] % 8 == direction }
+    }
+
     if key >= 0 { steps.push_front(key % 8) }
   }
 
@@ -84,6 +122,8 @@ pub inline fn Guide.steps_onward<side>(
 
 // Lists all six directions, starting with those that have many exits close by.
 pub fn first_steps<side>(goat: Size, open: Mask<side>, exits: Mask<side>) -> [Direction; 6] {
+  claim every direction in 0..6 { result.has(direction) }
+
   var directions: [Direction; 6] = [0, 1, 2, 3, 4, 5], pull = [0; 6]
   for direction in directions {
     var reached = Mask<side>.of(goat + mask.offset<side>(direction))
@@ -105,9 +145,19 @@ pub inline fn Guide.pick_fence<side>(
   candidates: Mask<side>,
   steps: [Hints<side>],
 ) -> Mask<side> {
+  claim result.holds_one_at_most()
+  claim if not candidates.holds_none() {
+    candidates.holds_all(result)
+      and result.holds_none()
+        == every hints in steps { hints.likely.holds_none() or hints.sure.holds_none() }
+  }
+
   var stops_all = Mask<side>.full(), sure = Mask<side>.empty()
   var twice_sure = sure, likely = sure, twice_likely = sure
-  for hints in steps {
+  for at, hints in steps {
+    invariant sure.holds_none()
+      == every done in steps[..at] { done.likely.holds_none() or done.sure.holds_none() }
+
     if hints.likely.is_empty() { continue }
     stops_all = stops_all.within(hints.sure)
     (twice_sure, sure) = (twice_sure.union(sure.within(hints.sure)), sure.union(hints.sure))
@@ -116,14 +166,12 @@ pub inline fn Guide.pick_fence<side>(
   }
 
   if sure.is_empty() { return sure }
-  var choices = candidates, best = Int.max_value()
+  var choices = candidates
   for preferred in [stops_all, twice_sure, sure, twice_likely, likely] {
+    invariant candidates.holds_all(choices) and choices.holds_none() == candidates.holds_none()
+
     if not choices.within(preferred).is_empty() { choices = choices.within(preferred) }
   }
 
-  choices.for_each(bit => {
-    best = min(best, (32 * @distance(bit, goat) + @distance(bit, @start)) * 1024 + bit)
-  })
-
-  Mask<side>.of(best % 1024)
+  Mask<side>.of(choices.min_by(bit => u16(32 * @distance(bit, goat) + @distance(bit, @start))))
 }

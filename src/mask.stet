@@ -27,7 +27,7 @@ pub inline fn offset<side>(direction: Direction) -> Int {
 }
 
 pub inline fn Mask.empty<side>() -> Mask<side> {
-  claim every bit: Int { not result.holds(bit) }
+  claim result.holds_none()
 
   Mask { words: [0; (side * side + side / 2 + 127) / 128 * 2] }
 }
@@ -103,7 +103,7 @@ inline fn Mask.combined<side>(self, other: Mask<side>, combine: fn(u64, u64) -> 
 
 // Written this way, it's one vector comparison.
 pub inline fn Mask.is_empty<side>(self) -> Bool {
-  claim result == every bit: Int { not @holds(bit) }
+  claim result == @holds_none()
 
   var in_use: u32 = 0
   for i in 0..@words.size {
@@ -114,22 +114,20 @@ pub inline fn Mask.is_empty<side>(self) -> Bool {
 }
 
 pub inline fn Mask.is_subset_of<side>(self, other: Mask<side>) -> Bool {
-  claim result == every bit: Int { not @holds(bit) or other.holds(bit) }
+  claim result == other.holds_all(self)
 
   @without(other).is_empty()
 }
 
 pub inline fn Mask.count<side>(self) -> Int {
-  claim if result < 2 { @has_one_at_most() } by { counts_both(self) }
+  claim if result < 2 { @holds_one_at_most() } by { counts_both(self) }
 
   @words.sum(word => word.count_ones())
 }
 
 pub inline fn Mask.first<side>(self) -> Size? {
   claim if result is some(bit) { @holds(bit) }
-  claim if result is none {
-    every bit: Int { not @holds(bit) }
-  }
+  claim if result is none { @holds_none() }
 
   for i, word in @words {
     if word != 0 { return 64 * i + word.trailing_zeros() }
@@ -146,6 +144,37 @@ pub inline fn Mask.for_each<side>(self, visit: fn(Size)) {
       rest &= rest - 1  // This clears the lowest bit that's set.
     }
   }
+}
+
+// Returns the first of the cells that cost the least.
+pub inline fn Mask.min_by<side>(self, cost: fn(Size) -> u16) -> Size {
+  claim if not @holds_none() { @holds(result) }
+
+  var best = Int.max_value()
+  for i, word in @words {
+    invariant if best == Int.max_value() {
+      every k in 0..i { @words[k] == 0 }
+    } else {
+      0 <= best and @holds(best % 1024)
+    }
+
+    var rest = word
+    while rest != 0 {
+      invariant rest & ~word == 0
+      invariant if best == Int.max_value() {
+        rest == word and every k in 0..i { @words[k] == 0 }
+      } else {
+        0 <= best and @holds(best % 1024)
+      }
+
+      bit = 64 * i + rest.trailing_zeros()
+      prove @holds(bit)
+      best = min(best, Int(cost(bit)) * 1024 + bit)
+      rest &= rest - 1
+    }
+  }
+
+  best % 1024
 }
 
 // Moves every cell one step.
@@ -210,7 +239,17 @@ pub spec fn Mask.holds<side>(self, bit: Int) -> Bool {
   is_bit<side>(bit) and has_bit(@words[bit / 64], bit % 64)
 }
 
-pub spec fn Mask.has_one_at_most<side>(self) -> Bool {
+pub spec fn Mask.holds_none<side>(self) -> Bool {
+  every bit: Int { not @holds(bit) }
+}
+
+pub spec fn Mask.holds_all<side>(self, other: Mask<side>) -> Bool {
+  every bit: Int {
+    if other.holds(bit) { @holds(bit) }
+  }
+}
+
+pub spec fn Mask.holds_one_at_most<side>(self) -> Bool {
   every a: Int {
     every b: Int {
       if @holds(a) and @holds(b) { a == b }
@@ -228,7 +267,7 @@ pub spec fn Mask.is_beside<side>(self, bit: Int) -> Bool {
 }
 
 proof fn counts_both<side>(cells: Mask<side>) {
-  claim if cells.words.sum(word => word.count_ones()) < 2 { cells.has_one_at_most() }
+  claim if cells.words.sum(word => word.count_ones()) < 2 { cells.holds_one_at_most() }
 
   prove every a: Int {
     every b: Int {
