@@ -239,6 +239,14 @@ pub spec fn Mask.holds<side>(self, bit: Int) -> Bool {
   is_bit<side>(bit) and has_bit(@words[bit / 64], bit % 64)
 }
 
+pub spec fn Mask.set<side>(self) -> SpecSet<Int> {
+  opaque
+
+  claim every bit: Int { result.has(bit) == @holds(bit) }
+
+  SpecSet.of(range_list(0, 64 * @words.size).filter(bit => @holds(bit)))
+}
+
 pub spec fn Mask.holds_none<side>(self) -> Bool {
   every bit: Int { not @holds(bit) }
 }
