@@ -30,7 +30,7 @@ inline fn Budget.spend(edit self) {
 }
 
 // The goat has just stepped to this cell, and it's the player's move.
-type Arrival { cell: u16 = 0, direction: u8 = 0 }
+type Arrival { cell: u16 = 0, direction: u8 = 0 } where direction < 6
 
 inline fn Arrival.from<side>(cell: Size, direction: Direction) -> Arrival {
   Arrival { cell: u16(cell + mask.offset<side>(direction)), direction: u8(direction) }
@@ -66,6 +66,7 @@ pub type Search<side> {
   first_steps: [Direction; 6],
   last_goat: Size,
 }
+  claim owns_shelves(@store, @known)
 
 // A goat with room to wander leaves trails that are all different, so a pen that needs this many
 // cells seldom fits again unless a flood shows what else is as good as closed. On a small bitboard,
@@ -88,9 +89,15 @@ pub fn Search.new<side>(
 
   // An exit is a zone by itself.
   exits.within(open).for_each(exit => {
+    invariant owns_shelves(store, known)
+
     var zones = Shelf()
-    store.add(edit zones, Mask<side>.of(exit))
-    for direction in 0..6 { known[6 * exit + direction].zones = zones }
+    store.add(edit zones, Mask<side>.of(exit), zones_label(exit))
+    for direction in 0..6 {
+      invariant owns_shelves(store, known)
+
+      known[6 * exit + direction].zones = zones
+    }
   })
 
   Search {
@@ -295,7 +302,7 @@ inline fn Search.penned_in<side>(
 
 inline fn Search.penned<side>(edit self, goat: Arrival, pen: Mask<side>) -> Result<side> {
   edit known = @known[goat.index()]
-  @store.add(edit known.pens, pen)
+  @store.add(edit known.pens, pen, pens_label(goat.index()))
   known.is_wandering = pen.count() >= large_pen<side>()
   Result { escapes: false, cells: pen }
 }
@@ -309,15 +316,29 @@ inline fn Search.escaped<side>(
 ) -> Result<side> {
   // If one of the answers has been forgotten since, all the open cells will do as the zone.
   zone = (@store.small_cover(finds, open) else open).plus(goat.cell)
-  @store.add(edit @known[goat.index()].zones, zone)
+  @store.add(edit @known[goat.index()].zones, zone, zones_label(goat.cell))
 
   // A zone that doesn't use the step to one side also serves a goat that faces the other side.
   (left, right) = (left_of(goat.direction), right_of(goat.direction))
   for (unused, facing) in [(left, right), (right, left)] {
     if not zone.has(Arrival.from<side>(goat.cell, unused).cell) {
-      @store.add(edit @known[Arrival { ..goat, direction: u8(facing) }.index()].zones, zone)
+      @store.add(
+        edit @known[Arrival { ..goat, direction: u8(facing) }.index()].zones,
+        zone,
+        zones_label(goat.cell),
+      )
     }
   }
 
   Result { escapes: true, cells: zone }
+}
+
+inline fn zones_label(cell: Size) -> ProofOnly<Int> { proof_only(cell) }
+
+inline fn pens_label(arrival: Size) -> ProofOnly<Int> { proof_only(-1 - arrival) }
+
+spec fn owns_shelves<side>(store: Store<side>, known: [Known]) -> Bool {
+  every at in 0..known.size {
+    store.owns(known[at].zones, at / 6) and store.owns(known[at].pens, -1 - at)
+  }
 }

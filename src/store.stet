@@ -1,5 +1,10 @@
 // Keeps many short lists of masks in one pool, laid out to be searched with vectors.
-import ./mask { Mask }
+//
+// For the proofs, each shelf has a label that says what its masks are about. The claims say that a
+// lookup only finds what was added under that label. That it finds all of it is only tested.
+part proofs/store
+
+import ./mask { Mask, bit_count }
 
 // A row has the same word from each of eight masks, or from four on the smallest bitboard, whose
 // lists are seldom longer.
@@ -26,11 +31,57 @@ pub inline fn Shelf.new() -> Shelf { Shelf { latest: 0 } }
 
 inline fn Shelf.block<side>(self) -> u32 { @latest / u32(lanes<side>()) }
 
-pub type Store<side> { max_length: Size, blocks: List<Block<side>>, links: List<Link> }
+pub type Store<side> {
+  max_length: Size,
+  blocks: List<Block<side>>,
+  links: List<Link>,
+  labels: ProofOnly<List<Int>>,
+}
+  // A shelf's blocks all have its label.
+  claim @blocks.size > 0 and @links.size == @blocks.size and @labels.size == @blocks.size
+  claim @links[0].older == 0
+  claim every at in 1..@links.size { is_labeled(@labels, @links[at].older, @labels[at]) }
+
+spec fn is_labeled(labels: [Int], block: Int, label: Int) -> Bool {
+  block == 0 or (0 < block < labels.size and labels[block] == label)
+}
+
+// The shelf is empty, or was filled under this label.
+pub spec fn Store.owns<side>(self, shelf: Shelf, label: Int) -> Bool {
+  shelf.latest == 0
+    or (shelf.latest >= lanes<side>() and is_labeled(@labels, shelf.latest / lanes<side>(), label))
+}
+
+spec fn Store.label_at<side>(self, block: Int) -> Int? {
+  if block == 0 { none } else { @labels.get(block) }
+}
+
+// An empty shelf has none.
+pub spec fn Store.label_of<side>(self, shelf: Shelf) -> Int? {
+  @label_at(shelf.latest / lanes<side>())
+}
+
+// Every shelf that the earlier store owned is still owned.
+pub spec fn Store.grew_from<side>(self, earlier: Store<side>) -> Bool {
+  @labels.size >= earlier.labels.size
+    and every at in 0..earlier.labels.size { @labels[at] == earlier.labels[at] }
+}
+
+// Some mask with this label lies within the cells.
+pub spec fn Store.remembers<side>(self, label: Int, cells: SpecSet<Int>) -> Bool {
+  opaque
+
+  any at in 1..@blocks.size {
+    @labels[at] == label and has_lane_in<side>(@blocks[at], cells)
+  }
+}
 
 // A shelf that has `capacity` masks forgets a block of them to make room.
 pub fn Store.new<side>(capacity: Size) -> Store<side> {
   require capacity >= 2 * lanes<side>()
+  claim every label: Int {
+    every cells: SpecSet<Int> { not result.remembers(label, cells) }
+  }
 
   // Memory costs nothing until it's touched, whereas growing a small list touches it twice.
   var blocks = List<Block<side>>(), links = List<Link>()
@@ -38,18 +89,25 @@ pub fn Store.new<side>(capacity: Size) -> Store<side> {
   links.reserve(4096)
   blocks.push(block_of<side>(u64.max_value()))
   links.push(Link { older: 0, length: 0 })
-  Store { max_length: capacity / lanes<side>(), blocks, links }
+  Store { max_length: capacity / lanes<side>(), blocks, links, labels: proof_only([0]) }
 }
 
-pub inline fn Store.add<side>(edit self, edit shelf: Shelf, cells: Mask<side>) {
+pub inline fn Store.add<side>(
+  edit self,
+  edit shelf: Shelf,
+  cells: Mask<side>,
+  label: ProofOnly<Int>,
+) {
+  proved require @owns(shelf, label)
+  claim @owns(shelf, label) and @grew_from(old self) and only_learns(old self, self, label, cells)
+
   if side > 11 and @replace_larger(shelf, cells) { return }
   var slot = Int(shelf.latest) + 1
   if slot == 1 or slot % lanes<side>() == 0 {
-    slot = lanes<side>() * @add_block(shelf.block<side>())
+    slot = lanes<side>() * @add_block(shelf.block<side>(), label)
   }
 
-  edit block = @blocks[slot / lanes<side>()]
-  for i in 0..block.size { block[i][slot % lanes<side>()] = cells.words[i] }
+  write_lane<side>(edit @blocks[slot / lanes<side>()], slot % lanes<side>(), cells)
   shelf.latest = u32(slot)
 }
 
@@ -61,23 +119,66 @@ inline fn Store.replace_larger<side>(edit self, shelf: Shelf, cells: Mask<side>)
   larger = lanes_of_zero<side>(left_out_of<side>(block, cells))
   lane = larger.trailing_zeros()
   if lane > shelf.latest % u32(lanes<side>()) { return false }
-  for i in 0..block.size { block[i][lane] = cells.words[i] }
+  write_lane<side>(edit block, lane, cells)
   true
 }
 
-inline fn Store.add_block<side>(edit self, latest: u32) -> Size {
+// The store has learned nothing but this mask, under this label.
+pub spec fn only_learns<side>(
+  before: Store<side>,
+  after: Store<side>,
+  label: Int,
+  added: Mask<side>,
+) -> Bool {
+  every other: Int {
+    every cells: SpecSet<Int> {
+      if after.remembers(other, cells) {
+        before.remembers(other, cells)
+          or (other == label and every bit in 0..bit_count<side>() {
+            if added.holds(bit) { cells.has(bit) }
+          })
+      }
+    }
+  }
+}
+
+inline fn Store.add_block<side>(edit self, latest: u32, label: ProofOnly<Int>) -> Size {
+  proved require is_labeled(@labels, latest, label)
+  claim @grew_from(old self)
+    and result != 0
+    and is_labeled(@labels, result, label)
+    and is_blank<side>(@blocks[result])
+  claim every at in 0..@blocks.size {
+    at == result or (at < old @blocks.size and @blocks[at] == (old @blocks)[at])
+  }
+
   length = @links[latest].length
   if length >= @max_length { return @reuse_block(latest) }
   @blocks.push(block_of<side>(u64.max_value()))
   @links.push(Link { older: latest, length: length + 1 })
+  @labels = proof_only(@labels + [label])
   @links.size - 1
 }
 
 // The oldest masks tend to be the most general, so the block is taken from the middle of the shelf.
 fn Store.reuse_block<side>(edit self, latest: u32) -> Size {
+  proved require latest < @blocks.size
+  claim latest != 0
+  claim @labels == old @labels
+    and result != 0
+    and is_labeled(@labels, result, @labels[latest])
+    and is_blank<side>(@blocks[result])
+  claim every at in 0..@blocks.size { at == result or @blocks[at] == (old @blocks)[at] }
+
   var newer = latest
-  for _ in 1..@max_length / 2 { newer = @links[newer].older }
+  for _ in 1..@max_length / 2 {
+    invariant is_labeled(@labels, newer, @labels[latest]) and (latest != 0 or newer == 0)
+
+    newer = @links[newer].older
+  }
+
   reused = @links[newer].older
+  if reused == 0 { panic("a full shelf has as many blocks as its length says") }
   @links[newer].older = @links[reused].older
   @links[reused] = Link { older: latest, length: @links[latest].length }
   @blocks[reused] = block_of<side>(u64.max_value())
@@ -86,10 +187,22 @@ fn Store.reuse_block<side>(edit self, latest: u32) -> Size {
 
 // Returns one of the shelf's masks that lies within `cells`.
 pub inline fn Store.one_within<side>(self, shelf: Shelf, cells: Mask<side>) -> Mask<side>? {
+  claim if result is some(found) {
+    cells.holds_all(found) and @label_of(shelf) is some(label) and @remembers(label, found.set())
+  }
+
   var at = shelf.block<side>()
   while at != 0 {
+    invariant at == 0 or @label_at(at) == @label_of(shelf)
+
     fits = lanes_of_zero<side>(outside<side>(@blocks[at], cells))
-    if fits != 0 { return mask_in<side>(@blocks[at], fits.trailing_zeros()) }
+    if fits != 0 {
+      prove has_bit(fits, fits.trailing_zeros())
+      found = mask_in<side>(@blocks[at], fits.trailing_zeros())
+      prove lane_lies_in<side>(@blocks[at], fits.trailing_zeros(), found.set())
+      return found
+    }
+
     at = @links[at].older
   }
 
@@ -98,6 +211,13 @@ pub inline fn Store.one_within<side>(self, shelf: Shelf, cells: Mask<side>) -> M
 
 // The blocks in which some masks were found. Once it's full, it ignores any more.
 pub type Finds { blocks: [u32; 32], count: Int } where 0 <= count < 32
+
+// Every block that was found has one of these labels.
+pub spec fn Store.labels_all<side>(self, finds: Finds, labels: SpecSet<Int>) -> Bool {
+  every i in 0..finds.count {
+    @label_at(finds.blocks[i]) is some(label) and labels.has(label)
+  }
+}
 
 pub inline fn Finds.new() -> Finds { Finds { blocks: [0; 32], count: 0 } }
 
@@ -108,7 +228,9 @@ inline fn Finds.add_if(edit self, block: u32, is_found: Bool) {
   @count += Int(is_found & (not @is_full()))
 }
 
-pub inline fn Finds.add_latest<side>(edit self, shelf: Shelf) { @add_if(shelf.block<side>(), true) }
+pub inline fn Finds.add_latest<side>(edit self, shelf: Shelf) {
+  @add_if(shelf.block<side>(), shelf.latest != 0)
+}
 
 // Finds the masks on the shelves that lie within `cells`, and returns the cells that they all have.
 pub inline fn Store.common_within<side>(
@@ -117,20 +239,57 @@ pub inline fn Store.common_within<side>(
   cells: Mask<side>,
   edit finds: Finds,
 ) -> Mask<side> {
+  claim cells.holds_all(result)
+  claim every bit: Int {
+    if cells.holds(bit) and not result.holds(bit) { @rules_out(shelves, cells, bit) }
+  }
+
+  claim every labels: SpecSet<Int> {
+    if @labels_all(old finds, labels) and @are_labeled(shelves, labels) {
+      @labels_all(finds, labels)
+    }
+  }
+
   var left_out = block_of<side>(0)
   for shelf in shelves {
+    invariant every bit: Int {
+      every k in 0..lanes<side>() {
+        if lane_holds<side>(left_out, k, bit) { @rules_out(shelves, cells, bit) }
+      }
+    }
+
+    invariant every labels: SpecSet<Int> {
+      if @labels_all(old finds, labels) and @are_labeled(shelves, labels) {
+        @labels_all(finds, labels)
+      }
+    }
+
     var at = shelf.block<side>()
     while at != 0 {
+      invariant at == 0 or @label_at(at) == @label_of(shelf)
+      invariant every bit: Int {
+        every k in 0..lanes<side>() {
+          if lane_holds<side>(left_out, k, bit) { @rules_out(shelves, cells, bit) }
+        }
+      }
+
+      invariant every labels: SpecSet<Int> {
+        if @labels_all(old finds, labels) and @are_labeled(shelves, labels) {
+          @labels_all(finds, labels)
+        }
+      }
+
       block = @blocks[at]
       strays = outside<side>(block, cells)
-      for i in 0..block.size {
-        for k in 0..lanes<side>() {
-          left_out[i][k] = if strays[k] == 0 {
-            left_out[i][k] | ~block[i][k]
-          } else {
-            left_out[i][k]
+      add_left_out<side>(edit left_out, block, strays)
+      prove every bit: Int {
+        every k in 0..lanes<side>() {
+          if strays[k] == 0 and not lane_holds<side>(block, k, bit) {
+            @rules_out(shelves, cells, bit)
           }
         }
+      } by {
+        remembers_lane(self, at, k, cells.set().without(bit))
       }
 
       finds.add_if(at, lanes_of_zero<side>(strays) != 0)
@@ -141,30 +300,127 @@ pub inline fn Store.common_within<side>(
   cells.without(merged<side>(left_out))
 }
 
+// One of the shelves has a mask that lies within the cells, and does without this one.
+pub spec fn Store.rules_out<side>(self, shelves: [Shelf], cells: Mask<side>, bit: Int) -> Bool {
+  any shelf in shelves {
+    @label_of(shelf) is some(label) and @remembers(label, cells.set().without(bit))
+  }
+}
+
+pub spec fn Store.are_labeled<side>(self, shelves: [Shelf], labels: SpecSet<Int>) -> Bool {
+  every shelf in shelves {
+    if @label_of(shelf) is some(label) { labels.has(label) }
+  }
+}
+
+// For each lane that has no strays, adds the cells that its mask lacks.
+inline fn add_left_out<side>(edit left_out: Block<side>, block: Block<side>, strays: Row<side>) {
+  claim every bit: Int {
+    every k in 0..lanes<side>() {
+      if lane_holds<side>(left_out, k, bit) {
+        lane_holds<side>(old left_out, k, bit)
+          or (strays[k] == 0 and not lane_holds<side>(block, k, bit))
+      }
+    }
+  }
+
+  for i in 0..block.size {
+    for k in 0..lanes<side>() {
+      left_out[i][k] = if strays[k] == 0 { left_out[i][k] | ~block[i][k] } else { left_out[i][k] }
+    }
+  }
+}
+
 // Picks masks that lie within `cells` until no cell is common to all, and returns their union. Each
 // pick is the smallest that leaves fewer in common. Returns none if those that were found won't do.
 pub inline fn Store.small_cover<side>(self, finds: Finds, cells: Mask<side>) -> Mask<side>? {
+  claim if result is some(found) {
+    cells.holds_all(found) and every labels: SpecSet<Int> {
+      every bit: Int {
+        if @labels_all(finds, labels) { @does_without(labels, found, bit) }
+      }
+    }
+  }
+
   var cover = Mask<side>.empty(), common = cells
   loop {
-    var best = row_of<side>(u64.max_value())
-    for at in finds.blocks[..finds.count] {
-      block = @blocks[at]
-      strays = outside<side>(block, cells)
-      sizes = counts_within<side>(block, Mask<side>.full())
-      dropped = left_out_of<side>(block, common)
-      for k in 0..lanes<side>() {
-        key = (sizes[k] << 40) | (u64(at) * 8 + u64(k))
-        best[k] = if (strays[k] == 0) & (dropped[k] != 0) { min(best[k], key) } else { best[k] }
+    invariant cells.holds_all(cover)
+    invariant every labels: SpecSet<Int> {
+      every bit: Int {
+        if @labels_all(finds, labels) and cells.holds(bit) and not common.holds(bit) {
+          @does_without(labels, cover, bit)
+        }
       }
     }
 
-    var least = u64.max_value()
-    for k in 0..lanes<side>() { least = min(least, best[k]) }
-    if least == u64.max_value() { return none }
-    picked = mask_in<side>(@blocks[Int(least % (1 << 40) / 8)], Int(least % 8))
+    (at, lane) = try @smallest_lacking(finds, cells, common)
+    picked = mask_in<side>(@blocks[at], lane)
+    spec before = cover
     (cover, common) = (cover.union(picked), common.within(picked))
+    prove every labels: SpecSet<Int> {
+      every bit: Int {
+        if @labels_all(finds, labels)
+            and (@does_without(labels, before, bit) or not picked.holds(bit)) {
+          @does_without(labels, cover, bit)
+        }
+      }
+    } by {
+      remembers_lane(self, at, lane, cover.set().without(bit))
+      remembers_in_more(self, before.set().without(bit), cover.set().without(bit))
+    }
+
     if common.is_empty() { return cover }
   }
+}
+
+// Under one of the labels, there's a mask that lies within the cover and does without this cell.
+pub spec fn Store.does_without<side>(
+  self,
+  labels: SpecSet<Int>,
+  cover: Mask<side>,
+  bit: Int,
+) -> Bool {
+  any label: Int {
+    labels.has(label) and @remembers(label, cover.set().without(bit))
+  }
+}
+
+// Returns the block and lane of the smallest mask within `cells` that lacks some of `common`.
+inline fn Store.smallest_lacking<side>(
+  self,
+  finds: Finds,
+  cells: Mask<side>,
+  common: Mask<side>,
+) -> (Size, Size)? {
+  claim if result is some((block, lane)) { @is_find(finds, cells, block, lane) }
+
+  var best = row_of<side>(u64.max_value())
+  for at in finds.blocks[..finds.count] {
+    invariant every k in 0..lanes<side>() { @is_key(finds, cells, best[k]) }
+
+    block = @blocks[at]
+    strays = outside<side>(block, cells)
+    sizes = counts_within<side>(block, Mask<side>.full())
+    dropped = left_out_of<side>(block, common)
+    for k in 0..lanes<side>() {
+      invariant every j in 0..lanes<side>() { @is_key(finds, cells, best[j]) }
+
+      key = (sizes[k] << 40) | (u64(at) * 8 + u64(k))
+      prove key % (1 << 40) == at * 8 + k
+      prove if strays[k] == 0 { @is_key(finds, cells, key) }
+      best[k] = if (strays[k] == 0) & (dropped[k] != 0) { min(best[k], key) } else { best[k] }
+    }
+  }
+
+  var least = u64.max_value()
+  for k in 0..lanes<side>() {
+    invariant @is_key(finds, cells, least)
+
+    least = min(least, best[k])
+  }
+
+  if least == u64.max_value() { return none }
+  (Int(least % (1 << 40) / 8), Int(least % 8))
 }
 
 // The cells that some mask shares with a set, if it shares just one, and if it shares one or two.
@@ -200,7 +456,23 @@ pub inline fn Store.small_overlaps<side>(self, shelf: Shelf, cells: Mask<side>) 
   }
 }
 
+inline fn write_lane<side>(edit block: Block<side>, lane: Size, cells: Mask<side>) {
+  claim every k in 0..lanes<side>() {
+    every bit: Int {
+      if k != lane {
+        lane_holds<side>(block, k, bit) == lane_holds<side>(old block, k, bit)
+      }
+    }
+  }
+
+  claim every bit in 0..bit_count<side>() { lane_holds<side>(block, lane, bit) == cells.holds(bit) }
+
+  for i in 0..block.size { block[i][lane] = cells.words[i] }
+}
+
 inline fn mask_in<side>(block: Block<side>, lane: Size) -> Mask<side> {
+  claim every bit: Int { result.holds(bit) == lane_holds<side>(block, lane, bit) }
+
   var cells = Mask<side>.empty()
   for i in 0..block.size { cells.words[i] = block[i][lane] }
   cells
@@ -219,8 +491,22 @@ inline fn counts_within<side>(block: Block<side>, cells: Mask<side>) -> Row<side
 
 // A lane of the result is 0 just if its mask lies within `cells`.
 inline fn outside<side>(block: Block<side>, cells: Mask<side>) -> Row<side> {
+  claim every k in 0..lanes<side>() {
+    if result[k] == 0 {
+      every bit: Int {
+        if lane_holds<side>(block, k, bit) { cells.holds(bit) }
+      }
+    }
+  }
+
   var strays = row_of<side>(0)
   for i in 0..block.size {
+    invariant every k in 0..lanes<side>() {
+      if strays[k] == 0 {
+        every j in 0..i { block[j][k] & ~cells.words[j] == 0 }
+      }
+    }
+
     for k in 0..lanes<side>() { strays[k] |= block[i][k] & ~cells.words[i] }
   }
 
@@ -238,6 +524,8 @@ inline fn left_out_of<side>(block: Block<side>, cells: Mask<side>) -> Row<side> 
 }
 
 inline fn lanes_of_zero<side>(row: Row<side>) -> u32 {
+  claim every k in 0..64 { has_bit(result, k) == (k < row.size and row[k] == 0) }
+
   var found: u32 = 0
   for k in 0..row.size {
     found |= if row[k] == 0 { u32(1) << k } else { 0 }
@@ -248,10 +536,29 @@ inline fn lanes_of_zero<side>(row: Row<side>) -> u32 {
 
 // Returns the union of a block's masks.
 inline fn merged<side>(block: Block<side>) -> Mask<side> {
+  claim every bit: Int {
+    result.holds(bit) == any k in 0..lanes<side>() { lane_holds<side>(block, k, bit) }
+  }
+
   var cells = Mask<side>.empty()
   for i in 0..block.size {
+    invariant every j in 0..i {
+      every b in 0..64 {
+        has_bit(cells.words[j], b) == any k in 0..lanes<side>() { has_bit(block[j][k], b) }
+      }
+    }
+
+    invariant every j in i..cells.words.size { cells.words[j] == 0 }
+
     var word: u64 = 0
-    for k in 0..lanes<side>() { word |= block[i][k] }
+    for k in 0..lanes<side>() {
+      invariant every b in 0..64 {
+        has_bit(word, b) == any done in 0..k { has_bit(block[i][done], b) }
+      }
+
+      word |= block[i][k]
+    }
+
     cells.words[i] = word
   }
 

@@ -22,8 +22,8 @@ fn check_lookups<side>(lists: [List<u8>], wanted: [u8]) {
   var store = Store<side>(1 << 20), shelf = Shelf(), other = Shelf()
   var single = Mask<side>.empty(), double = single
   for each_mask in added {
-    store.add(edit shelf, each_mask)
-    store.add(edit other, cells)
+    store.add(edit shelf, each_mask, proof_only(0))
+    store.add(edit other, cells, proof_only(1))
     overlap = each_mask.within(cells)
     if overlap.count() <= 1 { single = single.union(overlap) }
     if overlap.count() <= 2 { double = double.union(overlap) }
@@ -66,7 +66,7 @@ test "lookups agree with a loop over a list" (lists: List<List<u8>>, wanted: Lis
 
 test "a full shelf keeps its oldest and newest masks, and takes no more memory" {
   var store = Store<31>(32), shelf = Shelf()
-  for bit in 0..100 { store.add(edit shelf, Mask<31>.of(bit)) }
+  for bit in 0..100 { store.add(edit shelf, Mask<31>.of(bit), proof_only(0)) }
   for bit in 0..100 {
     expect (store.one_within(shelf, Mask<31>.of(bit)) is none) == (8 <= bit < 80)
   }
@@ -77,7 +77,7 @@ test "a full shelf keeps its oldest and newest masks, and takes no more memory" 
 test "a cover leaves out a mask that isn't needed" {
   var store = Store<11>(32), shelf = Shelf(), finds = Finds()
   for zone in [mask_of<11>([1, 2, 9, 10]), mask_of<11>([1, 2]), mask_of<11>([3])] {
-    store.add(edit shelf, zone)
+    store.add(edit shelf, zone, proof_only(0))
   }
 
   open = mask_of<11>([1, 2, 3, 9, 10])
