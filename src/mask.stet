@@ -274,6 +274,17 @@ pub spec fn Mask.is_beside<side>(self, bit: Int) -> Bool {
     or @holds(bit + side + 1)
 }
 
+// The cell is on the bitboard, and unless it's an exit, a step from it doesn't fall off the end.
+pub spec fn is_placed<side>(cell: Int, exits: Mask<side>) -> Bool {
+  cell < bit_count<side>() and (exits.holds(cell) or cell + side < bit_count<side>())
+}
+
+pub spec fn has_rim<side>(cells: Mask<side>, exits: Mask<side>) -> Bool {
+  every cell: Int {
+    if cells.holds(cell) { is_placed(cell, exits) }
+  }
+}
+
 proof fn counts_both<side>(cells: Mask<side>) {
   claim if cells.words.sum(word => word.count_ones()) < 2 { cells.holds_one_at_most() }
 

@@ -10,11 +10,14 @@
 //
 // The goat never needs to come back beside a cell that it has left, as flood.stet explains. So
 // those cells count as closed, and it has at most three steps, which depend on how it arrived.
+part proofs/search
+
 import cpu/simd512
-import ./flood { Arrivals, left_of, right_of }
+import ./chase { Board, Cells, answers_a_pass, board_of, room_helps, room_helps_answer, steps_into }
+import ./flood { Arrivals, direction_of, is_onward, keeps_every_escape, left_of, right_of }
 import ./guide { Directions, Guide, Hints }
-import ./mask { Direction, Mask, bit_count }
-import ./store { Finds, Shelf, Store }
+import ./mask { Direction, Mask, bit_count, has_rim }
+import ./store { Finds, Shelf, Store, only_learns }
 
 // The zone includes the step, but not the cell that the goat steps from.
 pub data Escape<side> { step: Size, zone: Mask<side> }
@@ -36,6 +39,8 @@ inline fn Arrival.from<side>(cell: Size, direction: Direction) -> Arrival {
   Arrival { cell: u16(cell + mask.offset<side>(direction)), direction: u8(direction) }
 }
 
+spec fn Arrival.origin<side>(self) -> Int { @cell - mask.offset<side>(@direction) }
+
 inline fn Arrival.index(self) -> Size { 6 * Int(@cell) + @direction }
 
 // What's known about one arrival. Its zones include its cell.
@@ -54,7 +59,7 @@ data Result<side> { escapes: Bool, cells: Mask<side> }
 pub type Search<side> {
   pub readonly exits: Mask<side>,
   // The cells that had no fence when the level began.
-  unfenced: Mask<side>,
+  pub readonly unfenced: Mask<side>,
   // Any other arrival loses, even with no more fences.
   viable: Arrivals<side>,
   guide: Guide<side>,
@@ -66,7 +71,55 @@ pub type Search<side> {
   first_steps: [Direction; 6],
   last_goat: Size,
 }
-  claim owns_shelves(@store, @known)
+  // Every zone and pen that it remembers is true, even after a search that was cut short.
+  claim owns_shelves(@store, @known) and remembers_truly(@store, @unfenced, @exits)
+  claim has_rim(@unfenced, @exits) and keeps_every_escape(@viable, @unfenced, @exits)
+  claim lists_neighbors(@around) and lists_steps(@known, @viable)
+  claim every direction in 0..6 { @first_steps.has(direction) }
+  claim every method { @is_same_level(old self) }
+
+pub spec fn Search.is_same_level<side>(self, before: Search<side>) -> Bool {
+  @exits == before.exits
+    and @unfenced == before.unfenced
+    and identical(@around, before.around)
+    and @viable == before.viable
+    and @store.grew_from(before.store)
+}
+
+pub spec fn Search.board<side>(self) -> Board { board_of(@exits) }
+
+// The zone is enough for a goat that has just stepped to this cell.
+pub spec fn is_zone(board: Board, goat: Int, zone: Cells) -> Bool {
+  zone.has(goat) and board.escapes(goat, zone)
+}
+
+// With just the pen closed, a goat that came from this cell can't escape without turning back.
+spec fn is_pen<side>(
+  unfenced: Mask<side>,
+  exits: Mask<side>,
+  from: Int,
+  goat: Int,
+  pen: Cells,
+) -> Bool {
+  opaque
+
+  not board_of(exits).escapes(goat, board_of(exits).beyond(from, unfenced.set().difference(pen)))
+}
+
+spec fn Search.is_right<side>(self, found: Result<side>, goat: Arrival, open: Mask<side>) -> Bool {
+  if found.escapes {
+    is_zone(@board(), goat.cell, found.cells.set()) and every cell: Int {
+      if found.cells.holds(cell) { open.holds(cell) or cell == goat.cell }
+    }
+  } else {
+    @pens(goat, found.cells)
+      and every cell: Int { not (found.cells.holds(cell) and open.holds(cell)) }
+  }
+}
+
+spec fn Search.pens<side>(self, goat: Arrival, pen: Mask<side>) -> Bool {
+  is_pen(@unfenced, @exits, goat.origin<side>(), goat.cell, pen.set())
+}
 
 // A goat with room to wander leaves trails that are all different, so a pen that needs this many
 // cells seldom fits again unless a flood shows what else is as good as closed. On a small bitboard,
@@ -83,22 +136,36 @@ pub fn Search.new<side>(
   exits: Mask<side>,
   results_per_arrival: Size = 128,
 ) -> Search<side> {
+  proved require has_rim(open, exits) and mask.is_placed(goat, exits)
+  claim result.exits == exits
+  claim every cell: Int {
+    result.unfenced.holds(cell) == (open.holds(cell) or cell == goat)
+  }
+
   unfenced = open.plus(goat)
   var known = List.filled(6 * bit_count<side>(), Known {})
   var store = Store<side>(if side <= 15 { results_per_arrival } else { results_per_arrival / 2 })
 
   // An exit is a zone by itself.
-  exits.within(open).for_each(exit => {
-    invariant owns_shelves(store, known)
+  var unlisted = exits.within(open)
+  while unlisted.first() is some(exit) {
+    invariant owns_shelves(store, known) and remembers_truly(store, unfenced, exits)
+    invariant exits.holds_all(unlisted) and open.holds_all(unlisted)
+    invariant every each_known in known { not each_known.has_listed_steps }
 
     var zones = Shelf()
-    store.add(edit zones, Mask<side>.of(exit), zones_label(exit))
+    spec before = store
+    zone = Mask<side>.of(exit)
+    store.add(edit zones, zone, zones_label(exit))
+    proof learns_zone(before, store, unfenced, exits, exit, zone)
+    unlisted = unlisted.minus(exit)
     for direction in 0..6 {
       invariant owns_shelves(store, known)
+      invariant every each_known in known { not each_known.has_listed_steps }
 
       known[6 * exit + direction].zones = zones
     }
-  })
+  }
 
   Search {
     exits,
@@ -121,7 +188,20 @@ pub simd fn Search.escape<side>(
   open: Mask<side>,
   edit budget: Budget,
 ) -> Escape<side>? {
-  require not @exits.has(goat), not open.has(goat), open.is_subset_of(@unfenced)
+  require not @exits.has(goat),
+    @unfenced.has(goat),
+    not open.has(goat),
+    open.is_subset_of(@unfenced)
+
+  // The zone is open, and is enough for the goat to escape whatever the player does.
+  claim if succeeds and result is some(found) {
+    @board().touches(goat, found.step)
+      and open.holds_all(found.zone)
+      and is_zone(@board(), found.step, found.zone.set())
+  }
+
+  // No escape is missed.
+  claim if succeeds and result is none { not @board().has_answer(goat, open.set()) }
 
   simd512.enable()
   budget.spend()
@@ -142,13 +222,25 @@ pub simd fn Search.escape<side>(
 
   useful = flood.useful_cells(goat, open, @exits)
   beyond = useful.without(@around[goat])
-  for i in 0..6 {
-    step = Arrival.from<side>(goat, @first_steps[i])
+  spec best = @board().direct_answer(goat, useful.set())
+  spec can_escape = @board().has_answer(goat, useful.set())
+  proof room_helps(@board(), best, @board().beyond(goat, useful.set()), beyond.set())
+  order = copy @first_steps
+  for i, direction in order {
+    invariant @is_same_level(old self)
+    invariant if can_escape { not order[..i].has(direction_of<side>(goat, best)) }
+
+    step = Arrival.from<side>(goat, direction)
     if not useful.has(step.cell) or @known_pen(step, beyond) is not none { continue }
     result = @player_turn(step, beyond, edit budget)
     if result.escapes {
       // A step that works is likely to answer the player's next try too.
-      for k in reverse 0..i { @first_steps.swap(k, k + 1) }
+      for k in reverse 0..i {
+        invariant every d in 0..6 { @first_steps.has(d) }
+
+        @first_steps.swap(k, k + 1)
+      }
+
       return Escape { step: step.cell, zone: result.cells }
     }
   }
@@ -167,7 +259,16 @@ pub inline fn Search.candidates<side>(self, goat: Size, open: Mask<side>) -> Mas
 }
 
 inline fn Search.known_pen<side>(self, arrival: Arrival, open: Mask<side>) -> Mask<side>? {
-  @store.one_within(@known[arrival.index()].pens, open.complement())
+  proved require @is_ahead(arrival.origin<side>(), open)
+  claim if result is some(found) {
+    @is_right(Result { escapes: false, cells: found }, arrival, open)
+      and not @board().escapes(arrival.cell, open.set())
+  }
+
+  pen = try @store.one_within(@known[arrival.index()].pens, open.complement())
+  prove @pens(arrival, pen) by { prove @store.remembers(-1 - arrival.index(), pen.set()) }
+  proof pen_holds(self, arrival, pen, open)
+  pen
 }
 
 // Nothing on or beside the cell that the goat came from is in `all_open`.
@@ -177,12 +278,18 @@ simd fn Search.player_turn<side>(
   all_open: Mask<side>,
   edit budget: Budget,
 ) -> Result<side> {
+  require not @exits.has(goat.cell)
+  proved require @unfenced.holds(goat.cell) and @is_ahead(goat.origin<side>(), all_open)
+  claim if succeeds { @is_right(result, goat, all_open) }
+  claim if succeeds and not result.escapes { not @board().escapes(goat.cell, all_open.set()) }
+
   simd512.enable()
   budget.spend()
   around = @around[goat.cell]
   var open = all_open
   if @known[goat.index()].is_wandering {
     open = flood.useful_cells(goat.cell, all_open, @exits)
+    proof needs_two_steps(@board(), goat.cell, open.set())
     if open.within(around).count() < 2 { return @penned(goat, @border(goat, all_open)) }
     if @known_pen(goat, open) is some(pen) { return @penned_in(goat, all_open, pen) }
   }
@@ -190,6 +297,12 @@ simd fn Search.player_turn<side>(
   var steps = [Arrival {}; 3], zones = [Shelf(); 3], count = 0, viable_steps = Mask<side>.empty()
   var directions = @steps_onward(goat)
   while directions.pop_front() is some(direction) {
+    invariant 0 <= count <= 3 and @are_steps(goat.cell, steps[..count], open)
+    invariant every i in 0..count { @store.owns(zones[i], steps[i].cell) }
+    invariant every d in 0..6 {
+      directions.items().has(d) or @accounts_for(goat, d, steps[..count], viable_steps, open)
+    }
+
     step = Arrival.from<side>(goat.cell, direction)
     (steps[count], zones[count]) = (step, @known[step.index()].zones)
     count += Int(open.has(step.cell))
@@ -198,11 +311,15 @@ simd fn Search.player_turn<side>(
 
   // If the goat has just one step, the player fences that.
   if count < 2 {
-    return @penned_in(goat, all_open, viable_steps.without(open))
+    pen = viable_steps.without(open)
+    proof fence_pens(self, goat, steps[..count], viable_steps, open, steps[0].cell, pen, pen)
+    return @penned_in(goat, all_open, pen)
   }
 
   // Only a fence that's in every zone so far can win.
   var finds = Finds(), candidates = @store.common_within(zones[..count], open, edit finds)
+  proof rules_out_fences(self, goat.cell, steps[..count], zones[..count], open, candidates)
+  proof answers_every_fence(@board(), goat.cell, steps[0].cell, open, candidates)
   if candidates.is_empty() { return @escaped(goat, finds, open) }
 
   beyond = open.without(around)
@@ -215,19 +332,36 @@ simd fn Search.player_turn<side>(
   }
 
   loop {
+    invariant @is_same_level(old self) and @store.labels_all(finds, around.set())
+    invariant has_choice or candidates.holds_one_at_most()
+    invariant answers_all_but(@board(), goat.cell, open, candidates)
+
     fence = if has_choice {
       @guide.pick_fence(goat.cell, candidates, hints[..count])
     } else {
       candidates
     }
 
-    reply = @goat_turn(steps[..count], edit hints, edit finds, beyond, fence, edit budget)
+    reply =
+      @goat_turn(goat.cell, steps[..count], edit hints, edit finds, beyond, fence, edit budget)
     if not reply.escapes {
       pen = reply.cells.without(around).union(viable_steps.without(open)).without(fence)
+      proof fence_pens(
+        self,
+        goat,
+        steps[..count],
+        viable_steps,
+        open,
+        fence.set().keys().first() else -1,
+        reply.cells,
+        pen,
+      )
       return @penned_in(goat, all_open, pen)
     }
 
+    proof zone_answers(@board(), goat.cell, steps[..count], open, reply.cells)
     candidates = candidates.within(reply.cells)
+    proof answers_every_fence(@board(), goat.cell, steps[0].cell, open, candidates)
     if candidates.is_empty() { return @escaped(goat, finds, open) }
   }
 }
@@ -241,6 +375,7 @@ inline fn Search.hints_for<side>(self, step: Arrival, open: Mask<side>) -> Hints
 // Returns the zone of a step that escapes after the fence, or else the union of the steps' pens.
 inline fn Search.goat_turn<side>(
   edit self,
+  _goat: Size,
   steps: [Arrival],
   edit hints: [Hints<side>; 3],
   edit finds: Finds,
@@ -248,11 +383,24 @@ inline fn Search.goat_turn<side>(
   fence: Mask<side>,
   edit budget: Budget,
 ) -> Result<side> {
+  proved require @are_steps(_goat, steps, @unfenced) and @is_ahead(_goat, beyond)
+  proved require _goat < @around.size and @store.labels_all(finds, @around[_goat].set())
+  claim @store.labels_all(finds, @around[_goat].set())
+  claim if succeeds and result.escapes {
+    any step in steps { @is_right(result, step, beyond) }
+  }
+
+  claim if succeeds and not result.escapes { @pens_each(steps, result.cells, beyond, fence) }
+
   open = beyond.without(fence)
   var pens = Mask<side>.empty()
   for i, step in steps {
+    invariant @is_same_level(old self) and @store.labels_all(finds, @around[_goat].set())
+    invariant @pens_each(steps[..i], pens, beyond, fence)
+
     if not fence.within(Mask<side>.of(step.cell)).is_empty() { continue }
     if fence.is_subset_of(hints[i].sure) and @known_pen(step, open) is some(pen) {
+      proof joins_pens(self, steps[..i + 1], pens, pen, pens.union(pen))
       pens = pens.union(pen)
       continue
     }
@@ -263,6 +411,7 @@ inline fn Search.goat_turn<side>(
       return result
     }
 
+    proof joins_pens(self, steps[..i + 1], pens, result.cells, pens.union(result.cells))
     pens = pens.union(result.cells)
     hints[i] = if result.cells.within(beyond).is_empty() {
       Hints<side>.for_lost_step()
@@ -275,6 +424,9 @@ inline fn Search.goat_turn<side>(
 }
 
 inline fn Search.steps_onward<side>(edit self, goat: Arrival) -> Directions {
+  claim identical(@store, old @store)
+  claim has_viable_steps(result, @viable, goat.cell, goat.direction)
+
   edit known = @known[goat.index()]
   if not known.has_listed_steps {
     known.steps = @guide.steps_onward(goat.cell, goat.direction, @viable)
@@ -286,8 +438,13 @@ inline fn Search.steps_onward<side>(edit self, goat: Arrival) -> Directions {
 
 // Returns the closed cells that keep the goat to the open ones. They're a pen for any won position.
 inline fn Search.border<side>(self, goat: Arrival, open: Mask<side>) -> Mask<side> {
+  proved require @is_won(goat, open)
+  claim @is_right(Result { escapes: false, cells: result }, goat, open)
+
   inside = open.plus(goat.cell)
-  inside.without(@exits).grown().within(@unfenced).without(inside)
+  pen = inside.without(@exits).grown().within(@unfenced).without(inside)
+  proof border_pens(self, goat, open, pen)
+  pen
 }
 
 // After a flood, a pen may have cells that are open but useless. The caller can't rely on those.
@@ -297,12 +454,19 @@ inline fn Search.penned_in<side>(
   open: Mask<side>,
   pen: Mask<side>,
 ) -> Result<side> {
+  proved require @is_won(goat, open) and @pens(goat, pen)
+  claim not result.escapes and @is_right(result, goat, open)
+
   @penned(goat, if pen.within(open).is_empty() { pen } else { @border(goat, open) })
 }
 
 inline fn Search.penned<side>(edit self, goat: Arrival, pen: Mask<side>) -> Result<side> {
+  proved require @pens(goat, pen)
+  claim not result.escapes and result.cells == pen
+
   edit known = @known[goat.index()]
   @store.add(edit known.pens, pen, pens_label(goat.index()))
+  proof learns_pen(old @store, @store, @unfenced, @exits, goat, pen)
   known.is_wandering = pen.count() >= large_pen<side>()
   Result { escapes: false, cells: pen }
 }
@@ -314,31 +478,39 @@ inline fn Search.escaped<side>(
   finds: Finds,
   open: Mask<side>,
 ) -> Result<side> {
+  proved require @unfenced.holds(goat.cell)
+    and @unfenced.holds_all(open)
+    and @board().escapes(goat.cell, open.set())
+  proved require goat.cell < @around.size and @store.labels_all(finds, @around[goat.cell].set())
+  claim result.escapes and @is_right(result, goat, open)
+
   // If one of the answers has been forgotten since, all the open cells will do as the zone.
-  zone = (@store.small_cover(finds, open) else open).plus(goat.cell)
-  @store.add(edit @known[goat.index()].zones, zone, zones_label(goat.cell))
+  cover = @store.small_cover(finds, open)
+  zone = (cover else open).plus(goat.cell)
+  proof if cover is some(found) { cover_escapes(self, goat.cell, found) }
+  proof room_helps(@board(), goat.cell, (cover else open).set(), zone.set())
+  @remember_zone(goat, zone)
 
   // A zone that doesn't use the step to one side also serves a goat that faces the other side.
   (left, right) = (left_of(goat.direction), right_of(goat.direction))
   for (unused, facing) in [(left, right), (right, left)] {
+    invariant @is_same_level(old self)
+
     if not zone.has(Arrival.from<side>(goat.cell, unused).cell) {
-      @store.add(
-        edit @known[Arrival { ..goat, direction: u8(facing) }.index()].zones,
-        zone,
-        zones_label(goat.cell),
-      )
+      @remember_zone(Arrival { ..goat, direction: u8(facing) }, zone)
     }
   }
 
   Result { escapes: true, cells: zone }
 }
 
+inline fn Search.remember_zone<side>(edit self, goat: Arrival, zone: Mask<side>) {
+  proved require is_zone(@board(), goat.cell, zone.set()) and @unfenced.holds_all(zone)
+
+  @store.add(edit @known[goat.index()].zones, zone, zones_label(goat.cell))
+  proof learns_zone(old @store, @store, @unfenced, @exits, goat.cell, zone)
+}
+
 inline fn zones_label(cell: Size) -> ProofOnly<Int> { proof_only(cell) }
 
 inline fn pens_label(arrival: Size) -> ProofOnly<Int> { proof_only(-1 - arrival) }
-
-spec fn owns_shelves<side>(store: Store<side>, known: [Known]) -> Bool {
-  every at in 0..known.size {
-    store.owns(known[at].zones, at / 6) and store.owns(known[at].pens, -1 - at)
-  }
-}

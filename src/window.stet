@@ -1,7 +1,7 @@
 // Lays the part of a field that's around the goat onto a bitboard.
 import ./field { Field }
 import ./grid { Cell, Patch }
-import ./mask { Mask }
+import ./mask { Mask, has_rim }
 
 pub type Window<side> {
   // The place in the drawing of the window's top left corner.
@@ -19,6 +19,9 @@ pub type Window<side> {
 
 // Centers the window on the goat, as far as it can without hanging over the drawing's sides.
 pub fn Window.new<side>(field: Field) -> Window<side> {
+  require field.has(field.goat)
+  claim has_rim(result.open, result.exits) and mask.is_placed(result.goat, result.exits)
+
   corner = Cell {
     row: (field.goat.row - side / 2).clamp(0, max(field.height() - side, 0)),
     x: (field.goat.x - side + 1).clamp(0, max(field.width - 2 * side, 0)),
@@ -26,17 +29,25 @@ pub fn Window.new<side>(field: Field) -> Window<side> {
 
   empty = Mask<side>.empty()
   goat = bit_from<side>(corner, field.goat) else panic("the window is placed over the goat")
-  var window = Window {
-    corner,
-    parity: (field.goat.row - corner.row + field.goat.x - corner.x) % 2,
-    goat,
-    open: empty,
-    exits: empty,
-    false_exits: empty,
-  }
+  parity = (field.goat.row - corner.row + field.goat.x - corner.x) % 2
+  var window = Window { corner, parity, goat, open: empty, exits: empty, false_exits: empty }
 
   for row in 0..side {
+    invariant window.goat == goat and window.parity == parity and has_rim(window.open, window.exits)
+    invariant if row == side and field.goat.row - corner.row == side - 1 {
+      window.exits.holds(goat)
+    }
+
     for x in (row + window.parity) % 2..2 * side by 2 {
+      invariant window.goat == goat
+        and window.parity == parity
+        and has_rim(window.open, window.exits)
+      invariant if row == side - 1
+          and field.goat.row - corner.row == row
+          and x > field.goat.x - corner.x {
+        window.exits.holds(goat)
+      }
+
       cell = Cell { row: corner.row + row, x: corner.x + x }
       is_on_rim = not (0 < row < side - 1 and 2 <= x < 2 * side - 2)
       if field.has(cell) {
