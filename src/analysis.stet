@@ -116,7 +116,7 @@ fn Analysis.answer_outside_zone(edit self, take answer: Answer, edit untried: Li
 spec fn answers_fit(analysis: Analysis) -> Bool {
   every fence: Cell {
     if analysis.outcome(fence) is :answered(index) {
-      index < analysis.answers.size and not analysis.answers[index].zone.has(fence)
+      index < analysis.answers.size and not analysis.answers[index].zone.holds(fence)
     }
   }
 }

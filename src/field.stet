@@ -14,6 +14,8 @@ pub inline fn Field.has(self, cell: Cell) -> Bool { @ground.get(cell) is some(:o
 pub inline fn Field.is_open(self, cell: Cell) -> Bool { @ground.get(cell) == :open }
 
 pub fn Field.is_edge(self, cell: Cell) -> Bool {
+  claim result == not is_inland(self, cell)
+
   cell.neighbors().any(neighbor => not @has(neighbor))
 }
 
@@ -74,9 +76,13 @@ pub spec fn touches(a: Cell, b: Cell) -> Bool {
 
 pub spec fn is_unfenced(field: Field, cell: Cell) -> Bool { field.ground.get(cell) == :open }
 
-spec fn is_inland(field: Field, cell: Cell) -> Bool {
+pub spec fn is_drawn(field: Field, cell: Cell) -> Bool {
+  field.ground.get(cell) is some(:open | :fenced)
+}
+
+pub spec fn is_inland(field: Field, cell: Cell) -> Bool {
   every other: Cell {
-    if touches(cell, other) { field.ground.get(other) is some(:open | :fenced) }
+    if touches(cell, other) { is_drawn(field, other) }
   }
 }
 

@@ -62,13 +62,27 @@ pub inline fn Grid.for_each<T: Plain>(self, visit: fn(Cell, T)) {
 // A set of cells that all lie in a small square, such as a window.
 pub type Patch { corner: Cell, rows: [u64; 32] }
 
-pub fn Patch.new(corner: Cell) -> Patch { Patch { corner, rows: [0; 32] } }
+pub spec fn Patch.holds(self, cell: Cell) -> Bool {
+  opaque
+
+  0 <= cell.row - @corner.row < 32 and has_bit(@rows[cell.row - @corner.row], cell.x - @corner.x)
+}
+
+pub fn Patch.new(corner: Cell) -> Patch {
+  claim every cell: Cell { not result.holds(cell) }
+
+  Patch { corner, rows: [0; 32] }
+}
 
 pub inline fn Patch.add(edit self, cell: Cell) {
+  claim every other: Cell { @holds(other) == (other == cell or (old self).holds(other)) }
+
   @rows[cell.row - @corner.row] |= u64(1) << (cell.x - @corner.x)
 }
 
 pub inline fn Patch.has(self, cell: Cell) -> Bool {
+  claim result == @holds(cell)
+
   (row, x) = (cell.row - @corner.row, cell.x - @corner.x)
   0 <= row < 32 and 0 <= x < 64 and (@rows[row] >> x) & 1 == 1
 }

@@ -26,6 +26,9 @@ pub type Reply =
   | leaves_window(zone: Patch)  // The goat gets out of sight, so nobody knows who wins.
 
 type View<side> { window: Window<side>, search: Search<side> }
+  claim every bit: Int {
+    if @window.open.holds(bit) { @window.has_cell(bit) }
+  }
 
 fn View.new<side>(field: Field) -> View<side> {
   window = Window<side>(field)

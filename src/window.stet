@@ -1,5 +1,5 @@
 // Lays the part of a field that's around the goat onto a bitboard.
-import ./field { Field }
+import ./field { Field, is_drawn, is_inland, is_unfenced }
 import ./grid { Cell, Patch }
 import ./mask { Mask, has_rim }
 
@@ -16,10 +16,12 @@ pub type Window<side> {
   // The exits that aren't on the field's edge. There are none if the whole field fits.
   pub readonly false_exits: Mask<side>,
 }
+  claim 0 <= @corner.row <= 1 << 56 and 0 <= @corner.x <= 1 << 56 and 0 <= @parity < 2
 
 // Centers the window on the goat, as far as it can without hanging over the drawing's sides.
 pub fn Window.new<side>(field: Field) -> Window<side> {
   require field.has(field.goat)
+  claim result.shows(field)
   claim has_rim(result.open, result.exits) and mask.is_placed(result.goat, result.exits)
 
   corner = Cell {
@@ -27,32 +29,23 @@ pub fn Window.new<side>(field: Field) -> Window<side> {
     x: (field.goat.x - side + 1).clamp(0, max(field.width - 2 * side, 0)),
   }
 
-  empty = Mask<side>.empty()
-  goat = bit_from<side>(corner, field.goat) else panic("the window is placed over the goat")
   parity = (field.goat.row - corner.row + field.goat.x - corner.x) % 2
+  goat = mask.bit_at<side>(field.goat.row - corner.row, field.goat.x - corner.x)
+  empty = Mask<side>.empty()
   var window = Window { corner, parity, goat, open: empty, exits: empty, false_exits: empty }
-
   for row in 0..side {
-    invariant window.goat == goat and window.parity == parity and has_rim(window.open, window.exits)
-    invariant if row == side and field.goat.row - corner.row == side - 1 {
-      window.exits.holds(goat)
-    }
+    invariant window.corner == corner and window.parity == parity and window.goat == goat
+    invariant window.shows_up_to(field, (2 * side + 1) * row)
 
-    for x in (row + window.parity) % 2..2 * side by 2 {
-      invariant window.goat == goat
-        and window.parity == parity
-        and has_rim(window.open, window.exits)
-      invariant if row == side - 1
-          and field.goat.row - corner.row == row
-          and x > field.goat.x - corner.x {
-        window.exits.holds(goat)
-      }
+    for x in (row + parity) % 2..2 * side by 2 {
+      invariant window.corner == corner and window.parity == parity and window.goat == goat
+      invariant window.shows_up_to(field, (2 * side + 1) * row + x)
 
       cell = Cell { row: corner.row + row, x: corner.x + x }
       is_on_rim = not (0 < row < side - 1 and 2 <= x < 2 * side - 2)
-      if field.has(cell) {
-        window.add(field, cell, mask.bit_at<side>(row, x), is_on_rim)
-      }
+      bit = mask.bit_at<side>(row, x)
+      prove window.has_cell(bit) and window.cell(bit) == cell and window.is_rim(bit) == is_on_rim
+      if field.has(cell) { window.add(field, cell, bit, is_on_rim) }
     }
   }
 
@@ -69,22 +62,82 @@ inline fn Window.add<side>(edit self, field: Field, cell: Cell, bit: Size, is_on
   }
 }
 
-// Returns none for a cell that's outside the window.
-pub fn Window.bit_of<side>(self, cell: Cell) -> Size? { bit_from<side>(@corner, cell) }
+// Returns none for a place that's outside the window, or between its cells.
+pub fn Window.bit_of<side>(self, cell: Cell) -> Size? {
+  claim every bit: Int { (result == bit) == (@has_cell(bit) and @cell(bit) == cell) }
 
-fn bit_from<side>(corner: Cell, cell: Cell) -> Size? {
-  (row, x) = (cell.row - corner.row, cell.x - corner.x)
-  if 0 <= row < side and 0 <= x < 2 * side { mask.bit_at<side>(row, x) } else { none }
+  (row, x) = (cell.row - @corner.row, cell.x - @corner.x)
+  is_inside = 0 <= row < side and 0 <= x < 2 * side and (row + x) % 2 == @parity
+  if is_inside { mask.bit_at<side>(row, x) } else { none }
 }
 
 pub fn Window.cell_at<side>(self, bit: Size) -> Cell {
+  claim if @has_cell(bit) { result == @cell(bit) }
+
   // This undoes `mask.bit_at`.
   place = 2 * bit + @parity
   Cell { row: @corner.row + place / (2 * side + 1), x: @corner.x + place % (2 * side + 1) }
 }
 
 pub fn Window.patch_of<side>(self, cells: Mask<side>) -> Patch {
-  var found = Patch(@corner)
-  cells.for_each(bit => found.add(@cell_at(bit)))
+  proved require every bit: Int {
+    if cells.holds(bit) { @has_cell(bit) }
+  }
+
+  claim every cell: Cell {
+    result.holds(cell) == any bit: Int { cells.holds(bit) and @cell(bit) == cell }
+  }
+
+  var found = Patch(@corner), rest = cells
+  while rest.first() is some(next) {
+    invariant cells.holds_all(rest)
+    invariant every cell: Cell {
+      found.holds(cell) == any bit: Int {
+        cells.holds(bit) and not rest.holds(bit) and @cell(bit) == cell
+      }
+    }
+
+    found.add(@cell_at(next))
+    rest = rest.minus(next)
+  }
+
   found
+}
+
+// Each bit says just what the field says of its cell.
+pub spec fn Window.shows<side>(self, field: Field) -> Bool {
+  @has_cell(@goat)
+    and @cell(@goat) == field.goat
+    and is_drawn(field, field.goat)
+    and @shows_up_to(field, (2 * side + 1) * side)
+}
+
+spec fn Window.shows_up_to<side>(self, field: Field, end: Int) -> Bool {
+  every bit: Int {
+    cell = @cell(bit)
+    is_shown = @has_cell(bit) and @place(bit) < end and is_drawn(field, cell)
+    @open.holds(bit) == (is_shown and is_unfenced(field, cell) and cell != field.goat)
+      and @exits.holds(bit) == (is_shown and (@is_rim(bit) or not is_inland(field, cell)))
+      and @false_exits.holds(bit) == (is_shown and @is_rim(bit) and is_inland(field, cell))
+  }
+}
+
+// Counts characters from the corner, in reading order, with one extra at the end of each row.
+spec fn Window.place<side>(self, bit: Int) -> Int { 2 * bit + @parity }
+
+pub spec fn Window.has_cell<side>(self, bit: Int) -> Bool {
+  0 <= bit and @place(bit) / (2 * side + 1) < side and @place(bit) % (2 * side + 1) < 2 * side
+}
+
+pub spec fn Window.cell<side>(self, bit: Int) -> Cell {
+  if not @has_cell(bit) { return @corner }
+  Cell {
+    row: @corner.row + @place(bit) / (2 * side + 1),
+    x: @corner.x + @place(bit) % (2 * side + 1),
+  }
+}
+
+spec fn Window.is_rim<side>(self, bit: Int) -> Bool {
+  (row, x) = (@place(bit) / (2 * side + 1), @place(bit) % (2 * side + 1))
+  row == 0 or row == side - 1 or x < 2 or x >= 2 * side - 2
 }

@@ -31,3 +31,10 @@ test "from any cell that isn't an exit, the shifts lead to its neighbors" (seed:
     expect cells_in(window, Mask<11>.of(bit).neighbors()) == Set.of(window.cell_at(bit).neighbors())
   })
 }
+
+test "a space between two cells has no bit" {
+  field = open_field(5, 5)
+  window = Window<11>(field)
+  expect window.bit_of(field.goat) == window.goat
+  expect window.bit_of(Cell { ..field.goat, x: field.goat.x + each(-1, 1) }) is none
+}
