@@ -1,7 +1,8 @@
 // The game on a bitboard, in the terms that the search's claims use. None of this is compiled.
 //
 // It's the field's game with two changes that make it easier to reason about: the player may pass,
-// by fencing a cell that isn't open, and each cell closes as the goat steps onto it.
+// by fencing a cell that isn't open, and each cell closes as the goat steps onto it. Neither
+// changes who wins, as proofs/window.stet shows.
 import ./mask { Mask }
 
 // Cells go by their bits.
@@ -181,4 +182,13 @@ proof fn goes_directly(board: Board, goat: Int, open: Cells) {
     room_helps_answer(board, goat, rest.without(goat), rest)
     avoids_losing_cells(board, first, rest, board.beyond(goat, open))
   }
+}
+
+// Nor does it help the goat that its cell stays open behind it.
+pub proof fn leaves_for_good(board: Board, goat: Int, open: Cells) {
+  require board.side > 0, not board.exits.has(goat), board.has_answer(goat, open.with_key(goat))
+  claim board.has_answer(goat, open)
+
+  step = board.direct_answer(goat, open.with_key(goat))
+  steps_into(board, goat, step, board.beyond(goat, open.with_key(goat)), open)
 }

@@ -26,7 +26,7 @@ pub fn Field.has_escaped(self) -> Bool {
 }
 
 pub fn Field.is_penned(self) -> Bool {
-  claim result == every path: List<Cell> { not is_way_out(self, path) }
+  claim result == every walk: Walk { not @leads_to_edge(walk) }
 
   @way_out() is none
 }
@@ -34,9 +34,9 @@ pub fn Field.is_penned(self) -> Bool {
 // Finds some open path from the goat to the edge, by a depth-first search. It fences each cell that
 // it has seen, on a copy of the ground.
 fn Field.way_out(self) -> List<Cell>? {
-  claim if result is some(found) { is_way_out(self, found) }
+  claim if result is some(found) { @leads_to_edge(Walk { cells: found }) }
   claim if result is none {
-    every other: List<Cell> { not is_way_out(self, other) }
+    every other: Walk { not @leads_to_edge(other) }
   }
 
   var path: List<Cell> = [@goat], unseen = copy @ground
@@ -60,8 +60,8 @@ fn Field.way_out(self) -> List<Cell>? {
     }
   }
 
-  prove every other: List<Cell> { not is_way_out(self, other) } by {
-    walk_stays_inside(self, unseen, other)
+  prove every other: Walk { not @leads_to_edge(other) } by {
+    walk_stays_inside(self, unseen, other.cells)
   }
 
   none
@@ -92,8 +92,11 @@ spec fn is_walk(field: Field, path: [Cell]) -> Bool {
   }
 }
 
-spec fn is_way_out(field: Field, path: [Cell]) -> Bool {
-  is_walk(field, path) and not is_inland(field, path[path.size - 1])
+// Unlike a List, it can be of any length.
+pub spec data Walk { cells: [Cell] }
+
+pub spec fn Field.leads_to_edge(self, walk: Walk) -> Bool {
+  is_walk(self, walk.cells) and not is_inland(self, walk.cells[walk.cells.size - 1])
 }
 
 spec fn is_seen(field: Field, unseen: Grid<Ground>, cell: Cell) -> Bool {

@@ -11,6 +11,8 @@ pub fn play_out<side>(
   start_open: Mask<side>,
   edit budget: Budget,
 ) -> List<Size>? {
+  claim search.exits == old search.exits
+
   var router = Router { exits: search.exits, around: search.around }
   var goat = start, open = start_open, moves = List<Size>()
   var fence = try best_fence(edit search, edit router, goat, open, edit budget)
@@ -34,6 +36,8 @@ simd fn best_fence<side>(
   open: Mask<side>,
   edit budget: Budget,
 ) -> Size? {
+  claim search.exits == old search.exits
+
   simd512.enable()
   var candidates = search.candidates(goat, open)
 

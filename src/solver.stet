@@ -6,12 +6,16 @@
 //
 // In the largest, the search may happen on a false exit though a real one would do. So the last
 // try is with that window's rim shut, which can only help the player.
-import ./field { Field }
+part proofs/solver
+
+import ./chase { board_of }
+import ./field { Field, is_unfenced, touches }
 import ./grid { Cell, Patch }
 import ./mask { Mask }
 import ./playout
-import ./search { Budget, Search }
-import ./window { Window }
+import ./rules { can_be_penned }
+import ./search { Budget, Escape, Search, is_zone }
+import ./window { Window, answer_is_shown, escape_is_real, step_is_on_field }
 
 pub const widest_window = 31
 
@@ -25,37 +29,118 @@ pub type Reply =
   | loses
   | leaves_window(zone: Patch)  // The goat gets out of sight, so nobody knows who wins.
 
+// The step is into the zone, which is open now. As long as it stays open, the goat gets away.
+pub spec fn Answer.escapes(self, field: Field) -> Bool {
+  touches(field.goat, @step)
+    and @zone.holds(@step)
+    and (every cell: Cell {
+      if @zone.holds(cell) { is_unfenced(field, cell) and cell != field.goat }
+    })
+    and every open: SpecSet<Cell> {
+      if every cell: Cell { not @zone.holds(cell) or open.has(cell) } {
+        not can_be_penned(field, :player, @step, open)
+      }
+    }
+}
+
+// After this fence, and any others, the goat can be penned wherever it steps.
+pub spec fn is_lost(field: Field, fence: Cell?) -> Bool {
+  every open: SpecSet<Cell> {
+    if every cell: Cell {
+      not open.has(cell) or (is_unfenced(field, cell) and cell != fence)
+    } {
+      can_be_penned(field, :goat, field.goat, open)
+    }
+  }
+}
+
+pub spec fn Reply.is_right(self, field: Field, fence: Cell?) -> Bool {
+  match self {
+    :escapes(answer) =>
+      answer.escapes(field) and not (fence is some(cell) and answer.zone.holds(cell))
+    :loses => is_lost(field, fence)
+    :leaves_window(_) => true
+  }
+}
+
 type View<side> { window: Window<side>, search: Search<side> }
+  claim @search.exits == @window.exits
+  claim every method { identical(@window, old @window) }
   claim every bit: Int {
     if @window.open.holds(bit) { @window.has_cell(bit) }
   }
 
 fn View.new<side>(field: Field) -> View<side> {
+  claim result.window.shows(field)
+
   window = Window<side>(field)
   View { search: Search(window.goat, window.open, window.exits), window }
 }
 
 fn View.open_after<side>(self, fence: Cell?) -> Mask<side> {
+  claim every bit: Int {
+    result.holds(bit) == (@window.open.holds(bit) and @window.cell(bit) != fence)
+  }
+
   if fence is some(cell) and @window.bit_of(cell) is some(bit) { return @window.open.minus(bit) }
   @window.open
 }
 
 fn View.reply<side>(edit self, fence: Cell?, edit budget: Budget) -> Reply {
-  escape = @search.escape(@window.goat, @open_after(fence), edit budget) else return :loses
-  zone = @window.patch_of(escape.zone)
-  if not escape.zone.within(@window.false_exits).is_empty() { return :leaves_window(zone) }
-  :escapes(Answer { step: @window.cell_at(escape.step), zone })
+  claim every field: Field {
+    if succeeds and @window.shows(field) { result.is_right(field, fence) }
+  }
+
+  open = @open_after(fence)
+  escape = @search.escape(@window.goat, open, edit budget) else {
+    prove every field: Field {
+      if @window.shows(field) { is_lost(field, fence) }
+    } by {
+      loses_on_field(@window, field, fence, open)
+    }
+
+    return :loses
+  }
+
+  if escape.zone.within(@window.false_exits).is_empty() { return :escapes(@answer(escape)) }
+  :leaves_window(@window.patch_of(escape.zone))
 }
 
 // This is for a goat that's known to get out of the window. If it needs the rim even with no fence,
 // then there's no fence that's worth trying. Otherwise all the others still are.
 fn View.reply_with_rim_shut<side>(edit self, fence: Cell?, edit budget: Budget) -> Reply {
+  claim every field: Field {
+    if succeeds and @window.shows(field) { result.is_right(field, fence) }
+  }
+
   open = @open_after(fence).without(@window.false_exits)
   escape = @search.escape(@window.goat, open, edit budget) else return :leaves_window(
     @window.patch_of(if fence is none { Mask<side>.empty() } else { open })
   )
 
-  :escapes(Answer { step: @window.cell_at(escape.step), zone: @window.patch_of(escape.zone) })
+  :escapes(@answer(escape))
+}
+
+fn View.answer<side>(self, escape: Escape<side>) -> Answer {
+  proved require is_real_escape(@window, escape)
+  claim every field: Field {
+    if @window.shows(field) { result.escapes(field) }
+  }
+
+  claim every cell: Cell {
+    if result.zone.holds(cell) {
+      any bit: Int { escape.zone.holds(bit) and @window.cell(bit) == cell }
+    }
+  }
+
+  answer = Answer { step: @window.cell_at(escape.step), zone: @window.patch_of(escape.zone) }
+  prove every field: Field {
+    if @window.shows(field) { answer.escapes(field) }
+  } by {
+    escapes_on_field(@window, field, escape, answer)
+  }
+
+  answer
 }
 
 fn View.play_out<side>(edit self, edit budget: Budget) -> List<Cell>? {
@@ -74,6 +159,8 @@ type AnyView =
   | side_31(View<widest_window>)
 
 fn AnyView.new(field: Field, size: WindowSize) -> AnyView {
+  claim result.shows(field)
+
   side = max(field.height(), field.width.ceil_div(2))
   match size {
     :small => :side_11(View<11>(field))
@@ -84,10 +171,24 @@ fn AnyView.new(field: Field, size: WindowSize) -> AnyView {
   }
 }
 
-pub type Solver { field: read Field, views: [AnyView; 3], pub readonly budget: Budget }
+spec fn AnyView.shows(self, field: Field) -> Bool {
+  match self {
+    :unopened => true
+    :side_11(view) => view.window.shows(field)
+    :side_13(view) => view.window.shows(field)
+    :side_15(view) => view.window.shows(field)
+    :side_22(view) => view.window.shows(field)
+    :side_31(view) => view.window.shows(field)
+  }
+}
+
+pub type Solver { pub readonly field: read Field, views: [AnyView; 3], pub readonly budget: Budget }
+  claim every view in @views { view.shows(@field) }
+  claim every method { identical(@field, old @field) }
 
 pub fn Solver.new(field: read Field, max_positions: Size) -> Solver {
   require not field.has_escaped()
+  claim identical(result.field, field)
 
   Solver {
     field,
@@ -98,6 +199,8 @@ pub fn Solver.new(field: read Field, max_positions: Size) -> Solver {
 
 // With no fence, it's the goat's move on the field as it stands.
 pub fn Solver.reply_in(edit self, size: WindowSize, fence: Cell?) -> Reply {
+  claim if succeeds { result.is_right(@field, fence) }
+
   at = @open(size)
   match edit @views[at] {
     :unopened => panic("the window has just been opened")
@@ -119,8 +222,12 @@ fn Solver.open(edit self, size: WindowSize) -> Size {
 
 // Uses the smallest window that's enough.
 pub fn Solver.reply(edit self, fence: Cell?) -> Reply {
+  claim if succeeds { result.is_right(@field, fence) }
+
   var reply = @reply_in(:small, fence)
   for size in WindowSize.all[1..] {
+    invariant identical(@field, old @field) and reply.is_right(@field, fence)
+
     if reply is :leaves_window(_) { reply = @reply_in(size, fence) }
   }
 

@@ -1,7 +1,11 @@
 // Lays the part of a field that's around the goat onto a bitboard.
-import ./field { Field, is_drawn, is_inland, is_unfenced }
+part proofs/window
+
+import ./chase { Cells, answers_a_pass, board_of, leaves_for_good }
+import ./field { Field, is_drawn, is_inland, is_unfenced, touches }
 import ./grid { Cell, Patch }
 import ./mask { Mask, has_rim }
+import ./rules { can_be_penned, has_a_fence, is_shut_in, way_out_leads_back }
 
 pub type Window<side> {
   // The place in the drawing of the window's top left corner.

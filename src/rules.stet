@@ -1,0 +1,115 @@
+// What it means to win, in the terms of the spec. The claims about verdicts all come down to
+// `can_be_penned`, which tries every fence and every step. None of this is compiled.
+import ./field { Field, Walk, is_inland, is_unfenced, touches }
+import ./game { Turn }
+import ./grid { Cell }
+
+// The player can pen the goat, whatever it does. The field only gives the shape: `open` has the
+// cells that have no fence by now.
+pub spec fn can_be_penned(field: Field, turn: Turn, goat: Cell, open: SpecSet<Cell>) -> Bool {
+  opaque
+
+  decreases (open.size(), Int(turn))
+
+  if not is_inland(field, goat) { return false }
+  is_shut_in(field, goat, open) or match turn {
+    :player => any fence: Cell {
+      open.has(fence) and fence != goat and can_be_penned(field, :goat, goat, open.without(fence))
+    }
+    :goat => every step: Cell {
+      if touches(goat, step) and open.has(step) { can_be_penned(field, :player, step, open) }
+    }
+  }
+}
+
+// No open path leads from the goat to the edge.
+pub spec fn is_shut_in(field: Field, goat: Cell, open: SpecSet<Cell>) -> Bool {
+  opaque
+
+  every walk: Walk { not leads_out(field, goat, open, walk.cells) }
+}
+
+spec fn leads_out(field: Field, goat: Cell, open: SpecSet<Cell>, path: [Cell]) -> Bool {
+  path.size > 0
+    and path[0] == goat
+    and not is_inland(field, path[path.size - 1])
+    and every i in 1..path.size { touches(path[i - 1], path[i]) and open.has(path[i]) }
+}
+
+// Includes the goat's.
+pub spec fn open_cells(field: Field) -> SpecSet<Cell> {
+  opaque
+
+  claim every cell: Cell { result.has(cell) == is_unfenced(field, cell) }
+
+  open_rows(field, field.ground.rows.size)
+}
+
+// The same, of the field as it stands.
+pub spec fn is_winnable(field: Field, turn: Turn) -> Bool {
+  can_be_penned(field, turn, field.goat, open_cells(field))
+}
+
+spec fn open_rows(field: Field, rows: Int) -> SpecSet<Cell> {
+  require 0 <= rows <= field.ground.rows.size
+  claim every cell: Cell {
+    result.has(cell) == (cell.row < rows and is_unfenced(field, cell))
+  }
+
+  if rows == 0 { return SpecSet<Cell>() }
+  open_rows(field, rows - 1).union(open_in_row(field, rows - 1, field.ground.rows[rows - 1].size))
+}
+
+spec fn open_in_row(field: Field, row: Size, end: Size) -> SpecSet<Cell> {
+  claim every cell: Cell {
+    result.has(cell) == (cell.row == row and cell.x < end and is_unfenced(field, cell))
+  }
+
+  if end == 0 { return SpecSet<Cell>() }
+  (before, last) = (open_in_row(field, row, end - 1), Cell { row, x: end - 1 })
+  if is_unfenced(field, last) { before.with_key(last) } else { before }
+}
+
+// A game that the referee calls over has been won or lost.
+pub proof fn penned_is_won(field: Field, turn: Turn) {
+  claim if field.is_penned() { is_winnable(field, turn) }
+  claim if field.has_escaped() { not is_winnable(field, turn) }
+
+  if field.is_penned() {
+    prove not field.leads_to_edge(Walk { cells: [field.goat] })
+    prove every walk: Walk {
+      not leads_out(field, field.goat, open_cells(field), walk.cells)
+    } by {
+      prove not field.leads_to_edge(walk)
+    }
+  }
+}
+
+// A goat that can step to a cell with a way out has one itself.
+pub proof fn way_out_leads_back(field: Field, goat: Cell, step: Cell, open: SpecSet<Cell>) {
+  require touches(goat, step), open.has(step)
+  claim if is_shut_in(field, goat, open) { can_be_penned(field, :player, step, open) }
+
+  if not is_shut_in(field, goat, open) { return }
+  prove every walk: Walk { not leads_out(field, step, open, walk.cells) } by {
+    longer = Walk { cells: [goat] + walk.cells }
+    prove not leads_out(field, goat, open, longer.cells)
+  }
+
+  alone = Walk { cells: [step] }
+  prove not leads_out(field, step, open, alone.cells)
+}
+
+// The player always has a move, until the game is over.
+pub proof fn has_a_fence(field: Field, goat: Cell, open: SpecSet<Cell>) {
+  require is_inland(field, goat), not is_shut_in(field, goat, open)
+  claim any fence: Cell { open.has(fence) and fence != goat }
+
+  prove every walk: Walk {
+    if leads_out(field, goat, open, walk.cells) {
+      any fence: Cell { open.has(fence) and fence != goat }
+    }
+  } by {
+    prove open.has(walk.cells[1]) and walk.cells[1] != goat
+  }
+}
