@@ -1,8 +1,9 @@
 // Works out what comes of each fence that the player could put down next.
 import ./field { Field, is_unfenced }
 import ./grid { Cell, Grid, Patch }
+import ./rules { fence_wins, open_cells, step_escapes, way_out_leads_back }
 import ./search { OutOfBudget }
-import ./solver { Answer, Solver, WindowSize }
+import ./solver { Answer, Solver, WindowSize, is_lost }
 
 pub type Verdict = winnable | unwinnable | undecided
 
@@ -32,12 +33,16 @@ pub fn Analysis.verdict(self) -> Verdict {
 
 // Every fence starts out undecided, and stays so if the solver's budget ends before its turn.
 pub fn analyze(field: Field, edit solver: Solver) -> Analysis {
+  proved require identical(solver.field, field)
+
   // No fence is overlooked.
   claim every cell: Cell {
     (result.outcome(cell) != :not_a_fence) == (is_unfenced(field, cell) and cell != field.goat)
   }
 
-  claim answers_fit(result)
+  // Each outcome is right, whether or not its fence was searched, and whatever the budget.
+  claim result.is_right(field)
+  claim answers_fit(result) and identical(solver.field, field)
 
   outcomes =
     field.ground.map(ground => if ground == :open { Outcome.undecided } else { :not_a_fence })
@@ -47,16 +52,33 @@ pub fn analyze(field: Field, edit solver: Solver) -> Analysis {
   // Every fence gets its turn in a window before any goes on to the next. Otherwise one hard
   // question could use up the budget, on a level that's easily won.
   for size in WindowSize.all {
+    invariant identical(solver.field, field) and rests_on_replies(analysis, field)
+
     if analysis.outcomes.find(:undecided) is none { break }
     analysis.settle_fences(field.goat, size, edit solver) catch OutOfBudget(_) { break }
   }
 
+  proof outcomes_are_right(analysis, field)
   analysis
 }
 
+pub spec fn Analysis.is_right(self, field: Field) -> Bool {
+  (every answer in @answers { answer.escapes(field) }) and every fence: Cell {
+    match @outcome(fence) {
+      :wins => fence_wins(field, fence)
+      :answered(index) => index < @answers.size
+        and step_escapes(field, fence, @answers[index].step)
+        and not fence_wins(field, fence)
+      :undecided | :not_a_fence => true
+    }
+  }
+}
+
 fn Analysis.settle_fences(edit self, goat: Cell, size: WindowSize, edit solver: Solver) {
-  proved require answers_fit(self)
+  spec field = old solver.field
+  proved require answers_fit(self), rests_on_replies(self, field)
   claim answers_fit(self), has_same_fences(self, old self)
+  claim identical(solver.field, field), rests_on_replies(self, field)
 
   // Letting the goat move first settles most fences, since one outside the zone is as bad as none.
   zone = match solver.reply_in(size, none) {
@@ -74,6 +96,7 @@ fn Analysis.settle_fences(edit self, goat: Cell, size: WindowSize, edit solver: 
   untried.sort_by(cell => -distance(cell, goat))
   while untried.last() is some(fence) {
     invariant answers_fit(self) and has_same_fences(self, old self)
+    invariant identical(solver.field, field) and rests_on_replies(self, field)
     invariant every cell in untried { @outcome(cell) != :not_a_fence }
 
     // A zone has only open cells, so each of these cases takes `fence` off the list.
@@ -103,6 +126,10 @@ fn Analysis.answer_outside_zone(edit self, take answer: Answer, edit untried: Li
   proved require answers_fit(self), every cell in untried { @outcome(cell) != :not_a_fence }
   claim answers_fit(self), has_same_fences(self, old self)
   claim every cell in untried { @outcome(cell) != :not_a_fence }
+  claim identical(@answers, old @answers + [answer])
+  claim every cell: Cell {
+    if @outcome(cell) == :wins { (old self).outcome(cell) == :wins }
+  }
 
   for fence in untried {
     if not answer.zone.has(fence) { @outcomes.set(fence, :answered(u16(@answers.size))) }
@@ -117,6 +144,33 @@ spec fn answers_fit(analysis: Analysis) -> Bool {
   every fence: Cell {
     if analysis.outcome(fence) is :answered(index) {
       index < analysis.answers.size and not analysis.answers[index].zone.holds(fence)
+    }
+  }
+}
+
+spec fn rests_on_replies(analysis: Analysis, field: Field) -> Bool {
+  (every answer in analysis.answers { answer.escapes(field) }) and every fence: Cell {
+    if analysis.outcome(fence) == :wins { is_lost(field, none) or is_lost(field, fence) }
+  }
+}
+
+proof fn outcomes_are_right(analysis: Analysis, field: Field) {
+  require answers_fit(analysis), rests_on_replies(analysis, field)
+  claim analysis.is_right(field)
+
+  prove every fence: Cell {
+    if analysis.outcome(fence) is :answered(index) {
+      step_escapes(field, fence, analysis.answers[index].step) and not fence_wins(field, fence)
+    }
+  } by {
+    if analysis.outcome(fence) is :answered(at) {
+      prove step_escapes(field, fence, analysis.answers[at].step)
+      way_out_leads_back(
+        field,
+        field.goat,
+        analysis.answers[at].step,
+        open_cells(field).without(fence),
+      )
     }
   }
 }

@@ -6,6 +6,7 @@ import ./drawing
 import ./field { Field }
 import ./game { Game }
 import ./report
+import ./rules { is_winnable }
 
 // Works out whether a runaway goat can be fenced in. Draw the field with . for an open cell, # for
 // a fence and G for the goat. Put a space between cells, and shift every other row by one space.
@@ -54,6 +55,21 @@ fn play_moves(take field: Field, moves: Str) -> Game {
 }
 
 fn main() -> u8 {
+  // The exit code and what's printed both come from the one report, on the game after `--play`.
+  claim report.solve.calls.size <= 1
+  claim every report.solve(game, _) returned solved {
+    match solved.verdict {
+      :winnable => result == 0 and is_winnable(game.field, game.turn)
+      :unwinnable => result == 1 and not is_winnable(game.field, game.turn)
+      :undecided => result == 3
+    }
+  }
+
+  claim if result == 1 or result == 3 { report.solve returned _ }
+  claim after report.solve returned solved {
+    any Console.print(text) returned _ { text == solved.text }
+  }
+
   options = cli.read<Options>("goat") catch e { return cli.report(e) }
   game = play_moves(read_field(options.file), options.play) catch e {
     return io.report(bad_input_code, "goat: {system.unquoted_line(e.message)}")

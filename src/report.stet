@@ -2,21 +2,34 @@
 import ./analysis { Analysis, Verdict }
 import ./drawing { add_name, draw, name }
 import ./field { Field }
-import ./game { Game }
+import ./game { Game, Turn }
+import ./rules { is_in_play, is_winnable, open_cells, shut_in_is_penned, way_out_leads_back }
 import ./search { OutOfBudget }
 import ./solver { Answer, Solver, widest_window }
 
-// The text begins with the verdict's name.
-pub data Report { verdict: Verdict, text: Text }
+pub type Report { pub readonly verdict: Verdict, pub readonly text: Text }
+  claim @text.starts_with("{@verdict.name}: ")
+
+// Only an undecided verdict says nothing about the game.
+pub spec fn is_true(verdict: Verdict, field: Field, turn: Turn) -> Bool {
+  match verdict {
+    :winnable => is_winnable(field, turn)
+    :unwinnable => not is_winnable(field, turn)
+    :undecided => true
+  }
+}
 
 pub data Request { max_positions: Size, shows_zones: Bool = false }
 
 pub fn solve(game: Game, request: Request) -> Report {
+  claim is_true(result.verdict, game.field, game.turn)
+
   field = game.field
   if field.has_escaped() {
     return report(:unwinnable, "the goat is on the edge, so it has escaped", [bare_map(field)])
   }
 
+  proof shut_in_is_penned(field)
   if field.is_penned() {
     return report(:winnable, "the goat is penned", [bare_map(field)])
   }
@@ -43,8 +56,12 @@ fn Counts.new(found: Analysis) -> Counts {
 }
 
 fn player_to_move(field: Field, edit solver: Solver, request: Request) -> Report {
+  proved require identical(solver.field, field) and is_in_play(field)
+  claim is_true(result.verdict, field, :player)
+
   found = analysis.analyze(field, edit solver)
   (verdict, counts) = (found.verdict(), Counts(found))
+  prove is_true(verdict, field, :player)
   var sections = if verdict == :winnable {
     winning_fences(field, found, counts)
   } else {
@@ -69,9 +86,13 @@ fn player_to_move(field: Field, edit solver: Solver, request: Request) -> Report
 }
 
 fn goat_to_move(field: Field, edit solver: Solver, request: Request) -> Report {
+  proved require identical(solver.field, field) and is_in_play(field)
+  claim is_true(result.verdict, field, :goat)
+
   reply = solver.reply(none) catch OutOfBudget(_) { return unfinished(field, solver) }
   match reply {
     :escapes(answer) => {
+      proof way_out_leads_back(field, field.goat, answer.step, open_cells(field))
       map = if request.shows_zones { zone_map(field, answer) } else { bare_map(field) }
       report(:unwinnable, "the goat gets away by stepping to {name(answer.step)}", [map])
     }
@@ -85,8 +106,15 @@ fn unfinished(field: Field, solver: Solver) -> Report {
 }
 
 fn report(verdict: Verdict, headline: Str, sections: [Text]) -> Report {
+  claim result.verdict == verdict
+
   var text = "{verdict.name}: {headline}"
-  for section in sections { text.add("\n\n{section}") }
+  for section in sections {
+    invariant text.starts_with("{verdict.name}: ")
+
+    text.add("\n\n{section}")
+  }
+
   Report { verdict, text }
 }
 

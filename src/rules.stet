@@ -50,6 +50,24 @@ pub spec fn is_winnable(field: Field, turn: Turn) -> Bool {
   can_be_penned(field, turn, field.goat, open_cells(field))
 }
 
+// Neither side has won yet.
+pub spec fn is_in_play(field: Field) -> Bool {
+  is_inland(field, field.goat) and not is_shut_in(field, field.goat, open_cells(field))
+}
+
+// The player can pen the goat, whatever it does, by starting with this fence.
+pub spec fn fence_wins(field: Field, fence: Cell) -> Bool {
+  can_be_penned(field, :goat, field.goat, open_cells(field).without(fence))
+}
+
+// After the fence, the goat may take this step, and then can't be penned.
+pub spec fn step_escapes(field: Field, fence: Cell, step: Cell) -> Bool {
+  touches(field.goat, step)
+    and is_unfenced(field, step)
+    and step != fence
+    and not can_be_penned(field, :player, step, open_cells(field).without(fence))
+}
+
 spec fn open_rows(field: Field, rows: Int) -> SpecSet<Cell> {
   require 0 <= rows <= field.ground.rows.size
   claim every cell: Cell {
@@ -70,18 +88,13 @@ spec fn open_in_row(field: Field, row: Size, end: Size) -> SpecSet<Cell> {
   if is_unfenced(field, last) { before.with_key(last) } else { before }
 }
 
-// A game that the referee calls over has been won or lost.
-pub proof fn penned_is_won(field: Field, turn: Turn) {
-  claim if field.is_penned() { is_winnable(field, turn) }
-  claim if field.has_escaped() { not is_winnable(field, turn) }
+// These rules and `Field.is_penned` mean the same by penned.
+pub proof fn shut_in_is_penned(field: Field) {
+  spec open = open_cells(field)
+  claim is_shut_in(field, field.goat, open) == every walk: Walk { not field.leads_to_edge(walk) }
 
-  if field.is_penned() {
-    prove not field.leads_to_edge(Walk { cells: [field.goat] })
-    prove every walk: Walk {
-      not leads_out(field, field.goat, open_cells(field), walk.cells)
-    } by {
-      prove not field.leads_to_edge(walk)
-    }
+  prove every walk: Walk {
+    leads_out(field, field.goat, open, walk.cells) == field.leads_to_edge(walk)
   }
 }
 
