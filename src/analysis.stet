@@ -69,7 +69,8 @@ pub spec fn Analysis.is_right(self, field: Field) -> Bool {
       :answered(index) => index < @answers.size
         and step_escapes(field, fence, @answers[index].step)
         and not fence_wins(field, fence)
-      :undecided | :not_a_fence => true
+      :undecided => true
+      :not_a_fence => not is_unfenced(field, fence) or fence == field.goat
     }
   }
 }
@@ -156,6 +157,10 @@ spec fn rests_on_replies(analysis: Analysis, field: Field) -> Bool {
 
 proof fn outcomes_are_right(analysis: Analysis, field: Field) {
   require answers_fit(analysis), rests_on_replies(analysis, field)
+  require every cell: Cell {
+    if is_unfenced(field, cell) and cell != field.goat { analysis.outcome(cell) != :not_a_fence }
+  }
+
   claim analysis.is_right(field)
 
   prove every fence: Cell {

@@ -87,11 +87,24 @@ fn add_column_name(edit text: Text, column: Size) {
 
 // Draws the field with the names of its rows and columns. `mark` gives each open cell's symbol.
 pub fn draw(field: Field, mark: fn(Cell) -> u8) -> Text {
+  claim every cell: Cell {
+    if field.ground.get(cell) is some(ground) {
+      symbol_at(result, field, cell) == symbol_for(field, cell, ground, mark)
+    }
+  }
+
   margin = "{field.height()}".size
   var text = column_headings(field.width.ceil_div(2), margin + 2)
+  spec top = text.size
   for row, line in field.ground.rows {
+    invariant text.size == top + size_of_rows(field, row)
+      and is_drawn_up_to(text, top, field, mark, row, 0)
+
     text.add("\n{"{row + 1}".pad_start(margin)}  ")
     for x, ground in line {
+      invariant text.size == top + place_of(field, Cell { row, x })
+        and is_drawn_up_to(text, top, field, mark, row, x)
+
       cell = Cell { row, x }
       text.push(match ground {
         :outside => ' '
@@ -102,6 +115,57 @@ pub fn draw(field: Field, mark: fn(Cell) -> u8) -> Text {
   }
 
   text
+}
+
+// Reads a cell's symbol off a map, whose rows come last.
+pub spec fn symbol_at(map: [u8], field: Field, cell: Cell) -> u8? {
+  opaque
+
+  map.get(map.size - size_of_rows(field, field.ground.rows.size) + place_of(field, cell))
+}
+
+spec fn symbol_for(field: Field, cell: Cell, ground: Ground, mark: fn(Cell) -> u8) -> u8 {
+  if ground == :outside {
+    ' '
+  } else if ground == :fenced {
+    '#'
+  } else if cell == field.goat {
+    'G'
+  } else {
+    mark(cell)
+  }
+}
+
+spec fn place_of(field: Field, cell: Cell) -> Int {
+  size_of_rows(field, cell.row) + size_of_label(field, cell.row) + cell.x
+}
+
+spec fn size_of_rows(field: Field, rows: Int) -> Int {
+  claim result >= 0
+
+  if not (0 < rows <= field.ground.rows.size) { return 0 }
+  size_of_rows(field, rows - 1) + size_of_label(field, rows - 1) + field.ground.rows[rows - 1].size
+}
+
+// A line break, the row's number and two spaces.
+spec fn size_of_label(field: Field, row: Int) -> Int {
+  max(signed_decimal(row + 1).size, signed_decimal(field.ground.rows.size).size) + 3
+}
+
+spec fn is_drawn_up_to(
+  text: [u8],
+  top: Int,
+  field: Field,
+  mark: fn(Cell) -> u8,
+  row: Int,
+  x: Int,
+) -> Bool {
+  every cell: Cell {
+    if field.ground.get(cell) is some(ground)
+        and (cell.row < row or (cell.row == row and cell.x < x)) {
+      text.get(top + place_of(field, cell)) == symbol_for(field, cell, ground, mark)
+    }
+  }
 }
 
 // A name of several letters is written downward, so that it fits above its column.

@@ -60,7 +60,7 @@ pub inline fn Grid.for_each<T: Plain>(self, visit: fn(Cell, T)) {
 }
 
 // A set of cells that all lie in a small square, such as a window.
-pub type Patch { corner: Cell, rows: [u64; 32] }
+pub type Patch { corner: Cell, rows: [u64; 32] } where corner.row >= 0 and corner.x >= 0
 
 pub spec fn Patch.holds(self, cell: Cell) -> Bool {
   opaque

@@ -1,8 +1,10 @@
 // Puts a level's verdict into words and maps.
 import ./analysis { Analysis, Verdict }
-import ./drawing { add_name, draw, name }
+import ./drawing { add_name, name }
 import ./field { Field }
 import ./game { Game, Turn }
+import ./grid { Cell }
+import ./maps { answer_map, bare_map, winning_map, zone_map }
 import ./rules { is_in_play, is_winnable, open_cells, shut_in_is_penned, way_out_leads_back }
 import ./search { OutOfBudget }
 import ./solver { Answer, Solver, widest_window }
@@ -45,8 +47,22 @@ pub fn solve(game: Game, request: Request) -> Report {
 type Counts { fences: Size = 0, wins: Size = 0, undecided: Size = 0 }
 
 fn Counts.new(found: Analysis) -> Counts {
+  // The summary only drops "at least" if nothing's undecided, and only says "any" if all fences
+  // win.
+  claim every cell: Cell {
+    (result.undecided > 0 or found.outcome(cell) != :undecided)
+      and (result.wins < result.fences or found.outcome(cell) is :wins | :not_a_fence)
+  }
+
   var counts = Counts {}
-  for line in found.outcomes.rows {
+  for row, line in found.outcomes.rows {
+    invariant counts.wins <= counts.fences and every cell: Cell {
+      if cell.row < row {
+        (counts.undecided > 0 or found.outcome(cell) != :undecided)
+          and (counts.wins < counts.fences or found.outcome(cell) is :wins | :not_a_fence)
+      }
+    }
+
     counts.fences += line.count(outcome => outcome != :not_a_fence)
     counts.wins += line.count(outcome => outcome == :wins)
     counts.undecided += line.count(outcome => outcome == :undecided)
@@ -74,7 +90,7 @@ fn player_to_move(field: Field, edit solver: Solver, request: Request) -> Report
 
   if verdict == :winnable { sections.append(sample_game(field, edit solver)) }
   if request.shows_zones {
-    sections.append(found.answers.map(answer => zone_map(field, answer)))
+    sections.append(found.answers.map(answer => zone_section(field, answer)))
   }
 
   positions = solver.budget.spent.with_noun("position", "positions")
@@ -93,7 +109,7 @@ fn goat_to_move(field: Field, edit solver: Solver, request: Request) -> Report {
   match reply {
     :escapes(answer) => {
       proof way_out_leads_back(field, field.goat, answer.step, open_cells(field))
-      map = if request.shows_zones { zone_map(field, answer) } else { bare_map(field) }
+      map = if request.shows_zones { zone_section(field, answer) } else { bare_map(field) }
       report(:unwinnable, "the goat gets away by stepping to {name(answer.step)}", [map])
     }
     :loses => report(:winnable, "the goat can be penned, wherever it steps", [bare_map(field)])
@@ -131,13 +147,9 @@ fn summary(verdict: Verdict, counts: Counts) -> Text {
 }
 
 fn winning_fences(field: Field, found: Analysis, counts: Counts) -> List<Text> {
-  map = draw(field, cell => match found.outcome(cell) {
-    :wins => '*'
-    :answered(_) => '.'
-    :undecided => '?'
-    :not_a_fence => panic("every open cell has an outcome")
-  })
+  proved require found.is_right(field)
 
+  map = winning_map(field, found)
   var list = "Winning fences (*):"
   if counts.wins == counts.fences { return [map, "{list} any"] }
   found.outcomes.for_each((fence, outcome) => {
@@ -166,24 +178,19 @@ fn sample_game(field: Field, edit solver: Solver) -> List<Text> {
   [turns, bare_map(game.field)]
 }
 
-// Each open cell shows the number of the step that answers a fence there.
 fn goat_answers(field: Field, found: Analysis) -> List<Text> {
-  neighbors = field.goat.neighbors()
-  directions = found.answers.map(answer => {
-    neighbors.find(answer.step) else panic("the goat only steps to a neighbor")
-  })
+  proved require found.is_right(field)
 
-  var counts = [0; 6]
-  map = draw(field, cell => {
-    :answered(index) = found.outcome(cell) else return '?'
-    counts[directions[index]] += 1
-    u8('1' + directions[index])
-  })
-
+  map = answer_map(field, found)
   var lines = List<Text>()
-  for direction, step in neighbors {
-    if counts[direction] > 0 {
-      lines.push("  {direction + 1}: step to {name(step)} ({fences(counts[direction])})")
+  for direction, step in field.goat.neighbors() {
+    count = found.outcomes.rows.sum(
+      line => line.count(
+        outcome => outcome is :answered(index) and found.answers[index].step == step
+      )
+    )
+    if count > 0 {
+      lines.push("  {direction + 1}: step to {name(step)} ({fences(count)})")
     }
   }
 
@@ -191,12 +198,9 @@ fn goat_answers(field: Field, found: Analysis) -> List<Text> {
   [map, "The goat's answers, by the number on the cell that's fenced:\n{lines.join("\n")}"]
 }
 
-fn zone_map(field: Field, answer: Answer) -> Text {
-  map = draw(field, cell => if answer.zone.has(cell) { 'o' } else { '.' })
-  "A step to {name(answer.step)} escapes as long as this zone (o) is open:\n\n{map}"
+fn zone_section(field: Field, answer: Answer) -> Text {
+  "A step to {name(answer.step)} escapes as long as this zone (o) is open:\n\n{zone_map(field, answer)}"
 }
-
-fn bare_map(field: Field) -> Text { draw(field, _ => '.') }
 
 fn why(solver: Solver) -> Text {
   if solver.budget.spent == solver.budget.limit {
