@@ -1,9 +1,9 @@
 // Works out what comes of each fence that the player could put down next.
-import ./field { Field, is_unfenced }
+import ./field { Field, is_unfenced, is_within }
 import ./grid { Cell, Grid, Patch }
 import ./rules { fence_wins, open_cells, step_escapes, way_out_leads_back }
 import ./search { OutOfBudget }
-import ./solver { Answer, Solver, WindowSize, is_lost }
+import ./solver { Answer, Solver, WindowSize, is_lost, widest_window }
 
 pub type Verdict = winnable | unwinnable | undecided
 
@@ -44,6 +44,9 @@ pub fn analyze(field: Field, edit solver: Solver) -> Analysis {
   claim result.is_right(field)
   claim answers_fit(result) and identical(solver.field, field)
 
+  // On a field that the widest window takes in, only the budget leaves a fence undecided.
+  claim if is_within(field, widest_window) and not solver.budget.is_spent() { is_settled(result) }
+
   outcomes =
     field.ground.map(ground => if ground == :open { Outcome.undecided } else { :not_a_fence })
   var analysis = Analysis { outcomes }
@@ -51,7 +54,8 @@ pub fn analyze(field: Field, edit solver: Solver) -> Analysis {
 
   // Every fence gets its turn in a window before any goes on to the next. Otherwise one hard
   // question could use up the budget, on a level that's easily won.
-  for size in WindowSize.all {
+  for tried, size in WindowSize.all {
+    invariant if tried > 2 and is_within(field, widest_window) { is_settled(analysis) }
     invariant identical(solver.field, field) and rests_on_replies(analysis, field)
 
     if analysis.outcomes.find(:undecided) is none { break }
@@ -80,6 +84,8 @@ fn Analysis.settle_fences(edit self, goat: Cell, size: WindowSize, edit solver: 
   proved require answers_fit(self), rests_on_replies(self, field)
   claim answers_fit(self), has_same_fences(self, old self)
   claim identical(solver.field, field), rests_on_replies(self, field)
+  claim if fails { solver.budget.is_spent() }
+  claim if succeeds and size == :large and is_within(field, widest_window) { is_settled(self) }
 
   // Letting the goat move first settles most fences, since one outside the zone is as bad as none.
   zone = match solver.reply_in(size, none) {
@@ -98,6 +104,12 @@ fn Analysis.settle_fences(edit self, goat: Cell, size: WindowSize, edit solver: 
   while untried.last() is some(fence) {
     invariant answers_fit(self) and has_same_fences(self, old self)
     invariant identical(solver.field, field) and rests_on_replies(self, field)
+    invariant if size == :large and is_within(field, widest_window) {
+      every cell: Cell {
+        if @outcome(cell) == :undecided { untried.has(cell) }
+      }
+    }
+
     invariant every cell in untried { @outcome(cell) != :not_a_fence }
 
     // A zone has only open cells, so each of these cases takes `fence` off the list.
@@ -116,11 +128,36 @@ fn Analysis.settle_fences(edit self, goat: Cell, size: WindowSize, edit solver: 
 
 // Gives this outcome to every undecided fence that's outside the zone.
 fn Analysis.settle_outside(edit self, zone: Patch, outcome: Outcome) {
-  for row in 0..@outcomes.rows.size {
-    for x, edit each_outcome in @outcomes.rows[row] {
-      if each_outcome == :undecided and not zone.has(Cell { row, x }) { each_outcome = outcome }
-    }
+  claim every cell: Cell {
+    @outcome(cell) == settled((old self).outcome(cell), zone.holds(cell), outcome)
   }
+
+  claim identical(@answers, old @answers)
+
+  for row in 0..@outcomes.rows.size {
+    invariant identical(@answers, old @answers) and @outcomes.rows.size == old @outcomes.rows.size
+    invariant every cell: Cell {
+      @outcome(cell)
+        == settled((old self).outcome(cell), zone.holds(cell) or cell.row >= row, outcome)
+    }
+
+    settle_row(edit @outcomes.rows[row], row, zone, outcome)
+  }
+}
+
+inline fn settle_row(edit line: List<Outcome>, row: Size, zone: Patch, outcome: Outcome) {
+  claim line.size == old line.size
+  claim every x in 0..line.size {
+    line[x] == settled((old line)[x], zone.holds(Cell { row, x }), outcome)
+  }
+
+  for x, edit each_outcome in line {
+    if each_outcome == :undecided and not zone.has(Cell { row, x }) { each_outcome = outcome }
+  }
+}
+
+spec fn settled(before: Outcome, is_kept: Bool, outcome: Outcome) -> Outcome {
+  if before == :undecided and not is_kept { outcome } else { before }
 }
 
 fn Analysis.answer_outside_zone(edit self, take answer: Answer, edit untried: List<Cell>) {
@@ -128,6 +165,12 @@ fn Analysis.answer_outside_zone(edit self, take answer: Answer, edit untried: Li
   claim answers_fit(self), has_same_fences(self, old self)
   claim every cell in untried { @outcome(cell) != :not_a_fence }
   claim identical(@answers, old @answers + [answer])
+  claim every cell: Cell {
+    if @outcome(cell) == :undecided {
+      (old self).outcome(cell) == :undecided and (untried.has(cell) or not (old untried).has(cell))
+    }
+  }
+
   claim every cell: Cell {
     if @outcome(cell) == :wins { (old self).outcome(cell) == :wins }
   }
@@ -178,6 +221,10 @@ proof fn outcomes_are_right(analysis: Analysis, field: Field) {
       )
     }
   }
+}
+
+spec fn is_settled(analysis: Analysis) -> Bool {
+  every cell: Cell { analysis.outcome(cell) != :undecided }
 }
 
 spec fn has_same_fences(a: Analysis, b: Analysis) -> Bool {

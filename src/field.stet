@@ -76,6 +76,13 @@ pub spec fn touches(a: Cell, b: Cell) -> Bool {
 
 pub spec fn is_unfenced(field: Field, cell: Cell) -> Bool { field.ground.get(cell) == :open }
 
+// The drawing has at most this many rows, and this many cells in each.
+pub spec fn is_within(field: Field, side: Int) -> Bool {
+  field.ground.rows.size <= side
+    and field.width <= 2 * side
+    and every line in field.ground.rows { line.size <= field.width }
+}
+
 pub spec fn is_drawn(field: Field, cell: Cell) -> Bool {
   field.ground.get(cell) is some(:open | :fenced)
 }

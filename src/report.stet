@@ -1,7 +1,7 @@
 // Puts a level's verdict into words and maps.
 import ./analysis { Analysis, Verdict }
 import ./drawing { add_name, name }
-import ./field { Field }
+import ./field { Field, is_within }
 import ./game { Game, Turn }
 import ./grid { Cell }
 import ./maps { answer_map, bare_map, winning_map, zone_map }
@@ -74,6 +74,9 @@ fn Counts.new(found: Analysis) -> Counts {
 fn player_to_move(field: Field, edit solver: Solver, request: Request) -> Report {
   proved require identical(solver.field, field) and is_in_play(field)
   claim is_true(result.verdict, field, :player)
+  claim if result.verdict == :undecided {
+    solver.budget.is_spent() or not is_within(field, widest_window)
+  }
 
   found = analysis.analyze(field, edit solver)
   (verdict, counts) = (found.verdict(), Counts(found))
@@ -104,6 +107,9 @@ fn player_to_move(field: Field, edit solver: Solver, request: Request) -> Report
 fn goat_to_move(field: Field, edit solver: Solver, request: Request) -> Report {
   proved require identical(solver.field, field) and is_in_play(field)
   claim is_true(result.verdict, field, :goat)
+  claim if result.verdict == :undecided {
+    solver.budget.is_spent() or not is_within(field, widest_window)
+  }
 
   reply = solver.reply(none) catch OutOfBudget(_) { return unfinished(field, solver) }
   match reply {

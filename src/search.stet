@@ -24,6 +24,8 @@ pub data Escape<side> { step: Size, zone: Mask<side> }
 
 pub data Budget { limit: Size, spent: Size = 0 }
 
+pub spec fn Budget.is_spent(self) -> Bool { @spent >= @limit }
+
 // A search that runs out fails with this, so it has no result to return or remember.
 pub type OutOfBudget {}
 
@@ -202,6 +204,7 @@ pub simd fn Search.escape<side>(
 
   // No escape is missed.
   claim if succeeds and result is none { not @board().has_answer(goat, open.set()) }
+  claim if fails { budget.is_spent() }
 
   simd512.enable()
   budget.spend()
@@ -282,6 +285,7 @@ simd fn Search.player_turn<side>(
   proved require @unfenced.holds(goat.cell) and @is_ahead(goat.origin<side>(), all_open)
   claim if succeeds { @is_right(result, goat, all_open) }
   claim if succeeds and not result.escapes { not @board().escapes(goat.cell, all_open.set()) }
+  claim if fails { budget.is_spent() }
 
   simd512.enable()
   budget.spend()
@@ -391,6 +395,7 @@ inline fn Search.goat_turn<side>(
   }
 
   claim if succeeds and not result.escapes { @pens_each(steps, result.cells, beyond, fence) }
+  claim if fails { budget.is_spent() }
 
   open = beyond.without(fence)
   var pens = Mask<side>.empty()

@@ -9,7 +9,7 @@
 part proofs/solver
 
 import ./chase { board_of }
-import ./field { Field, is_unfenced, touches }
+import ./field { Field, is_unfenced, is_within, touches }
 import ./grid { Cell, Patch }
 import ./mask { Mask }
 import ./playout
@@ -72,6 +72,7 @@ type View<side> { window: Window<side>, search: Search<side> }
 
 fn View.new<side>(field: Field) -> View<side> {
   claim result.window.shows(field)
+  claim if is_within(field, side) { result.window.false_exits.holds_none() }
 
   window = Window<side>(field)
   View { search: Search(window.goat, window.open, window.exits), window }
@@ -89,6 +90,12 @@ fn View.open_after<side>(self, fence: Cell?) -> Mask<side> {
 fn View.reply<side>(edit self, fence: Cell?, edit budget: Budget) -> Reply {
   claim every field: Field {
     if succeeds and @window.shows(field) { result.is_right(field, fence) }
+  }
+
+  claim if fails {
+    budget.is_spent()
+  } else if @window.false_exits.holds_none() {
+    result is not :leaves_window(_)
   }
 
   open = @open_after(fence)
@@ -112,6 +119,8 @@ fn View.reply_with_rim_shut<side>(edit self, fence: Cell?, edit budget: Budget) 
   claim every field: Field {
     if succeeds and @window.shows(field) { result.is_right(field, fence) }
   }
+
+  claim if fails { budget.is_spent() }
 
   open = @open_after(fence).without(@window.false_exits)
   escape = @search.escape(@window.goat, open, edit budget) else return :leaves_window(
@@ -160,6 +169,9 @@ type AnyView =
 
 fn AnyView.new(field: Field, size: WindowSize) -> AnyView {
   claim result.shows(field)
+  claim if size is :large | :large_and_shut and is_within(field, widest_window) {
+    result.sees_all()
+  }
 
   side = max(field.height(), field.width.ceil_div(2))
   match size {
@@ -182,8 +194,17 @@ spec fn AnyView.shows(self, field: Field) -> Bool {
   }
 }
 
+spec fn AnyView.sees_all(self) -> Bool {
+  match self {
+    :side_22(view) => view.window.false_exits.holds_none()
+    :side_31(view) => view.window.false_exits.holds_none()
+    else => self is :unopened
+  }
+}
+
 pub type Solver { pub readonly field: read Field, views: [AnyView; 3], pub readonly budget: Budget }
   claim every view in @views { view.shows(@field) }
+  claim if is_within(@field, widest_window) { @views[2].sees_all() }
   claim every method { identical(@field, old @field) }
 
 pub fn Solver.new(field: read Field, max_positions: Size) -> Solver {
@@ -200,6 +221,10 @@ pub fn Solver.new(field: read Field, max_positions: Size) -> Solver {
 // With no fence, it's the goat's move on the field as it stands.
 pub fn Solver.reply_in(edit self, size: WindowSize, fence: Cell?) -> Reply {
   claim if succeeds { result.is_right(@field, fence) }
+  claim if fails { @budget.is_spent() }
+  claim if succeeds and size == :large and is_within(@field, widest_window) {
+    result is not :leaves_window(_)
+  }
 
   at = @open(size)
   match edit @views[at] {
@@ -223,9 +248,12 @@ fn Solver.open(edit self, size: WindowSize) -> Size {
 // Uses the smallest window that's enough.
 pub fn Solver.reply(edit self, fence: Cell?) -> Reply {
   claim if succeeds { result.is_right(@field, fence) }
+  claim if fails { @budget.is_spent() }
+  claim if succeeds and is_within(@field, widest_window) { result is not :leaves_window(_) }
 
   var reply = @reply_in(:small, fence)
-  for size in WindowSize.all[1..] {
+  for tried, size in WindowSize.all[1..] {
+    invariant if tried >= 2 and is_within(@field, widest_window) { reply is not :leaves_window(_) }
     invariant identical(@field, old @field) and reply.is_right(@field, fence)
 
     if reply is :leaves_window(_) { reply = @reply_in(size, fence) }

@@ -2,7 +2,7 @@
 part proofs/window
 
 import ./chase { Cells, answers_a_pass, board_of, leaves_for_good }
-import ./field { Field, is_drawn, is_inland, is_unfenced, touches }
+import ./field { Field, is_drawn, is_inland, is_unfenced, is_within, touches }
 import ./grid { Cell, Patch }
 import ./mask { Mask, has_rim }
 import ./rules { can_be_penned, has_a_fence, is_shut_in, way_out_leads_back }
@@ -26,6 +26,7 @@ pub type Window<side> {
 pub fn Window.new<side>(field: Field) -> Window<side> {
   require field.has(field.goat)
   claim result.shows(field)
+  claim if is_within(field, side) { result.false_exits.holds_none() }
   claim has_rim(result.open, result.exits) and mask.is_placed(result.goat, result.exits)
 
   corner = Cell {
@@ -53,6 +54,7 @@ pub fn Window.new<side>(field: Field) -> Window<side> {
     }
   }
 
+  proof if is_within(field, side) { rim_is_edge(window, field) }
   window
 }
 

@@ -163,3 +163,16 @@ pub proof fn answer_is_shown<side>(
     leaves_for_good(board, goat, bits)
   }
 }
+
+proof fn rim_is_edge<side>(window: Window<side>, field: Field) {
+  require window.shows(field), is_within(field, side), window.corner == Cell { row: 0, x: 0 }
+  claim window.false_exits.holds_none()
+
+  prove every bit: Int { not window.false_exits.holds(bit) } by {
+    Cell { row, x } = window.cell(bit)
+    prove not (is_drawn(field, Cell { row, x: x - 2 })
+      and is_drawn(field, Cell { row, x: x + 2 })
+      and is_drawn(field, Cell { row: row - 1, x: x + 1 })
+      and is_drawn(field, Cell { row: row + 1, x: x + 1 }))
+  }
+}
