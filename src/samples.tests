@@ -60,6 +60,13 @@ pub fn scattered(seed: u64, side: Size, inland_percent: Int, edge_percent: Int) 
   field
 }
 
+// The same, with the goat in the middle, as in most real levels.
+pub fn centered(seed: u64, side: Size, percent: Int) -> Field {
+  var field = with_goat(scattered(seed, side, percent, percent), open_field(side, side).goat)
+  field.ground.set(field.goat, :open)
+  field
+}
+
 pub fn with_fence(field: Field, cell: Cell) -> Field {
   var fenced = copy field
   fenced.ground.set(cell, :fenced)
