@@ -1,10 +1,11 @@
 // Compares the whole solver with the plain search, which sees the whole field at once.
+import random
 import ./analysis { analyze }
 import ./drawing { parse }
 import ./field { Field }
 import ./grid { Cell }
 import ./plain
-import ./samples { outcomes_of, open_field, scattered, with_goat }
+import ./samples { cells_of, outcomes_of, open_field, scattered, with_goat }
 import ./solver { Solver }
 import ./window { Window }
 
@@ -70,4 +71,48 @@ test "fields that just fit, and just don't fit, on the bitboards between the win
   field = scattered(each(1, 2, 3), each(13, 14, 22, 23), 20, 30)
   check_fences<31>(field)
   check_game(field)
+}
+
+// Compares each fence with the plain search on the widest window, with its rim open and then shut.
+// Returns how many fences are answered, undecided and winning.
+fn check_wide(field: Field) -> (Int, Int, Int) {
+  window = Window<31>(field)
+  expect not window.false_exits.is_empty()
+
+  var search = plain.Search.new(window.exits), solver = Solver(field, plenty)
+  var answered = 0, undecided = 0, wins = 0
+  for fence, outcome in outcomes_of(analyze(field, edit solver)) {
+    open = if window.bit_of(fence) is some(bit) { window.open.minus(bit) } else { window.open }
+    if search.escape(window.goat, open.without(window.false_exits)) is not none {
+      expect outcome is :answered(_)
+      answered += 1
+    } else if search.escape(window.goat, open) is not none {
+      expect outcome == :undecided
+      undecided += 1
+    } else {
+      expect outcome == :wins
+      wins += 1
+    }
+  }
+
+  (answered, undecided, wins)
+}
+
+// The goat runs along the top edge, forcing a fence at each step. Whether it gets out depends on
+// what's at the end, which may be out of sight.
+test "on a wider field, an escape counts just if the goat can make it inside the widest window" {
+  var total = (0, 0, 0)
+  for seed in 0..40 {
+    var field = with_goat(open_field(9, 40), Cell { row: 2, x: 22 + 2 * (seed % 5) })
+    var rng = random.new(u64(seed))
+    for cell in cells_of(field) {
+      percent = if cell.row > 1 { 25 * (1 + seed % 3) } else { 5 * (seed % 2) }
+      if cell != field.goat and rng.below(100) < percent { field.ground.set(cell, :fenced) }
+    }
+
+    (answered, undecided, wins) = check_wide(field)
+    total = (total.0 + answered, total.1 + undecided, total.2 + wins)
+  }
+
+  expect total.0 > 0 and total.1 > 0 and total.2 > 0
 }
