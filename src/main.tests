@@ -1,5 +1,9 @@
 // These tests run the real main on a simulated machine.
 import server/scenarios { CommandResult, run_command }
+import ./grid { Cell }
+import ./plain
+import ./samples { centered, cells_of }
+import ./window { Window }
 
 const level = ". # #\n # G .\n. # .\n"  // The goat is beside two exits.
 
@@ -44,5 +48,98 @@ test "bad input is refused" with scenarios {
     expect run_command("", input: ". .") == refusal("the field has no goat: draw it as G")
     expect run_command("", input: "G G")
       == refusal("line 1, character 3: there's more than one goat")
+  })
+}
+
+// The rest reads the output back as an author would, with no help from the code that writes it.
+
+fn drawing_of(field: Field) -> Text {
+  var text = ""
+  for row, line in field.ground.rows {
+    for x, ground in line {
+      text.add(if Cell { row, x } == field.goat { "G" } else { [" ", ".", "#"][Int(ground)] })
+    }
+
+    text.add("\n")
+  }
+
+  text
+}
+
+fn name_of(cell: Cell) -> Text { "{Char(u8('a' + cell.x / 2))}{cell.row + 1}" }
+
+// A map of up to nine rows begins on the fourth line, and each row's number takes three characters.
+fn mark_at(lines: [Str], cell: Cell) -> u8 { lines[3 + cell.row][3 + cell.x] }
+
+fn check_wins(lines: [Str], fences: [Cell], winning: [Cell]) {
+  expect lines[0]
+    == "winnable: the goat can be penned, starting with {winning.size} of the {fences.size} fences"
+  for fence in fences {
+    expect mark_at(lines, fence) == if winning.has(fence) { '*' } else { '.' }
+  }
+
+  names = if winning == fences { "any" } else { winning.map(cell => name_of(cell)).join(" ") }
+  expect lines.has("Winning fences (*): {names}")
+}
+
+fn check_answers(lines: [Str], fences: [Cell], window: Window<11>) {
+  expect lines[0] == "unwinnable: the goat has an answer to every fence"
+
+  var search = plain.Search.new(window.exits)
+  for fence in fences {
+    mark = mark_at(lines, fence)
+    count = fences.count(other => mark_at(lines, other) == mark).with_noun("fence", "fences")
+    [step] = window.cell_at(window.goat)
+        .neighbors()
+        .filter(cell => lines.has("  {Char(mark)}: step to {name_of(cell)} ({count})"))
+      else panic("a number on the map has no line in the legend")
+    (some(fenced), some(goat)) = (window.bit_of(fence), window.bit_of(step)) else panic("no bit")
+    open = window.open.minus(fenced)
+    expect open.has(goat)
+    expect window.exits.has(goat) or search.player_turn(goat, open.minus(goat)) is not none
+  }
+}
+
+test "the headline, marks, lists and exit code all agree with the plain search" with scenarios {
+  with_tool(() => {
+    var by_exit_code = [0; 2]
+    for seed in 0..60 {
+      field = centered(u64(seed), 7 + seed % 3, 10 + seed % 4 * 6)
+      window = Window<11>(field)
+      var search = plain.Search.new(window.exits)
+      winning = search.winning_fences(window.goat, window.open).map(bit => window.cell_at(bit))
+      fences = cells_of(field).keys().filter(cell => field.is_open(cell) and cell != field.goat)
+
+      ran = run_command("", input: drawing_of(field))
+      expect ran.exit_code == Int(winning.is_empty())
+      by_exit_code[ran.exit_code] += 1
+      lines = ran.stdout.lines()
+      if winning.is_empty() {
+        check_answers(lines, fences, window)
+      } else {
+        check_wins(lines, fences, winning)
+      }
+    }
+
+    expect by_exit_code.all(count => count >= 10)
+  })
+}
+
+test "whatever the limit, the exit code and the words match the marks" with scenarios {
+  with_tool(() => {
+    field = centered(u64(each(0..6)), 7, 20)
+    fences = cells_of(field).keys().filter(cell => field.is_open(cell) and cell != field.goat)
+    full = run_command("", input: drawing_of(field))
+    for limit in 0..30 {
+      ran = run_command("--max-positions {limit}", input: drawing_of(field))
+      lines = ran.stdout.lines()
+      unknown = fences.count(fence => mark_at(lines, fence) == '?')
+      wins = fences.filter(fence => mark_at(lines, fence) == '*')
+      expect wins.all(fence => mark_at(full.stdout.lines(), fence) == '*')
+      expect ran.exit_code == if wins.size > 0 { 0 } else if unknown > 0 { 3 } else { 1 }
+      expect ran.exit_code == 3 or ran.exit_code == full.exit_code
+      expect lines[0].contains("at least") == (wins.size > 0 and unknown > 0)
+      expect ran.stdout.contains("(?): {unknown.with_noun("fence", "fences")}.") == (unknown > 0)
+    }
   })
 }
