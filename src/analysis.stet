@@ -56,7 +56,6 @@ pub fn analyze(field: Field, edit solver: Solver) -> Analysis {
   // question could use up the budget, on a level that's easily won.
   for tried, size in WindowSize.all {
     invariant if tried > 2 and is_within(field, widest_window) { is_settled(analysis) }
-    invariant identical(solver.field, field) and rests_on_replies(analysis, field)
 
     if analysis.outcomes.find(:undecided) is none { break }
     analysis.settle_fences(field.goat, size, edit solver) catch OutOfBudget(_) { break }
@@ -102,15 +101,11 @@ fn Analysis.settle_fences(edit self, goat: Cell, size: WindowSize, edit solver: 
   var untried = zone.cells().into_filtered(fence => @outcome(fence) == :undecided)
   untried.sort_by(cell => -distance(cell, goat))
   while untried.last() is some(fence) {
-    invariant answers_fit(self) and has_same_fences(self, old self)
-    invariant identical(solver.field, field) and rests_on_replies(self, field)
     invariant if size == :large and is_within(field, widest_window) {
       every cell: Cell {
         if @outcome(cell) == :undecided { untried.has(cell) }
       }
     }
-
-    invariant every cell in untried { @outcome(cell) != :not_a_fence }
 
     // A zone has only open cells, so each of these cases takes `fence` off the list.
     match solver.reply_in(size, fence) {
@@ -134,15 +129,7 @@ fn Analysis.settle_outside(edit self, zone: Patch, outcome: Outcome) {
 
   claim identical(@answers, old @answers)
 
-  for row in 0..@outcomes.rows.size {
-    invariant identical(@answers, old @answers) and @outcomes.rows.size == old @outcomes.rows.size
-    invariant every cell: Cell {
-      @outcome(cell)
-        == settled((old self).outcome(cell), zone.holds(cell) or cell.row >= row, outcome)
-    }
-
-    settle_row(edit @outcomes.rows[row], row, zone, outcome)
-  }
+  for row in 0..@outcomes.rows.size { settle_row(edit @outcomes.rows[row], row, zone, outcome) }
 }
 
 inline fn settle_row(edit line: List<Outcome>, row: Size, zone: Patch, outcome: Outcome) {
@@ -212,7 +199,6 @@ proof fn outcomes_are_right(analysis: Analysis, field: Field) {
     }
   } by {
     if analysis.outcome(fence) is :answered(at) {
-      prove step_escapes(field, fence, analysis.answers[at].step)
       way_out_leads_back(
         field,
         field.goat,

@@ -114,6 +114,7 @@ pub proof fn steps_into(board: Board, goat: Int, step: Int, zone: Cells, open: C
   require board.touches(goat, step), open.has(step), board.escapes(step, zone), open.has_all(zone)
   claim board.has_answer(goat, open)
 
+  // The zone's escape works in all the open cells, and doesn't need the step's own.
   room_helps(board, step, zone, open)
   never_returns(board, step, open)
 }
@@ -170,13 +171,6 @@ proof fn goes_directly(board: Board, goat: Int, open: Cells) {
   if board.exits.has(goat) { return }
   if board.has_answer(goat, rest) {
     goes_directly(board, goat, rest)
-    prove every step: Int {
-      if board.escapes(step, board.beyond(goat, rest)) {
-        board.escapes(step, board.beyond(goat, open))
-      }
-    } by {
-      room_helps(board, step, board.beyond(goat, rest), board.beyond(goat, open))
-    }
   } else {
     answers_a_pass(board, goat, rest.without(goat))
     room_helps_answer(board, goat, rest.without(goat), rest)

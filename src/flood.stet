@@ -20,16 +20,7 @@ pub simd fn viable<side>(open: Mask<side>, exits: Mask<side>) -> Arrivals<side> 
 
   var arrivals = flood_from_exits(open, exits)
   spec flooded = arrivals
-  for direction in 0..6 {
-    invariant every d in 0..6 {
-      every cell: Int {
-        if flooded[d].holds(cell) and open.holds(cell) { arrivals[d].holds(cell) }
-      }
-    }
-
-    arrivals[direction] = arrivals[direction].within(open)
-  }
-
+  for direction in 0..6 { arrivals[direction] = arrivals[direction].within(open) }
   proof finds_every_escape(flooded, open, exits)
   arrivals
 }
@@ -161,14 +152,7 @@ inline fn union_of<side>(arrivals: Arrivals<side>) -> Mask<side> {
   }
 
   var cells = Mask<side>.empty()
-  for at, arrived in arrivals {
-    invariant every cell: Int {
-      cells.holds(cell) == any d in 0..at { arrivals[d].holds(cell) }
-    }
-
-    cells = cells.union(arrived)
-  }
-
+  for arrived in arrivals { cells = cells.union(arrived) }
   cells
 }
 

@@ -95,10 +95,6 @@ pub fn Patch.cells(self) -> List<Cell> {
 
   var cells = List<Cell>()
   for row, word in @rows {
-    invariant every cell: Cell {
-      if @holds(cell) and cell.row - @corner.row < row { cells.has(cell) }
-    }
-
     var rest = word
     while rest != 0 {
       invariant every cell: Cell {
@@ -106,10 +102,6 @@ pub fn Patch.cells(self) -> List<Cell> {
           cells.has(cell) or (cell.row - @corner.row == row and has_bit(rest, cell.x - @corner.x))
         }
       }
-
-      prove every k in 0..64 {
-        if has_bit(rest, k) { k == rest.trailing_zeros() or has_bit(rest & (rest - 1), k) }
-      } by bits
 
       cells.push(Cell { row: @corner.row + row, x: @corner.x + rest.trailing_zeros() })
       rest &= rest - 1

@@ -168,7 +168,6 @@ pub inline fn Mask.min_by<side>(self, cost: fn(Size) -> u16) -> Size {
       }
 
       bit = 64 * i + rest.trailing_zeros()
-      prove @holds(bit)
       best = min(best, Int(cost(bit)) * 1024 + bit)
       rest &= rest - 1
     }

@@ -31,6 +31,7 @@ pub fn solve(game: Game, request: Request) -> Report {
     return report(:unwinnable, "the goat is on the edge, so it has escaped", [bare_map(field)])
   }
 
+  // The referee's test is the one that the rules mean.
   proof shut_in_is_penned(field)
   if field.is_penned() {
     return report(:winnable, "the goat is penned", [bare_map(field)])
@@ -131,12 +132,7 @@ fn report(verdict: Verdict, headline: Str, sections: [Text]) -> Report {
   claim result.verdict == verdict
 
   var text = "{verdict.name}: {headline}"
-  for section in sections {
-    invariant text.starts_with("{verdict.name}: ")
-
-    text.add("\n\n{section}")
-  }
-
+  for section in sections { text.add("\n\n{section}") }
   Report { verdict, text }
 }
 

@@ -92,10 +92,6 @@ spec fn open_in_row(field: Field, row: Size, end: Size) -> SpecSet<Cell> {
 pub proof fn shut_in_is_penned(field: Field) {
   spec open = open_cells(field)
   claim is_shut_in(field, field.goat, open) == every walk: Walk { not field.leads_to_edge(walk) }
-
-  prove every walk: Walk {
-    leads_out(field, field.goat, open, walk.cells) == field.leads_to_edge(walk)
-  }
 }
 
 // A goat that can step to a cell with a way out has one itself.
@@ -117,12 +113,4 @@ pub proof fn way_out_leads_back(field: Field, goat: Cell, step: Cell, open: Spec
 pub proof fn has_a_fence(field: Field, goat: Cell, open: SpecSet<Cell>) {
   require is_inland(field, goat), not is_shut_in(field, goat, open)
   claim any fence: Cell { open.has(fence) and fence != goat }
-
-  prove every walk: Walk {
-    if leads_out(field, goat, open, walk.cells) {
-      any fence: Cell { open.has(fence) and fence != goat }
-    }
-  } by {
-    prove open.has(walk.cells[1]) and walk.cells[1] != goat
-  }
 }

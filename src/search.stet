@@ -153,7 +153,6 @@ pub fn Search.new<side>(
   while unlisted.first() is some(exit) {
     invariant owns_shelves(store, known) and remembers_truly(store, unfenced, exits)
     invariant exits.holds_all(unlisted) and open.holds_all(unlisted)
-    invariant every each_known in known { not each_known.has_listed_steps }
 
     var zones = Shelf()
     spec before = store
@@ -161,12 +160,7 @@ pub fn Search.new<side>(
     store.add(edit zones, zone, zones_label(exit))
     proof learns_zone(before, store, unfenced, exits, exit, zone)
     unlisted = unlisted.minus(exit)
-    for direction in 0..6 {
-      invariant owns_shelves(store, known)
-      invariant every each_known in known { not each_known.has_listed_steps }
-
-      known[6 * exit + direction].zones = zones
-    }
+    for direction in 0..6 { known[6 * exit + direction].zones = zones }
   }
 
   Search {
@@ -230,7 +224,6 @@ pub simd fn Search.escape<side>(
   proof room_helps(@board(), best, @board().beyond(goat, useful.set()), beyond.set())
   order = copy @first_steps
   for i, direction in order {
-    invariant @is_same_level(old self)
     invariant if can_escape { not order[..i].has(direction_of<side>(goat, best)) }
 
     step = Arrival.from<side>(goat, direction)
@@ -238,12 +231,7 @@ pub simd fn Search.escape<side>(
     result = @player_turn(step, beyond, edit budget)
     if result.escapes {
       // A step that works is likely to answer the player's next try too.
-      for k in reverse 0..i {
-        invariant every d in 0..6 { @first_steps.has(d) }
-
-        @first_steps.swap(k, k + 1)
-      }
-
+      for k in reverse 0..i { @first_steps.swap(k, k + 1) }
       return Escape { step: step.cell, zone: result.cells }
     }
   }
@@ -269,7 +257,6 @@ inline fn Search.known_pen<side>(self, arrival: Arrival, open: Mask<side>) -> Ma
   }
 
   pen = try @store.one_within(@known[arrival.index()].pens, open.complement())
-  prove @pens(arrival, pen) by { prove @store.remembers(-1 - arrival.index(), pen.set()) }
   proof pen_holds(self, arrival, pen, open)
   pen
 }
@@ -493,14 +480,11 @@ inline fn Search.escaped<side>(
   cover = @store.small_cover(finds, open)
   zone = (cover else open).plus(goat.cell)
   proof if cover is some(found) { cover_escapes(self, goat.cell, found) }
-  proof room_helps(@board(), goat.cell, (cover else open).set(), zone.set())
   @remember_zone(goat, zone)
 
   // A zone that doesn't use the step to one side also serves a goat that faces the other side.
   (left, right) = (left_of(goat.direction), right_of(goat.direction))
   for (unused, facing) in [(left, right), (right, left)] {
-    invariant @is_same_level(old self)
-
     if not zone.has(Arrival.from<side>(goat.cell, unused).cell) {
       @remember_zone(Arrival { ..goat, direction: u8(facing) }, zone)
     }

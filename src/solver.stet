@@ -254,7 +254,6 @@ pub fn Solver.reply(edit self, fence: Cell?) -> Reply {
   var reply = @reply_in(:small, fence)
   for tried, size in WindowSize.all[1..] {
     invariant if tried >= 2 and is_within(@field, widest_window) { reply is not :leaves_window(_) }
-    invariant identical(@field, old @field) and reply.is_right(@field, fence)
 
     if reply is :leaves_window(_) { reply = @reply_in(size, fence) }
   }

@@ -171,12 +171,7 @@ fn Store.reuse_block<side>(edit self, latest: u32) -> Size {
   claim every at in 0..@blocks.size { at == result or @blocks[at] == (old @blocks)[at] }
 
   var newer = latest
-  for _ in 1..@max_length / 2 {
-    invariant is_labeled(@labels, newer, @labels[latest]) and (latest != 0 or newer == 0)
-
-    newer = @links[newer].older
-  }
-
+  for _ in 1..@max_length / 2 { newer = @links[newer].older }
   reused = @links[newer].older
   if reused == 0 { panic("a full shelf has as many blocks as its length says") }
   @links[newer].older = @links[reused].older
@@ -196,13 +191,7 @@ pub inline fn Store.one_within<side>(self, shelf: Shelf, cells: Mask<side>) -> M
     invariant at == 0 or @label_at(at) == @label_of(shelf)
 
     fits = lanes_of_zero<side>(outside<side>(@blocks[at], cells))
-    if fits != 0 {
-      prove has_bit(fits, fits.trailing_zeros())
-      found = mask_in<side>(@blocks[at], fits.trailing_zeros())
-      prove lane_lies_in<side>(@blocks[at], fits.trailing_zeros(), found.set())
-      return found
-    }
-
+    if fits != 0 { return mask_in<side>(@blocks[at], fits.trailing_zeros()) }
     at = @links[at].older
   }
 
@@ -270,12 +259,6 @@ pub inline fn Store.common_within<side>(
       invariant every bit: Int {
         every k in 0..lanes<side>() {
           if lane_holds<side>(left_out, k, bit) { @rules_out(shelves, cells, bit) }
-        }
-      }
-
-      invariant every labels: SpecSet<Int> {
-        if @labels_all(old finds, labels) and @are_labeled(shelves, labels) {
-          @labels_all(finds, labels)
         }
       }
 
@@ -403,8 +386,6 @@ inline fn Store.smallest_lacking<side>(
     sizes = counts_within<side>(block, Mask<side>.full())
     dropped = left_out_of<side>(block, common)
     for k in 0..lanes<side>() {
-      invariant every j in 0..lanes<side>() { @is_key(finds, cells, best[j]) }
-
       key = (sizes[k] << 40) | (u64(at) * 8 + u64(k))
       prove key % (1 << 40) == at * 8 + k
       prove if strays[k] == 0 { @is_key(finds, cells, key) }
@@ -413,12 +394,7 @@ inline fn Store.smallest_lacking<side>(
   }
 
   var least = u64.max_value()
-  for k in 0..lanes<side>() {
-    invariant @is_key(finds, cells, least)
-
-    least = min(least, best[k])
-  }
-
+  for k in 0..lanes<side>() { least = min(least, best[k]) }
   if least == u64.max_value() { return none }
   (Int(least % (1 << 40) / 8), Int(least % 8))
 }

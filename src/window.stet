@@ -39,11 +39,9 @@ pub fn Window.new<side>(field: Field) -> Window<side> {
   empty = Mask<side>.empty()
   var window = Window { corner, parity, goat, open: empty, exits: empty, false_exits: empty }
   for row in 0..side {
-    invariant window.corner == corner and window.parity == parity and window.goat == goat
     invariant window.shows_up_to(field, (2 * side + 1) * row)
 
     for x in (row + parity) % 2..2 * side by 2 {
-      invariant window.corner == corner and window.parity == parity and window.goat == goat
       invariant window.shows_up_to(field, (2 * side + 1) * row + x)
 
       cell = Cell { row: corner.row + row, x: corner.x + x }

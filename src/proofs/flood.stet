@@ -95,6 +95,8 @@ proof fn escape_is_viable<side>(
   escape_is_viable(arrivals, open, exits, second, b, board.beyond(goat, zone.without(first)))
   prove is_onward(heading, a) and is_onward(heading, b) and a != b
   prove is_way_on(arrivals, open, goat, a) and is_way_on(arrivals, open, goat, b)
+
+  // Two ways on make a fork, and the flood has every fork.
   prove is_fork(arrivals, open, goat, heading)
 }
 
@@ -169,8 +171,6 @@ proof fn escape_is_reached<side>(
     d = direction_of<side>(goat, step)
     escape_is_viable(floods.flooded, floods.beyond, floods.exits, step, d, rest)
     prove is_onward(heading, d)
-    prove floods.viable[d].holds(step)
-    prove floods.reached[d].holds(step)
     escape_is_reached(floods, step, d, rest, kept.without(fence).without(step))
   }
 }
@@ -205,7 +205,6 @@ proof fn answer_is_reached<side>(
   step = board.direct_answer(goat, zone)
   d = direction_of<side>(goat, step)
   escape_is_viable(floods.flooded, floods.beyond, floods.exits, step, d, board.beyond(goat, zone))
-  prove floods.reached[d].holds(step)
   escape_is_reached(floods, step, d, board.beyond(goat, zone), kept.without(step))
 }
 
@@ -218,6 +217,8 @@ proof fn keeps_useful_cells<side>(floods: Floods<side>, goat: Int, open: Mask<si
   claim if board.escapes(goat, open.set()) { board.escapes(goat, floods.cells.set()) }
 
   answer_is_reached(floods, goat, open, open.set(), floods.cells.set())
+
+  // The same goes after any fence.
   prove every fence: Int {
     if board.has_answer(goat, open.set().without(fence)) {
       board.has_answer(goat, floods.cells.set().without(fence))

@@ -206,6 +206,8 @@ proof fn joins_pens<side>(
     if search.pens(step, a) or search.pens(step, b) { search.pens(step, both) }
   } by {
     pen_grows(search.unfenced, search.exits, step.origin<side>(), step.cell, a.set(), both.set())
+
+    // And likewise for the other.
     pen_grows(search.unfenced, search.exits, step.origin<side>(), step.cell, b.set(), both.set())
   }
 }
@@ -237,9 +239,6 @@ proof fn needs_two_steps(board: Board, goat: Int, open: Cells) {
   }
 
   answers_a_pass(board, goat, open)
-  prove if board.escapes(goat, open) and not board.exits.has(goat) {
-    board.has_answer(goat, open.without(first))
-  }
 }
 
 // If one fence leaves every viable step closed or penned, then those cells and pens make a pen.
@@ -282,7 +281,6 @@ proof fn fence_pens<side>(
     room_helps(board, cell, rest, board.beyond(goat.cell, search.unfenced.set()))
     prove is_onward(goat.direction, d) and search.viable[d].holds(cell)
     prove search.accounts_for(goat, d, steps, viable_steps, open)
-    prove is_pen(search.unfenced, search.exits, goat.cell, cell, pens.set())
     room_helps(
       board,
       cell,
@@ -379,7 +377,6 @@ proof fn rules_out_fences<side>(
     }
   } by {
     rest = open.set().without(fence)
-    prove is_zone(search.board(), steps[i].cell, rest)
     steps_into(search.board(), goat, steps[i].cell, rest, rest)
   }
 }
@@ -442,13 +439,11 @@ proof fn cover_escapes<side>(search: Search<side>, goat: Size, cover: Mask<side>
 
   prove every fence: Int { search.board().has_answer(goat, cover.set().without(fence)) } by {
     rest = cover.set().without(fence)
-    prove search.store.does_without(search.around[goat].set(), cover, fence)
     prove every step: Int {
       if search.around[goat].holds(step) and search.store.remembers(step, rest) {
         search.board().has_answer(goat, rest)
       }
     } by {
-      prove is_zone(search.board(), step, rest)
       steps_into(search.board(), goat, step, rest, rest)
     }
   }

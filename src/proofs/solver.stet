@@ -26,7 +26,6 @@ proof fn escapes_on_field<side>(
 
   claim answer.escapes(field)
 
-  step_is_on_field(window, field, window.goat, escape.step)
   prove every open: SpecSet<Cell> {
     if every cell: Cell { not answer.zone.holds(cell) or open.has(cell) } {
       not can_be_penned(field, :player, answer.step, open)

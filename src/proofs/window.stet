@@ -26,9 +26,6 @@ pub proof fn step_is_on_field<side>(window: Window<side>, field: Field, from: In
   require not window.exits.holds(from), board_of(window.exits).touches(from, to)
   claim window.has_cell(to) and touches(window.cell(from), window.cell(to))
   claim is_drawn(field, window.cell(to))
-
-  prove not window.is_rim(from) and is_inland(field, window.cell(from))
-  prove window.has_cell(to) and touches(window.cell(from), window.cell(to))
 }
 
 proof fn step_is_on_board<side>(window: Window<side>, field: Field, from: Int, to: Cell) {
@@ -38,12 +35,6 @@ proof fn step_is_on_board<side>(window: Window<side>, field: Field, from: Int, t
     and window.cell(window.bit(to)) == to
     and is_drawn(field, to)
   claim board_of(window.exits).touches(from, window.bit(to))
-
-  prove not window.is_rim(from) and is_inland(field, window.cell(from))
-
-  (rows, across) = (to.row - window.cell(from).row, to.x - window.cell(from).x)
-  bit = from + rows * side + (rows + across) / 2
-  prove window.has_cell(bit) and window.cell(bit) == to
 }
 
 // The zone's cells are open on the field, and any exits among them are real.
@@ -70,6 +61,8 @@ pub proof fn escape_is_real<side>(
   claim not can_be_penned(field, :player, window.cell(goat), open)
 
   if window.exits.holds(goat) { return }
+
+  // The goat isn't shut in already, since it has an answer to a pass.
   answers_a_pass(board_of(window.exits), goat, zone)
   answer_is_real(window, field, goat, zone, open)
   prove every fence: Cell {
@@ -124,11 +117,9 @@ proof fn escape_is_shown<side>(
   here = window.cell(goat)
   has_a_fence(field, here, open)
   spare = open.keys().first_where(cell => cell != here) else here
-  prove open.has(spare) and spare != here
   prove every bit: Int { board_of(window.exits).has_answer(goat, bits.without(bit)) } by {
     is_legal = window.has_cell(bit) and bit != goat and open.has(window.cell(bit))
     fence = if is_legal { window.cell(bit) } else { spare }
-    prove open.has(fence) and fence != here
     answer_is_shown(window, field, goat, bits.without(bit), open.without(fence))
   }
 }
