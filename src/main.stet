@@ -57,6 +57,7 @@ fn play_moves(take field: Field, moves: Str) -> Game {
 fn main() -> u8 {
   // The exit code and what's printed both come from the one report, on the game after `--play`.
   claim report.solve.calls.size <= 1
+  claim before report.solve(game, _) { last play_moves returned played and identical(game, played) }
   claim every report.solve(game, _) returned solved {
     match solved.verdict {
       :winnable => result == 0 and is_winnable(game.field, game.turn)

@@ -48,8 +48,7 @@ pub fn solve(game: Game, request: Request) -> Report {
 type Counts { fences: Size = 0, wins: Size = 0, undecided: Size = 0 }
 
 fn Counts.new(found: Analysis) -> Counts {
-  // The summary only drops "at least" if nothing's undecided, and only says "any" if all fences
-  // win.
+  // These are the counts that decide whether the report says "at least", or "any".
   claim every cell: Cell {
     (result.undecided > 0 or found.outcome(cell) != :undecided)
       and (result.wins < result.fences or found.outcome(cell) is :wins | :not_a_fence)
@@ -201,7 +200,8 @@ fn goat_answers(field: Field, found: Analysis) -> List<Text> {
 }
 
 fn zone_section(field: Field, answer: Answer) -> Text {
-  "A step to {name(answer.step)} escapes as long as this zone (o) is open:\n\n{zone_map(field, answer)}"
+  map = zone_map(field, answer)
+  "A step to {name(answer.step)} escapes as long as this zone (o) is open:\n\n{map}"
 }
 
 fn why(solver: Solver) -> Text {

@@ -261,7 +261,8 @@ inline fn Search.known_pen<side>(self, arrival: Arrival, open: Mask<side>) -> Ma
   pen
 }
 
-// Nothing on or beside the cell that the goat came from is in `all_open`.
+// Nothing on or beside the cell that the goat came from is in `all_open`. A step onto an exit never
+// gets here, since the exit's own zone leaves the player no other fence to try.
 simd fn Search.player_turn<side>(
   edit self,
   goat: Arrival,
@@ -364,6 +365,7 @@ inline fn Search.hints_for<side>(self, step: Arrival, open: Mask<side>) -> Hints
 }
 
 // Returns the zone of a step that escapes after the fence, or else the union of the steps' pens.
+// Only the claims read `_goat`, the cell that the steps are from.
 inline fn Search.goat_turn<side>(
   edit self,
   _goat: Size,
@@ -500,6 +502,7 @@ inline fn Search.remember_zone<side>(edit self, goat: Arrival, zone: Mask<side>)
   proof learns_zone(old @store, @store, @unfenced, @exits, goat.cell, zone)
 }
 
+// A zone holds however the goat arrived at its cell, and a pen only for the one arrival.
 inline fn zones_label(cell: Size) -> ProofOnly<Int> { proof_only(cell) }
 
 inline fn pens_label(arrival: Size) -> ProofOnly<Int> { proof_only(-1 - arrival) }
