@@ -183,13 +183,14 @@ fn goat_answers(field: Field, found: Analysis) -> List<Text> {
   proved require found.is_right(field)
 
   map = answer_map(field, found)
-  var lines = List<Text>()
+  var uses = List.filled(found.answers.size, 0), lines = List<Text>()
+  found.outcomes.for_each((_, outcome) => if outcome is :answered(index) { uses[index] += 1 })
   for direction, step in field.goat.neighbors() {
-    count = found.outcomes.rows.sum(
-      line => line.count(
-        outcome => outcome is :answered(index) and found.answers[index].step == step
-      )
-    )
+    var count = 0
+    for index, answer in found.answers {
+      if answer.step == step { count += uses[index] }
+    }
+
     if count > 0 {
       lines.push("  {direction + 1}: step to {name(step)} ({fences(count)})")
     }
