@@ -116,3 +116,14 @@ test "on a wider field, an escape counts just if the goat can make it inside the
 
   expect total.0 > 0 and total.1 > 0 and total.2 > 0
 }
+
+test "a fence that's undecided with the rim shut doesn't keep the others from being answered" {
+  field = parse("""
+    . . . . . . . . . . . . . . . . . . . . . . . . . . . . . . . . . . . . . . .
+     . . . . . . . . . . . . . . . . . . . . . . . . . . . . . . . . . . . . . . .
+    . # . . . # # . . . . . # . # . . . . . . . . . # . # # . . . . . . # . . . .
+     # . # # . . . . . . . # . . . # . . # # . # . . G . . . . . # . # . # # . . .
+    . # . # . # . # . . . . . # . # . . . . . # # . # # . # # . . . . . . # . . .
+    """)
+  expect check_wide(field) == (152, 8, 0)
+}
