@@ -68,22 +68,50 @@ takes 1.2 million positions and 1.5 s. `python3 bench/batch.py tmp/main` times a
 draft levels, which takes about 2 s, and at most 5 MB for a run.
 
 ## What's proved, and what isn't
+src/rules.stet says what it means to win, by trying every fence and every step. The claims about
+verdicts come down to that, so it's the file to check against the spec. They cover every field, on
+all five sizes of bitboard, and any `--max-positions`.
+
 **Proved:**
+- A level that's called winnable can be won whatever the goat does, and one that's called
+  unwinnable can't be won. That holds with either side to move. A search that didn't finish can
+  only leave things undecided.
+- The report begins with that verdict, and the exit code is the one for it.
+- When it's the player's turn, every possible fence gets an outcome. A winning one wins against
+  every goat move. An answered one loses to the step that's given, even if it was skipped and never
+  searched. The verdict is winnable exactly when one wins, and unwinnable exactly when all are
+  answered.
+- An answer escapes as long as its zone is open, even if every other cell is fenced.
+- On the map of winning fences, a `*` wins, a `.` loses and a `?` is undecided. On the map of
+  answers, a number stands for a step that escapes from that fence, counting clockwise from east.
+  A zone's map has an `o` on just its cells.
+- On a field of up to 31 by 31, a verdict or a fence is only left undecided if the search has used
+  up its budget.
 - The goat counts as penned exactly when no open path leads from it to the edge, and as escaped
   exactly when it's on the edge.
 - A move is accepted exactly when it's legal, and it changes only what it should.
-- When it's the player's turn, every possible fence gets an outcome, which may be undecided. Their
-  verdict is unwinnable exactly when each has an answer, and winnable exactly when one is marked as
-  winning. A fence is only given an answer whose zone it leaves open.
-- The bitboard's shifts move every bit by the same distance, even from one word to the next.
 
-**Checked on every run:** a sample game is replayed by the rules before it's printed, and has to end
-with the goat penned.
+On the way, it's proved that the goat never needs to come back beside a cell that it has left
+(src/chase.stet), that floods keep all that an escape needs, that every remembered zone and pen is
+true, and that a window shows the field as it is. The longer proofs are in src/proofs.
 
-**Only tested:** the search itself, that is, that a winning fence wins against every goat move, that
-an answer escapes, that a zone is enough, and that a search that's cut short settles nothing
-wrongly. On fields of up to about 15 open cells, the tests compare it with a plain model that tries
-every move. On larger ones they check each verdict against those one move later, search the skipped
-fences afresh, and play whole games. They also compare the winning fences, the sample game and the
-remembered zones and pens with a plainer, slower search (src/plain.tests). Reading a field, laying
-it on the bitboard, reading a zone back off it and writing the report are only tested too.
+**Where the proofs stop:** they start from the field as it was read, and they're about runs that
+finish. They don't show that a search ends, or that it never panics.
+
+**Checked on every run,** with a panic if it fails:
+- A sample game is replayed by the rules before it's printed, and has to end with the goat penned.
+- The search never goes on from an exit, starts from a fenced cell, or reuses the block that marks
+  the end of a shelf. The proofs rely on those checks.
+
+**Only tested:**
+- Reading the drawing and the options, and naming cells.
+- The report's other words: the counts, the list of winning fences, the steps that it names, the
+  labels around a map, and which maps it includes. The tests read these back from the output.
+- That a field over 31 across is settled wherever the widest window is enough.
+- Which sample game is shown, and how fast the search is. That takes in the guide's guesses, and
+  that a lookup finds every zone and pen that fits.
+
+The tests also check the proved parts by other means. They compare the solver with a model that
+tries every move, on up to about 15 open cells, and with a plainer, slower search (src/plain.tests)
+on every size of bitboard. On fields of about 30 open cells, they play its winning fences against
+every move that the goat has (src/advice.tests).
