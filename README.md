@@ -79,12 +79,11 @@ all five sizes of bitboard, and any `--max-positions`.
 - The report begins with that verdict, and the exit code is the one for it.
 - When it's the player's turn, every possible fence gets an outcome. A winning one wins against
   every goat move. An answered one loses to the step that's given, even if it was skipped and never
-  searched. The verdict is winnable exactly when one wins, and unwinnable exactly when all are
-  answered.
+  searched.
 - An answer escapes as long as its zone is open, even if every other cell is fenced.
 - On the map of winning fences, a `*` wins, a `.` loses and a `?` is undecided. On the map of
-  answers, a number stands for a step that escapes from that fence, counting clockwise from east.
-  A zone's map has an `o` on just its cells.
+  answers, a number stands for a step that escapes from that fence. A zone's map has an `o` on just
+  its cells.
 - On a field of up to 31 by 31, a verdict or a fence is only left undecided if the search has used
   up its budget.
 - The goat counts as penned exactly when no open path leads from it to the edge, and as escaped
