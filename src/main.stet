@@ -67,6 +67,7 @@ fn main() -> u8 {
   }
 
   claim if result == 1 or result == 3 { report.solve returned _ }
+  claim if result == 0 { report.solve returned _ or cli.read failed _ }  // As it does for --help.
   claim after report.solve returned solved {
     any Console.print(text) returned _ { text == solved.text }
   }
