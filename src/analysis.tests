@@ -3,7 +3,7 @@ import ./drawing { name, parse }
 import ./game { Game }
 import ./model
 import ./samples {
-  outcomes_of, cells_of, lane, open_field, scattered, with_fence, with_goat, with_only,
+  outcomes_of, cells_of, lane, open_field, scattered, with_fence, with_gaps, with_goat, with_only,
 }
 
 fn analysis_of(field: Field, max_positions: Size = 10_000_000) -> Analysis {
@@ -95,6 +95,12 @@ test "a smaller budget only turns outcomes into undecided" (seed: u64, max_posit
 test "an easy win is found, though it's hard to tell who wins if the goat moves first" {
   field = with_goat(open_field(31, 31), Cell { row: 25, x: 45 })
   expect analysis_of(field, 100_000).verdict() == :winnable
+}
+
+test "an easy escape is found, though it's hard to tell where the goat's other steps lead" {
+  gaps = [Cell { row: 9, x: 13 }, Cell { row: 10, x: 20 }, Cell { row: 15, x: 13 }]
+  field = with_goat(with_gaps(open_field(21, 12), gaps), Cell { row: 6, x: 14 })
+  expect analysis_of(field, 10_000).verdict() == :unwinnable
 }
 
 // After a fence on the edge, one ladder ends in a corner and the other runs out of the window.

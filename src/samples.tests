@@ -73,6 +73,13 @@ pub fn with_fence(field: Field, cell: Cell) -> Field {
   fenced
 }
 
+// Leaves the cells out of the drawing, so that those around them are on the edge.
+pub fn with_gaps(field: Field, cells: [Cell]) -> Field {
+  var changed = copy field
+  for cell in cells { changed.ground.set(cell, :outside) }
+  changed
+}
+
 pub fn with_goat(field: Field, cell: Cell) -> Field { Field { ..field, goat: cell } }
 
 // Fences everything but the goat's cell and the given ones.
