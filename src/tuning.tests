@@ -5,7 +5,7 @@ import ./drawing { parse }
 import ./field { Field }
 import ./grid { Cell }
 import ./plain
-import ./samples { cells_of, outcomes_of, open_field, scattered, with_goat }
+import ./samples { cells_of, outcomes_of, open_field, scattered, with_gaps, with_goat }
 import ./solver { Solver }
 import ./window { Window }
 
@@ -71,6 +71,39 @@ test "fields that just fit, and just don't fit, on the bitboards between the win
   field = scattered(each(1, 2, 3), each(13, 14, 22, 23), 20, 30)
   check_fences<31>(field)
   check_game(field)
+}
+
+// Returns how many fences the goat can answer without leaving this window.
+fn check_near_answers<side>(field: Field) -> Int {
+  window = Window<side>(field)
+  var search = plain.Search.new(window.exits), solver = Solver(field, plenty), answered = 0
+  found = analyze(field, edit solver)
+  for fence, outcome in outcomes_of(found) {
+    open = if window.bit_of(fence) is some(bit) { window.open.minus(bit) } else { window.open }
+    if search.escape(window.goat, open.without(window.false_exits)) is none { continue }
+    :answered(index) = outcome else panic("an escape was missed")
+    expect found.answers[index].zone.cells().all(cell => window.bit_of(cell) is not none)
+    answered += 1
+  }
+
+  answered
+}
+
+// A search in a wider window can take millions of positions more, and so end up undecided.
+test "a fence is answered from the narrowest window that has an escape" {
+  var answered = 0
+  for seed in 0..120 {
+    whole = scattered(u64(seed), 16 + seed % 8, 8, 8)
+    var rng = random.new(u64(seed))
+    far = cells_of(whole)
+      .keys()
+      .filter(cell => { cell != whole.goat and not whole.goat.neighbors().has(cell) })
+
+    field = with_gaps(whole, far.filter(_ => rng.below(100) < seed % 3))
+    answered += check_near_answers<11>(field) + check_near_answers<15>(field)
+  }
+
+  expect answered > 10_000
 }
 
 // Compares each fence with the plain search on the widest window, with its rim open and then shut.
