@@ -51,7 +51,7 @@ field larger than that.
   couldn't keep two ways forward. They run for each first fence, and wherever the goat has room to
   wander.
 - **Windows** (src/solver.stet). The search looks at 11 by 11 cells, which fit in two words, and
-  only widens to 15 or 31 where that doesn't settle a fence.
+  only widens to 15 or 31 where that doesn't settle a fence, with the window's rim open or shut.
 
 These times are for a whole run on one core with AVX-512, with the goat in the middle. With only
 AVX2, a long search takes up to 1.7 times as long.

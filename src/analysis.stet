@@ -3,12 +3,12 @@ import ./field { Field, is_unfenced, is_within }
 import ./grid { Cell, Grid, Patch }
 import ./rules { fence_wins, open_cells, step_escapes, way_out_leads_back }
 import ./search { OutOfBudget }
-import ./solver { Answer, Solver, WindowSize, is_lost, widest_window }
+import ./solver { Answer, Attempt, Solver, is_lost, widest_window }
 
 pub type Verdict = winnable | unwinnable | undecided
 
 // An answered fence holds the position of its answer in `Analysis.answers`. There's at most one
-// answer for each cell of each window.
+// answer for each cell of each attempt's window.
 pub type Outcome = not_a_fence | wins | answered(u16) | undecided
 
 // `searched` has the fences that got a search of their own.
@@ -54,11 +54,13 @@ pub fn analyze(field: Field, edit solver: Solver) -> Analysis {
 
   // Every fence gets its turn in a window before any goes on to the next. Otherwise one hard
   // question could use up the budget, on a level that's easily won.
-  for tried, size in WindowSize.all {
-    invariant if tried > 2 and is_within(field, widest_window) { is_settled(analysis) }
+  for tried, attempt in Attempt.all {
+    invariant if tried > Int(Attempt.large) and is_within(field, widest_window) {
+      is_settled(analysis)
+    }
 
     if analysis.outcomes.find(:undecided) is none { break }
-    analysis.settle_fences(field.goat, size, edit solver) catch OutOfBudget(_) { break }
+    analysis.settle_fences(field.goat, attempt, edit solver) catch OutOfBudget(_) { break }
   }
 
   proof outcomes_are_right(analysis, field)
@@ -78,16 +80,16 @@ pub spec fn Analysis.is_right(self, field: Field) -> Bool {
   }
 }
 
-fn Analysis.settle_fences(edit self, goat: Cell, size: WindowSize, edit solver: Solver) {
+fn Analysis.settle_fences(edit self, goat: Cell, attempt: Attempt, edit solver: Solver) {
   spec field = old solver.field
   proved require answers_fit(self), rests_on_replies(self, field)
   claim answers_fit(self), has_same_fences(self, old self)
   claim identical(solver.field, field), rests_on_replies(self, field)
   claim if fails { solver.budget.is_spent() }
-  claim if succeeds and size == :large and is_within(field, widest_window) { is_settled(self) }
+  claim if succeeds and attempt == :large and is_within(field, widest_window) { is_settled(self) }
 
   // Letting the goat move first settles most fences, since one outside the zone is as bad as none.
-  zone = match solver.reply_in(size, none) {
+  zone = match solver.reply_in(attempt, none) {
     :loses => return @settle_outside(Patch(goat), :wins)
     :escapes(answer) => {
       @answers.push(answer)
@@ -101,14 +103,14 @@ fn Analysis.settle_fences(edit self, goat: Cell, size: WindowSize, edit solver: 
   var untried = zone.cells().into_filtered(fence => @outcome(fence) == :undecided)
   untried.sort_by(cell => -distance(cell, goat))
   while untried.last() is some(fence) {
-    invariant if size == :large and is_within(field, widest_window) {
+    invariant if attempt == :large and is_within(field, widest_window) {
       every cell: Cell {
         if @outcome(cell) == :undecided { untried.has(cell) }
       }
     }
 
     // A zone has only open cells, so each of these cases takes `fence` off the list.
-    match solver.reply_in(size, fence) {
+    match solver.reply_in(attempt, fence) {
       :loses => {
         @outcomes.set(fence, :wins)
         _ = untried.pop()

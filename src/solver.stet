@@ -2,10 +2,11 @@
 //
 // It searches a small window around the goat first, and counts the window's rim as a way out. That
 // can only help the goat, so a win for the player holds on the whole field. So does an escape whose
-// zone has no false exit. Any other escape is searched again in a larger window.
+// zone has no false exit.
 //
-// In the largest, the search may happen on a false exit though a real one would do. So the last
-// try is with that window's rim shut, which can only help the player.
+// The search may happen on a false exit though a real one would do. So the next attempt is with the
+// rim shut, which can only help the player. Only then does it go on to a larger window, where the
+// same question can take far longer.
 part proofs/solver
 
 import ./chase { board_of }
@@ -19,7 +20,17 @@ import ./window { Window, answer_is_shown, escape_is_real, step_is_on_field }
 
 pub const widest_window = 31
 
-pub type WindowSize = small | medium | large | large_and_shut
+pub type WindowSize = small | medium | large
+
+// They're made in this order, until one settles the question.
+pub table Attempt | size: WindowSize | is_rim_shut: Bool {
+  small           | :small           | false
+  small_and_shut  | :small           | true
+  medium          | :medium          | false
+  medium_and_shut | :medium          | true
+  large           | :large           | false
+  large_and_shut  | :large           | true
+}
 
 // The goat gets away by taking this step, as long as there's no fence in the zone.
 pub data Answer { step: Cell, zone: Patch }
@@ -85,6 +96,16 @@ fn View.open_after<side>(self, fence: Cell?) -> Mask<side> {
 
   if fence is some(cell) and @window.bit_of(cell) is some(bit) { return @window.open.minus(bit) }
   @window.open
+}
+
+inline fn View.reply_in<side>(
+  edit self,
+  attempt: Attempt,
+  fence: Cell?,
+  edit budget: Budget,
+) -> Reply {
+  if attempt.is_rim_shut { return @reply_with_rim_shut(fence, edit budget) }
+  @reply(fence, edit budget)
 }
 
 fn View.reply<side>(edit self, fence: Cell?, edit budget: Budget) -> Reply {
@@ -169,17 +190,15 @@ type AnyView =
 
 fn AnyView.new(field: Field, size: WindowSize) -> AnyView {
   claim result.shows(field)
-  claim if size is :large | :large_and_shut and is_within(field, widest_window) {
-    result.sees_all()
-  }
+  claim if size == :large and is_within(field, widest_window) { result.sees_all() }
 
   side = max(field.height(), field.width.ceil_div(2))
   match size {
     :small => :side_11(View<11>(field))
     :medium if side <= 13 => :side_13(View<13>(field))
     :medium => :side_15(View<15>(field))
-    :large | :large_and_shut if side <= 22 => :side_22(View<22>(field))
-    :large | :large_and_shut => :side_31(View<widest_window>(field))
+    :large if side <= 22 => :side_22(View<22>(field))
+    :large => :side_31(View<widest_window>(field))
   }
 }
 
@@ -219,28 +238,27 @@ pub fn Solver.new(field: read Field, max_positions: Size) -> Solver {
 }
 
 // With no fence, it's the goat's move on the field as it stands.
-pub fn Solver.reply_in(edit self, size: WindowSize, fence: Cell?) -> Reply {
+pub fn Solver.reply_in(edit self, attempt: Attempt, fence: Cell?) -> Reply {
   claim if succeeds { result.is_right(@field, fence) }
   claim if fails { @budget.is_spent() }
-  claim if succeeds and size == :large and is_within(@field, widest_window) {
+  claim if succeeds and attempt == :large and is_within(@field, widest_window) {
     result is not :leaves_window(_)
   }
 
-  at = @open(size)
+  at = @open(attempt.size)
   match edit @views[at] {
     :unopened => panic("the window has just been opened")
-    :side_11(view) => view.reply(fence, edit @budget)
-    :side_13(view) => view.reply(fence, edit @budget)
-    :side_15(view) => view.reply(fence, edit @budget)
-    :side_22(view) => view.reply(fence, edit @budget)
-    :side_31(view) if size == :large_and_shut => view.reply_with_rim_shut(fence, edit @budget)
-    :side_31(view) => view.reply(fence, edit @budget)
+    :side_11(view) => view.reply_in(attempt, fence, edit @budget)
+    :side_13(view) => view.reply_in(attempt, fence, edit @budget)
+    :side_15(view) => view.reply_in(attempt, fence, edit @budget)
+    :side_22(view) => view.reply_in(attempt, fence, edit @budget)
+    :side_31(view) => view.reply_in(attempt, fence, edit @budget)
   }
 }
 
 // Returns the window's place in `views`.
 fn Solver.open(edit self, size: WindowSize) -> Size {
-  at = min(Int(size), Int(WindowSize.large))
+  at = Int(size)
   if @views[at] is :unopened { @views[at] = AnyView(@field, size) }
   at
 }
@@ -252,10 +270,12 @@ pub fn Solver.reply(edit self, fence: Cell?) -> Reply {
   claim if succeeds and is_within(@field, widest_window) { result is not :leaves_window(_) }
 
   var reply = @reply_in(:small, fence)
-  for tried, size in WindowSize.all[1..] {
-    invariant if tried >= 2 and is_within(@field, widest_window) { reply is not :leaves_window(_) }
+  for tried, attempt in Attempt.all[1..] {
+    invariant if tried >= Int(Attempt.large) and is_within(@field, widest_window) {
+      reply is not :leaves_window(_)
+    }
 
-    if reply is :leaves_window(_) { reply = @reply_in(size, fence) }
+    if reply is :leaves_window(_) { reply = @reply_in(attempt, fence) }
   }
 
   reply

@@ -19,8 +19,8 @@ test "the far end of a lane decides the game, in whichever window it shows up" {
 test "the medium window sees the whole of a field that's up to 15 across, and the large one 31" {
   length = each(1..=28)
   var solver = Solver(lane(length, true), plenty)
-  size = if length + 3 <= 15 { WindowSize.medium } else { :large }
-  expect solver.reply_in(size, Cell { row: 0, x: 4 }) is :escapes(_)
+  attempt = if length + 3 <= 15 { Attempt.medium } else { :large }
+  expect solver.reply_in(attempt, Cell { row: 0, x: 4 }) is :escapes(_)
 }
 
 test "a lane that's longer than the widest window isn't judged" {
