@@ -1,7 +1,8 @@
 import ./drawing { name, parse }
 import ./field { Field }
 import ./game { Game }
-import ./samples { cells_in, lane, scattered }
+import ./grid { Cell }
+import ./samples { cells_in, lane, open_field, scattered, with_goat }
 import ./solver { Solver }
 import ./window { Window }
 
@@ -18,6 +19,12 @@ test "there's no game if the goat gets away" { expect sample_game(lane(3, true))
 
 test "a game may need the widest window" {
   expect sample_game(lane(20, false)) is some(moves) and moves.size > 30
+}
+
+// From h10, the edge is seven steps away to the west or the south, and farther any other way.
+test "the goat heads for the field's edge, and not for the rim of the window" {
+  field = with_goat(open_field(17, 17), Cell { row: 9, x: 15 })
+  expect sample_game(field) is some([_, "g10" | "h11" | "i11", ..])
 }
 
 test "a sample game is legal, and ends with the goat penned" (seed: u64) {
