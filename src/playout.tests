@@ -2,7 +2,7 @@ import ./drawing { name, parse }
 import ./field { Field }
 import ./game { Game }
 import ./grid { Cell }
-import ./samples { cells_in, lane, open_field, scattered, with_goat }
+import ./samples { cells_in, cells_of, lane, open_field, scattered, with_gaps, with_goat }
 import ./solver { Solver }
 import ./window { Window }
 
@@ -35,6 +35,45 @@ test "a sample game is legal, and ends with the goat penned" (seed: u64) {
   }
 
   expect game.field.is_penned()
+}
+
+// Works inward from the whole edge, and knows nothing of windows.
+fn steps_to_edge(field: Field) -> Int {
+  var reached = cells_of(field).filter(cell => field.is_open(cell) and field.is_edge(cell))
+  var steps = 0, done = 0
+  while not reached.has(field.goat) {
+    ring = reached.keys()[done..]
+    if ring.is_empty() { panic("the goat is penned") }
+    for cell in ring {
+      reached.extend(cell.neighbors().filter(next => field.is_open(next)))
+    }
+
+    (steps, done) = (steps + 1, done + ring.size)
+  }
+
+  steps
+}
+
+test "on a field of any size, each of the goat's steps brings it one nearer to the edge" {
+  var steps = 0
+  for seed in 0..60 {
+    whole = scattered(u64(seed), 7 + seed % 30, 15 + seed % 4 * 5, 40)
+    gap = Cell { row: 4, x: 2 * (seed % 7) }
+    var game = Game { field: if gap == whole.goat { whole } else { with_gaps(whole, [gap]) } }
+    if game.field.has_escaped() or game.field.is_penned() { continue }
+
+    var solver = Solver(copy game.field, 10_000_000)
+    for move in solver.play_out() else [] {
+      before = copy game
+      game.play(move)
+      if before.turn == :goat {
+        expect steps_to_edge(game.field) == steps_to_edge(before.field) - 1
+        steps += 1
+      }
+    }
+  }
+
+  expect steps > 200
 }
 
 test "the flood finds a route just when the goat isn't penned" (seed: u64) {
