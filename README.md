@@ -61,7 +61,8 @@ AVX2, a long search takes up to 1.7 times as long.
 | 11 by 11, open | unwinnable | 800 | under 1 ms |
 | 11 by 11, six random fences | either | 3,000 on average | 1 ms |
 | 13 by 13, open | winnable | 140,000 | 40 ms |
-| 1,000 by 1,000, open | winnable | 22,000 | 30 ms |
+| 100 by 100, open | winnable | 23,000 | 15 ms |
+| 1,000 by 1,000, open | winnable | 23,000 | 0.4 s, mostly for the sample game |
 
 A large, open field with the edge a few steps away is the hardest kind. The worst that we've found
 takes 1.2 million positions and 1.5 s. `python3 bench/batch.py tmp/main` times a batch of 1,300

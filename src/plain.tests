@@ -1,7 +1,9 @@
-// The search and the sample game as they were before they were tuned, to compare the fast ones
-// with. This search floods every position afresh, and its pens are whole positions. Unlike the
-// model, it can settle a real level.
+// A plain search and sample game, to compare the fast ones with. This search floods every position
+// afresh, and its pens are whole positions. Unlike the model, it can settle a real level.
+import ./field { Field }
+import ./grid { Cell }
 import ./mask { Mask }
+import ./window { Window }
 
 // For each of the goat's cells, with the player to move: the goat escapes if all of some zone is
 // open, and the player wins if nothing outside some pen is.
@@ -136,19 +138,27 @@ fn reachable<side>(
   }
 }
 
-// Returns fences and steps in turn, until no exit can be reached, or none if no fence wins.
-pub fn Search.play_out<side>(edit self, start: Size, start_open: Mask<side>) -> List<Size>? {
-  var goat = start, open = start_open, moves = List<Size>()
+// Returns fences and steps in turn, until the goat is penned, or none if no fence wins in a window
+// of this size. The goat sees the whole field, which has to fit on the widest bitboard.
+pub fn play_out<side>(start: Field) -> List<Cell>? {
+  window = Window<side>(start)
+  var search = Search.new(window.exits), field = copy start, moves = List<Cell>()
+  var goat = window.goat, open = window.open
   loop {
     var ranked = List<((Int, Int), Size)>()
-    open.for_each(fence => ranked.push((freedom(goat, open.minus(fence), @exits), fence)))
+    open.for_each(fence => ranked.push((freedom(goat, open.minus(fence), window.exits), fence)))
     ranked.sort()
-    (_, fence) = try ranked.first_where(each => @escape(goat, open.minus(each.1)) is none)
-    moves.push(fence)
-    open = open.minus(fence)
-    [step, ..] = shortest_route(goat, open, @exits) else return moves
-    moves.push(step)
-    (goat, open) = (step, open.minus(step).plus(goat))
+    (_, fence) = try ranked.first_where(each => search.escape(goat, open.minus(each.1)) is none)
+    moves.push(window.cell_at(fence))
+    field.ground.set(window.cell_at(fence), :fenced)
+
+    whole = Window<31>(field)
+    expect whole.false_exits.is_empty()
+    [first, ..] = shortest_route(whole.goat, whole.open, whole.exits) else return moves
+    field.goat = whole.cell_at(first)
+    moves.push(field.goat)
+    step = window.bit_of(field.goat) else panic("the goat has left the window")
+    (goat, open) = (step, open.minus(fence).minus(step).plus(goat))
   }
 }
 

@@ -1,31 +1,77 @@
-// Plays a won game to its end on a bitboard, against a goat that always takes a shortest route.
+// Plays a won game to its end, against a goat that always takes a shortest route. The player only
+// looks at a window, but the goat sees the whole field.
 import cpu/simd512
+import ./field { Field }
+import ./grid { Cell }
 import ./mask { Mask }
 import ./search { Budget, Search }
+import ./window { Window }
 
 // Returns fences and steps in turn, ending with the fence that pens the goat. Returns none if no
-// fence wins.
+// fence wins in this window.
 pub fn play_out<side>(
+  start: Field,
+  window: Window<side>,
   edit search: Search<side>,
-  start: Size,
-  start_open: Mask<side>,
   edit budget: Budget,
-) -> List<Size>? {
+) -> List<Cell>? {
   claim search.exits == old search.exits
 
   var router = Router { exits: search.exits, around: search.around }
-  var goat = start, open = start_open, moves = List<Size>()
+  var goat = window.goat, open = window.open, moves = List<Cell>()
   var fence = try best_fence(edit search, edit router, goat, open, edit budget)
+  var field = copy start
   loop {
-    moves.push(fence)
-    open = open.minus(fence)
-    route = router.shortest_route(goat, open)
-    step = route.within(router.around[goat]).first() else return moves
-    moves.push(step)
-    (goat, open) = (step, open.minus(step).plus(goat))
+    moves.push(window.cell_at(fence))
+    field.ground.set(window.cell_at(fence), :fenced)
+    field.goat = step_toward_edge(field) else return moves
+    moves.push(field.goat)
+    step = window.bit_of(field.goat) else panic("a goat that loses in a window stays inside it")
+    (goat, open) = (step, open.minus(fence).minus(step).plus(goat))
     fence = best_fence(edit search, edit router, goat, open, edit budget)
       else panic("a won game stays won")
   }
+}
+
+// Returns the first step on the goat's way to a nearest edge cell, or none if it's penned.
+fn step_toward_edge(field: Field) -> Cell? {
+  require not field.has_escaped()
+
+  // The rings have the cells at each distance from the goat. They're fenced as they're reached.
+  var rings = List<List<Cell>>(), ring: List<Cell> = [field.goat], unreached = copy field.ground
+  unreached.set(field.goat, :fenced)
+  loop {
+    var next = List<Cell>()
+    for cell in ring {
+      for neighbor in cell.neighbors() {
+        if unreached.get(neighbor) == :open {
+          unreached.set(neighbor, :fenced)
+          next.push(neighbor)
+        }
+      }
+    }
+
+    if next.is_empty() { return none }
+    if first_cell(next, cell => field.is_edge(cell)) is some(exit) { return walk_back(exit, rings) }
+    rings.push(next)
+    ring = next
+  }
+}
+
+fn walk_back(exit: Cell, rings: [List<Cell>]) -> Cell {
+  var here = exit
+  for ring in reverse rings {
+    around = here.neighbors()
+    here =
+      first_cell(ring, cell => around.has(cell)) else panic("each ring touches the one before it")
+  }
+
+  here
+}
+
+// In reading order.
+inline fn first_cell(cells: [Cell], is_wanted: fn(Cell) -> Bool) -> Cell? {
+  cells.filter(is_wanted).min_by(cell => (cell.row, cell.x))
 }
 
 // Of the fences that win, picks one that looks like it ends the game soon.

@@ -173,9 +173,8 @@ fn View.answer<side>(self, escape: Escape<side>) -> Answer {
   answer
 }
 
-fn View.play_out<side>(edit self, edit budget: Budget) -> List<Cell>? {
-  bits = try playout.play_out(edit @search, @window.goat, @window.open, edit budget)
-  bits.map(bit => @window.cell_at(bit))
+fn View.play_out<side>(edit self, field: Field, edit budget: Budget) -> List<Cell>? {
+  playout.play_out(field, @window, edit @search, edit budget)
 }
 
 // A window is only set up when it's first used. If the whole field fits on a smaller bitboard than
@@ -281,8 +280,8 @@ pub fn Solver.reply(edit self, fence: Cell?) -> Reply {
   reply
 }
 
-// With the player to move, returns the moves of a game that shuts the goat off from a window's
-// exits. Fences outside that window may pen it sooner. Returns none if no window has a win.
+// With the player to move, returns the moves of a game that pens the goat. Returns none if no
+// window has a win.
 pub fn Solver.play_out(edit self) -> List<Cell>? {
   @play_out_in(:small) else @play_out_in(:medium) else @play_out_in(:large)
 }
@@ -291,10 +290,10 @@ fn Solver.play_out_in(edit self, size: WindowSize) -> List<Cell>? {
   at = @open(size)
   match edit @views[at] {
     :unopened => panic("the window has just been opened")
-    :side_11(view) => view.play_out(edit @budget)
-    :side_13(view) => view.play_out(edit @budget)
-    :side_15(view) => view.play_out(edit @budget)
-    :side_22(view) => view.play_out(edit @budget)
-    :side_31(view) => view.play_out(edit @budget)
+    :side_11(view) => view.play_out(@field, edit @budget)
+    :side_13(view) => view.play_out(@field, edit @budget)
+    :side_15(view) => view.play_out(@field, edit @budget)
+    :side_22(view) => view.play_out(@field, edit @budget)
+    :side_31(view) => view.play_out(@field, edit @budget)
   }
 }

@@ -26,13 +26,7 @@ fn check_fences<side>(field: Field) {
 fn check_game(field: Field) {
   var solver = Solver(field, plenty)
   expect solver.play_out()
-    == (plain_game<11>(field) else plain_game<15>(field) else plain_game<31>(field))
-}
-
-fn plain_game<side>(field: Field) -> List<Cell>? {
-  window = Window<side>(field)
-  var search = plain.Search.new(window.exits)
-  (try search.play_out(window.goat, window.open)).map(bit => window.cell_at(bit))
+    == (plain.play_out<11>(field) else plain.play_out<15>(field) else plain.play_out<31>(field))
 }
 
 const paddock: [u8] = embed "../levels/paddock.txt"
