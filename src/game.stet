@@ -34,12 +34,7 @@ pub fn Game.play(edit self, cell: Cell) {
     }
   }
 
-  if @field.is_penned() { fail IllegalMove.game_over }
-  @play_unpenned(cell)
-}
-
-inline fn Game.play_unpenned(edit self, cell: Cell) {
-  if @field.has_escaped() { fail IllegalMove.game_over }
+  if @field.is_penned() or @field.has_escaped() { fail IllegalMove.game_over }
   if not @field.is_open(cell) { fail IllegalMove.not_open }
   if cell == @field.goat { fail IllegalMove.goat_is_there }
   match @turn {
@@ -55,16 +50,13 @@ inline fn Game.play_unpenned(edit self, cell: Cell) {
   }
 }
 
-// Plays the solver's moves by the rules, and returns as many of them as it takes to pen the goat.
-pub fn Game.play_until_penned(edit self, moves: [Cell]) -> List<Cell> {
+// Replays the solver's game by the rules. Its last move has to pen the goat.
+pub fn Game.replay_win(edit self, moves: [Cell]) {
   claim @field.is_penned()
 
-  var played = List<Cell>()
-  while not @field.is_penned() {
-    move = moves.get(played.size) else panic("the solver's game ends with a way out still open")
-    @play_unpenned(move) catch e { panic("the solver made an illegal move: {e.name}") }
-    played.push(move)
+  for move in moves {
+    @play(move) catch e { panic("the solver made an illegal move: {e.name}") }
   }
 
-  played
+  if not @field.is_penned() { panic("the solver's game ends with a way out still open") }
 }

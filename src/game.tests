@@ -34,8 +34,8 @@ test "an illegal move is refused" {
   expect after("a1 c2 b2 b2") fails :not_open
 }
 
-test "a planned game stops as soon as the goat is penned" {
+test "a won game is replayed to its end" {
   var game = after("")
-  plan = ["d2", "c2", "b2"].filter_map(move => cell_named(game.field, move))
-  expect game.play_until_penned(plan) == plan[..1]
+  game.replay_win(["a1", "c2", "d2"].filter_map(move => cell_named(game.field, move)))
+  expect game == after("a1 c2 d2")
 }

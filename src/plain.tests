@@ -141,6 +141,7 @@ fn reachable<side>(
 // Returns fences and steps in turn, until the goat is penned, or none if no fence wins in a window
 // of this size. The goat sees the whole field, which has to fit on the widest bitboard.
 pub fn play_out<side>(start: Field) -> List<Cell>? {
+  if start.is_penned() { return [] }
   window = Window<side>(start)
   var search = Search.new(window.exits), field = copy start, moves = List<Cell>()
   var goat = window.goat, open = window.open

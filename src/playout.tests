@@ -8,7 +8,9 @@ import ./window { Window }
 
 fn sample_game(field: Field) -> List<Text>? {
   var solver = Solver(field, 10_000_000), game = Game { field }
-  game.play_until_penned(try solver.play_out()).map(cell => name(cell))
+  moves = try solver.play_out()
+  game.replay_win(moves)
+  moves.map(cell => name(cell))
 }
 
 test "a fence that pens the goat at once is chosen, though others win too" {
@@ -16,6 +18,10 @@ test "a fence that pens the goat at once is chosen, though others win too" {
 }
 
 test "there's no game if the goat gets away" { expect sample_game(lane(3, true)) is none }
+
+test "a goat that starts penned needs no moves" {
+  expect sample_game(scattered(88764416299030, 13, 20, 50)) is some([])
+}
 
 test "a game may need the widest window" {
   expect sample_game(lane(20, false)) is some(moves) and moves.size > 30
@@ -30,10 +36,7 @@ test "the goat heads for the field's edge, and not for the rim of the window" {
 test "a sample game is legal, and ends with the goat penned" (seed: u64) {
   var game = Game { field: scattered(seed, 13, 20, 50) }, solver = Solver(game.field, 10_000_000)
   moves = solver.play_out() else return
-  for move in moves {
-    if not game.field.is_penned() { game.play(move) }
-  }
-
+  for move in moves { game.play(move) }
   expect game.field.is_penned()
 }
 
@@ -60,7 +63,7 @@ test "on a field of any size, each of the goat's steps brings it one nearer to t
     whole = scattered(u64(seed), 7 + seed % 30, 15 + seed % 4 * 5, 40)
     gap = Cell { row: 4, x: 2 * (seed % 7) }
     var game = Game { field: if gap == whole.goat { whole } else { with_gaps(whole, [gap]) } }
-    if game.field.has_escaped() or game.field.is_penned() { continue }
+    if game.field.has_escaped() { continue }
 
     var solver = Solver(copy game.field, 10_000_000)
     for move in solver.play_out() else [] {

@@ -168,8 +168,9 @@ fn sample_game(field: Field, edit solver: Solver) -> List<Text> {
     return ["There's no sample game, since the search reached its limit."]
   }
 
+  moves = planned else panic("a winnable level has a winning fence")
   var game = Game { field }
-  moves = game.play_until_penned(planned else panic("a winnable level has a winning fence"))
+  game.replay_win(moves)
   var turns = "A sample game, with each fence and the goat's step after it:\n "
   for i, move in moves {
     turns.push(if i % 2 == 0 { ' ' } else { ',' })

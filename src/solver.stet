@@ -283,6 +283,7 @@ pub fn Solver.reply(edit self, fence: Cell?) -> Reply {
 // With the player to move, returns the moves of a game that pens the goat. Returns none if no
 // window has a win.
 pub fn Solver.play_out(edit self) -> List<Cell>? {
+  if @field.is_penned() { return [] }
   @play_out_in(:small) else @play_out_in(:medium) else @play_out_in(:large)
 }
 
