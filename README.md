@@ -36,8 +36,8 @@ A cell is named by its column and row. In a shifted row, the column's letter is 
 
 With no file, it reads standard input. The exit code is 0 for winnable, 1 for unwinnable, 2 for bad
 input and 3 for undecided. A search is undecided if it reaches `--max-positions` (5 million by
-default), or if the goat can only get away by running out of the 31 by 31 cells around it, on a
-field larger than that.
+default), or if the goat can only get away by reaching the rim of the 31 by 31 cells around it, on
+a drawing larger than that.
 
 ## How it works
 - **Zones** (src/search.stet). Each escape returns a mask of the cells that it needs. Only a fence
@@ -64,9 +64,9 @@ AVX2, a long search takes up to 1.7 times as long.
 | 100 by 100, open | winnable | 23,000 | 15 ms |
 | 1,000 by 1,000, open | winnable | 23,000 | 0.4 s, mostly for the sample game |
 
-A large, open field with the edge a few steps away is the hardest kind. The worst that we've found
-takes 1.2 million positions and 1.5 s. `python3 bench/batch.py tmp/main` times a batch of 1,300
-draft levels, which takes about 2 s, and at most 5 MB for a run.
+The hardest kind is an open field of 15 or more across, with a few gaps inside it. Some of those are
+undecided at the default limit, which takes up to 10 s to reach. `python3 bench/batch.py tmp/main`
+times a batch of 1,300 draft levels, which takes about 2 s, and at most 5 MB for a run.
 
 ## What's proved, and what isn't
 src/rules.stet says what it means to win, by trying every fence and every step. The claims about
@@ -85,8 +85,9 @@ all five sizes of bitboard, and any `--max-positions`.
 - On the map of winning fences, a `*` wins, a `.` loses and a `?` is undecided. On the map of
   answers, a number stands for a step that escapes from that fence. A zone's map has an `o` on just
   its cells.
-- On a field of up to 31 by 31, a verdict or a fence is only left undecided if the search has used
-  up its budget.
+- If the drawing has at most 31 rows and is at most 62 characters wide, a verdict or a fence is only
+  left undecided if the search has used up its budget. A slanted field is wider than its rows are,
+  so a rhombus of 22 by 22 cells is already too wide for this.
 - The goat counts as penned exactly when no open path leads from it to the edge, and as escaped
   exactly when it's on the edge.
 - A move is accepted exactly when it's legal, and it changes only what it should.
@@ -104,12 +105,14 @@ finish. They don't show that a search ends, or that it never panics.
   the end of a shelf. The proofs rely on those checks.
 
 **Only tested:**
-- Reading the drawing and the options, and naming cells.
+- Reading the drawing and the options, naming cells, and making the moves of `--play` in order.
+- That the budget is the number given by `--max-positions`.
 - The report's other words: the counts, the list of winning fences, the steps that it names, the
   labels around a map, and which maps it includes. The tests read these back from the output.
-- That a field over 31 across is settled wherever the widest window is enough.
-- Which sample game is shown, and how fast the search is. That takes in the guide's guesses, and
-  that a lookup finds every zone and pen that fits.
+- That a larger drawing is settled wherever the widest window is enough.
+- Which sample game is shown, and that its goat takes a shortest route.
+- How fast the search is. That takes in the guide's guesses, that a lookup finds every zone and pen
+  that fits, and that each fence is answered from the narrowest window that has an escape.
 
 The tests also check the proved parts by other means. They compare the solver with a model that
 tries every move, on up to about 15 open cells, and with a plainer, slower search (src/plain.tests)
