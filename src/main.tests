@@ -6,9 +6,10 @@ import ./samples { centered, cells_of }
 import ./window { Window }
 
 const level = ". # #\n # G .\n. # .\n"  // The goat is beside two exits.
+const paddock: [u8] = embed "../levels/paddock.txt"
 
 fn with_tool(scene: fn()) {
-  scenarios.run(main, autostart: false, files: [("level", level)], scene)
+  scenarios.run(main, autostart: false, files: [("level", level), ("paddock", paddock)], scene)
 }
 
 fn refusal(message: Str) -> CommandResult {
@@ -39,6 +40,51 @@ test "--play makes moves before the search" with scenarios {
     expect run_command("level --play c2,a1")
       == refusal("move 2, a1: the goat can only step to a neighbor")
     expect run_command("level --play z9") == refusal("move 1, z9: the field has no such cell")
+  })
+}
+
+test "a second --play goes on from the first" with scenarios {
+  with_tool(() => {
+    stdout = """
+      winnable: the goat can be penned, starting with 1 of the 28 fences
+
+         a b c d e f g
+      1     . . . .
+      2    . . # . .
+      3   # # . . # .
+      4  . . . . . . .
+      5   . # G . . .
+      6    . * # # #
+      7     . . . .
+
+      Winning fences (*): c6
+
+      A sample game, with each fence and the goat's step after it:
+        c6,c4 b4,c3 c2,d3 e2,e4 f4,e5 f5
+
+         a b c d e f g
+      1     . . . .
+      2    . # # # .
+      3   # # . . # .
+      4  . # . . . # .
+      5   . # . . G #
+      6    . # # # #
+      7     . . . .
+
+      Searched 13 positions, and had to try 3 of the 28 fences.
+
+      """
+    expect run_command("paddock --play e3 --play c5") == CommandResult { stdout }
+    expect run_command("paddock --play e3,c5 --play c6 --play g4")
+      == refusal("move 4, g4: the goat can only step to a neighbor")
+  })
+}
+
+test "any other option that's repeated takes its last value" with scenarios {
+  with_tool(() => {
+    expect run_command("level --max-positions 9 --max-positions 0").exit_code == 3
+    expect run_command("level --max-positions 0 --max-positions 9").exit_code == 1
+    expect run_command("level --zones --zones") == run_command("level --zones")
   })
 }
 
