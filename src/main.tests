@@ -1,4 +1,5 @@
 // These tests run the real main on a simulated machine.
+import random
 import server/scenarios { CommandResult, run_command }
 import ./grid { Cell }
 import ./plain
@@ -186,6 +187,47 @@ test "whatever the limit, the exit code and the words match the marks" with scen
       expect ran.exit_code == 3 or ran.exit_code == full.exit_code
       expect lines[0].contains("at least") == (wins.size > 0 and unknown > 0)
       expect ran.stdout.contains("(?): {unknown.with_noun("fence", "fences")}.") == (unknown > 0)
+    }
+  })
+}
+
+// Picks a legal move, in a game that isn't over.
+fn pick_move(game: Game, edit rng: random.Rng) -> Cell {
+  field = game.field
+  cells = cells_of(field)
+    .keys()
+    .filter(cell => field.is_open(cell) and cell != field.goat)
+    .filter(cell => game.turn == :player or field.goat.neighbors().has(cell))
+  rng.choice(cells) else panic("a goat that isn't penned has an open neighbor")
+}
+
+// Writes the moves in any of the ways that an author might, with one --play or several.
+fn play_options(moves: [Cell], edit rng: random.Rng) -> Text {
+  separators = [",", " ", "' --play '", ",' --play='", "' --play '' --play '"]
+  var lists = ""
+  for move in moves {
+    lists.add("{separators[rng.below(separators.size)]}{name_of(move)}")
+  }
+
+  "--play '{lists}{separators[rng.below(separators.size)]}'"
+}
+
+test "however --play is split up, each move is made in order, or refused by its number" (seed: u64)
+    with scenarios {
+  with_tool(() => {
+    field = centered(seed, 7, 30)
+    var game = Game { field }, moves = List<Cell>(), rng = random.new(seed)
+    while not game.field.is_penned() and not game.field.has_escaped() and moves.size < 12 {
+      wrong = game.field.goat
+      expect run_command(play_options(moves + [wrong], edit rng), input: drawing_of(field))
+        == refusal("move {moves.size + 1}, {name_of(wrong)}: the goat is on that cell")
+
+      move = pick_move(game, edit rng)
+      game.play(move)
+      moves.push(move)
+      solved = report.solve(game, report.Request { max_positions: 5_000_000 })
+      expect run_command(play_options(moves, edit rng), input: drawing_of(field))
+        == CommandResult { exit_code: exit_code(solved.verdict), stdout: "{solved.text}\n" }
     }
   })
 }
