@@ -41,5 +41,8 @@ There are none.
 - The sample game's goat always takes a shortest route to the edge. The game isn't always the
   shortest win, and the goat's answers aren't always its quickest escapes. Where several steps
   escape, any of them may be given.
+- The moves of every `--play` are made in the order given, as one list. An empty one adds nothing,
+  and a refusal counts its move from the start of the first. Any other option that's repeated takes
+  its last value.
 - If `--play` ends on a fence, the verdict is for the goat to move. Its moves may be separated by
   commas or spaces. Each is either made or refused, and one after the game is over is refused.

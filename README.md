@@ -34,6 +34,8 @@ A cell is named by its column and row. In a shifted row, the column's letter is 
     tmp/main levels/open-11.txt --zones               # the goat's answers, and the cells they need
     tmp/main levels/open-13.txt --max-positions 1000  # gives up early, and says undecided
 
+`--play` can be repeated, so `--play e3 --play c5` is the same as `--play e3,c5`.
+
 With no file, it reads standard input. The exit code is 0 for winnable, 1 for unwinnable, 2 for bad
 input and 3 for undecided. A search is undecided if it reaches `--max-positions` (5 million by
 default), or if the goat can only get away by reaching the rim of the 31 by 31 cells around it, on

@@ -13,7 +13,7 @@ import ./rules { is_winnable }
 // The exit code is 0 for winnable, 1 for unwinnable, 2 for bad input and 3 for undecided.
 data Options {
   file: cli.FileOrDash?,
-  play: Text = "",  // first make these moves, a fence and a step in turn, as in e3,c5
+  play: List<Text>,  // first make these moves, a fence and a step in turn, as in e3,c5
   zones: Bool,  // draw the cells that each of the goat's escapes depends on
   max_positions: Size = 5_000_000,  // give up after searching N positions
 }
@@ -73,7 +73,7 @@ fn main() -> u8 {
   }
 
   options = cli.read<Options>("goat") catch e { return cli.report(e) }
-  game = play_moves(read_field(options.file), options.play) catch e {
+  game = play_moves(read_field(options.file), options.play.join(",")) catch e {
     return io.report(bad_input_code, "goat: {system.unquoted_line(e.message)}")
   }
 
