@@ -70,6 +70,46 @@ test "an unwinnable level shows the goat's answers, and their zones if asked" {
     """
 }
 
+test "an escape that two windows both find is shown once" {
+  field = parse("""
+    . # # . . . # . . . # #
+     . . . . . . G # . . # .
+    # . . # . . . . . . . #
+     . . # . . # . # . . . .
+    """)
+  expect solve_field(field, Request { ..plenty, shows_zones: true }).text == """
+    unwinnable: the goat has an answer to every fence
+
+       a b c d e f g h i j k l
+    1  6 # # 6 6 6 # 4 6 6 # #
+    2   6 6 6 6 6 6 G # 6 6 # 6
+    3  # 6 6 # 6 6 6 6 6 6 6 #
+    4   6 6 # 6 6 # 6 # 6 6 6 6
+
+    The goat's answers, by the number on the cell that's fenced:
+      4: step to f2 (1 fence)
+      6: step to h1 (33 fences)
+
+    A step to h1 escapes as long as this zone (o) is open:
+
+       a b c d e f g h i j k l
+    1  . # # . . . # o . . # #
+    2   . . . . . . G # . . # .
+    3  # . . # . . . . . . . #
+    4   . . # . . # . # . . . .
+
+    A step to f2 escapes as long as this zone (o) is open:
+
+       a b c d e f g h i j k l
+    1  . # # . o o # . . . # #
+    2   . . . . o o G # . . # .
+    3  # . . # o . . . . . . #
+    4   . . # o o # . # . . . .
+
+    Searched 13 positions, and had to try 1 of the 34 fences.
+    """
+}
+
 test "a game that's over needs no search" {
   request = Request { max_positions: 0 }
   expect solve_field(parse(" # #\n# G #\n # #"), request).text
