@@ -44,6 +44,9 @@ pub fn analyze(field: Field, edit solver: Solver) -> Analysis {
   claim result.is_right(field)
   claim answers_fit(result) and identical(solver.field, field)
 
+  // No escape is listed twice.
+  claim answers_differ(result.answers)
+
   // On a field that the widest window takes in, only the budget leaves a fence undecided.
   claim if is_within(field, widest_window) and not solver.budget.is_spent() { is_settled(result) }
 
@@ -179,6 +182,16 @@ spec fn answers_fit(analysis: Analysis) -> Bool {
       index < analysis.answers.size and not analysis.answers[index].zone.holds(fence)
     }
   }
+}
+
+spec fn answers_differ(answers: [Answer]) -> Bool {
+  every i in 0..answers.size {
+    every j in 0..i { not is_same_escape(answers[j], answers[i]) }
+  }
+}
+
+spec fn is_same_escape(a: Answer, b: Answer) -> Bool {
+  a.step == b.step and every cell: Cell { a.zone.holds(cell) == b.zone.holds(cell) }
 }
 
 spec fn rests_on_replies(analysis: Analysis, field: Field) -> Bool {
