@@ -38,6 +38,8 @@ There are none.
 - With `--zones`, each answered fence lies outside some zone that's printed, and on the map of
   answers that zone is for the step with the fence's number. If the goat is to move and gets away,
   its zone is printed.
+- Zones are shown in the order that they were found. The same step with the same cells is shown
+  once, where it first appears. Zones that differ in their step or in any cell all stay.
 - The sample game's goat always takes a shortest route to the edge. The game isn't always the
   shortest win, and the goat's answers aren't always its quickest escapes. Where several steps
   escape, any of them may be given.

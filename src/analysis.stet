@@ -87,6 +87,7 @@ fn Analysis.settle_fences(edit self, goat: Cell, attempt: Attempt, edit solver: 
   spec field = old solver.field
   proved require answers_fit(self), rests_on_replies(self, field)
   claim answers_fit(self), has_same_fences(self, old self)
+  claim if answers_differ(old @answers) { answers_differ(@answers) }
   claim identical(solver.field, field), rests_on_replies(self, field)
   claim if fails { solver.budget.is_spent() }
   claim if succeeds and attempt == :large and is_within(field, widest_window) { is_settled(self) }
@@ -95,8 +96,8 @@ fn Analysis.settle_fences(edit self, goat: Cell, attempt: Attempt, edit solver: 
   zone = match solver.reply_in(attempt, none) {
     :loses => return @settle_outside(Patch(goat), :wins)
     :escapes(answer) => {
-      @answers.push(answer)
-      @settle_outside(answer.zone, :answered(u16(@answers.size - 1)))
+      index = @add_answer(answer)
+      @settle_outside(answer.zone, :answered(index))
       answer.zone
     }
     :leaves_window(cells) => cells
@@ -152,11 +153,25 @@ spec fn settled(before: Outcome, is_kept: Bool, outcome: Outcome) -> Outcome {
   if before == :undecided and not is_kept { outcome } else { before }
 }
 
-fn Analysis.answer_outside_zone(edit self, take answer: Answer, edit untried: List<Cell>) {
+// Returns the answer's position. A later attempt often finds the same escape, which is kept once.
+fn Analysis.add_answer(edit self, answer: Answer) -> u16 {
+  claim result < @answers.size and is_same_escape(@answers[result], answer)
+  claim identical(@answers, with_answer(old @answers, answer))
+  claim identical(@outcomes, old @outcomes)
+
+  for index, known in @answers {
+    if known.step == answer.step and known.zone.has_same_cells(answer.zone) { return u16(index) }
+  }
+
+  @answers.push(answer)
+  u16(@answers.size - 1)
+}
+
+fn Analysis.answer_outside_zone(edit self, answer: Answer, edit untried: List<Cell>) {
   proved require answers_fit(self), every cell in untried { @outcome(cell) != :not_a_fence }
   claim answers_fit(self), has_same_fences(self, old self)
   claim every cell in untried { @outcome(cell) != :not_a_fence }
-  claim identical(@answers, old @answers + [answer])
+  claim identical(@answers, with_answer(old @answers, answer))
   claim every cell: Cell {
     if @outcome(cell) == :undecided {
       (old self).outcome(cell) == :undecided and (untried.has(cell) or not (old untried).has(cell))
@@ -167,12 +182,12 @@ fn Analysis.answer_outside_zone(edit self, take answer: Answer, edit untried: Li
     if @outcome(cell) == :wins { (old self).outcome(cell) == :wins }
   }
 
+  index = @add_answer(answer)
   for fence in untried {
-    if not answer.zone.has(fence) { @outcomes.set(fence, :answered(u16(@answers.size))) }
+    if not answer.zone.has(fence) { @outcomes.set(fence, :answered(index)) }
   }
 
   untried.retain(fence => answer.zone.has(fence))
-  @answers.push(answer)
 }
 
 // A fence is only given an answer whose zone it leaves open.
@@ -188,6 +203,10 @@ spec fn answers_differ(answers: [Answer]) -> Bool {
   every i in 0..answers.size {
     every j in 0..i { not is_same_escape(answers[j], answers[i]) }
   }
+}
+
+spec fn with_answer(answers: [Answer], answer: Answer) -> [Answer] {
+  if any known in answers { is_same_escape(known, answer) } { answers } else { answers + [answer] }
 }
 
 spec fn is_same_escape(a: Answer, b: Answer) -> Bool {

@@ -27,6 +27,20 @@ test "the goat escapes from the open 11 by 11 field, and not from 15 by 15" {
   expect analysis_of(open_field(15, 15)).verdict() == :winnable
 }
 
+test "an answer is only merged with one that has the same step and cells, from any window" {
+  (a, b) = (Cell { row: 3, x: 5 }, Cell { row: 3, x: 7 })
+  var analysis = Analysis { outcomes: Grid { rows: [] } }, positions = List<u16>()
+  for corner in [Cell { row: 0, x: 0 }, Cell { row: 2, x: 1 }] {
+    var zone = Patch(corner)
+    zone.add(a)
+    positions.push(analysis.add_answer(Answer { step: a, zone }))
+    zone.add(b)
+    for step in [a, b] { positions.push(analysis.add_answer(Answer { step, zone })) }
+  }
+
+  expect positions == [0, 1, 2, 0, 1, 2] and analysis.answers.size == 3
+}
+
 // The fields are cut down to a zone and a few more cells, so that they're close calls.
 test "each fence's outcome, and each of the goat's answers, agrees with the model" {
   var winnable = 0, unwinnable = 0

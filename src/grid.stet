@@ -89,9 +89,7 @@ pub inline fn Patch.has(self, cell: Cell) -> Bool {
 
 // Lists them in reading order.
 pub fn Patch.cells(self) -> List<Cell> {
-  claim every cell: Cell {
-    if @holds(cell) { result.has(cell) }
-  }
+  claim every cell: Cell { result.has(cell) == @holds(cell) }
 
   var cells = List<Cell>()
   for row, word in @rows {
@@ -109,4 +107,11 @@ pub fn Patch.cells(self) -> List<Cell> {
   }
 
   cells
+}
+
+// Use this in place of `==`, which also compares the corners.
+pub fn Patch.has_same_cells(self, other: Patch) -> Bool {
+  claim result == every cell: Cell { @holds(cell) == other.holds(cell) }
+
+  @cells().all(cell => other.has(cell)) and other.cells().all(cell => @has(cell))
 }

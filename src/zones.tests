@@ -1,6 +1,5 @@
 // Reads the zones back from a report as an author would, with no help from the code that draws
 // them.
-import ./drawing { name }
 import ./field { Field }
 import ./game { Game }
 import ./grid { Cell }
