@@ -3,7 +3,15 @@ import ./grid { Cell }
 import ./samples { lane, open_field, with_fence }
 
 const plenty = Request { max_positions: 10_000_000 }
+const with_zones = Request { ..plenty, shows_zones: true }
 const paddock: [u8] = embed "../levels/paddock.txt"
+const small_hexagon = """
+    . . .
+   . . . .
+  . . G . .
+   . # # .
+    . . .
+  """
 
 fn solve_field(field: Field, request: Request) -> Report { solve(Game { field }, request) }
 
@@ -40,7 +48,7 @@ test "a winnable level lists its winning fences" {
 
 test "an unwinnable level shows the goat's answers, and their zones if asked" {
   field = parse(". # #\n # G .\n. # .")
-  expect solve_field(field, Request { ..plenty, shows_zones: true }).text == """
+  expect solve_field(field, with_zones).text == """
     unwinnable: the goat has an answer to every fence
 
        a b c
@@ -77,7 +85,7 @@ test "an escape that two windows both find is shown once" {
     # . . # . . . . . . . #
      . . # . . # . # . . . .
     """)
-  expect solve_field(field, Request { ..plenty, shows_zones: true }).text == """
+  expect solve_field(field, with_zones).text == """
     unwinnable: the goat has an answer to every fence
 
        a b c d e f g h i j k l
@@ -107,6 +115,120 @@ test "an escape that two windows both find is shown once" {
     4   . . # o o # . # . . . .
 
     Searched 13 positions, and had to try 1 of the 34 fences.
+    """
+}
+
+test "a step is shown with each of its zones" {
+  expect solve_field(parse(small_hexagon), with_zones).text == """
+    unwinnable: the goat has an answer to every fence
+
+       a b c d e
+    1    6 6 5
+    2   5 6 5 5
+    3  5 5 G 5 5
+    4   5 # # 5
+    5    5 5 5
+
+    The goat's answers, by the number on the cell that's fenced:
+      5: step to b2 (13 fences)
+      6: step to c2 (3 fences)
+
+    A step to b2 escapes as long as this zone (o) is open:
+
+       a b c d e
+    1    o o .
+    2   . o . .
+    3  . . G . .
+    4   . # # .
+    5    . . .
+
+    A step to c2 escapes as long as this zone (o) is open:
+
+       a b c d e
+    1    . o o
+    2   . . o .
+    3  . . G . .
+    4   . # # .
+    5    . . .
+
+    A step to c2 escapes as long as this zone (o) is open:
+
+       a b c d e
+    1    . . o
+    2   . . o o
+    3  . . G . .
+    4   . # # .
+    5    . . .
+
+    Searched 6 positions, and had to try 2 of the 16 fences.
+    """
+}
+
+test "a winnable level shows the zones that answer its other fences, after the sample game" {
+  field = parse(paddock.utf8_lossy())
+  (before, some(last_line)) = solve_field(field, plenty).text.cut_last('\n') else panic("one line")
+  zones = """
+    A step to d3 escapes as long as this zone (o) is open:
+
+       a b c d e f g
+    1     . . o o
+    2    . . # o o
+    3   # # . o o o
+    4  . . . G . . .
+    5   . # . . . .
+    6    . . # # #
+    7     . . . .
+
+    A step to e4 escapes as long as this zone (o) is open:
+
+       a b c d e f g
+    1     . . . .
+    2    . . # . o
+    3   # # . . o o
+    4  . . . G o o o
+    5   . # . . . o
+    6    . . # # #
+    7     . . . .
+
+    A step to e4 escapes as long as this zone (o) is open:
+
+       a b c d e f g
+    1     . . o o
+    2    . . # o o
+    3   # # . . o .
+    4  . . . G o o o
+    5   . # . . . o
+    6    . . # # #
+    7     . . . .
+
+    A step to e4 escapes as long as this zone (o) is open:
+
+       a b c d e f g
+    1     . . o o
+    2    . . # o .
+    3   # # . . o o
+    4  . . . G o o o
+    5   . # . . . o
+    6    . . # # #
+    7     . . . .
+    """
+  expect solve_field(field, with_zones).text == "{before}\n{zones}\n\n{last_line}"
+}
+
+test "a goat that's to move and gets away has its zone shown" {
+  var game = Game { field: parse(small_hexagon) }
+  game.play(Cell { row: 1, x: 5 })
+  expect solve(game, with_zones).text == """
+    unwinnable: the goat gets away by stepping to b3
+
+    A step to b3 escapes as long as this zone (o) is open:
+
+       a b c d e
+    1    . . .
+    2   o . # .
+    3  o o G . .
+    4   . # # .
+    5    . . .
     """
 }
 
