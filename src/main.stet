@@ -58,6 +58,10 @@ fn main() -> u8 {
   // The exit code and what's printed both come from the one report, on the game after `--play`.
   claim report.solve.calls.size <= 1
   claim before report.solve(game, _) { last play_moves returned played and identical(game, played) }
+  claim before report.solve(_, request) {
+    last cli.read<Options> returned options and request.shows_zones == options.zones
+  }
+
   claim every report.solve(game, _) returned solved {
     match solved.verdict {
       :winnable => result == 0 and is_winnable(game.field, game.turn)

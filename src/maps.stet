@@ -37,8 +37,10 @@ pub fn answer_map(field: Field, found: Analysis) -> Text {
   claim every fence: Cell {
     if is_legal(field, fence) {
       symbol_at(result, field, fence) is some(symbol)
-        and if found.outcome(fence) is :answered(_) {
-          '1' <= symbol <= '6' and step_escapes(field, fence, field.goat.neighbors()[symbol - '1'])
+        and if found.outcome(fence) is :answered(index) {
+          '1' <= symbol <= '6'
+            and step_escapes(field, fence, field.goat.neighbors()[symbol - '1'])
+            and found.answers[index].step == field.goat.neighbors()[symbol - '1']
         } else {
           symbol == '?'
         }

@@ -21,10 +21,27 @@ pub spec fn is_true(verdict: Verdict, field: Field, turn: Turn) -> Bool {
   }
 }
 
+// The report draws the zone of each answer to a fence.
+spec fn shows_every_answer(shown: Report, field: Field) -> Bool {
+  every analysis.analyze(_, _) returned found {
+    every answer in found.answers { shown.text.contains(zone_section(field, answer)) }
+  }
+}
+
+// If the goat is to move and gets away, the report draws its zone.
+spec fn shows_the_escape(shown: Report, field: Field) -> Bool {
+  every Solver.reply(_, _) returned reply {
+    if reply is :escapes(answer) { shown.text.contains(zone_section(field, answer)) }
+  }
+}
+
 pub data Request { max_positions: Size, shows_zones: Bool = false }
 
 pub fn solve(game: Game, request: Request) -> Report {
   claim is_true(result.verdict, game.field, game.turn)
+  claim if request.shows_zones {
+    shows_every_answer(result, game.field) and shows_the_escape(result, game.field)
+  }
 
   field = game.field
   if field.has_escaped() {
@@ -74,6 +91,7 @@ fn Counts.new(found: Analysis) -> Counts {
 fn player_to_move(field: Field, edit solver: Solver, request: Request) -> Report {
   proved require identical(solver.field, field) and is_in_play(field)
   claim is_true(result.verdict, field, :player)
+  claim if request.shows_zones { shows_every_answer(result, field) }
   claim if result.verdict == :undecided {
     solver.budget.is_spent() or not is_within(field, widest_window)
   }
@@ -107,6 +125,7 @@ fn player_to_move(field: Field, edit solver: Solver, request: Request) -> Report
 fn goat_to_move(field: Field, edit solver: Solver, request: Request) -> Report {
   proved require identical(solver.field, field) and is_in_play(field)
   claim is_true(result.verdict, field, :goat)
+  claim if request.shows_zones { shows_the_escape(result, field) }
   claim if result.verdict == :undecided {
     solver.budget.is_spent() or not is_within(field, widest_window)
   }
@@ -129,6 +148,7 @@ fn unfinished(field: Field, solver: Solver) -> Report {
 
 fn report(verdict: Verdict, headline: Str, sections: [Text]) -> Report {
   claim result.verdict == verdict
+  claim every section in sections { result.text.contains(section) }
 
   var text = "{verdict.name}: {headline}"
   for section in sections { text.add("\n\n{section}") }
