@@ -4,6 +4,7 @@ import server/scenarios { CommandResult, run_command }
 import ./grid { Cell }
 import ./plain
 import ./samples { centered, cells_of }
+import ./solver { Solver }
 import ./window { Window }
 
 const level = ". # #\n # G .\n. # .\n"  // The goat is beside two exits.
@@ -78,6 +79,33 @@ test "a second --play goes on from the first" with scenarios {
     expect run_command("paddock --play e3 --play c5") == CommandResult { stdout }
     expect run_command("paddock --play e3,c5 --play c6 --play g4")
       == refusal("move 4, g4: the goat can only step to a neighbor")
+  })
+}
+
+test "--max-positions stops the search after just that many" with scenarios {
+  with_tool(() => {
+    stdout = """
+      winnable: the goat can be penned, starting with at least 1 of the 29 fences
+
+         a b c d e f g
+      1     . . . .
+      2    . . # . ?
+      3   # # . . * .
+      4  . . . G . . .
+      5   . # . . . .
+      6    . . # # #
+      7     . . . .
+
+      Winning fences (*): e3
+
+      Still undecided (?): 1 fence. The search reached its limit, which --max-positions can raise.
+
+      There's no sample game, since the search reached its limit.
+
+      Searched 12 positions, and had to try 3 of the 29 fences.
+
+      """
+    expect run_command("paddock --max-positions 12") == CommandResult { stdout }
   })
 }
 
@@ -187,6 +215,41 @@ test "whatever the limit, the exit code and the words match the marks" with scen
       expect ran.exit_code == 3 or ran.exit_code == full.exit_code
       expect lines[0].contains("at least") == (wins.size > 0 and unknown > 0)
       expect ran.stdout.contains("(?): {unknown.with_noun("fence", "fences")}.") == (unknown > 0)
+    }
+  })
+}
+
+fn positions_in(output: Str) -> Int {
+  (_, some(rest)) = output.cut_text("\nSearched ") else panic("the report has no count")
+  rest.cut(' ').0.replace(",", "").to_int() else panic("the count isn't a number")
+}
+
+// The larger fields take several windows, and the winnable ones a sample game.
+test "a run searches what it needs or what it's allowed, and says if it was stopped"
+    with scenarios {
+  with_tool(() => {
+    input = drawing_of(centered(u64(each(0..4)), each(7, 13, 17), 20))
+    needed = positions_in(run_command("", input: input).stdout)
+    for limit in [0, 1, needed / 3, needed / 2, needed - 1, needed, needed + 1] {
+      output = run_command("--max-positions {limit}", input: input).stdout
+      expect positions_in(output) == min(limit, needed)
+      expect output.contains("reached its limit") == (limit < needed)
+    }
+  })
+}
+
+// This report has no count, so the solver is asked how many positions it takes.
+test "the limit is just as exact with the goat to move" with scenarios {
+  with_tool(() => {
+    var game = Game { field: drawing.parse(paddock.utf8_lossy()) }
+    fence = each(Cell { row: 2, x: 9 }, Cell { row: 4, x: 5 })
+    game.play(fence)
+    var solver = Solver(game.field, 1000)
+    _ = solver.reply(none)
+    for limit in 0..=solver.budget.spent {
+      ran = run_command("paddock --play {name_of(fence)} --max-positions {limit}")
+      expect (ran.exit_code == 3) == (limit < solver.budget.spent)
+      expect ran.stdout.contains("reached its limit") == (limit < solver.budget.spent)
     }
   })
 }
