@@ -1,8 +1,8 @@
 // Works out what comes of each fence that the player could put down next.
+import ./budget { OutOfBudget }
 import ./field { Field, is_unfenced, is_within }
 import ./grid { Cell, Grid, Patch }
 import ./rules { fence_wins, open_cells, step_escapes, way_out_leads_back }
-import ./search { OutOfBudget }
 import ./solver { Answer, Attempt, Solver, is_lost, widest_window }
 
 pub type Verdict = winnable | unwinnable | undecided

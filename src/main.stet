@@ -2,6 +2,7 @@ import cli
 import io
 import system
 import ./analysis { Verdict }
+import ./budget { Budget }
 import ./drawing
 import ./field { Field }
 import ./game { Game }
@@ -59,8 +60,12 @@ fn main() -> u8 {
   claim report.solve.calls.size <= 1
   claim before report.solve(game, _) { last play_moves returned played and identical(game, played) }
   claim before report.solve(_, request) {
-    last cli.read<Options> returned options and request.shows_zones == options.zones
+    last cli.read<Options> returned options
+      and request.max_positions == options.max_positions
+      and request.shows_zones == options.zones
   }
+
+  claim never uses Budget.new except [report.solve]
 
   claim every report.solve(game, _) returned solved {
     match solved.verdict {

@@ -1,10 +1,11 @@
 // Plays a won game to its end, against a goat that always takes a shortest route. The player only
 // looks at a window, but the goat sees the whole field.
 import cpu/simd512
+import ./budget { Budget }
 import ./field { Field }
 import ./grid { Cell }
 import ./mask { Mask }
-import ./search { Budget, Search }
+import ./search { Search }
 import ./window { Window }
 
 // Returns fences and steps in turn, ending with the fence that pens the goat. Returns none if no

@@ -1,12 +1,12 @@
 // Puts a level's verdict into words and maps.
 import ./analysis { Analysis, Verdict }
+import ./budget { Budget, OutOfBudget }
 import ./drawing { add_name, name }
 import ./field { Field, is_within }
 import ./game { Game, Turn }
 import ./grid { Cell }
 import ./maps { answer_map, bare_map, winning_map, zone_map }
 import ./rules { is_in_play, is_winnable, open_cells, shut_in_is_penned, way_out_leads_back }
-import ./search { OutOfBudget }
 import ./solver { Answer, Solver, widest_window }
 
 pub type Report { pub readonly verdict: Verdict, pub readonly text: Text }
@@ -42,6 +42,10 @@ pub fn solve(game: Game, request: Request) -> Report {
   claim if request.shows_zones {
     shows_every_answer(result, game.field) and shows_the_escape(result, game.field)
   }
+
+  // All of the searching comes out of one budget.
+  claim Budget.new.calls.size <= 1
+  claim before Budget.new(limit) { limit == request.max_positions }
 
   field = game.field
   if field.has_escaped() {

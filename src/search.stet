@@ -13,6 +13,7 @@
 part proofs/search
 
 import cpu/simd512
+import ./budget { Budget }
 import ./chase { Board, Cells, answers_a_pass, board_of, room_helps, room_helps_answer, steps_into }
 import ./flood { Arrivals, direction_of, is_onward, keeps_every_escape, left_of, right_of }
 import ./guide { Directions, Guide, Hints }
@@ -21,18 +22,6 @@ import ./store { Finds, Shelf, Store, only_learns }
 
 // The zone includes the step, but not the cell that the goat steps from.
 pub data Escape<side> { step: Size, zone: Mask<side> }
-
-pub data Budget { limit: Size, spent: Size = 0 }
-
-pub spec fn Budget.is_spent(self) -> Bool { @spent >= @limit }
-
-// A search that runs out fails with this, so it has no result to return or remember.
-pub type OutOfBudget {}
-
-inline fn Budget.spend(edit self) {
-  if @spent >= @limit { fail OutOfBudget {} }
-  @spent += 1
-}
 
 // The goat has just stepped to this cell, and it's the player's move.
 type Arrival { cell: u16 = 0, direction: u8 = 0 } where direction < 6

@@ -36,7 +36,7 @@ fn zone_of(field: Field) -> Set<Cell>? { zone_on<11>(field) }
 
 fn zone_on<side>(field: Field) -> Set<Cell>? {
   window = Window<side>(field)
-  var search = search_of(window), budget = Budget { limit: plenty }
+  var search = search_of(window), budget = Budget(plenty)
   cells_in(window, try search.zone_at(window.goat, window.open, edit budget))
 }
 
@@ -93,7 +93,7 @@ test "by the model, a zone is enough to escape, and the fields near it are judge
 // be tried on fields that are far too large for the model.
 fn check_one_move_later<side>(field: Field) {
   window = Window<side>(field)
-  var search = search_of(window), budget = Budget { limit: plenty }, some_fence_wins = false
+  var search = search_of(window), budget = Budget(plenty), some_fence_wins = false
   window.open.for_each(fence => {
     open = window.open.minus(fence)
     var good_steps = Mask<side>.empty()
@@ -134,7 +134,7 @@ test "what's remembered never changes a verdict" {
     window = Window<11>(scattered(u64(seed), 8, 15, 40))
     around = Mask<11>.of(window.goat).neighbors()
     var search = Search(window.goat, window.open.union(around), window.exits)
-    var budget = Budget { limit: plenty }
+    var budget = Budget(plenty)
     for direction in 0..6 {
       neighbor = window.goat + mask.offset<11>(direction)
       for open in [window.open.minus(neighbor), window.open.plus(neighbor)] {
@@ -150,7 +150,7 @@ fn check_cut_short<side>(field: Field) {
   window = Window<side>(field)
   var search = search_of(window)
   for limit in 0..plenty {
-    var budget = Budget { limit }
+    var budget = Budget(limit)
     zone = search.zone_at(window.goat, window.open, edit budget) catch _ { continue }
     expect budget.spent <= limit and (zone is none) == (zone_on<side>(field) is none)
     return
@@ -173,14 +173,14 @@ test "nor does it on the larger bitboards" {
 
 test "zones settle the open 11 by 11 field in a few thousand positions" {
   window = Window<11>(open_field(11, 11))
-  var search = search_of(window), budget = Budget { limit: 10_000 }
+  var search = search_of(window), budget = Budget(10_000)
   expect search.zone_at(window.goat, window.open, edit budget) is not none
 }
 
 fn check_forgetting<side>(field: Field, results_per_arrival: Size) {
   window = Window<side>(field)
   var forgetful = Search(window.goat, window.open, window.exits, results_per_arrival)
-  var search = search_of(window), budget = Budget { limit: plenty }
+  var search = search_of(window), budget = Budget(plenty)
   zone = forgetful.zone_at(window.goat, window.open, edit budget)
   expect (zone is none) == (search.zone_at(window.goat, window.open, edit budget) is none)
   if zone is some(cells) {
@@ -207,7 +207,7 @@ test "nor does forgetting them on the larger bitboards" {
 // this checks them directly, and returns how many pens there were.
 fn check_memory<side>(field: Field, is_wandering: Bool?) -> Int {
   window = Window<side>(field)
-  var search = search_of(window), budget = Budget { limit: plenty }, checked = 0
+  var search = search_of(window), budget = Budget(plenty), checked = 0
   var oracle = plain.Search.new(window.exits)
   window.open.for_each(fence => {
     if is_wandering is some(forced) {

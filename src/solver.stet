@@ -9,13 +9,14 @@
 // same question can take far longer.
 part proofs/solver
 
+import ./budget { Budget }
 import ./chase { board_of }
 import ./field { Field, is_unfenced, is_within, touches }
 import ./grid { Cell, Patch }
 import ./mask { Mask }
 import ./playout
 import ./rules { can_be_penned }
-import ./search { Budget, Escape, Search, is_zone }
+import ./search { Escape, Search, is_zone }
 import ./window { Window, answer_is_shown, escape_is_real, step_is_on_field }
 
 pub const widest_window = 31
@@ -229,11 +230,7 @@ pub fn Solver.new(field: read Field, max_positions: Size) -> Solver {
   require not field.has_escaped()
   claim identical(result.field, field)
 
-  Solver {
-    field,
-    views: [:unopened, :unopened, :unopened],
-    budget: Budget { limit: max_positions },
-  }
+  Solver { field, views: [:unopened, :unopened, :unopened], budget: Budget(max_positions) }
 }
 
 // With no fence, it's the goat's move on the field as it stands.

@@ -34,7 +34,7 @@ test "a goat in the middle of a large field loses, even if it moves first" {
 
 test "a reply from a small window holds on the whole field" (seed: u64) {
   field = scattered(seed, 18, 15, 60)
-  var solver = Solver(field, plenty), budget = Budget { limit: plenty }, whole = View<31>(field)
+  var solver = Solver(field, plenty), budget = Budget(plenty), whole = View<31>(field)
   match solver.reply(none) {
     :escapes(answer) => {
       var zone_alone = View<31>(with_only(field, Set.of(answer.zone.cells())))
