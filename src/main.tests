@@ -41,6 +41,7 @@ test "--play makes moves before the search" with scenarios {
     expect run_command("level --play c2,c3").stdout.contains("it has escaped")
     expect run_command("level --play c2,a1")
       == refusal("move 2, a1: the goat can only step to a neighbor")
+    expect run_command("level --play c2,c3,a1") == refusal("move 3, a1: the game is over by then")
     expect run_command("level --play z9") == refusal("move 1, z9: the field has no such cell")
   })
 }
@@ -292,5 +293,31 @@ test "however --play is split up, each move is made in order, or refused by its 
       expect run_command(play_options(moves, edit rng), input: drawing_of(field))
         == CommandResult { exit_code: exit_code(solved.verdict), stdout: "{solved.text}\n" }
     }
+  })
+}
+
+test "a move after the game is over is refused, whichever side won" with scenarios {
+  with_tool(() => {
+    var escapes = 0, pens = 0
+    for seed in 0..40 {
+      field = centered(u64(seed), 5, 20 + seed)
+      var game = Game { field }, moves = List<Cell>(), rng = random.new(u64(seed))
+      while not game.field.is_penned() and not game.field.has_escaped() {
+        move = pick_move(game, edit rng)
+        game.play(move)
+        moves.push(move)
+      }
+
+      if game.field.has_escaped() { escapes += 1 } else { pens += 1 }
+      for (late, why) in [
+        ("a1", "the game is over by then"),
+        ("z9", "the field has no such cell"),
+      ] {
+        expect run_command("{play_options(moves, edit rng)},{late}", input: drawing_of(field))
+          == refusal("move {moves.size + 1}, {late}: {why}")
+      }
+    }
+
+    expect escapes >= 10 and pens >= 10
   })
 }
