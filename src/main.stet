@@ -43,9 +43,28 @@ fn read_field(file: cli.FileOrDash?) -> Field {
   }
 }
 
-fn play_moves(take field: Field, moves: Str) -> Game {
+// Takes the value of each `--play`.
+fn split_moves(lists: [Text]) -> List<Text> {
+  lists.join(" ").replace(",", " ").words().map(move => copy move)
+}
+
+fn play_moves(take field: Field, moves: [Text]) -> Game {
+  // The referee is given each move in turn, and has to accept them all.
+  claim before Game.play(game, cell) {
+    made = Game.play.calls.size
+    made < moves.size and drawing.cell_named(game.field, moves[made]) == cell
+  }
+
+  claim if succeeds {
+    Game.play.calls.size == moves.size and Game.play never failed
+  }
+
+  // Nothing else changes the game.
+  claim before Game.play(game, _) { is_latest(game, old field) }
+  claim if succeeds { is_latest(result, old field) }
+
   var game = Game { field }
-  for index, move in moves.replace(",", " ").words().list() {
+  for index, move in moves {
     place = "move {index + 1}, {move}"
     cell = drawing.cell_named(game.field, move)
       else fail BadInput { message: "{place}: the field has no such cell" }
@@ -55,18 +74,16 @@ fn play_moves(take field: Field, moves: Str) -> Game {
   game
 }
 
+// This is the game as the referee's last move left it, or as it began if there's been none.
+spec fn is_latest(game: Game, start: Field) -> Bool {
+  (Game.play never called and identical(game.field, start) and game.turn == :player)
+    or (last Game.play(played, _) returned _ and identical(game, played))
+}
+
 fn main() -> u8 {
   // The exit code and what's printed both come from the one report, on the game after `--play`.
   claim report.solve.calls.size <= 1
   claim before report.solve(game, _) { last play_moves returned played and identical(game, played) }
-  claim before report.solve(_, request) {
-    last cli.read<Options> returned options
-      and request.max_positions == options.max_positions
-      and request.shows_zones == options.zones
-  }
-
-  claim never uses Budget.new except [report.solve]
-
   claim every report.solve(game, _) returned solved {
     match solved.verdict {
       :winnable => result == 0 and is_winnable(game.field, game.turn)
@@ -81,8 +98,21 @@ fn main() -> u8 {
     any Console.print(text) returned _ { text == solved.text }
   }
 
+  // The options are passed on as they were given, and only the report has a budget.
+  claim before play_moves(_, moves) {
+    last cli.read<Options> returned options and moves == split_moves(options.play)
+  }
+
+  claim before report.solve(_, request) {
+    last cli.read<Options> returned options
+      and request.max_positions == options.max_positions
+      and request.shows_zones == options.zones
+  }
+
+  claim never uses Budget.new except [report.solve]
+
   options = cli.read<Options>("goat") catch e { return cli.report(e) }
-  game = play_moves(read_field(options.file), options.play.join(",")) catch e {
+  game = play_moves(read_field(options.file), split_moves(options.play)) catch e {
     return io.report(bad_input_code, "goat: {system.unquoted_line(e.message)}")
   }
 
