@@ -159,8 +159,11 @@ fn Analysis.add_answer(edit self, answer: Answer) -> u16 {
   claim identical(@answers, with_answer(old @answers, answer))
   claim identical(@outcomes, old @outcomes)
 
+  // `==` won't do for zones, since it also compares the corners of their windows.
+  cells = answer.zone.cells()
   for index, known in @answers {
-    if known.step == answer.step and known.zone.has_same_cells(answer.zone) { return u16(index) }
+    if known.step != answer.step or not known.zone.has_all(cells) { continue }
+    if answer.zone.has_all(known.zone.cells()) { return u16(index) }
   }
 
   @answers.push(answer)

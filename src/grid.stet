@@ -109,9 +109,8 @@ pub fn Patch.cells(self) -> List<Cell> {
   cells
 }
 
-// Use this in place of `==`, which also compares the corners.
-pub fn Patch.has_same_cells(self, other: Patch) -> Bool {
-  claim result == every cell: Cell { @holds(cell) == other.holds(cell) }
+pub fn Patch.has_all(self, cells: [Cell]) -> Bool {
+  claim result == every cell in cells { @holds(cell) }
 
-  @cells().all(cell => other.has(cell)) and other.cells().all(cell => @has(cell))
+  cells.all(cell => @has(cell))
 }
