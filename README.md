@@ -87,12 +87,18 @@ all five sizes of bitboard, and any `--max-positions`.
 - On the map of winning fences, a `*` wins, a `.` loses and a `?` is undecided. On the map of
   answers, a number stands for a step that escapes from that fence. A zone's map has an `o` on just
   its cells.
+- With `--zones`, the zone of every answer is printed, and so is the goat's if it's to move and gets
+  away. Each answered fence lies outside its answer's zone, and its number on the map of answers is
+  that answer's step. No two answers have the same step and the same cells.
+- A run has one budget, which is the number given by `--max-positions`, and never spends more.
 - If the drawing has at most 31 rows and is at most 62 characters wide, a verdict or a fence is only
   left undecided if the search has used up its budget. A slanted field is wider than its rows are,
   so a rhombus of 22 by 22 cells is already too wide for this.
 - The goat counts as penned exactly when no open path leads from it to the edge, and as escaped
   exactly when it's on the edge.
 - A move is accepted exactly when it's legal, and it changes only what it should.
+- The report is on the game after every move of `--play`, made in order. If any move is refused,
+  there's no report.
 
 On the way, it's proved that the goat never needs to come back beside a cell that it has left
 (src/chase.stet), that floods keep all that an escape needs, that every remembered zone and pen is
@@ -107,10 +113,12 @@ finish. They don't show that a search ends, or that it never panics.
   the end of a shelf. The proofs rely on those checks.
 
 **Only tested:**
-- Reading the drawing and the options, naming cells, and making the moves of `--play` in order.
-- That the budget is the number given by `--max-positions`.
+- Reading the drawing and the options, naming cells, and splitting each `--play` into its moves.
+- That each position that's searched is charged to the budget, and that the report only says that it
+  reached its limit when it did.
+- That each answer's zone is printed just once, in the order that they were found.
 - The report's other words: the counts, the list of winning fences, the steps that it names, the
-  labels around a map, and which maps it includes. The tests read these back from the output.
+  labels around a map, and which other maps it includes. The tests read these back from the output.
 - That a larger drawing is settled wherever the widest window is enough.
 - Which sample game is shown, and that its goat takes a shortest route.
 - How fast the search is. That takes in the guide's guesses, that a lookup finds every zone and pen
