@@ -1,17 +1,27 @@
 # Notes
 
 ## Open questions about the spec
-There are none.
+1. With a limit on the fences, the goat may need to step back onto the cell that it's on now. A
+   zone's map draws that cell as `G`, never as `o`, and it's taken to be open along with the zone.
+   Is that what "even if every other cell is fenced" means?
+2. Holding out needs an open path to the field's real edge. So where no edge is within the 31 by 31
+   cells around the goat, even `--fences 1` may be undecided. Is that enough for large fields?
 
 ## Rules that must always hold
 1. A level that's marked winnable can be won, whatever the goat does, from each fence that's listed.
-2. A level that's marked unwinnable can't be won: each of the goat's answers really escapes.
+2. A level that's marked unwinnable can't be won: each of the goat's answers really escapes, or
+   with a limit on the fences, really holds out.
 3. Skipping the fences outside an escape's zone never changes the verdict.
 4. The goat counts as penned only when no open path to the edge remains.
 5. A search that didn't finish is labeled undecided, and is never passed off as a win or a loss.
 6. The verdict is about the game after every move that was given, or else the run is refused.
 7. `--zones` accounts for every answered fence, and shows no escape twice.
 8. A run never searches more positions than `--max-positions` allows.
+9. A level that's winnable with `--fences N` can be won with that many, whatever the goat does. One
+   that's unwinnable can't be.
+10. Par is exact: that many fences are sure to pen the goat, and one fewer aren't. "At least" never
+    overstates it.
+11. `--fences` and `--par` change nothing about a run that has neither, in its answers or its speed.
 
 ## Other rules
 - The player moves first, and neither side may pass.
@@ -40,11 +50,29 @@ There are none.
   its zone is printed.
 - Zones are shown in the order that they were found. The same step with the same cells is shown
   once, where it first appears. Zones that differ in their step or in any cell all stay.
-- The sample game's goat always takes a shortest route to the edge. The game isn't always the
-  shortest win, and the goat's answers aren't always its quickest escapes. Where several steps
-  escape, any of them may be given.
+- Except with `--par`, the sample game's goat always takes a shortest route to the edge, and the
+  game isn't always the shortest win. The goat's answers aren't always its quickest escapes. Where
+  several steps escape or hold out, any of them may be given.
 - The moves of every `--play` are made in the order given, as one list. An empty one adds nothing,
   and a refusal counts its move from the start of the first. Any other option that's repeated takes
   its last value.
 - If `--play` ends on a fence, the verdict is for the goat to move. Its moves may be separated by
   commas or spaces. Each is either made or refused, and one after the game is over is refused.
+- With `--fences N`, the fences of `--play` count and drawn ones don't. The goat has to be penned by
+  the time the last is down, and may stall until then. The sample game uses at most those left.
+- Once none is left, the game is over, with either side to move. A goat that's penned or on the edge
+  is reported as that, and otherwise the fences have run out.
+- Every report of `--fences` has "Fences left" as its second line. Its numbers have no commas, and N
+  can be any whole number below 2^63.
+- Par is the smallest N for which `--fences N` is winnable. So if the goat is already penned, it's
+  the number of fences in `--play`, which may be 0. A level that can't be won with any number gets
+  the report that it would without `--par`.
+- The sample game of `--par` ends at exactly par. The player takes the first fence, in reading
+  order, that keeps to par, and the goat the first step after which the most fences are needed.
+  It's left out if one of those choices depends on cells beyond the 31 by 31 that are searched.
+- With the goat to move, `--par` has no sample game, just as other reports have none.
+- If par isn't known, the exit code is 3, even if the level is known to be winnable. The bound is at
+  least one more than the fences of `--play`.
+- On a field of up to 11 by 11, these have to be settled in seconds at the default limit: an
+  allowance or a par of up to 8, a level that's unwinnable anyway, and an allowance that covers
+  every open cell.
