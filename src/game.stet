@@ -11,7 +11,22 @@ pub table IllegalMove | message: Str {
   too_far             | "the goat can only step to a neighbor"
 }
 
-pub data Game { field: Field, turn: Turn = :player }
+pub type FenceCount = Int where it >= 0
+
+// The allowance is for the whole game, and is none if there's no limit. `placed` leaves out the
+// fences that were drawn.
+pub data Game {
+  field: Field,
+  turn: Turn = :player,
+  allowance: FenceCount? = none,
+  placed: FenceCount = 0,
+} where placed <= (allowance else placed)
+
+pub fn Game.fences_left(self) -> FenceCount? {
+  claim if @allowance is some(total) { result == total - @placed } else { result is none }
+
+  (try @allowance) - @placed
+}
 
 // Fences the cell if it's the player's turn, and otherwise moves the goat there.
 pub fn Game.play(edit self, cell: Cell) {
@@ -19,11 +34,14 @@ pub fn Game.play(edit self, cell: Cell) {
   claim succeeds
     == (not before.has_escaped()
       and not before.is_penned()
+      and old @allowance != old @placed
       and is_unfenced(before, cell)
       and cell != before.goat
       and (old @turn == :player or touches(before.goat, cell)))
   claim if fails { identical(self, old self) }
   claim if succeeds { @turn != old @turn and @field.width == before.width }
+  claim @allowance == old @allowance
+  claim if succeeds { @placed == old @placed + Int(old @turn == :player) }
   claim if succeeds and old @turn == :goat {
     @field.goat == cell and identical(@field.ground, before.ground)
   }
@@ -34,12 +52,16 @@ pub fn Game.play(edit self, cell: Cell) {
     }
   }
 
-  if @field.is_penned() or @field.has_escaped() { fail IllegalMove.game_over }
+  if @field.is_penned() or @field.has_escaped() or @fences_left() == 0 {
+    fail IllegalMove.game_over
+  }
+
   if not @field.is_open(cell) { fail IllegalMove.not_open }
   if cell == @field.goat { fail IllegalMove.goat_is_there }
   match @turn {
     :player => {
       @field.ground.set(cell, :fenced)
+      @placed += 1
       @turn = :goat
     }
     :goat => {

@@ -6,8 +6,8 @@ const picture = """
   . # # # .
   """
 
-fn after(moves: Str) -> Game {
-  var game = Game { field: parse(picture) }
+fn after(moves: Str, allowance: FenceCount? = none) -> Game {
+  var game = Game { field: parse(picture), allowance }
   for move in moves.words() {
     game.play(cell_named(game.field, move) else panic("no such cell"))
   }
@@ -24,6 +24,17 @@ test "nobody moves once the goat is penned or out" {
   expect after("d2").field.is_penned() and after("a1 c2 b2 d2 e2 e3").field.has_escaped()
   expect after("d2 c2") fails :game_over
   expect after("a1 c2 b2 d2 e2 e3 a3") fails :game_over
+}
+
+test "only the fences that are played come out of the allowance" {
+  expect after("", 3).fences_left() == 3 and after("a1 c2", 3).fences_left() == 2
+  expect after("a1 c2 a3").placed == 2 and after("a1 c2 a3").fences_left() is none
+}
+
+test "the last fence may pen the goat, and nobody moves after it" {
+  expect after("a1 c2 d2", 2).field.is_penned()
+  expect after("a1", 0) fails :game_over
+  expect after("a1 c2", 1) fails :game_over
 }
 
 test "an illegal move is refused" {
