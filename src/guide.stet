@@ -137,6 +137,29 @@ pub fn first_steps<side>(goat: Size, open: Mask<side>, exits: Mask<side>) -> [Di
   directions
 }
 
+// Numbers the cells, starting with those from which a random walk is likeliest to get out soon.
+// Heading for them keeps the zones small when the goat only has to hold out.
+pub fn ranks_by_exits<side>(open: Mask<side>, exits: Mask<side>) -> List<u16> {
+  var chances = List.filled_by(bit_count<side>(), bit => {
+    if open.has(bit) and exits.has(bit) { 1.0 } else { 0.0 }
+  })
+
+  for _ in 0..4 * side {
+    open.without(exits).for_each(bit => {
+      var total = 0.0
+      for direction in 0..6 { total += chances[bit + mask.offset<side>(direction)] }
+      chances[bit] = total / 7.0
+    })
+  }
+
+  var ranks = List.filled(chances.size, u16(0))
+  for rank, bit in List.filled_by(chances.size, bit => bit).sorted_by(bit => -chances[bit]) {
+    ranks[bit] = u16(rank)
+  }
+
+  ranks
+}
+
 // Picks one of the candidates: by choice one that's known to stop every step, or else many of them,
 // and then the nearest. The result is empty if every step loses anyway.
 pub inline fn Guide.pick_fence<side>(

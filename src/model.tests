@@ -1,32 +1,38 @@
 // The game as the spec words it, with no zones, floods or other shortcuts. It tries every fence and
-// every step, so it's only for fields with a dozen or so open cells.
+// every step, so it's only for fields with a dozen or so open cells, or for a few fences.
 import ./field { Field }
 import ./grid { Cell }
 import ./samples { cells_of, fences_of }
 
 // The cells are numbered, and a set of fences has a bit for each.
-type Model { touching: List<List<Int>>, is_edge: List<Bool>, wins: Map<(Int, u64), Bool> }
+type Model {
+  touching: List<List<Int>>,
+  is_edge: List<Bool>,
+  allowance: Int?,
+  wins: Map<(Int, u64), Bool>,
+}
 
 // With the player to move, says whether the goat can be penned whatever it does.
-pub fn player_wins(field: Field) -> Bool {
-  var model = model_of(field)
+pub fn player_wins(field: Field, allowance: Int? = none) -> Bool {
+  var model = model_of(field, allowance)
   not model.is_edge[0] and model.player_wins(0, 0)
 }
 
 // The same, with the goat to move.
-pub fn goat_loses(field: Field) -> Bool {
-  var model = model_of(field)
+pub fn goat_loses(field: Field, allowance: Int? = none) -> Bool {
+  var model = model_of(field, allowance)
   not model.is_edge[0] and model.goat_loses(0, 0)
 }
 
 // The goat's cell is number 0.
-fn model_of(field: Field) -> Model {
+fn model_of(field: Field, allowance: Int?) -> Model {
   cells = [field.goat]
     + cells_of(field).difference(fences_of(field)).keys().filter(cell => cell != field.goat)
   numbers = List.filled_by(cells.size, i => i)
   Model {
     touching: cells.map(cell => numbers.filter(i => touch(cell, cells[i]))),
     is_edge: cells.map(cell => cells_of(field).count(other => touch(cell, other)) < 6),
+    allowance,
     wins: Map(),
   }
 }
@@ -39,7 +45,7 @@ fn Model.player_wins(edit self, goat: Int, fences: u64) -> Bool {
   if @wins.get((goat, fences)) is some(known) { return known }
   var wins = not @reaches_edge(goat, fences)
   for fence in 0..@is_edge.size {
-    if wins { break }
+    if wins or fences.count_ones() == @allowance { break }
     if fence != goat and not has(fences, fence) { wins = @goat_loses(goat, fences | bit(fence)) }
   }
 

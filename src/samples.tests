@@ -92,6 +92,23 @@ pub fn with_only(field: Field, open: Set<Cell>) -> Field {
   changed
 }
 
+// Leaves a clump of up to 15 inland cells open around the goat, and a few of the exits beside it.
+// That's small enough for the model, and gives the goat room to stall.
+pub fn clearing(seed: u64, size: Size) -> Field {
+  var rng = random.new(seed), field = open_field(6, 6), open: List<Cell> = [field.goat]
+  while open.size <= size {
+    cell = open[rng.below(open.size)].neighbors()[rng.below(6)]
+    if not field.is_edge(cell) { open.push_unique(cell) }
+  }
+
+  exits = open.flat_map(cell => cell.neighbors().filter(next => field.is_edge(next)))
+  for _ in 0..2 + rng.below(4) {
+    if rng.choice(exits) is some(exit) { open.push_unique(exit) }
+  }
+
+  with_only(field, Set.of(open))
+}
+
 // A lane along the top edge, in which each step threatens a new exit, and so forces the next fence.
 // The goat starts at the left, and gets out if the far end is open.
 pub fn lane(length: Size, is_open_at_end: Bool) -> Field {
