@@ -71,12 +71,12 @@ pub fn analyze(field: Field, edit solver: Solver) -> Analysis {
 }
 
 pub spec fn Analysis.is_right(self, field: Field) -> Bool {
-  (every answer in @answers { answer.escapes(field) }) and every fence: Cell {
+  (every answer in @answers { answer.escapes(field, none) }) and every fence: Cell {
     match @outcome(fence) {
-      :wins => fence_wins(field, fence)
+      :wins => fence_wins(field, fence, none)
       :answered(index) => index < @answers.size
-        and step_escapes(field, fence, @answers[index].step)
-        and not fence_wins(field, fence)
+        and step_escapes(field, fence, @answers[index].step, none)
+        and not fence_wins(field, fence, none)
       :undecided => true
       :not_a_fence => not is_unfenced(field, fence) or fence == field.goat
     }
@@ -217,8 +217,10 @@ spec fn is_same_escape(a: Answer, b: Answer) -> Bool {
 }
 
 spec fn rests_on_replies(analysis: Analysis, field: Field) -> Bool {
-  (every answer in analysis.answers { answer.escapes(field) }) and every fence: Cell {
-    if analysis.outcome(fence) == :wins { is_lost(field, none) or is_lost(field, fence) }
+  (every answer in analysis.answers { answer.escapes(field, none) }) and every fence: Cell {
+    if analysis.outcome(fence) == :wins {
+      is_lost(field, none, none) or is_lost(field, fence, none)
+    }
   }
 }
 
@@ -232,7 +234,8 @@ proof fn outcomes_are_right(analysis: Analysis, field: Field) {
 
   prove every fence: Cell {
     if analysis.outcome(fence) is :answered(index) {
-      step_escapes(field, fence, analysis.answers[index].step) and not fence_wins(field, fence)
+      step_escapes(field, fence, analysis.answers[index].step, none)
+        and not fence_wins(field, fence, none)
     }
   } by {
     if analysis.outcome(fence) is :answered(at) {
@@ -241,6 +244,7 @@ proof fn outcomes_are_right(analysis: Analysis, field: Field) {
         field.goat,
         analysis.answers[at].step,
         open_cells(field).without(fence),
+        none,
       )
     }
   }

@@ -86,8 +86,8 @@ fn main() -> u8 {
   claim before report.solve(game, _) { last play_moves returned played and identical(game, played) }
   claim every report.solve(game, _) returned solved {
     match solved.verdict {
-      :winnable => result == 0 and is_winnable(game.field, game.turn)
-      :unwinnable => result == 1 and not is_winnable(game.field, game.turn)
+      :winnable => result == 0 and is_winnable(game.field, game.turn, none)
+      :unwinnable => result == 1 and not is_winnable(game.field, game.turn, none)
       :undecided => result == 3
     }
   }

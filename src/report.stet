@@ -15,8 +15,8 @@ pub type Report { pub readonly verdict: Verdict, pub readonly text: Text }
 // Only an undecided verdict says nothing about the game.
 pub spec fn is_true(verdict: Verdict, field: Field, turn: Turn) -> Bool {
   match verdict {
-    :winnable => is_winnable(field, turn)
-    :unwinnable => not is_winnable(field, turn)
+    :winnable => is_winnable(field, turn, none)
+    :unwinnable => not is_winnable(field, turn, none)
     :undecided => true
   }
 }
@@ -137,7 +137,7 @@ fn goat_to_move(field: Field, edit solver: Solver, request: Request) -> Report {
   reply = solver.reply(none) catch OutOfBudget(_) { return unfinished(field, solver) }
   match reply {
     :escapes(answer) => {
-      proof way_out_leads_back(field, field.goat, answer.step, open_cells(field))
+      proof way_out_leads_back(field, field.goat, answer.step, open_cells(field), none)
       map = if request.shows_zones { zone_section(field, answer) } else { bare_map(field) }
       report(:unwinnable, "the goat gets away by stepping to {name(answer.step)}", [map])
     }

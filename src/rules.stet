@@ -1,25 +1,37 @@
 // What it means to win, in the terms of the spec. The claims about verdicts all come down to
 // `can_be_penned`, which tries every fence and every step. None of this is compiled.
 import ./field { Field, Walk, is_inland, is_unfenced, touches }
-import ./game { Turn }
+import ./game { FenceCount, Turn }
 import ./grid { Cell }
 
 // The player can pen the goat, whatever it does. The field only gives the shape: `open` has the
-// cells that have no fence by now.
-pub spec fn can_be_penned(field: Field, turn: Turn, goat: Cell, open: SpecSet<Cell>) -> Bool {
+// cells that have no fence by now. The player has `left` more fences, or any number if that's none.
+pub spec fn can_be_penned(
+  field: Field,
+  turn: Turn,
+  goat: Cell,
+  open: SpecSet<Cell>,
+  left: FenceCount?,
+) -> Bool {
   opaque
 
   decreases (open.size(), Int(turn))
 
   if not is_inland(field, goat) { return false }
   is_shut_in(field, goat, open) or match turn {
-    :player => any fence: Cell {
-      open.has(fence) and fence != goat and can_be_penned(field, :goat, goat, open.without(fence))
+    :player => left != 0 and any fence: Cell {
+      open.has(fence)
+        and fence != goat
+        and can_be_penned(field, :goat, goat, open.without(fence), one_fewer(left))
     }
     :goat => every step: Cell {
-      if touches(goat, step) and open.has(step) { can_be_penned(field, :player, step, open) }
+      if touches(goat, step) and open.has(step) { can_be_penned(field, :player, step, open, left) }
     }
   }
+}
+
+pub spec fn one_fewer(left: FenceCount?) -> FenceCount? {
+  if left is some(count) and count > 0 { count - 1 } else { left }
 }
 
 // No open path leads from the goat to the edge.
@@ -46,8 +58,8 @@ pub spec fn open_cells(field: Field) -> SpecSet<Cell> {
 }
 
 // The same, of the field as it stands.
-pub spec fn is_winnable(field: Field, turn: Turn) -> Bool {
-  can_be_penned(field, turn, field.goat, open_cells(field))
+pub spec fn is_winnable(field: Field, turn: Turn, left: FenceCount?) -> Bool {
+  can_be_penned(field, turn, field.goat, open_cells(field), left)
 }
 
 // Neither side has won yet.
@@ -55,17 +67,17 @@ pub spec fn is_in_play(field: Field) -> Bool {
   is_inland(field, field.goat) and not is_shut_in(field, field.goat, open_cells(field))
 }
 
-// The player can pen the goat, whatever it does, by starting with this fence.
-pub spec fn fence_wins(field: Field, fence: Cell) -> Bool {
-  can_be_penned(field, :goat, field.goat, open_cells(field).without(fence))
+// The player can pen the goat, whatever it does, with this fence and then the spare ones.
+pub spec fn fence_wins(field: Field, fence: Cell, spare: FenceCount?) -> Bool {
+  can_be_penned(field, :goat, field.goat, open_cells(field).without(fence), spare)
 }
 
-// After the fence, the goat may take this step, and then can't be penned.
-pub spec fn step_escapes(field: Field, fence: Cell, step: Cell) -> Bool {
+// After the fence, the goat may take this step, and then the spare ones aren't sure to pen it.
+pub spec fn step_escapes(field: Field, fence: Cell, step: Cell, spare: FenceCount?) -> Bool {
   touches(field.goat, step)
     and is_unfenced(field, step)
     and step != fence
-    and not can_be_penned(field, :player, step, open_cells(field).without(fence))
+    and not can_be_penned(field, :player, step, open_cells(field).without(fence), spare)
 }
 
 spec fn open_rows(field: Field, rows: Int) -> SpecSet<Cell> {
@@ -95,9 +107,15 @@ pub proof fn shut_in_is_penned(field: Field) {
 }
 
 // A goat that can step to a cell with a way out has one itself.
-pub proof fn way_out_leads_back(field: Field, goat: Cell, step: Cell, open: SpecSet<Cell>) {
+pub proof fn way_out_leads_back(
+  field: Field,
+  goat: Cell,
+  step: Cell,
+  open: SpecSet<Cell>,
+  left: FenceCount?,
+) {
   require touches(goat, step), open.has(step)
-  claim if is_shut_in(field, goat, open) { can_be_penned(field, :player, step, open) }
+  claim if is_shut_in(field, goat, open) { can_be_penned(field, :player, step, open, left) }
 
   if not is_shut_in(field, goat, open) { return }
   prove every walk: Walk { not leads_out(field, step, open, walk.cells) } by {

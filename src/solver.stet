@@ -7,12 +7,17 @@
 // The search may happen on a false exit though a real one would do. So the next attempt is with the
 // rim shut, which can only help the player. Only then does it go on to a larger window, where the
 // same question can take far longer.
+//
+// `left` is how many fences the player has after the one in question, or none if there's no limit.
+// With a limit, an escape only has to hold out until they're gone.
 part proofs/solver
 
 import ./budget { Budget }
 import ./chase { board_of }
 import ./field { Field, is_unfenced, is_within, touches }
+import ./game { FenceCount }
 import ./grid { Cell, Patch }
+import ./holdout { Holdout }
 import ./mask { Mask }
 import ./playout
 import ./rules { can_be_penned }
@@ -41,41 +46,44 @@ pub type Reply =
   | loses
   | leaves_window(zone: Patch)  // The goat gets out of sight, so nobody knows who wins.
 
-// The step is into the zone, which is open now. As long as it stays open, the goat gets away.
-pub spec fn Answer.escapes(self, field: Field) -> Bool {
+// The step is into the zone, which is open now. As long as it stays open, the goat gets away. To
+// hold out against a limited number of fences, it may also need the cell that it steps from.
+pub spec fn Answer.escapes(self, field: Field, left: FenceCount?) -> Bool {
   touches(field.goat, @step)
     and @zone.holds(@step)
     and (every cell: Cell {
       if @zone.holds(cell) { is_unfenced(field, cell) and cell != field.goat }
     })
     and every open: SpecSet<Cell> {
-      if every cell: Cell { not @zone.holds(cell) or open.has(cell) } {
-        not can_be_penned(field, :player, @step, open)
+      if (every cell: Cell { not @zone.holds(cell) or open.has(cell) })
+          and (left is none or open.has(field.goat)) {
+        not can_be_penned(field, :player, @step, open, left)
       }
     }
 }
 
 // After this fence, and any others, the goat can be penned wherever it steps.
-pub spec fn is_lost(field: Field, fence: Cell?) -> Bool {
+pub spec fn is_lost(field: Field, fence: Cell?, left: FenceCount?) -> Bool {
   every open: SpecSet<Cell> {
     if every cell: Cell {
       not open.has(cell) or (is_unfenced(field, cell) and cell != fence)
     } {
-      can_be_penned(field, :goat, field.goat, open)
+      can_be_penned(field, :goat, field.goat, open, left)
     }
   }
 }
 
-pub spec fn Reply.is_right(self, field: Field, fence: Cell?) -> Bool {
+pub spec fn Reply.is_right(self, field: Field, fence: Cell?, left: FenceCount?) -> Bool {
   match self {
     :escapes(answer) =>
-      answer.escapes(field) and not (fence is some(cell) and answer.zone.holds(cell))
-    :loses => is_lost(field, fence)
+      answer.escapes(field, left) and not (fence is some(cell) and answer.zone.holds(cell))
+    :loses => is_lost(field, fence, left)
     :leaves_window(_) => true
   }
 }
 
-type View<side> { window: Window<side>, search: Search<side> }
+// `holdout` is only set up if the fences are limited.
+type View<side> { window: Window<side>, search: Search<side>, holdout: Holdout<side>? = none }
   claim @search.exits == @window.exits
   claim every method { identical(@window, old @window) }
   claim every bit: Int {
@@ -99,19 +107,41 @@ fn View.open_after<side>(self, fence: Cell?) -> Mask<side> {
   @window.open
 }
 
+inline fn View.open_holdout<side>(edit self) {
+  if @holdout is none {
+    @holdout = Holdout(@window.goat, @window.open, @window.exits)
+  }
+}
+
+// Neither the open cells nor the zone include the goat's.
+inline fn View.escape<side>(
+  edit self,
+  open: Mask<side>,
+  left: FenceCount?,
+  edit budget: Budget,
+) -> Escape<side>? {
+  goat = @window.goat
+  count = left else return @search.escape(goat, open, edit budget)
+  @open_holdout()
+  edit holdout = @holdout else panic("it has just been set up")
+  found = try holdout.answer(goat, open.plus(goat), count, edit budget)
+  Escape { ..found, zone: found.zone.minus(goat) }
+}
+
 inline fn View.reply_in<side>(
   edit self,
   attempt: Attempt,
   fence: Cell?,
+  left: FenceCount?,
   edit budget: Budget,
 ) -> Reply {
-  if attempt.is_rim_shut { return @reply_with_rim_shut(fence, edit budget) }
-  @reply(fence, edit budget)
+  if attempt.is_rim_shut { return @reply_with_rim_shut(fence, left, edit budget) }
+  @reply(fence, left, edit budget)
 }
 
-fn View.reply<side>(edit self, fence: Cell?, edit budget: Budget) -> Reply {
+fn View.reply<side>(edit self, fence: Cell?, left: FenceCount?, edit budget: Budget) -> Reply {
   claim every field: Field {
-    if succeeds and @window.shows(field) { result.is_right(field, fence) }
+    if succeeds and @window.shows(field) { result.is_right(field, fence, left) }
   }
 
   claim if fails {
@@ -121,9 +151,9 @@ fn View.reply<side>(edit self, fence: Cell?, edit budget: Budget) -> Reply {
   }
 
   open = @open_after(fence)
-  escape = @search.escape(@window.goat, open, edit budget) else {
+  escape = @escape(open, left, edit budget) else {
     prove every field: Field {
-      if @window.shows(field) { is_lost(field, fence) }
+      if @window.shows(field) { is_lost(field, fence, left) }
     } by {
       loses_on_field(@window, field, fence, open)
     }
@@ -137,15 +167,20 @@ fn View.reply<side>(edit self, fence: Cell?, edit budget: Budget) -> Reply {
 
 // This is for a goat that's known to get out of the window. If it needs the rim even with no fence,
 // then there's no fence that's worth trying. Otherwise all the others still are.
-fn View.reply_with_rim_shut<side>(edit self, fence: Cell?, edit budget: Budget) -> Reply {
+fn View.reply_with_rim_shut<side>(
+  edit self,
+  fence: Cell?,
+  left: FenceCount?,
+  edit budget: Budget,
+) -> Reply {
   claim every field: Field {
-    if succeeds and @window.shows(field) { result.is_right(field, fence) }
+    if succeeds and @window.shows(field) { result.is_right(field, fence, left) }
   }
 
   claim if fails { budget.is_spent() }
 
   open = @open_after(fence).without(@window.false_exits)
-  escape = @search.escape(@window.goat, open, edit budget) else return :leaves_window(
+  escape = @escape(open, left, edit budget) else return :leaves_window(
     @window.patch_of(if fence is none { Mask<side>.empty() } else { open })
   )
 
@@ -155,7 +190,7 @@ fn View.reply_with_rim_shut<side>(edit self, fence: Cell?, edit budget: Budget) 
 fn View.answer<side>(self, escape: Escape<side>) -> Answer {
   proved require is_real_escape(@window, escape)
   claim every field: Field {
-    if @window.shows(field) { result.escapes(field) }
+    if @window.shows(field) { result.escapes(field, none) }
   }
 
   claim every cell: Cell {
@@ -166,7 +201,7 @@ fn View.answer<side>(self, escape: Escape<side>) -> Answer {
 
   answer = Answer { step: @window.cell_at(escape.step), zone: @window.patch_of(escape.zone) }
   prove every field: Field {
-    if @window.shows(field) { answer.escapes(field) }
+    if @window.shows(field) { answer.escapes(field, none) }
   } by {
     escapes_on_field(@window, field, escape, answer)
   }
@@ -188,11 +223,13 @@ type AnyView =
   | side_22(View<22>)
   | side_31(View<widest_window>)
 
+inline fn side_of(field: Field) -> Size { max(field.height(), field.width.ceil_div(2)) }
+
 fn AnyView.new(field: Field, size: WindowSize) -> AnyView {
   claim result.shows(field)
   claim if size == :large and is_within(field, widest_window) { result.sees_all() }
 
-  side = max(field.height(), field.width.ceil_div(2))
+  side = side_of(field)
   match size {
     :small => :side_11(View<11>(field))
     :medium if side <= 13 => :side_13(View<13>(field))
@@ -234,8 +271,13 @@ pub fn Solver.new(field: read Field, max_positions: Size) -> Solver {
 }
 
 // With no fence, it's the goat's move on the field as it stands.
-pub fn Solver.reply_in(edit self, attempt: Attempt, fence: Cell?) -> Reply {
-  claim if succeeds { result.is_right(@field, fence) }
+pub fn Solver.reply_in(
+  edit self,
+  attempt: Attempt,
+  fence: Cell?,
+  left: FenceCount? = none,
+) -> Reply {
+  claim if succeeds { result.is_right(@field, fence, left) }
   claim if fails { @budget.is_spent() }
   claim if succeeds and attempt == :large and is_within(@field, widest_window) {
     result is not :leaves_window(_)
@@ -244,11 +286,11 @@ pub fn Solver.reply_in(edit self, attempt: Attempt, fence: Cell?) -> Reply {
   at = @open(attempt.size)
   match edit @views[at] {
     :unopened => panic("the window has just been opened")
-    :side_11(view) => view.reply_in(attempt, fence, edit @budget)
-    :side_13(view) => view.reply_in(attempt, fence, edit @budget)
-    :side_15(view) => view.reply_in(attempt, fence, edit @budget)
-    :side_22(view) => view.reply_in(attempt, fence, edit @budget)
-    :side_31(view) => view.reply_in(attempt, fence, edit @budget)
+    :side_11(view) => view.reply_in(attempt, fence, left, edit @budget)
+    :side_13(view) => view.reply_in(attempt, fence, left, edit @budget)
+    :side_15(view) => view.reply_in(attempt, fence, left, edit @budget)
+    :side_22(view) => view.reply_in(attempt, fence, left, edit @budget)
+    :side_31(view) => view.reply_in(attempt, fence, left, edit @budget)
   }
 }
 
@@ -259,19 +301,34 @@ fn Solver.open(edit self, size: WindowSize) -> Size {
   at
 }
 
+// The smallest window that takes in the whole field, or else the largest.
+fn Solver.fitting_size(self) -> WindowSize {
+  side = side_of(@field)
+  if side <= 11 { :small } else if side <= 15 { :medium } else { :large }
+}
+
+// A goat that holds out needs paths to the real edge, which a window on part of a field seldom has.
+pub fn Solver.is_worth_trying(self, attempt: Attempt, left: FenceCount?) -> Bool {
+  claim if left is none or attempt.size == :large { result }
+
+  left is none or Int(attempt.size) >= Int(@fitting_size())
+}
+
 // Uses the smallest window that's enough.
-pub fn Solver.reply(edit self, fence: Cell?) -> Reply {
-  claim if succeeds { result.is_right(@field, fence) }
+pub fn Solver.reply(edit self, fence: Cell?, left: FenceCount? = none) -> Reply {
+  claim if succeeds { result.is_right(@field, fence, left) }
   claim if fails { @budget.is_spent() }
   claim if succeeds and is_within(@field, widest_window) { result is not :leaves_window(_) }
 
-  var reply = @reply_in(:small, fence)
-  for tried, attempt in Attempt.all[1..] {
-    invariant if tried >= Int(Attempt.large) and is_within(@field, widest_window) {
+  var reply = Reply.leaves_window(Patch(@field.goat))
+  for tried, attempt in Attempt.all {
+    invariant if tried > Int(Attempt.large) and is_within(@field, widest_window) {
       reply is not :leaves_window(_)
     }
 
-    if reply is :leaves_window(_) { reply = @reply_in(attempt, fence) }
+    if reply is :leaves_window(_) and @is_worth_trying(attempt, left) {
+      reply = @reply_in(attempt, fence, left)
+    }
   }
 
   reply

@@ -39,9 +39,25 @@ test "a reply from a small window holds on the whole field" (seed: u64) {
     :escapes(answer) => {
       var zone_alone = View<31>(with_only(field, Set.of(answer.zone.cells())))
       expect answer.zone.cells().all(cell => field.is_open(cell))
-      expect zone_alone.reply(none, edit budget) is :escapes(_)
+      expect zone_alone.reply(none, none, edit budget) is :escapes(_)
     }
-    :loses => expect whole.reply(none, edit budget) == :loses
+    :loses => expect whole.reply(none, none, edit budget) == :loses
     :leaves_window(_) => panic("the field fits in the widest window")
   }
+}
+
+// Each step along the lane forces a fence, and so does the exit that the goat starts beside.
+test "a lane takes a fence for each of its exits, in whichever window it fits" {
+  length = each(1, 8, 10, 12, 19, 28)
+  var solver = Solver(lane(length, false), plenty)
+  fence = Cell { row: 0, x: 4 }
+  expect solver.reply(fence, length) == :loses
+  expect solver.reply(fence, length - 1) is :escapes(answer) and name(answer.step) == "c2"
+}
+
+test "on a larger field, the goat only holds out if it can do so within the widest window" {
+  var long_lane = Solver(lane(40, false), plenty), wide_open = Solver(open_field(60, 60), plenty)
+  expect long_lane.reply(Cell { row: 0, x: 4 }, 20) is :escapes(_)
+  expect long_lane.reply(Cell { row: 0, x: 4 }, 35) is :leaves_window(_)
+  expect wide_open.reply(none, 2) is :leaves_window(_)
 }

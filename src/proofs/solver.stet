@@ -24,11 +24,11 @@ proof fn escapes_on_field<side>(
     answer.zone.holds(cell) == any bit: Int { escape.zone.holds(bit) and window.cell(bit) == cell }
   }
 
-  claim answer.escapes(field)
+  claim answer.escapes(field, none)
 
   prove every open: SpecSet<Cell> {
     if every cell: Cell { not answer.zone.holds(cell) or open.has(cell) } {
-      not can_be_penned(field, :player, answer.step, open)
+      not can_be_penned(field, :player, answer.step, open, none)
     }
   } by {
     escape_is_real(window, field, escape.step, escape.zone.set(), open)
@@ -42,13 +42,13 @@ proof fn loses_on_field<side>(window: Window<side>, field: Field, fence: Cell?, 
   }
 
   require not board_of(window.exits).has_answer(window.goat, bits.set())
-  claim is_lost(field, fence)
+  claim is_lost(field, fence, none)
 
   prove every open: SpecSet<Cell> {
     if every cell: Cell {
       not open.has(cell) or (is_unfenced(field, cell) and cell != fence)
     } {
-      can_be_penned(field, :goat, field.goat, open)
+      can_be_penned(field, :goat, field.goat, open, none)
     }
   } by {
     answer_is_shown(window, field, window.goat, bits.set(), open)

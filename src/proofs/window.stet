@@ -58,7 +58,7 @@ pub proof fn escape_is_real<side>(
   require not window.false_exits.holds(goat), window.is_real(zone, open)
   require board_of(window.exits).escapes(goat, zone)
   decreases (zone.size(), 1)
-  claim not can_be_penned(field, :player, window.cell(goat), open)
+  claim not can_be_penned(field, :player, window.cell(goat), open, none)
 
   if window.exits.holds(goat) { return }
 
@@ -66,7 +66,7 @@ pub proof fn escape_is_real<side>(
   answers_a_pass(board_of(window.exits), goat, zone)
   answer_is_real(window, field, goat, zone, open)
   prove every fence: Cell {
-    not can_be_penned(field, :goat, window.cell(goat), open.without(fence))
+    not can_be_penned(field, :goat, window.cell(goat), open.without(fence), none)
   } by {
     answer_is_real(window, field, goat, zone.without(window.bit(fence)), open.without(fence))
   }
@@ -84,12 +84,12 @@ proof fn answer_is_real<side>(
   require board_of(window.exits).has_answer(goat, zone)
   decreases (zone.size(), 0)
   claim not is_shut_in(field, window.cell(goat), open)
-    and not can_be_penned(field, :goat, window.cell(goat), open)
+    and not can_be_penned(field, :goat, window.cell(goat), open, none)
 
   step = board_of(window.exits).answer(goat, zone)
   step_is_on_field(window, field, goat, step)
   escape_is_real(window, field, step, zone.without(step), open)
-  way_out_leads_back(field, window.cell(goat), window.cell(step), open)
+  way_out_leads_back(field, window.cell(goat), window.cell(step), open, none)
 }
 
 // Apart from the goat's, each of the window's cells that's open on the field is among the bits.
@@ -109,7 +109,7 @@ proof fn escape_is_shown<side>(
 ) {
   require window.shows(field), window.has_cell(goat), is_drawn(field, window.cell(goat))
   require window.covers(bits, goat, open),
-    not can_be_penned(field, :player, window.cell(goat), open)
+    not can_be_penned(field, :player, window.cell(goat), open, none)
   decreases (open.size(), 0)
   claim board_of(window.exits).escapes(goat, bits)
 
@@ -134,12 +134,14 @@ pub proof fn answer_is_shown<side>(
   require window.shows(field), window.has_cell(goat), is_drawn(field, window.cell(goat))
   require not window.exits.holds(goat), window.covers(bits, goat, open)
   decreases (open.size(), 1)
-  claim can_be_penned(field, :goat, window.cell(goat), open)
+  claim can_be_penned(field, :goat, window.cell(goat), open, none)
     or board_of(window.exits).has_answer(goat, bits)
 
   (board, here) = (board_of(window.exits), window.cell(goat))
   prove every step: Cell {
-    if touches(here, step) and open.has(step) and not can_be_penned(field, :player, step, open) {
+    if touches(here, step)
+        and open.has(step)
+        and not can_be_penned(field, :player, step, open, none) {
       board.has_answer(goat, bits)
     }
   } by {
