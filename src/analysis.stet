@@ -1,6 +1,7 @@
 // Works out what comes of each fence that the player could put down next.
 import ./budget { OutOfBudget }
 import ./field { Field, is_unfenced, is_within }
+import ./game { FenceCount }
 import ./grid { Cell, Grid, Patch }
 import ./rules { fence_wins, open_cells, step_escapes, way_out_leads_back }
 import ./solver { Answer, Attempt, Solver, is_lost, widest_window }
@@ -11,8 +12,22 @@ pub type Verdict = winnable | unwinnable | undecided
 // answer for each cell of each attempt's window.
 pub type Outcome = not_a_fence | wins | answered(u16) | undecided
 
-// `searched` has the fences that got a search of their own.
-pub data Analysis { outcomes: Grid<Outcome>, answers: List<Answer> = [], searched: List<Cell> = [] }
+// `searched` has the fences that got a search of their own. `spare` is how many more the player has
+// after the first, or none if there's no limit.
+pub data Analysis {
+  outcomes: Grid<Outcome>,
+  answers: List<Answer> = [],
+  searched: List<Cell> = [],
+  spare: FenceCount? = none,
+}
+
+pub fn Analysis.new(field: Field, spare: FenceCount?) -> Analysis {
+  outcomes =
+    field.ground.map(ground => if ground == :open { Outcome.undecided } else { :not_a_fence })
+  var analysis = Analysis { outcomes, spare }
+  analysis.outcomes.set(field.goat, :not_a_fence)
+  analysis
+}
 
 pub inline fn Analysis.outcome(self, cell: Cell) -> Outcome {
   @outcomes.get(cell) else :not_a_fence
@@ -31,8 +46,9 @@ pub fn Analysis.verdict(self) -> Verdict {
   if @outcomes.find(:undecided) is none { :unwinnable } else { :undecided }
 }
 
-// Every fence starts out undecided, and stays so if the solver's budget ends before its turn.
-pub fn analyze(field: Field, edit solver: Solver) -> Analysis {
+// Every fence starts out undecided, and stays so if the solver's budget ends before its turn. With
+// `stops_at_a_win`, it opens no wider window once the level is known to be winnable.
+pub fn analyze(field: Field, edit solver: Solver, stops_at_a_win: Bool = false) -> Analysis {
   proved require identical(solver.field, field)
 
   // No fence is overlooked.
@@ -48,35 +64,54 @@ pub fn analyze(field: Field, edit solver: Solver) -> Analysis {
   claim answers_differ(result.answers)
 
   // On a field that the widest window takes in, only the budget leaves a fence undecided.
-  claim if is_within(field, widest_window) and not solver.budget.is_spent() { is_settled(result) }
-
-  outcomes =
-    field.ground.map(ground => if ground == :open { Outcome.undecided } else { :not_a_fence })
-  var analysis = Analysis { outcomes }
-  analysis.outcomes.set(field.goat, :not_a_fence)
-
-  // Every fence gets its turn in a window before any goes on to the next. Otherwise one hard
-  // question could use up the budget, on a level that's easily won.
-  for tried, attempt in Attempt.all {
-    invariant if tried > Int(Attempt.large) and is_within(field, widest_window) {
-      is_settled(analysis)
-    }
-
-    if analysis.outcomes.find(:undecided) is none { break }
-    analysis.settle_fences(field.goat, attempt, edit solver) catch OutOfBudget(_) { break }
+  claim if is_within(field, widest_window) and not solver.budget.is_spent() {
+    is_settled(result) or (stops_at_a_win and result.verdict() == :winnable)
   }
 
-  proof outcomes_are_right(analysis, field)
+  var analysis = Analysis(field, none)
+  analysis.settle(field, stops_at_a_win, edit solver)
   analysis
 }
 
+// Asks again with at least as many spare fences, so each win still stands. The escapes have to work
+// against any number of fences.
+pub fn Analysis.with_spare(
+  self,
+  field: Field,
+  spare: FenceCount,
+  escapes: [Answer],
+  edit solver: Solver,
+) -> Analysis {
+  outcomes =
+    @outcomes.map(outcome => if outcome is :answered(_) { Outcome.undecided } else { outcome })
+  var analysis = Analysis { outcomes, searched: @searched, spare }
+  for answer in escapes { analysis.answer_outside(answer) }
+  analysis.settle(field, false, edit solver)
+  analysis
+}
+
+fn Analysis.settle(edit self, field: Field, stops_at_a_win: Bool, edit solver: Solver) {
+  // Every fence gets its turn in a window before any goes on to the next. Otherwise one hard
+  // question could use up the budget, on a level that's easily won.
+  for tried, attempt in Attempt.all {
+    invariant if tried > Int(Attempt.large) and is_within(field, widest_window) { is_settled(self) }
+
+    if @outcomes.find(:undecided) is none { break }
+    if stops_at_a_win and @outcomes.find(:wins) is not none { break }
+    if not solver.is_worth_trying(attempt, @spare) { continue }
+    @settle_fences(field.goat, attempt, edit solver) catch OutOfBudget(_) { break }
+  }
+
+  proof outcomes_are_right(self, field)
+}
+
 pub spec fn Analysis.is_right(self, field: Field) -> Bool {
-  (every answer in @answers { answer.escapes(field, none) }) and every fence: Cell {
+  (every answer in @answers { answer.escapes(field, @spare) }) and every fence: Cell {
     match @outcome(fence) {
-      :wins => fence_wins(field, fence, none)
+      :wins => fence_wins(field, fence, @spare)
       :answered(index) => index < @answers.size
-        and step_escapes(field, fence, @answers[index].step, none)
-        and not fence_wins(field, fence, none)
+        and step_escapes(field, fence, @answers[index].step, @spare)
+        and not fence_wins(field, fence, @spare)
       :undecided => true
       :not_a_fence => not is_unfenced(field, fence) or fence == field.goat
     }
@@ -93,11 +128,10 @@ fn Analysis.settle_fences(edit self, goat: Cell, attempt: Attempt, edit solver: 
   claim if succeeds and attempt == :large and is_within(field, widest_window) { is_settled(self) }
 
   // Letting the goat move first settles most fences, since one outside the zone is as bad as none.
-  zone = match solver.reply_in(attempt, none) {
+  zone = match solver.reply_in(attempt, none, @spare) {
     :loses => return @settle_outside(Patch(goat), :wins)
     :escapes(answer) => {
-      index = @add_answer(answer)
-      @settle_outside(answer.zone, :answered(index))
+      @answer_outside(answer)
       answer.zone
     }
     :leaves_window(cells) => cells
@@ -114,7 +148,7 @@ fn Analysis.settle_fences(edit self, goat: Cell, attempt: Attempt, edit solver: 
     }
 
     // A zone has only open cells, so each of these cases takes `fence` off the list.
-    match solver.reply_in(attempt, fence) {
+    match solver.reply_in(attempt, fence, @spare) {
       :loses => {
         @outcomes.set(fence, :wins)
         _ = untried.pop()
@@ -125,6 +159,11 @@ fn Analysis.settle_fences(edit self, goat: Cell, attempt: Attempt, edit solver: 
 
     @searched.push_unique(fence)
   }
+}
+
+inline fn Analysis.answer_outside(edit self, answer: Answer) {
+  index = @add_answer(answer)
+  @settle_outside(answer.zone, :answered(index))
 }
 
 // Gives this outcome to every undecided fence that's outside the zone.
@@ -217,11 +256,12 @@ spec fn is_same_escape(a: Answer, b: Answer) -> Bool {
 }
 
 spec fn rests_on_replies(analysis: Analysis, field: Field) -> Bool {
-  (every answer in analysis.answers { answer.escapes(field, none) }) and every fence: Cell {
-    if analysis.outcome(fence) == :wins {
-      is_lost(field, none, none) or is_lost(field, fence, none)
+  (every answer in analysis.answers { answer.escapes(field, analysis.spare) })
+    and every fence: Cell {
+      if analysis.outcome(fence) == :wins {
+        is_lost(field, none, analysis.spare) or is_lost(field, fence, analysis.spare)
+      }
     }
-  }
 }
 
 proof fn outcomes_are_right(analysis: Analysis, field: Field) {
@@ -234,8 +274,8 @@ proof fn outcomes_are_right(analysis: Analysis, field: Field) {
 
   prove every fence: Cell {
     if analysis.outcome(fence) is :answered(index) {
-      step_escapes(field, fence, analysis.answers[index].step, none)
-        and not fence_wins(field, fence, none)
+      step_escapes(field, fence, analysis.answers[index].step, analysis.spare)
+        and not fence_wins(field, fence, analysis.spare)
     }
   } by {
     if analysis.outcome(fence) is :answered(at) {
@@ -244,7 +284,7 @@ proof fn outcomes_are_right(analysis: Analysis, field: Field) {
         field.goat,
         analysis.answers[at].step,
         open_cells(field).without(fence),
-        none,
+        analysis.spare,
       )
     }
   }

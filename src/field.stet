@@ -13,6 +13,11 @@ pub inline fn Field.has(self, cell: Cell) -> Bool { @ground.get(cell) is some(:o
 
 pub inline fn Field.is_open(self, cell: Cell) -> Bool { @ground.get(cell) == :open }
 
+// Includes the goat's.
+pub fn Field.open_count(self) -> Int {
+  @ground.rows.sum(line => line.count(ground => ground == :open))
+}
+
 pub fn Field.is_edge(self, cell: Cell) -> Bool {
   claim result == not is_inland(self, cell)
 

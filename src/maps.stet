@@ -13,8 +13,8 @@ pub fn winning_map(field: Field, found: Analysis) -> Text {
   claim every fence: Cell {
     if is_legal(field, fence) {
       match symbol_at(result, field, fence) {
-        some('*') => fence_wins(field, fence, none)
-        some('.') => not fence_wins(field, fence, none)
+        some('*') => fence_wins(field, fence, found.spare)
+        some('.') => not fence_wins(field, fence, found.spare)
         some('?') => found.outcome(fence) == :undecided
         else => false
       }
@@ -39,7 +39,7 @@ pub fn answer_map(field: Field, found: Analysis) -> Text {
       symbol_at(result, field, fence) is some(symbol)
         and if found.outcome(fence) is :answered(index) {
           '1' <= symbol <= '6'
-            and step_escapes(field, fence, field.goat.neighbors()[symbol - '1'], none)
+            and step_escapes(field, fence, field.goat.neighbors()[symbol - '1'], found.spare)
             and found.answers[index].step == field.goat.neighbors()[symbol - '1']
         } else {
           symbol == '?'
