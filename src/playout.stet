@@ -35,7 +35,7 @@ pub fn play_out<side>(
 }
 
 // Returns the first step on the goat's way to a nearest edge cell, or none if it's penned.
-fn step_toward_edge(field: Field) -> Cell? {
+pub fn step_toward_edge(field: Field) -> Cell? {
   require not field.has_escaped()
 
   // The rings have the cells at each distance from the goat. They're fenced as they're reached.
