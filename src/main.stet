@@ -5,7 +5,7 @@ import ./analysis { Verdict }
 import ./budget { Budget }
 import ./drawing
 import ./field { Field }
-import ./game { Game }
+import ./game { FenceCount, Game }
 import ./report
 import ./rules { is_winnable }
 
@@ -15,6 +15,7 @@ import ./rules { is_winnable }
 data Options {
   file: cli.FileOrDash?,
   play: List<Text>,  // first make these moves, a fence and a step in turn, as in e3,c5
+  fences: FenceCount?,  // give the player only N fences, counting those of --play
   zones: Bool,  // draw the cells that each of the goat's escapes depends on
   max_positions: Size = 5_000_000,  // give up after searching N positions
 }
@@ -48,7 +49,7 @@ fn split_moves(lists: [Text]) -> List<Text> {
   lists.join(" ").replace(",", " ").words().map(move => copy move)
 }
 
-fn play_moves(take field: Field, moves: [Text]) -> Game {
+fn play_moves(take field: Field, allowance: FenceCount?, moves: [Text]) -> Game {
   // The referee is given each move in turn, and has to accept them all.
   claim before Game.play(game, cell) {
     made = Game.play.calls.size
@@ -60,10 +61,10 @@ fn play_moves(take field: Field, moves: [Text]) -> Game {
   }
 
   // Nothing else changes the game.
-  claim before Game.play(game, _) { is_latest(game, old field) }
-  claim if succeeds { is_latest(result, old field) }
+  claim before Game.play(game, _) { is_latest(game, Game { field: old field, allowance }) }
+  claim if succeeds { is_latest(result, Game { field: old field, allowance }) }
 
-  var game = Game { field }
+  var game = Game { field, allowance }
   for index, move in moves {
     place = "move {index + 1}, {move}"
     cell = drawing.cell_named(game.field, move)
@@ -75,8 +76,8 @@ fn play_moves(take field: Field, moves: [Text]) -> Game {
 }
 
 // This is the game as the referee's last move left it, or as it began if there's been none.
-spec fn is_latest(game: Game, start: Field) -> Bool {
-  (Game.play never called and identical(game.field, start) and game.turn == :player)
+spec fn is_latest(game: Game, start: Game) -> Bool {
+  (Game.play never called and identical(game, start))
     or (last Game.play(played, _) returned _ and identical(game, played))
 }
 
@@ -86,8 +87,8 @@ fn main() -> u8 {
   claim before report.solve(game, _) { last play_moves returned played and identical(game, played) }
   claim every report.solve(game, _) returned solved {
     match solved.verdict {
-      :winnable => result == 0 and is_winnable(game.field, game.turn, none)
-      :unwinnable => result == 1 and not is_winnable(game.field, game.turn, none)
+      :winnable => result == 0 and is_winnable(game.field, game.turn, game.fences_left())
+      :unwinnable => result == 1 and not is_winnable(game.field, game.turn, game.fences_left())
       :undecided => result == 3
     }
   }
@@ -99,8 +100,10 @@ fn main() -> u8 {
   }
 
   // The options are passed on as they were given, and only the report has a budget.
-  claim before play_moves(_, moves) {
-    last cli.read<Options> returned options and moves == split_moves(options.play)
+  claim before play_moves(_, allowance, moves) {
+    last cli.read<Options> returned options
+      and allowance == options.fences
+      and moves == split_moves(options.play)
   }
 
   claim before report.solve(_, request) {
@@ -112,7 +115,7 @@ fn main() -> u8 {
   claim never uses Budget.new except [report.solve]
 
   options = cli.read<Options>("goat") catch e { return cli.report(e) }
-  game = play_moves(read_field(options.file), split_moves(options.play)) catch e {
+  game = play_moves(read_field(options.file), options.fences, split_moves(options.play)) catch e {
     return io.report(bad_input_code, "goat: {system.unquoted_line(e.message)}")
   }
 

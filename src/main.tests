@@ -9,9 +9,23 @@ import ./window { Window }
 
 const level = ". # #\n # G .\n. # .\n"  // The goat is beside two exits.
 const paddock: [u8] = embed "../levels/paddock.txt"
+const yard = """
+     # . . .
+    # # . . .
+   # # . . . .
+  # . . G . # .
+   # # . # . #
+    . # . . #
+     . . . .
+  """
 
 fn with_tool(scene: fn()) {
-  scenarios.run(main, autostart: false, files: [("level", level), ("paddock", paddock)], scene)
+  scenarios.run(
+    main,
+    autostart: false,
+    files: [("level", level), ("paddock", paddock), ("yard", yard)],
+    scene,
+  )
 }
 
 fn refusal(message: Str) -> CommandResult {
@@ -124,6 +138,138 @@ test "bad input is refused" with scenarios {
     expect run_command("", input: ". .") == refusal("the field has no goat: draw it as G")
     expect run_command("", input: "G G")
       == refusal("line 1, character 3: there's more than one goat")
+  })
+}
+
+test "a goat that's to move holds out against one fence too few" with scenarios {
+  with_tool(() => {
+    stdout = """
+      unwinnable: the goat holds out by stepping to d3
+      Fences left: 5 of 6
+
+         a b c d e f g
+      1     # . # .
+      2    # # . . .
+      3   # # . . . .
+      4  # . . G . # .
+      5   # # . # . #
+      6    . # . . #
+      7     . . . .
+
+      """
+    expect run_command("yard --fences 6 --play d1") == CommandResult { exit_code: 1, stdout }
+  })
+}
+
+test "a goat that's to move is penned with enough fences" with scenarios {
+  with_tool(() => {
+    stdout = """
+      winnable: the goat can be penned, wherever it steps
+      Fences left: 6 of 7
+
+         a b c d e f g
+      1     # . # .
+      2    # # . . .
+      3   # # . . . .
+      4  # . . G . # .
+      5   # # . # . #
+      6    . # . . #
+      7     . . . .
+
+      """
+    expect run_command("yard --fences 7 --play d1") == CommandResult { stdout }
+  })
+}
+
+test "the last fence may pen the goat" with scenarios {
+  with_tool(() => {
+    stdout = """
+      winnable: the goat is penned
+      Fences left: 0 of 5
+
+         a b c d e f g
+      1     # . . .
+      2    # # # . .
+      3   # # . # # .
+      4  # . G # . # .
+      5   # # # # . #
+      6    . # . . #
+      7     . . . .
+
+      """
+    expect run_command("yard --fences 5 --play d3,e4,e3,d4,d2,c3,d4,c4,c5")
+      == CommandResult { stdout }
+  })
+}
+
+test "the game is over when the fences have run out" with scenarios {
+  with_tool(() => {
+    stdout = """
+      unwinnable: the fences have run out
+      Fences left: 0 of 2
+
+         a b c d e f g
+      1     # . . .
+      2    # # . . .
+      3   # # . # # .
+      4  # . . . G # .
+      5   # # . # . #
+      6    . # . . #
+      7     . . . .
+
+      """
+    expect run_command("yard --fences 2 --play d3,e4,e3") == CommandResult { exit_code: 1, stdout }
+    expect run_command("yard --fences 2 --play d3,e4,e3,d4")
+      == refusal("move 4, d4: the game is over by then")
+    expect run_command("yard --fences 0").stdout
+      .starts_with("unwinnable: the fences have run out\nFences left: 0 of 0\n\n")
+  })
+}
+
+test "every report of --fences says how many are left" with scenarios {
+  with_tool(() => {
+    for (args, start) in [
+      (
+        "paddock --fences 7",
+        "winnable: the goat can be penned, starting with 1 of the 29 fences\nFences left: 7 of 7",
+      ),
+      (
+        "paddock --fences 6",
+        "unwinnable: the goat has an answer to every fence\nFences left: 6 of 6",
+      ),
+      (
+        "level --fences 5 --play c2,c3",
+        "unwinnable: the goat is on the edge, so it has escaped\nFences left: 4 of 5",
+      ),
+      (
+        "yard --fences 7 --max-positions 9",
+        "undecided: the search didn't finish\nFences left: 7 of 7",
+      ),
+      (
+        "yard --fences 7 --max-positions 9 --play d1",
+        "undecided: the search didn't finish\nFences left: 6 of 7",
+      ),
+    ] {
+      expect run_command(args).stdout.starts_with("{start}\n\n")
+    }
+  })
+}
+
+test "an allowance that covers every open cell only changes the report's words" with scenarios {
+  with_tool(() => {
+    (file, fences) = (each("paddock", "level"), each(29, 30, Int.max_value()))
+    plain_run = run_command("{file} --zones")
+    (first, some(rest)) =
+      plain_run.stdout.replace("escapes", "holds out").cut('\n') else panic("one line")
+    expect run_command("{file} --zones --fences {fences}")
+      == CommandResult { ..plain_run, stdout: "{first}\nFences left: {fences} of {fences}\n{rest}" }
+  })
+}
+
+test "an allowance has to be a whole number of 0 or more" with scenarios {
+  with_tool(() => {
+    ran = run_command("level --fences {each("-1", "2.5", "seven", "''", "")}")
+    expect ran.exit_code == 2 and ran.stdout == "" and ran.stderr.contains("--fences")
   })
 }
 

@@ -1,9 +1,10 @@
 // Puts a level's verdict into words and maps.
+import ./allowance { analyze_within, is_ample, reply_within }
 import ./analysis { Analysis, Verdict }
 import ./budget { Budget, OutOfBudget }
 import ./drawing { add_name, name }
 import ./field { Field, is_within }
-import ./game { Game, Turn }
+import ./game { FenceCount, Game, Turn }
 import ./grid { Cell }
 import ./maps { answer_map, bare_map, winning_map, zone_map }
 import ./rules { is_in_play, is_winnable, open_cells, shut_in_is_penned, way_out_leads_back }
@@ -13,32 +14,34 @@ pub type Report { pub readonly verdict: Verdict, pub readonly text: Text }
   claim @text.starts_with("{@verdict.name}: ")
 
 // Only an undecided verdict says nothing about the game.
-pub spec fn is_true(verdict: Verdict, field: Field, turn: Turn) -> Bool {
+pub spec fn is_true(verdict: Verdict, field: Field, turn: Turn, left: FenceCount?) -> Bool {
   match verdict {
-    :winnable => is_winnable(field, turn, none)
-    :unwinnable => not is_winnable(field, turn, none)
+    :winnable => is_winnable(field, turn, left)
+    :unwinnable => not is_winnable(field, turn, left)
     :undecided => true
   }
 }
 
 // The report draws the zone of each answer to a fence.
 spec fn shows_every_answer(shown: Report, field: Field) -> Bool {
-  every analysis.analyze(_, _) returned found {
-    every answer in found.answers { shown.text.contains(zone_section(field, answer)) }
+  every analyze_within(_, _, _) returned found {
+    every answer in found.answers {
+      shown.text.contains(zone_section(field, answer, found.spare))
+    }
   }
 }
 
 // If the goat is to move and gets away, the report draws its zone.
 spec fn shows_the_escape(shown: Report, field: Field) -> Bool {
-  every Solver.reply(_, _) returned reply {
-    if reply is :escapes(answer) { shown.text.contains(zone_section(field, answer)) }
+  every reply_within(left, _) returned reply {
+    if reply is :escapes(answer) { shown.text.contains(zone_section(field, answer, left)) }
   }
 }
 
 pub data Request { max_positions: Size, shows_zones: Bool = false }
 
 pub fn solve(game: Game, request: Request) -> Report {
-  claim is_true(result.verdict, game.field, game.turn)
+  claim is_true(result.verdict, game.field, game.turn, game.fences_left())
   claim if request.shows_zones {
     shows_every_answer(result, game.field) and shows_the_escape(result, game.field)
   }
@@ -49,19 +52,25 @@ pub fn solve(game: Game, request: Request) -> Report {
 
   field = game.field
   if field.has_escaped() {
-    return report(:unwinnable, "the goat is on the edge, so it has escaped", [bare_map(field)])
+    return report(game, :unwinnable, "the goat is on the edge, so it has escaped", [
+      bare_map(field),
+    ])
   }
 
   // The referee's test is the one that the rules mean.
   proof shut_in_is_penned(field)
   if field.is_penned() {
-    return report(:winnable, "the goat is penned", [bare_map(field)])
+    return report(game, :winnable, "the goat is penned", [bare_map(field)])
+  }
+
+  if game.fences_left() == 0 {
+    return report(game, :unwinnable, "the fences have run out", [bare_map(field)])
   }
 
   var solver = Solver(field, request.max_positions)
   match game.turn {
-    :player => player_to_move(field, edit solver, request)
-    :goat => goat_to_move(field, edit solver, request)
+    :player => player_to_move(game, edit solver, request)
+    :goat => goat_to_move(game, edit solver, request)
   }
 }
 
@@ -92,17 +101,20 @@ fn Counts.new(found: Analysis) -> Counts {
   counts
 }
 
-fn player_to_move(field: Field, edit solver: Solver, request: Request) -> Report {
-  proved require identical(solver.field, field) and is_in_play(field)
-  claim is_true(result.verdict, field, :player)
-  claim if request.shows_zones { shows_every_answer(result, field) }
+fn player_to_move(game: Game, edit solver: Solver, request: Request) -> Report {
+  proved require identical(solver.field, game.field)
+    and is_in_play(game.field)
+    and game.fences_left() != 0
+  claim is_true(result.verdict, game.field, :player, game.fences_left())
+  claim if request.shows_zones { shows_every_answer(result, game.field) }
   claim if result.verdict == :undecided {
-    solver.budget.is_spent() or not is_within(field, widest_window)
+    solver.budget.is_spent() or not is_within(game.field, widest_window)
   }
 
-  found = analysis.analyze(field, edit solver)
+  (field, left) = (game.field, game.fences_left())
+  found = analyze_within(field, left, edit solver)
   (verdict, counts) = (found.verdict(), Counts(found))
-  prove is_true(verdict, field, :player)
+  prove is_true(verdict, field, :player, left)
   var sections = if verdict == :winnable {
     winning_fences(field, found, counts)
   } else {
@@ -113,9 +125,9 @@ fn player_to_move(field: Field, edit solver: Solver, request: Request) -> Report
     sections.push("Still undecided (?): {fences(counts.undecided)}. {why(solver)}")
   }
 
-  if verdict == :winnable { sections.append(sample_game(field, edit solver)) }
+  if verdict == :winnable { sections.append(sample_game(field, left, edit solver)) }
   if request.shows_zones {
-    sections.append(found.answers.map(answer => zone_section(field, answer)))
+    sections.append(found.answers.map(answer => zone_section(field, answer, found.spare)))
   }
 
   positions = solver.budget.spent.with_noun("position", "positions")
@@ -123,38 +135,44 @@ fn player_to_move(field: Field, edit solver: Solver, request: Request) -> Report
     "Searched {positions}, and had to try {found.searched.size} of the {fences(counts.fences)}."
   )
 
-  report(verdict, summary(verdict, counts), sections)
+  report(game, verdict, summary(verdict, counts), sections)
 }
 
-fn goat_to_move(field: Field, edit solver: Solver, request: Request) -> Report {
-  proved require identical(solver.field, field) and is_in_play(field)
-  claim is_true(result.verdict, field, :goat)
-  claim if request.shows_zones { shows_the_escape(result, field) }
+fn goat_to_move(game: Game, edit solver: Solver, request: Request) -> Report {
+  proved require identical(solver.field, game.field)
+    and is_in_play(game.field)
+    and game.fences_left() != 0
+  claim is_true(result.verdict, game.field, :goat, game.fences_left())
+  claim if request.shows_zones { shows_the_escape(result, game.field) }
   claim if result.verdict == :undecided {
-    solver.budget.is_spent() or not is_within(field, widest_window)
+    solver.budget.is_spent() or not is_within(game.field, widest_window)
   }
 
-  reply = solver.reply(none) catch OutOfBudget(_) { return unfinished(field, solver) }
+  (field, left) = (game.field, game.fences_left())
+  reply = reply_within(left, edit solver) catch OutOfBudget(_) { return unfinished(game, solver) }
   match reply {
     :escapes(answer) => {
-      proof way_out_leads_back(field, field.goat, answer.step, open_cells(field), none)
-      map = if request.shows_zones { zone_section(field, answer) } else { bare_map(field) }
-      report(:unwinnable, "the goat gets away by stepping to {name(answer.step)}", [map])
+      proof way_out_leads_back(field, field.goat, answer.step, open_cells(field), left)
+      map = if request.shows_zones { zone_section(field, answer, left) } else { bare_map(field) }
+      verb = if left is none { "gets away" } else { "holds out" }
+      report(game, :unwinnable, "the goat {verb} by stepping to {name(answer.step)}", [map])
     }
-    :loses => report(:winnable, "the goat can be penned, wherever it steps", [bare_map(field)])
-    :leaves_window(_) => unfinished(field, solver)
+    :loses =>
+      report(game, :winnable, "the goat can be penned, wherever it steps", [bare_map(field)])
+    :leaves_window(_) => unfinished(game, solver)
   }
 }
 
-fn unfinished(field: Field, solver: Solver) -> Report {
-  report(:undecided, "the search didn't finish", [bare_map(field), why(solver)])
+fn unfinished(game: Game, solver: Solver) -> Report {
+  report(game, :undecided, "the search didn't finish", [bare_map(game.field), why(solver)])
 }
 
-fn report(verdict: Verdict, headline: Str, sections: [Text]) -> Report {
+fn report(game: Game, verdict: Verdict, headline: Str, sections: [Text]) -> Report {
   claim result.verdict == verdict
   claim every section in sections { result.text.contains(section) }
 
   var text = "{verdict.name}: {headline}"
+  if game.allowance is some(total) { text.add("\nFences left: {total - game.placed} of {total}") }
   for section in sections { text.add("\n\n{section}") }
   Report { verdict, text }
 }
@@ -187,13 +205,17 @@ fn winning_fences(field: Field, found: Analysis, counts: Counts) -> List<Text> {
   [map, list]
 }
 
-fn sample_game(field: Field, edit solver: Solver) -> List<Text> {
-  planned = solver.play_out() catch OutOfBudget(_) {
+fn sample_game(field: Field, left: FenceCount?, edit solver: Solver) -> List<Text> {
+  planned = (if left is some(count) and not is_ample(field, count) {
+    solver.play_out_within(count)
+  } else {
+    solver.play_out()
+  }) catch OutOfBudget(_) {
     return ["There's no sample game, since the search reached its limit."]
   }
 
   moves = planned else panic("a winnable level has a winning fence")
-  var game = Game { field }
+  var game = Game { field, allowance: left }
   game.replay_win(moves)
   var turns = "A sample game, with each fence and the goat's step after it:\n "
   for i, move in moves {
@@ -225,9 +247,10 @@ fn goat_answers(field: Field, found: Analysis) -> List<Text> {
   [map, "The goat's answers, by the number on the cell that's fenced:\n{lines.join("\n")}"]
 }
 
-fn zone_section(field: Field, answer: Answer) -> Text {
+fn zone_section(field: Field, answer: Answer, left: FenceCount?) -> Text {
   map = zone_map(field, answer)
-  "A step to {name(answer.step)} escapes as long as this zone (o) is open:\n\n{map}"
+  verb = if left is none { "escapes" } else { "holds out" }
+  "A step to {name(answer.step)} {verb} as long as this zone (o) is open:\n\n{map}"
 }
 
 fn why(solver: Solver) -> Text {
