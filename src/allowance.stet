@@ -34,21 +34,22 @@ pub fn analyze_within(field: Field, left: FenceCount?, edit solver: Solver) -> A
 
   for fewer in 1..min(count, most_rounds) {
     spent = solver.budget.spent
-    found = next_round(field, found, fewer, escapes, edit solver)
+    next_round(field, edit found, fewer, escapes, edit solver)
     if solver.budget.spent == spent { break }  // It had nothing left to search, or no budget.
   }
 
-  next_round(field, found, count, escapes, edit solver)
+  next_round(field, edit found, count, escapes, edit solver)
+  found
 }
 
 pub inline fn next_round(
   field: Field,
-  earlier: Analysis,
+  edit found: Analysis,
   count: FenceCount,
   escapes: [Answer],
   edit solver: Solver,
-) -> Analysis {
-  earlier.with_spare(field, count - 1, if count > few_fences { escapes } else { [] }, edit solver)
+) {
+  found.retry(field, count - 1, if count > few_fences { escapes } else { [] }, edit solver)
 }
 
 // With the goat to move, says whether it holds out.

@@ -75,19 +75,18 @@ pub fn analyze(field: Field, edit solver: Solver, stops_at_a_win: Bool = false) 
 
 // Asks again with at least as many spare fences, so each win still stands. The escapes have to work
 // against any number of fences.
-pub fn Analysis.with_spare(
-  self,
+pub fn Analysis.retry(
+  edit self,
   field: Field,
   spare: FenceCount,
   escapes: [Answer],
   edit solver: Solver,
-) -> Analysis {
-  outcomes =
+) {
+  @outcomes =
     @outcomes.map(outcome => if outcome is :answered(_) { Outcome.undecided } else { outcome })
-  var analysis = Analysis { outcomes, searched: @searched, spare }
-  for answer in escapes { analysis.answer_outside(answer) }
-  analysis.settle(field, false, edit solver)
-  analysis
+  (@answers, @spare) = ([], spare)
+  for answer in escapes { @answer_outside(answer) }
+  @settle(field, false, edit solver)
 }
 
 fn Analysis.settle(edit self, field: Field, stops_at_a_win: Bool, edit solver: Solver) {
