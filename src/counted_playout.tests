@@ -1,13 +1,13 @@
 import ./drawing { name, parse }
 import ./game { Game }
 import ./model
-import ./samples { clearing, lane }
+import ./samples { cells_of, clearing, lane, open_field, with_fence, with_goat }
 import ./solver { Solver }
 
 // The referee refuses any move once the fences have run out.
-fn sample_game(field: Field, fences: FenceCount) -> List<Text>? {
+fn sample_game(field: Field, fences: FenceCount, goat: Goat = :hasty) -> List<Text>? {
   var solver = Solver(field, 5_000_000), game = Game { field, allowance: fences }
-  moves = try solver.play_out_within(fences)
+  moves = try solver.play_out_within(fences, goat)
   game.replay_win(moves)
   moves.map(cell => name(cell))
 }
@@ -34,4 +34,46 @@ test "a game may need any of the windows" {
   length = each(8, 10, 12, 19, 28)
   expect sample_game(lane(length, false), length + 1) is some(moves)
     and moves.size == 2 * length + 1
+}
+
+// Follows the ticket's words, and asks the model about every move.
+fn best_game(start: Field, par: Int) -> List<Text> {
+  var field = copy start, moves = List<Text>()
+  for left in reverse 0..par {
+    fence = cells_of(field)
+        .keys()
+        .filter(cell => field.is_open(cell) and cell != field.goat)
+        .first_where(cell => model.goat_loses(with_fence(field, cell), left))
+      else panic("no fence keeps to par")
+    field = with_fence(field, fence)
+    moves.push(name(fence))
+    if left == 0 { break }
+    field.goat = cells_of(field)
+        .keys()
+        .filter(cell => field.is_open(cell) and field.goat.neighbors().has(cell))
+        .min_by(step => -(model.fewest_fences(with_goat(field, step), :player) else panic("lost")))
+      else panic("the goat has no step")
+    moves.push(name(field.goat))
+  }
+
+  moves
+}
+
+test "against a stubborn goat, each side makes the first of its best moves" {
+  var differs = 0
+  for seed in 0..120 {
+    field = clearing(u64(seed), 6 + seed % 8)
+    par = model.fewest_fences(field, :player) else continue
+    expect sample_game(field, par, :stubborn) == best_game(field, par)
+    differs += Int(sample_game(field, par, :stubborn) != sample_game(field, par, :hasty))
+  }
+
+  expect differs >= 10
+}
+
+test "best play isn't guessed at, if the edge is out of sight" {
+  var field = open_field(60, 60)
+  for cell in field.goat.neighbors()[1..] { field = with_fence(field, cell) }
+  expect sample_game(field, 1, :hasty) is some([_])
+  expect sample_game(field, 1, :stubborn) fails OutOfSight {}
 }

@@ -1,6 +1,7 @@
 // The game as the spec words it, with no zones, floods or other shortcuts. It tries every fence and
 // every step, so it's only for fields with a dozen or so open cells, or for a few fences.
 import ./field { Field }
+import ./game { Turn }
 import ./grid { Cell }
 import ./samples { cells_of, fences_of }
 
@@ -22,6 +23,16 @@ pub fn player_wins(field: Field, allowance: Int? = none) -> Bool {
 pub fn goat_loses(field: Field, allowance: Int? = none) -> Bool {
   var model = model_of(field, allowance)
   not model.is_edge[0] and model.goat_loses(0, 0)
+}
+
+// Returns none if no number of fences is enough.
+pub fn fewest_fences(field: Field, turn: Turn) -> Int? {
+  for count in 0..cells_of(field).count(cell => field.is_open(cell)) {
+    wins = if turn == :player { player_wins(field, count) } else { goat_loses(field, count) }
+    if wins { return count }
+  }
+
+  none
 }
 
 // The goat's cell is number 0.

@@ -2,6 +2,7 @@
 import ./allowance { analyze_within, is_ample, reply_within }
 import ./analysis { Analysis, Verdict }
 import ./budget { Budget, OutOfBudget }
+import ./counted_playout { OutOfSight }
 import ./drawing { add_name, name }
 import ./field { Field, is_within }
 import ./game { FenceCount, Game, Turn }
@@ -206,12 +207,13 @@ fn winning_fences(field: Field, found: Analysis, counts: Counts) -> List<Text> {
 }
 
 fn sample_game(field: Field, left: FenceCount?, edit solver: Solver) -> List<Text> {
-  planned = (if left is some(count) and not is_ample(field, count) {
-    solver.play_out_within(count)
-  } else {
-    solver.play_out()
-  }) catch OutOfBudget(_) {
-    return ["There's no sample game, since the search reached its limit."]
+  planned = plan_game(field, left, edit solver) catch e {
+    reason: Text = match e {
+      OutOfBudget(_) => "the search reached its limit"
+      OutOfSight(_) => "the goat can run out of the cells that are searched"
+    }
+
+    return ["There's no sample game, since {reason}."]
   }
 
   moves = planned else panic("a winnable level has a winning fence")
@@ -224,6 +226,11 @@ fn sample_game(field: Field, left: FenceCount?, edit solver: Solver) -> List<Tex
   }
 
   [turns, bare_map(game.field)]
+}
+
+fn plan_game(field: Field, left: FenceCount?, edit solver: Solver) -> List<Cell>? {
+  count = left else return solver.play_out()
+  if is_ample(field, count) { solver.play_out() } else { solver.play_out_within(count, :hasty) }
 }
 
 fn goat_answers(field: Field, found: Analysis) -> List<Text> {

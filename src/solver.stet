@@ -14,7 +14,7 @@ part proofs/solver
 
 import ./budget { Budget }
 import ./chase { board_of }
-import ./counted_playout
+import ./counted_playout { Goat }
 import ./field { Field, is_unfenced, is_within, touches }
 import ./game { FenceCount }
 import ./grid { Cell, Patch }
@@ -218,11 +218,12 @@ fn View.play_out_within<side>(
   edit self,
   field: Field,
   fences: FenceCount,
+  goat: Goat,
   edit budget: Budget,
 ) -> List<Cell>? {
   @open_holdout()
   edit holdout = @holdout else panic("it has just been set up")
-  counted_playout.play_out(field, @window, edit holdout, fences, edit budget)
+  counted_playout.play_out(field, @window, edit holdout, fences, goat, edit budget)
 }
 
 // A window is only set up when it's first used. If the whole field fits on a smaller bitboard than
@@ -366,14 +367,14 @@ fn Solver.play_out_in(edit self, size: WindowSize) -> List<Cell>? {
 }
 
 // The same, with at most this many fences.
-pub fn Solver.play_out_within(edit self, fences: FenceCount) -> List<Cell>? {
+pub fn Solver.play_out_within(edit self, fences: FenceCount, goat: Goat) -> List<Cell>? {
   at = @open(@fitting_size())
   match edit @views[at] {
     :unopened => panic("the window has just been opened")
-    :side_11(view) => view.play_out_within(@field, fences, edit @budget)
-    :side_13(view) => view.play_out_within(@field, fences, edit @budget)
-    :side_15(view) => view.play_out_within(@field, fences, edit @budget)
-    :side_22(view) => view.play_out_within(@field, fences, edit @budget)
-    :side_31(view) => view.play_out_within(@field, fences, edit @budget)
+    :side_11(view) => view.play_out_within(@field, fences, goat, edit @budget)
+    :side_13(view) => view.play_out_within(@field, fences, goat, edit @budget)
+    :side_15(view) => view.play_out_within(@field, fences, goat, edit @budget)
+    :side_22(view) => view.play_out_within(@field, fences, goat, edit @budget)
+    :side_31(view) => view.play_out_within(@field, fences, goat, edit @budget)
   }
 }
