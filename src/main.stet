@@ -16,9 +16,10 @@ data Options {
   file: cli.FileOrDash?,
   play: List<Text>,  // first make these moves, a fence and a step in turn, as in e3,c5
   fences: FenceCount?,  // give the player only N fences, counting those of --play
+  par: Bool,  // find the fewest fences that are sure to pen the goat, and show the best play
   zones: Bool,  // draw the cells that each of the goat's escapes depends on
   max_positions: Size = 5_000_000,  // give up after searching N positions
-}
+} where not par or fences is none, "--fences and --par can't be used together"
 
 Options is cli.Cli { file as "FILE", play as "--play MOVES" }
 
@@ -110,6 +111,7 @@ fn main() -> u8 {
     last cli.read<Options> returned options
       and request.max_positions == options.max_positions
       and request.shows_zones == options.zones
+      and request.finds_par == options.par
   }
 
   claim never uses Budget.new except [report.solve]
@@ -119,7 +121,12 @@ fn main() -> u8 {
     return io.report(bad_input_code, "goat: {system.unquoted_line(e.message)}")
   }
 
-  request = report.Request { max_positions: options.max_positions, shows_zones: options.zones }
+  request = report.Request {
+    max_positions: options.max_positions,
+    shows_zones: options.zones,
+    finds_par: options.par,
+  }
+
   solved = report.solve(game, request)
   Console.print(solved.text)
   exit_code(solved.verdict)

@@ -2,12 +2,13 @@
 import ./allowance { analyze_within, is_ample, reply_within }
 import ./analysis { Analysis, Verdict }
 import ./budget { Budget, OutOfBudget }
-import ./counted_playout { OutOfSight }
+import ./counted_playout { Goat, OutOfSight }
 import ./drawing { add_name, name }
 import ./field { Field, is_within }
 import ./game { FenceCount, Game, Turn }
 import ./grid { Cell }
 import ./maps { answer_map, bare_map, winning_map, zone_map }
+import ./par { analyze_at_par, fences_needed }
 import ./rules { is_in_play, is_winnable, open_cells, shut_in_is_penned, way_out_leads_back }
 import ./solver { Answer, Solver, widest_window }
 
@@ -39,9 +40,10 @@ spec fn shows_the_escape(shown: Report, field: Field) -> Bool {
   }
 }
 
-pub data Request { max_positions: Size, shows_zones: Bool = false }
+pub data Request { max_positions: Size, shows_zones: Bool = false, finds_par: Bool = false }
 
 pub fn solve(game: Game, request: Request) -> Report {
+  require not request.finds_par or game.allowance is none
   claim is_true(result.verdict, game.field, game.turn, game.fences_left())
   claim if request.shows_zones {
     shows_every_answer(result, game.field) and shows_the_escape(result, game.field)
@@ -61,6 +63,7 @@ pub fn solve(game: Game, request: Request) -> Report {
   // The referee's test is the one that the rules mean.
   proof shut_in_is_penned(field)
   if field.is_penned() {
+    if request.finds_par { return par_report(game, 0, [bare_map(field)]) }
     return report(game, :winnable, "the goat is penned", [bare_map(field)])
   }
 
@@ -70,6 +73,8 @@ pub fn solve(game: Game, request: Request) -> Report {
 
   var solver = Solver(field, request.max_positions)
   match game.turn {
+    :player if request.finds_par => par_with_player_to_move(game, edit solver, request)
+    :goat if request.finds_par => par_with_goat_to_move(game, edit solver, request)
     :player => player_to_move(game, edit solver, request)
     :goat => goat_to_move(game, edit solver, request)
   }
@@ -112,10 +117,36 @@ fn player_to_move(game: Game, edit solver: Solver, request: Request) -> Report {
     solver.budget.is_spent() or not is_within(game.field, widest_window)
   }
 
-  (field, left) = (game.field, game.fences_left())
-  found = analyze_within(field, left, edit solver)
+  found = analyze_within(game.field, game.fences_left(), edit solver)
+  fence_report(game, found, edit solver, request)
+}
+
+fn par_with_player_to_move(game: Game, edit solver: Solver, request: Request) -> Report {
+  found = analyze_at_par(game.field, edit solver)
+  spare = found.spare else return fence_report(game, found, edit solver, request)
+  if found.verdict() == :undecided { return unfinished_par(game, spare + 1, solver) }
+  par_report(game, spare + 1, fence_sections(game.field, found, :stubborn, edit solver, request))
+}
+
+fn fence_report(game: Game, found: Analysis, edit solver: Solver, request: Request) -> Report {
   (verdict, counts) = (found.verdict(), Counts(found))
-  prove is_true(verdict, field, :player, left)
+  var sections = fence_sections(game.field, found, :hasty, edit solver, request)
+  positions = solver.budget.spent.with_noun("position", "positions")
+  sections.push(
+    "Searched {positions}, and had to try {found.searched.size} of the {fences(counts.fences)}."
+  )
+
+  report(game, verdict, summary(verdict, counts), sections)
+}
+
+fn fence_sections(
+  field: Field,
+  found: Analysis,
+  goat: Goat,
+  edit solver: Solver,
+  request: Request,
+) -> List<Text> {
+  (verdict, counts) = (found.verdict(), Counts(found))
   var sections = if verdict == :winnable {
     winning_fences(field, found, counts)
   } else {
@@ -126,17 +157,15 @@ fn player_to_move(game: Game, edit solver: Solver, request: Request) -> Report {
     sections.push("Still undecided (?): {fences(counts.undecided)}. {why(solver)}")
   }
 
-  if verdict == :winnable { sections.append(sample_game(field, left, edit solver)) }
+  if verdict == :winnable {
+    sections.append(sample_game(field, found.spare.map(spare => spare + 1), goat, edit solver))
+  }
+
   if request.shows_zones {
     sections.append(found.answers.map(answer => zone_section(field, answer, found.spare)))
   }
 
-  positions = solver.budget.spent.with_noun("position", "positions")
-  sections.push(
-    "Searched {positions}, and had to try {found.searched.size} of the {fences(counts.fences)}."
-  )
-
-  report(game, verdict, summary(verdict, counts), sections)
+  sections
 }
 
 fn goat_to_move(game: Game, edit solver: Solver, request: Request) -> Report {
@@ -152,16 +181,39 @@ fn goat_to_move(game: Game, edit solver: Solver, request: Request) -> Report {
   (field, left) = (game.field, game.fences_left())
   reply = reply_within(left, edit solver) catch OutOfBudget(_) { return unfinished(game, solver) }
   match reply {
-    :escapes(answer) => {
-      proof way_out_leads_back(field, field.goat, answer.step, open_cells(field), left)
-      map = if request.shows_zones { zone_section(field, answer, left) } else { bare_map(field) }
-      verb = if left is none { "gets away" } else { "holds out" }
-      report(game, :unwinnable, "the goat {verb} by stepping to {name(answer.step)}", [map])
-    }
+    :escapes(answer) => step_report(game, answer, request)
     :loses =>
       report(game, :winnable, "the goat can be penned, wherever it steps", [bare_map(field)])
     :leaves_window(_) => unfinished(game, solver)
   }
+}
+
+fn par_with_goat_to_move(game: Game, edit solver: Solver, request: Request) -> Report {
+  match fences_needed(edit solver) {
+    :exactly(more) => par_report(game, more, [bare_map(game.field)])
+    :at_least(more) => unfinished_par(game, more, solver)
+    :too_many(answer) => step_report(game, answer, request)
+  }
+}
+
+fn step_report(game: Game, answer: Answer, request: Request) -> Report {
+  (field, left) = (game.field, game.fences_left())
+  proof way_out_leads_back(field, field.goat, answer.step, open_cells(field), left)
+  map = if request.shows_zones { zone_section(field, answer, left) } else { bare_map(field) }
+  verb = if left is none { "gets away" } else { "holds out" }
+  report(game, :unwinnable, "the goat {verb} by stepping to {name(answer.step)}", [map])
+}
+
+// Par also counts the fences that have been played.
+fn par_report(game: Game, more: FenceCount, sections: [Text]) -> Report {
+  report(game, :winnable, "par is {game.placed + more}", sections)
+}
+
+fn unfinished_par(game: Game, more: FenceCount, solver: Solver) -> Report {
+  report(game, :undecided, "par is at least {game.placed + more}", [
+    bare_map(game.field),
+    why(solver),
+  ])
 }
 
 fn unfinished(game: Game, solver: Solver) -> Report {
@@ -206,8 +258,8 @@ fn winning_fences(field: Field, found: Analysis, counts: Counts) -> List<Text> {
   [map, list]
 }
 
-fn sample_game(field: Field, left: FenceCount?, edit solver: Solver) -> List<Text> {
-  planned = plan_game(field, left, edit solver) catch e {
+fn sample_game(field: Field, left: FenceCount?, goat: Goat, edit solver: Solver) -> List<Text> {
+  planned = plan_game(field, left, goat, edit solver) catch e {
     reason: Text = match e {
       OutOfBudget(_) => "the search reached its limit"
       OutOfSight(_) => "the goat can run out of the cells that are searched"
@@ -219,6 +271,7 @@ fn sample_game(field: Field, left: FenceCount?, edit solver: Solver) -> List<Tex
   moves = planned else panic("a winnable level has a winning fence")
   var game = Game { field, allowance: left }
   game.replay_win(moves)
+  if goat == :stubborn and game.fences_left() != 0 { panic("the best game ends short of par") }
   var turns = "A sample game, with each fence and the goat's step after it:\n "
   for i, move in moves {
     turns.push(if i % 2 == 0 { ' ' } else { ',' })
@@ -228,9 +281,10 @@ fn sample_game(field: Field, left: FenceCount?, edit solver: Solver) -> List<Tex
   [turns, bare_map(game.field)]
 }
 
-fn plan_game(field: Field, left: FenceCount?, edit solver: Solver) -> List<Cell>? {
+fn plan_game(field: Field, left: FenceCount?, goat: Goat, edit solver: Solver) -> List<Cell>? {
   count = left else return solver.play_out()
-  if is_ample(field, count) { solver.play_out() } else { solver.play_out_within(count, :hasty) }
+  if goat == :hasty and is_ample(field, count) { return solver.play_out() }
+  solver.play_out_within(count, goat)
 }
 
 fn goat_answers(field: Field, found: Analysis) -> List<Text> {
