@@ -3,11 +3,18 @@
 // The goat only has to keep a way out until they're gone, so it may stall and turn back. That rules
 // out search.stet's floods, and every open neighbor is a step. Zones and pens still work, but each
 // is for one cell and one number of fences. A zone for none is just a path to an exit.
+part proofs/holdout
+
 import cpu/simd512
 import ./budget { Budget }
+import ./chase { Cells, board_of }
+import ./game { FenceCount }
 import ./guide { Guide, Hints }
-import ./mask { Mask, bit_count }
-import ./search { Escape }
+import ./mask { Mask, bit_count, has_rim }
+import ./search { Escape, lists_neighbors }
+import ./stall {
+  can_stall, has_way_out, holds_out, is_sealed, room_helps, room_helps_stall, sealed_in,
+}
 
 // What's known of a goat that has just stepped to some cell, with some number of fences to come.
 type Known<side> { zones: List<Mask<side>> = [], pens: List<Mask<side>> = [] }
@@ -26,11 +33,44 @@ pub type Holdout<side> {
   // The neighbors of each cell.
   around: List<Mask<side>>,
   // By the goat's cell and the number of fences left.
-  known: Map<(Size, Int), Known<side>>,
+  known: Map<(Size, FenceCount), Known<side>>,
+}
+  // Every zone and pen that it remembers is true, even after a search that was cut short.
+  claim every key, known in @known { is_true_of(known, @unfenced, @exits, key.0, key.1) }
+  claim has_rim(@unfenced, @exits) and lists_neighbors(@around)
+  claim every method { @is_same_level(old self) }
+
+spec fn Holdout.is_same_level<side>(self, before: Holdout<side>) -> Bool {
+  @exits == before.exits and @unfenced == before.unfenced
+}
+
+// The zone is enough for a goat that has just stepped to this cell.
+pub spec fn is_zone<side>(
+  exits: Mask<side>,
+  goat: Int,
+  zone: Mask<side>,
+  left: FenceCount,
+) -> Bool {
+  zone.holds(goat) and holds_out(board_of(exits), goat, zone.set(), left)
+}
+
+pub spec fn is_answer<side>(
+  exits: Mask<side>,
+  goat: Int,
+  answer: Escape<side>,
+  left: FenceCount,
+) -> Bool {
+  board_of(exits).touches(goat, answer.step) and is_zone(exits, answer.step, answer.zone, left)
 }
 
 // The search can then be asked about any position that has at least these fences.
 pub fn Holdout.new<side>(goat: Size, open: Mask<side>, exits: Mask<side>) -> Holdout<side> {
+  proved require has_rim(open, exits) and mask.is_placed(goat, exits)
+  claim result.exits == exits
+  claim every cell: Int {
+    result.unfenced.holds(cell) == (open.holds(cell) or cell == goat)
+  }
+
   unfenced = open.plus(goat)
   Holdout {
     exits,
@@ -47,10 +87,19 @@ pub simd fn Holdout.answer<side>(
   edit self,
   goat: Size,
   open: Mask<side>,
-  left: Int,
+  left: FenceCount,
   edit budget: Budget,
 ) -> Escape<side>? {
-  require not @exits.has(goat), open.has(goat), open.is_subset_of(@unfenced), left >= 0
+  require not @exits.has(goat), open.has(goat), open.is_subset_of(@unfenced)
+
+  // The zone is open, and is enough for the goat to hold out whatever the player does.
+  claim if succeeds and result is some(found) {
+    is_answer(@exits, goat, found, left) and open.holds_all(found.zone)
+  }
+
+  // No answer is missed.
+  claim if succeeds and result is none { not can_stall(board_of(@exits), goat, open.set(), left) }
+  claim if fails { budget.is_spent() }
 
   simd512.enable()
   budget.spend()
@@ -58,8 +107,16 @@ pub simd fn Holdout.answer<side>(
     return smallest
   }
 
-  found = @goat_turn(goat, open, left, edit budget)
-  if found.holds_out { Escape { step: found.cell, zone: found.cells } } else { none }
+  reply = @goat_turn(goat, open, left, edit budget)
+  if reply.holds_out { return Escape { step: reply.cell, zone: reply.cells } }
+  proof room_helps_stall(
+    board_of(@exits),
+    goat,
+    open.set(),
+    @unfenced.set().difference(reply.cells.set()),
+    left,
+  )
+  none
 }
 
 // Lists the remembered zones of the goat's steps that are still open.
@@ -67,10 +124,16 @@ inline fn Holdout.known_answers<side>(
   self,
   goat: Size,
   open: Mask<side>,
-  left: Int,
+  left: FenceCount,
 ) -> List<Escape<side>> {
+  claim every answer in result {
+    is_answer(@exits, goat, answer, left) and open.holds_all(answer.zone)
+  }
+
   var answers = List<Escape<side>>(), steps = @around[goat].within(open)
   while steps.first() is some(step) {
+    invariant @around[goat].holds_all(steps)
+
     steps = steps.minus(step)
     known = @known.get((step, left)) else continue
     for zone in known.zones {
@@ -85,28 +148,58 @@ inline fn Holdout.goat_turn<side>(
   edit self,
   goat: Size,
   open: Mask<side>,
-  left: Int,
+  left: FenceCount,
   edit budget: Budget,
 ) -> Result<side> {
-  var steps = @around[goat].within(open), pen = @around[goat].within(@unfenced).without(open)
+  proved require @unfenced.holds_all(open)
+  claim if succeeds { result.fits(open) }
+  claim if succeeds and result.holds_out {
+    board_of(@exits).touches(goat, result.cell) and @is_true(result, left)
+  }
+
+  claim if succeeds and not result.holds_out { @stops_every_step(goat, result.cells, left) }
+  claim if fails { budget.is_spent() }
+
+  around = copy @around[goat]
+  var steps = around.within(open), pen = around.within(@unfenced).without(open)
   while not steps.is_empty() {
-    step = steps.min_by(cell => @ranks[cell])
-    steps = steps.minus(step)
-    if @known_pen(step, open, left) is some(known) {
-      pen = pen.union(known)
-      continue
+    invariant @is_same_level(old self)
+      and around.holds_all(steps)
+      and open.holds_all(steps)
+      and is_closed(pen, open)
+    invariant every cell: Int {
+      if around.holds(cell) and @unfenced.holds(cell) {
+        steps.holds(cell) or pen.holds(cell) or is_pen(@unfenced, @exits, cell, pen, left)
+      }
     }
 
-    found = @player_turn(step, open, left, edit budget)
-    @remember(found, left)
-    if found.holds_out { return found }
-    pen = pen.union(found.cells)
+    step = steps.min_by(cell => @ranks[cell])
+    steps = steps.minus(step)
+    needed = @known_pen(step, open, left) else {
+      found = @player_turn(step, open, left, edit budget)
+      @remember(found, left)
+      if found.holds_out { return found }
+      found.cells
+    }
+
+    proof pen_grows(@unfenced, @exits, pen, pen.union(needed), left)
+    proof pen_grows(@unfenced, @exits, needed, pen.union(needed), left)
+    pen = pen.union(needed)
   }
 
   Result { holds_out: false, cell: goat, cells: pen }
 }
 
-inline fn Holdout.known_pen<side>(self, goat: Size, open: Mask<side>, left: Int) -> Mask<side>? {
+inline fn Holdout.known_pen<side>(
+  self,
+  goat: Size,
+  open: Mask<side>,
+  left: FenceCount,
+) -> Mask<side>? {
+  claim if result is some(found) {
+    is_pen(@unfenced, @exits, goat, found, left) and is_closed(found, open)
+  }
+
   known = try @known.get((goat, left))
   known.pens.first_where(pen => pen.within(open).is_empty())
 }
@@ -115,27 +208,52 @@ simd fn Holdout.player_turn<side>(
   edit self,
   goat: Size,
   open: Mask<side>,
-  left: Int,
+  left: FenceCount,
   edit budget: Budget,
 ) -> Result<side> {
+  proved require @unfenced.holds_all(open) and open.holds(goat)
+  claim if succeeds {
+    result.cell == goat and @is_true(result, left) and result.fits(open)
+  }
+
+  claim if fails { budget.is_spent() }
+
   simd512.enable()
   budget.spend()
   here = Mask<side>.of(goat)
   route = @way_out(here, here, open)
+  proof if not route.holds_out { is_flooded_in(self, goat, here, route.cells, left) }
   if not route.holds_out or left == 0 or @exits.has(goat) { return Result { ..route, cell: goat } }
 
   // Only a fence that's in every zone so far can win.
   var answers = @known_answers(goat, open, left - 1), candidates = open.minus(goat)
-  for answer in answers { candidates = candidates.within(answer.zone) }
+  for answer in answers {
+    invariant not candidates.holds(goat)
+
+    candidates = candidates.within(answer.zone)
+  }
+
   while not candidates.is_empty() {
+    invariant @is_same_level(old self) and not candidates.holds(goat)
+    invariant every answer in answers {
+      is_answer(@exits, goat, answer, left - 1) and open.holds_all(answer.zone)
+    }
+
     fence = @pick_fence(goat, open, left - 1, candidates)
     reply = @goat_turn(goat, open.minus(fence), left - 1, edit budget)
-    if not reply.holds_out { return Result { ..reply, cells: reply.cells.minus(fence) } }
+    if not reply.holds_out {
+      pen = reply.cells.minus(fence)
+      proof fence_pens(self, goat, fence, reply.cells, pen, left)
+      return Result { holds_out: false, cell: goat, cells: pen }
+    }
+
     answers.push(Escape { step: reply.cell, zone: reply.cells })
     candidates = candidates.within(reply.cells)
   }
 
-  Result { holds_out: true, cell: goat, cells: small_cover(goat, answers) }
+  zone = small_cover(goat, answers)
+  proof cover_holds_out(@exits, goat, answers, zone, left)
+  Result { holds_out: true, cell: goat, cells: zone }
 }
 
 // Floods outward from the latest ring of the cells that were reached. Returns a shortest path from
@@ -146,6 +264,20 @@ simd fn Holdout.way_out<side>(
   reached: Mask<side>,
   open: Mask<side>,
 ) -> Result<side> {
+  proved require @unfenced.holds_all(open) and open.holds_all(reached) and reached.holds_all(ring)
+  proved require every cell: Int {
+    if reached.holds(cell) and @exits.holds(cell) { ring.holds(cell) }
+  }
+
+  claim result.fits(open)
+  claim if result.holds_out {
+    ring.holds(result.cell)
+      and result.cells.holds(result.cell)
+      and has_way_out(board_of(@exits), result.cell, result.cells.set())
+  }
+
+  claim if not result.holds_out { @seals_in(reached, result.cells) }
+
   simd512.enable()
   if ring.within(@exits).first() is some(exit) {
     return Result { holds_out: true, cell: exit, cells: Mask<side>.of(exit) }
@@ -153,7 +285,11 @@ simd fn Holdout.way_out<side>(
 
   beside = reached.grown().within(@unfenced).without(reached)
   next = beside.within(open)
-  if next.is_empty() { return Result { holds_out: false, cell: 0, cells: beside } }
+  if next.is_empty() {
+    prove is_sealed(board_of(@exits), reached.set(), @unfenced.set().difference(beside.set()))
+    return Result { holds_out: false, cell: 0, cells: beside }
+  }
+
   rest = @way_out(next, reached.union(next), open)
   if not rest.holds_out { return rest }
   cell = ring.within(@around[rest.cell]).first() else panic("each ring touches the one before it")
@@ -165,9 +301,12 @@ inline fn Holdout.pick_fence<side>(
   self,
   goat: Size,
   open: Mask<side>,
-  left: Int,
+  left: FenceCount,
   candidates: Mask<side>,
 ) -> Size {
+  proved require not candidates.holds_none()
+  claim candidates.holds(result)
+
   var hints = List<Hints<side>>()
   if candidates.count() > 1 {
     @around[goat].within(open).for_each(step => hints.push(@hints_for(step, open, left)))
@@ -178,7 +317,12 @@ inline fn Holdout.pick_fence<side>(
     else panic("there's a candidate")
 }
 
-inline fn Holdout.hints_for<side>(self, step: Size, open: Mask<side>, left: Int) -> Hints<side> {
+inline fn Holdout.hints_for<side>(
+  self,
+  step: Size,
+  open: Mask<side>,
+  left: FenceCount,
+) -> Hints<side> {
   var hints = Hints { sure: Mask<side>.of(step), likely: Mask<side>.of(step) }
   known = @known.get((step, left)) else return hints
   for pen in known.pens {
@@ -195,9 +339,29 @@ inline fn Holdout.hints_for<side>(self, step: Size, open: Mask<side>, left: Int)
 // Every fence has been answered, so this joins zones until the goat's is the only cell that they
 // all need. Each pick adds the fewest cells for the fences that it answers.
 inline fn small_cover<side>(goat: Size, answers: [Escape<side>]) -> Mask<side> {
+  claim every fence: Int { fence == goat or does_without(answers, result, fence) }
+  claim every cell: Int {
+    if result.holds(cell) {
+      cell == goat or any answer in answers { answer.zone.holds(cell) }
+    }
+  }
+
+  claim result.holds(goat)
+
   smallest = answers.min_by(answer => answer.zone.count()) else panic("a fence was answered")
   var cover = smallest.zone.plus(goat), common = smallest.zone.minus(goat)
   while not common.is_empty() {
+    invariant cover.holds(goat)
+    invariant every fence: Int {
+      fence == goat or common.holds(fence) or does_without(answers, cover, fence)
+    }
+
+    invariant every cell: Int {
+      if cover.holds(cell) {
+        cell == goat or any answer in answers { answer.zone.holds(cell) }
+      }
+    }
+
     var best: Size? = none, best_cost = 1, best_gain = 0
     for at, answer in answers {
       (cost, gain) =
@@ -217,7 +381,9 @@ inline fn results_per_cell<side>() -> Size {
   if side <= 22 { 1024 } else { 256 }
 }
 
-inline fn Holdout.remember<side>(edit self, found: Result<side>, left: Int) {
+inline fn Holdout.remember<side>(edit self, found: Result<side>, left: FenceCount) {
+  proved require @is_true(found, left)
+
   edit known = @known.get_or_insert((found.cell, left), Known {})
   edit results = if found.holds_out { known.zones } else { known.pens }
   if results.size == results_per_cell<side>() { results.remove_range(0, results.size / 2) }

@@ -10,7 +10,7 @@ fn answer_in<side>(window: Window<side>, left: Int) -> Escape<side>? {
 }
 
 // Says whether the goat holds out, and checks its step with nothing but the zone open.
-fn holds_out<side>(field: Field, left: Int) -> Bool {
+fn survives<side>(field: Field, left: Int) -> Bool {
   window = Window<side>(field)
   answer = answer_in(window, left) else return false
   (step, zone) = (window.cell_at(answer.step), cells_in(window, answer.zone))
@@ -21,8 +21,8 @@ fn holds_out<side>(field: Field, left: Int) -> Bool {
 }
 
 test "with no fence left, any way out is enough" {
-  expect holds_out<11>(parse(" # # # #\n# G . . .\n # # # #"), 0)
-  expect not holds_out<11>(parse(" # # # #\n# G . . #\n # # # #"), 0)
+  expect survives<11>(parse(" # # # #\n# G . . .\n # # # #"), 0)
+  expect not survives<11>(parse(" # # # #\n# G . . #\n # # # #"), 0)
 }
 
 // There are two ways out, and one fence can shut the one that the goat starts along.
@@ -39,11 +39,11 @@ test "it agrees with the model, on every size of bitboard" {
     for left in 0..7 {
       holds = not model.goat_loses(field, left)
       expect holds == match seed % 5 {
-        0 => holds_out<11>(field, left)
-        1 => holds_out<13>(field, left)
-        2 => holds_out<15>(field, left)
-        3 => holds_out<22>(field, left)
-        else => holds_out<31>(field, left)
+        0 => survives<11>(field, left)
+        1 => survives<13>(field, left)
+        2 => survives<15>(field, left)
+        3 => survives<22>(field, left)
+        else => survives<31>(field, left)
       }
 
       if not holds {

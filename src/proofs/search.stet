@@ -26,7 +26,7 @@ spec fn is_true<side>(unfenced: Mask<side>, exits: Mask<side>, label: Int, cells
   is_pen(unfenced, exits, goat - mask.offset<side>(heading), goat, cells)
 }
 
-spec fn lists_neighbors<side>(around: [Mask<side>]) -> Bool {
+pub spec fn lists_neighbors<side>(around: [Mask<side>]) -> Bool {
   every at in 0..around.size {
     every cell: Int {
       around[at].holds(cell)
