@@ -27,6 +27,8 @@ pub fn play_out<side>(
   goat: Goat,
   edit budget: Budget,
 ) -> List<Cell>? {
+  claim search.exits == old search.exits
+
   var play = Play {
     window,
     field: start,

@@ -132,3 +132,43 @@ pub proof fn has_a_fence(field: Field, goat: Cell, open: SpecSet<Cell>) {
   require is_inland(field, goat), not is_shut_in(field, goat, open)
   claim any fence: Cell { open.has(fence) and fence != goat }
 }
+
+pub proof fn edge_is_a_way_out(field: Field, goat: Cell, open: SpecSet<Cell>) {
+  claim if is_shut_in(field, goat, open) { is_inland(field, goat) }
+
+  alone = Walk { cells: [goat] }
+  prove is_inland(field, goat) or leads_out(field, goat, open, alone.cells)
+}
+
+// None of the cells is on the edge, and no step leads out of them.
+pub spec fn is_enclosure(field: Field, open: SpecSet<Cell>, inside: SpecSet<Cell>) -> Bool {
+  every from: Cell {
+    if inside.has(from) {
+      is_inland(field, from) and every to: Cell {
+        if touches(from, to) and open.has(to) { inside.has(to) }
+      }
+    }
+  }
+}
+
+pub proof fn enclosure_shuts_in(
+  field: Field,
+  goat: Cell,
+  open: SpecSet<Cell>,
+  inside: SpecSet<Cell>,
+) {
+  require inside.has(goat), is_enclosure(field, open, inside)
+  claim is_shut_in(field, goat, open)
+
+  prove every walk: Walk { not leads_out(field, goat, open, walk.cells) } by {
+    if leads_out(field, goat, open, walk.cells) { stays_enclosed(field, open, inside, walk.cells) }
+  }
+}
+
+proof fn stays_enclosed(field: Field, open: SpecSet<Cell>, inside: SpecSet<Cell>, path: [Cell]) {
+  require is_enclosure(field, open, inside), path.size > 0, inside.has(path[0])
+  require every i in 1..path.size { touches(path[i - 1], path[i]) and open.has(path[i]) }
+  claim inside.has(path[path.size - 1])
+
+  if path.size > 1 { stays_enclosed(field, open, inside, path[..path.size - 1]) }
+}

@@ -19,11 +19,14 @@ import ./field { Field, is_unfenced, is_within, touches }
 import ./game { FenceCount }
 import ./grid { Cell, Patch }
 import ./holdout { Holdout }
-import ./mask { Mask }
+import ./mask { Mask, has_rim }
 import ./playout
 import ./rules { can_be_penned }
 import ./search { Escape, Search, is_zone }
-import ./window { Window, answer_is_shown, escape_is_real, step_is_on_field }
+import ./stall { can_stall, holds_out, room_helps, room_helps_stall }
+import ./window {
+  Window, answer_is_shown, escape_is_real, holdout_is_real, stall_is_shown, step_is_on_field,
+}
 
 pub const widest_window = 31
 
@@ -86,6 +89,8 @@ pub spec fn Reply.is_right(self, field: Field, fence: Cell?, left: FenceCount?) 
 // `holdout` is only set up if the fences are limited.
 type View<side> { window: Window<side>, search: Search<side>, holdout: Holdout<side>? = none }
   claim @search.exits == @window.exits
+  claim if @holdout is some(limited) { limited.exits == @window.exits }
+  claim has_rim(@window.open, @window.exits) and mask.is_placed(@window.goat, @window.exits)
   claim every method { identical(@window, old @window) }
   claim every bit: Int {
     if @window.open.holds(bit) { @window.has_cell(bit) }
@@ -121,12 +126,23 @@ inline fn View.escape<side>(
   left: FenceCount?,
   edit budget: Budget,
 ) -> Escape<side>? {
+  claim if succeeds and result is some(escape) {
+    is_escape(@window, escape, left) and open.holds_all(escape.zone)
+  }
+
+  claim if succeeds and result is none { has_no_escape(@window, open, left) }
+  claim if fails { budget.is_spent() }
+
   goat = @window.goat
   count = left else return @search.escape(goat, open, edit budget)
   @open_holdout()
   edit holdout = @holdout else panic("it has just been set up")
+  spec board = board_of(@window.exits)
+  proof room_helps_stall(board, goat, open.set().with_key(goat), open.plus(goat).set(), count)
   found = try holdout.answer(goat, open.plus(goat), count, edit budget)
-  Escape { ..found, zone: found.zone.minus(goat) }
+  zone = found.zone.minus(goat)
+  proof room_helps(board, found.step, found.zone.set(), zone.set().with_key(goat), count)
+  Escape { step: found.step, zone }
 }
 
 inline fn View.reply_in<side>(
@@ -156,13 +172,13 @@ fn View.reply<side>(edit self, fence: Cell?, left: FenceCount?, edit budget: Bud
     prove every field: Field {
       if @window.shows(field) { is_lost(field, fence, left) }
     } by {
-      loses_on_field(@window, field, fence, open)
+      loses_on_field(@window, field, fence, open, left)
     }
 
     return :loses
   }
 
-  if escape.zone.within(@window.false_exits).is_empty() { return :escapes(@answer(escape)) }
+  if escape.zone.within(@window.false_exits).is_empty() { return :escapes(@answer(escape, left)) }
   :leaves_window(@window.patch_of(escape.zone))
 }
 
@@ -185,13 +201,14 @@ fn View.reply_with_rim_shut<side>(
     @window.patch_of(if fence is none { Mask<side>.empty() } else { open })
   )
 
-  :escapes(@answer(escape))
+  :escapes(@answer(escape, left))
 }
 
-fn View.answer<side>(self, escape: Escape<side>) -> Answer {
-  proved require is_real_escape(@window, escape)
+// Only the claims read `_left`.
+fn View.answer<side>(self, escape: Escape<side>, _left: FenceCount?) -> Answer {
+  proved require is_real_escape(@window, escape, _left)
   claim every field: Field {
-    if @window.shows(field) { result.escapes(field, none) }
+    if @window.shows(field) { result.escapes(field, _left) }
   }
 
   claim every cell: Cell {
@@ -202,9 +219,9 @@ fn View.answer<side>(self, escape: Escape<side>) -> Answer {
 
   answer = Answer { step: @window.cell_at(escape.step), zone: @window.patch_of(escape.zone) }
   prove every field: Field {
-    if @window.shows(field) { answer.escapes(field, none) }
+    if @window.shows(field) { answer.escapes(field, _left) }
   } by {
-    escapes_on_field(@window, field, escape, answer)
+    escapes_on_field(@window, field, escape, answer, _left)
   }
 
   answer

@@ -1,11 +1,15 @@
 // Lays the part of a field that's around the goat onto a bitboard.
-part proofs/window
+part proofs/window, proofs/window_stall
 
 import ./chase { Cells, answers_a_pass, board_of, leaves_for_good }
 import ./field { Field, is_drawn, is_inland, is_unfenced, is_within, touches }
+import ./game { FenceCount }
 import ./grid { Cell, Patch }
 import ./mask { Mask, has_rim }
-import ./rules { can_be_penned, has_a_fence, is_shut_in, way_out_leads_back }
+import ./rules {
+  can_be_penned, edge_is_a_way_out, enclosure_shuts_in, has_a_fence, is_shut_in, way_out_leads_back,
+}
+import ./stall { can_stall, holds_out, is_sealed, sealed_in }
 
 pub type Window<side> {
   // The place in the drawing of the window's top left corner.
