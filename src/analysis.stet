@@ -3,8 +3,11 @@ import ./budget { OutOfBudget }
 import ./field { Field, is_unfenced, is_within }
 import ./game { FenceCount }
 import ./grid { Cell, Grid, Patch }
-import ./rules { fence_wins, open_cells, step_escapes, way_out_leads_back }
-import ./solver { Answer, Attempt, Solver, is_lost, widest_window }
+import ./rules {
+  ample_is_enough, fence_wins, is_in_play, is_winnable, more_fences_help, one_fewer, open_cells,
+  step_escapes, way_out_leads_back,
+}
+import ./solver { Answer, Attempt, Solver, escape_holds_out, is_lost, widest_window }
 
 pub type Verdict = winnable | unwinnable | undecided
 
@@ -22,6 +25,10 @@ pub data Analysis {
 }
 
 pub fn Analysis.new(field: Field, spare: FenceCount?) -> Analysis {
+  require field.is_open(field.goat)
+  claim result.is_sound(field) and result.spare == spare and result.answers.is_empty()
+  claim every cell: Cell { result.outcome(cell) != :wins }
+
   outcomes =
     field.ground.map(ground => if ground == :open { Outcome.undecided } else { :not_a_fence })
   var analysis = Analysis { outcomes, spare }
@@ -51,21 +58,11 @@ pub fn Analysis.verdict(self) -> Verdict {
 pub fn analyze(field: Field, edit solver: Solver, stops_at_a_win: Bool = false) -> Analysis {
   proved require identical(solver.field, field)
 
-  // No fence is overlooked.
-  claim every cell: Cell {
-    (result.outcome(cell) != :not_a_fence) == (is_unfenced(field, cell) and cell != field.goat)
-  }
-
-  // Each outcome is right, whether or not its fence was searched, and whatever the budget.
-  claim result.is_right(field)
-  claim answers_fit(result) and identical(solver.field, field)
-
-  // No escape is listed twice.
-  claim answers_differ(result.answers)
+  claim result.is_sound(field) and result.spare is none and identical(solver.field, field)
 
   // On a field that the widest window takes in, only the budget leaves a fence undecided.
   claim if is_within(field, widest_window) and not solver.budget.is_spent() {
-    is_settled(result) or (stops_at_a_win and result.verdict() == :winnable)
+    is_settled(result) or (stops_at_a_win and any fence: Cell { result.outcome(fence) == :wins })
   }
 
   var analysis = Analysis(field, none)
@@ -82,17 +79,58 @@ pub fn Analysis.retry(
   escapes: [Answer],
   edit solver: Solver,
 ) {
+  proved require identical(solver.field, field) and @is_sound(field)
+  proved require @spare is some(before) and before <= spare
+  proved require every answer in escapes { answer.escapes(field, none) }
+  claim @is_sound(field) and @spare == spare and identical(solver.field, field)
+  claim if is_within(field, widest_window) and not solver.budget.is_spent() { is_settled(self) }
+
+  proof wins_still_stand(self, field, spare)
   @outcomes =
     @outcomes.map(outcome => if outcome is :answered(_) { Outcome.undecided } else { outcome })
   (@answers, @spare) = ([], spare)
-  for answer in escapes { @answer_outside(answer) }
+  for answer in escapes {
+    invariant @spare == spare and @is_underway(field)
+
+    proof escape_holds_out(field, answer, spare)
+    @answer_outside(answer)
+  }
+
   @settle(field, false, edit solver)
 }
 
+// Takes the outcomes of the game with no limit for those with one, which has to make no difference.
+pub fn Analysis.limit_to(edit self, _field: Field, spare: FenceCount) {
+  proved require @is_sound(_field) and @spare is none
+  proved require (every fence: Cell { @outcome(fence) != :wins })
+    or spare >= open_cells(_field).size() - 2
+  claim @is_sound(_field) and @spare == spare and identical(@outcomes, old @outcomes)
+
+  prove every answer in @answers { answer.escapes(_field, spare) } by {
+    escape_holds_out(_field, answer, spare)
+  }
+
+  prove every fence: Cell {
+    if @outcome(fence) == :wins { fence_wins(_field, fence, spare) }
+  } by {
+    ample_is_enough(_field, :goat, _field.goat, open_cells(_field).without(fence), spare)
+  }
+
+  @spare = spare
+  proof outcomes_are_right(self, _field)
+}
+
 fn Analysis.settle(edit self, field: Field, stops_at_a_win: Bool, edit solver: Solver) {
+  proved require identical(solver.field, field) and @is_underway(field)
+  claim @is_sound(field) and @spare == old @spare and identical(solver.field, field)
+  claim if is_within(field, widest_window) and not solver.budget.is_spent() {
+    is_settled(self) or (stops_at_a_win and any fence: Cell { @outcome(fence) == :wins })
+  }
+
   // Every fence gets its turn in a window before any goes on to the next. Otherwise one hard
   // question could use up the budget, on a level that's easily won.
   for tried, attempt in Attempt.all {
+    invariant identical(solver.field, field) and @is_underway(field) and @spare == old @spare
     invariant if tried > Int(Attempt.large) and is_within(field, widest_window) { is_settled(self) }
 
     if @outcomes.find(:undecided) is none { break }
@@ -102,6 +140,25 @@ fn Analysis.settle(edit self, field: Field, stops_at_a_win: Bool, edit solver: S
   }
 
   proof outcomes_are_right(self, field)
+}
+
+// No fence is overlooked, and each outcome is right, whether or not its fence was searched, and
+// whatever the budget. Each answered fence is outside its answer's zone, and no answer is repeated.
+pub spec fn Analysis.is_sound(self, field: Field) -> Bool {
+  @has_every_fence(field) and @is_right(field) and answers_fit(self) and answers_differ(@answers)
+}
+
+spec fn Analysis.has_every_fence(self, field: Field) -> Bool {
+  is_unfenced(field, field.goat) and every cell: Cell {
+    (@outcome(cell) != :not_a_fence) == (is_unfenced(field, cell) and cell != field.goat)
+  }
+}
+
+spec fn Analysis.is_underway(self, field: Field) -> Bool {
+  @has_every_fence(field)
+    and rests_on_replies(self, field)
+    and answers_fit(self)
+    and answers_differ(@answers)
 }
 
 pub spec fn Analysis.is_right(self, field: Field) -> Bool {
@@ -122,7 +179,7 @@ fn Analysis.settle_fences(edit self, goat: Cell, attempt: Attempt, edit solver: 
   proved require answers_fit(self), rests_on_replies(self, field)
   claim answers_fit(self), has_same_fences(self, old self)
   claim if answers_differ(old @answers) { answers_differ(@answers) }
-  claim identical(solver.field, field), rests_on_replies(self, field)
+  claim identical(solver.field, field), rests_on_replies(self, field), @spare == old @spare
   claim if fails { solver.budget.is_spent() }
   claim if succeeds and attempt == :large and is_within(field, widest_window) { is_settled(self) }
 
@@ -258,17 +315,15 @@ spec fn rests_on_replies(analysis: Analysis, field: Field) -> Bool {
   (every answer in analysis.answers { answer.escapes(field, analysis.spare) })
     and every fence: Cell {
       if analysis.outcome(fence) == :wins {
-        is_lost(field, none, analysis.spare) or is_lost(field, fence, analysis.spare)
+        fence_wins(field, fence, analysis.spare)
+          or is_lost(field, none, analysis.spare)
+          or is_lost(field, fence, analysis.spare)
       }
     }
 }
 
 proof fn outcomes_are_right(analysis: Analysis, field: Field) {
-  require answers_fit(analysis), rests_on_replies(analysis, field)
-  require every cell: Cell {
-    if is_unfenced(field, cell) and cell != field.goat { analysis.outcome(cell) != :not_a_fence }
-  }
-
+  require analysis.is_underway(field)
   claim analysis.is_right(field)
 
   prove every fence: Cell {
@@ -289,7 +344,23 @@ proof fn outcomes_are_right(analysis: Analysis, field: Field) {
   }
 }
 
-spec fn is_settled(analysis: Analysis) -> Bool {
+proof fn wins_still_stand(analysis: Analysis, field: Field, spare: FenceCount) {
+  require analysis.is_right(field), analysis.spare is some(before) and before <= spare
+  claim every fence: Cell {
+    if analysis.outcome(fence) == :wins { fence_wins(field, fence, spare) }
+  } by {
+    more_fences_help(
+      field,
+      :goat,
+      field.goat,
+      open_cells(field).without(fence),
+      analysis.spare else 0,
+      spare,
+    )
+  }
+}
+
+pub spec fn is_settled(analysis: Analysis) -> Bool {
   every cell: Cell { analysis.outcome(cell) != :undecided }
 }
 
@@ -303,4 +374,15 @@ spec fn has_same_fences(a: Analysis, b: Analysis) -> Bool {
 fn distance(a: Cell, b: Cell) -> Int {
   (rows, across) = ((a.row - b.row).abs(), (a.x - b.x).abs())
   max(rows, (rows + across) / 2)
+}
+
+pub proof fn verdict_is_true(analysis: Analysis, field: Field, left: FenceCount?) {
+  require analysis.is_sound(field), is_in_play(field), left != 0, analysis.spare == one_fewer(left)
+  claim if any fence: Cell { analysis.outcome(fence) == :wins } {
+    is_winnable(field, :player, left)
+  }
+
+  claim if every fence: Cell { analysis.outcome(fence) is :not_a_fence | :answered(_) } {
+    not is_winnable(field, :player, left)
+  }
 }

@@ -15,6 +15,8 @@ pub inline fn Field.is_open(self, cell: Cell) -> Bool { @ground.get(cell) == :op
 
 // Includes the goat's.
 pub fn Field.open_count(self) -> Int {
+  claim result == open_in_rows(@ground.rows)
+
   @ground.rows.sum(line => line.count(ground => ground == :open))
 }
 
@@ -80,6 +82,10 @@ pub spec fn touches(a: Cell, b: Cell) -> Bool {
 }
 
 pub spec fn is_unfenced(field: Field, cell: Cell) -> Bool { field.ground.get(cell) == :open }
+
+pub spec fn open_in_rows(rows: [List<Ground>]) -> Int {
+  rows.sum(line => line.count(ground => ground == :open))
+}
 
 // The drawing has at most this many rows, and this many cells in each.
 pub spec fn is_within(field: Field, side: Int) -> Bool {

@@ -90,7 +90,7 @@ pub simd fn Holdout.answer<side>(
   left: FenceCount,
   edit budget: Budget,
 ) -> Escape<side>? {
-  require not @exits.has(goat), open.has(goat), open.is_subset_of(@unfenced)
+  require not @exits.has(goat), open.has(goat)
 
   // The zone is open, and is enough for the goat to hold out whatever the player does.
   claim if succeeds and result is some(found) {
@@ -102,6 +102,7 @@ pub simd fn Holdout.answer<side>(
   claim if fails { budget.is_spent() }
 
   simd512.enable()
+  if not open.is_subset_of(@unfenced) { panic("a fence is never taken away") }
   budget.spend()
   if @known_answers(goat, open, left).min_by(known => known.zone.count()) is some(smallest) {
     return smallest

@@ -1,6 +1,6 @@
 // Puts a level's verdict into words and maps.
 import ./allowance { analyze_within, is_ample, reply_within }
-import ./analysis { Analysis, Verdict }
+import ./analysis { Analysis, Verdict, is_settled, verdict_is_true }
 import ./budget { Budget, OutOfBudget }
 import ./counted_playout { Goat, OutOfSight }
 import ./drawing { add_name, name }
@@ -9,8 +9,11 @@ import ./game { FenceCount, Game, Turn }
 import ./grid { Cell }
 import ./maps { answer_map, bare_map, winning_map, zone_map }
 import ./par { analyze_at_par, fences_needed }
-import ./rules { is_in_play, is_winnable, open_cells, shut_in_is_penned, way_out_leads_back }
-import ./solver { Answer, Solver, widest_window }
+import ./rules {
+  is_in_play, is_winnable, more_fences_help, none_is_too_few, one_fewer, open_cells,
+  shut_in_is_penned,
+}
+import ./solver { Answer, Solver, answer_saves_the_goat, widest_window }
 
 pub type Report { pub readonly verdict: Verdict, pub readonly text: Text }
   claim @text.starts_with("{@verdict.name}: ")
@@ -24,27 +27,61 @@ pub spec fn is_true(verdict: Verdict, field: Field, turn: Turn, left: FenceCount
   }
 }
 
-// The report draws the zone of each answer to a fence.
-spec fn shows_every_answer(shown: Report, field: Field) -> Bool {
-  every analyze_within(_, _, _) returned found {
-    every answer in found.answers {
-      shown.text.contains(zone_section(field, answer, found.spare))
+// `--fences` with this number would be winnable.
+spec fn is_enough(game: Game, total: FenceCount) -> Bool {
+  total >= game.placed and is_winnable(game.field, game.turn, total - game.placed)
+}
+
+spec fn needs_at_least(game: Game, total: FenceCount) -> Bool {
+  every fewer in 0..total { not is_enough(game, fewer) }
+}
+
+// The first line gives par exactly, or else a bound that doesn't overstate it.
+spec fn states_par(shown: Report, game: Game) -> Bool {
+  match shown.verdict {
+    :winnable => any total: FenceCount {
+      shown.text.starts_with("winnable: par is {total}\n")
+        and is_enough(game, total)
+        and needs_at_least(game, total)
     }
+    :undecided => any total: FenceCount {
+      shown.text.starts_with("undecided: par is at least {total}\n") and needs_at_least(game, total)
+    }
+    :unwinnable => true
+  }
+}
+
+// The report draws the zone of each answer to a fence, unless it only gives a bound on par.
+spec fn shows_every_answer(shown: Report, field: Field) -> Bool {
+  (every analyze_within(_, _, _) returned found { shows_zones(shown, field, found) })
+    and every analyze_at_par(_, _) returned found {
+      shown.verdict == :undecided or shows_zones(shown, field, found)
+    }
+}
+
+spec fn shows_zones(shown: Report, field: Field, found: Analysis) -> Bool {
+  every answer in found.answers {
+    shown.text.contains(zone_section(field, answer, found.spare))
   }
 }
 
 // If the goat is to move and gets away, the report draws its zone.
 spec fn shows_the_escape(shown: Report, field: Field) -> Bool {
-  every reply_within(left, _) returned reply {
+  (every reply_within(left, _) returned reply {
     if reply is :escapes(answer) { shown.text.contains(zone_section(field, answer, left)) }
-  }
+  })
+    and every fences_needed(_) returned needed {
+      if needed is :too_many(answer) { shown.text.contains(zone_section(field, answer, none)) }
+    }
 }
 
 pub data Request { max_positions: Size, shows_zones: Bool = false, finds_par: Bool = false }
 
 pub fn solve(game: Game, request: Request) -> Report {
   require not request.finds_par or game.allowance is none
+  require game.field.is_open(game.field.goat)
   claim is_true(result.verdict, game.field, game.turn, game.fences_left())
+  claim if request.finds_par { states_par(result, game) }
   claim if request.shows_zones {
     shows_every_answer(result, game.field) and shows_the_escape(result, game.field)
   }
@@ -68,6 +105,7 @@ pub fn solve(game: Game, request: Request) -> Report {
   }
 
   if game.fences_left() == 0 {
+    proof none_is_too_few(field)
     return report(game, :unwinnable, "the fences have run out", [bare_map(field)])
   }
 
@@ -122,13 +160,30 @@ fn player_to_move(game: Game, edit solver: Solver, request: Request) -> Report {
 }
 
 fn par_with_player_to_move(game: Game, edit solver: Solver, request: Request) -> Report {
+  proved require identical(solver.field, game.field) and is_in_play(game.field)
+  proved require game.turn == :player and game.allowance is none
+  claim is_true(result.verdict, game.field, :player, none) and states_par(result, game)
+  claim if request.shows_zones { shows_every_answer(result, game.field) }
+  claim if result.verdict == :undecided {
+    solver.budget.is_spent() or not is_within(game.field, widest_window)
+  }
+
   found = analyze_at_par(game.field, edit solver)
   spare = found.spare else return fence_report(game, found, edit solver, request)
   if found.verdict() == :undecided { return unfinished_par(game, spare + 1, solver) }
+  proof verdict_is_true(found, game.field, spare + 1)
   par_report(game, spare + 1, fence_sections(game.field, found, :stubborn, edit solver, request))
 }
 
 fn fence_report(game: Game, found: Analysis, edit solver: Solver, request: Request) -> Report {
+  proved require found.is_sound(game.field) and is_in_play(game.field)
+  proved require game.fences_left() != 0 and found.spare == one_fewer(game.fences_left())
+  claim result.verdict == found.verdict()
+    and is_true(result.verdict, game.field, :player, game.fences_left())
+  claim if request.shows_zones { shows_zones(result, game.field, found) }
+  claim if result.verdict == :undecided { solver.budget.is_spent() == old solver.budget.is_spent() }
+
+  proof verdict_is_true(found, game.field, game.fences_left())
   (verdict, counts) = (found.verdict(), Counts(found))
   var sections = fence_sections(game.field, found, :hasty, edit solver, request)
   positions = solver.budget.spent.with_noun("position", "positions")
@@ -146,6 +201,14 @@ fn fence_sections(
   edit solver: Solver,
   request: Request,
 ) -> List<Text> {
+  proved require found.is_right(field)
+  claim if request.shows_zones {
+    every answer in found.answers { result.has(zone_section(field, answer, found.spare)) }
+  }
+
+  claim result.size > 0
+  claim if found.verdict() != :winnable { identical(solver.budget, old solver.budget) }
+
   (verdict, counts) = (found.verdict(), Counts(found))
   var sections = if verdict == :winnable {
     winning_fences(field, found, counts)
@@ -189,6 +252,14 @@ fn goat_to_move(game: Game, edit solver: Solver, request: Request) -> Report {
 }
 
 fn par_with_goat_to_move(game: Game, edit solver: Solver, request: Request) -> Report {
+  proved require identical(solver.field, game.field) and is_in_play(game.field)
+  proved require game.turn == :goat and game.allowance is none
+  claim is_true(result.verdict, game.field, :goat, none) and states_par(result, game)
+  claim if request.shows_zones { shows_the_escape(result, game.field) }
+  claim if result.verdict == :undecided {
+    solver.budget.is_spent() or not is_within(game.field, widest_window)
+  }
+
   match fences_needed(edit solver) {
     :exactly(more) => par_report(game, more, [bare_map(game.field)])
     :at_least(more) => unfinished_par(game, more, solver)
@@ -197,8 +268,14 @@ fn par_with_goat_to_move(game: Game, edit solver: Solver, request: Request) -> R
 }
 
 fn step_report(game: Game, answer: Answer, request: Request) -> Report {
+  proved require is_in_play(game.field) and answer.escapes(game.field, game.fences_left())
+  claim result.verdict == :unwinnable and not is_winnable(game.field, :goat, game.fences_left())
+  claim if request.shows_zones {
+    result.text.contains(zone_section(game.field, answer, game.fences_left()))
+  }
+
   (field, left) = (game.field, game.fences_left())
-  proof way_out_leads_back(field, field.goat, answer.step, open_cells(field), left)
+  proof answer_saves_the_goat(field, answer, left)
   map = if request.shows_zones { zone_section(field, answer, left) } else { bare_map(field) }
   verb = if left is none { "gets away" } else { "holds out" }
   report(game, :unwinnable, "the goat {verb} by stepping to {name(answer.step)}", [map])
@@ -206,14 +283,44 @@ fn step_report(game: Game, answer: Answer, request: Request) -> Report {
 
 // Par also counts the fences that have been played.
 fn par_report(game: Game, more: FenceCount, sections: [Text]) -> Report {
-  report(game, :winnable, "par is {game.placed + more}", sections)
+  proved require is_winnable(game.field, game.turn, more) and is_needed(game, more)
+  claim result.verdict == :winnable and is_winnable(game.field, game.turn, none)
+  claim if sections.size > 0 { states_par(result, game) }
+  claim every section in sections { result.text.contains(section) }
+
+  total = game.placed + more
+  proof more_fences_help(game.field, game.turn, game.field.goat, open_cells(game.field), more, none)
+  proof fewer_are_too_few(game, more, total)
+  report(game, :winnable, "par is {total}", sections)
 }
 
 fn unfinished_par(game: Game, more: FenceCount, solver: Solver) -> Report {
-  report(game, :undecided, "par is at least {game.placed + more}", [
-    bare_map(game.field),
-    why(solver),
-  ])
+  proved require is_needed(game, more)
+  claim result.verdict == :undecided and states_par(result, game)
+
+  total = game.placed + more
+  proof fewer_are_too_few(game, more, total)
+  report(game, :undecided, "par is at least {total}", [bare_map(game.field), why(solver)])
+}
+
+spec fn is_needed(game: Game, more: FenceCount) -> Bool {
+  more == 0 or not is_winnable(game.field, game.turn, more - 1)
+}
+
+proof fn fewer_are_too_few(game: Game, more: FenceCount, total: FenceCount) {
+  require is_needed(game, more), total == game.placed + more
+  claim needs_at_least(game, total)
+
+  prove every fewer in game.placed..total { not is_enough(game, fewer) } by {
+    more_fences_help(
+      game.field,
+      game.turn,
+      game.field.goat,
+      open_cells(game.field),
+      fewer - game.placed,
+      more - 1,
+    )
+  }
 }
 
 fn unfinished(game: Game, solver: Solver) -> Report {
@@ -222,11 +329,18 @@ fn unfinished(game: Game, solver: Solver) -> Report {
 
 fn report(game: Game, verdict: Verdict, headline: Str, sections: [Text]) -> Report {
   claim result.verdict == verdict
+  claim if sections.size > 0 { result.text.starts_with("{verdict.name}: {headline}\n") }
   claim every section in sections { result.text.contains(section) }
 
   var text = "{verdict.name}: {headline}"
   if game.allowance is some(total) { text.add("\nFences left: {total - game.placed} of {total}") }
-  for section in sections { text.add("\n\n{section}") }
+  for at, section in sections {
+    invariant (at == 0 and text == "{verdict.name}: {headline}")
+      or text.starts_with("{verdict.name}: {headline}\n")
+
+    text.add("\n\n{section}")
+  }
+
   Report { verdict, text }
 }
 

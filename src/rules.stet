@@ -1,6 +1,6 @@
 // What it means to win, in the terms of the spec. The claims about verdicts all come down to
 // `can_be_penned`, which tries every fence and every step. None of this is compiled.
-import ./field { Field, Walk, is_inland, is_unfenced, touches }
+import ./field { Field, Walk, is_inland, is_unfenced, open_in_rows, touches }
 import ./game { FenceCount, Turn }
 import ./grid { Cell }
 
@@ -53,6 +53,7 @@ pub spec fn open_cells(field: Field) -> SpecSet<Cell> {
   opaque
 
   claim every cell: Cell { result.has(cell) == is_unfenced(field, cell) }
+  claim result.size() <= open_in_rows(field.ground.rows)
 
   open_rows(field, field.ground.rows.size)
 }
@@ -64,7 +65,9 @@ pub spec fn is_winnable(field: Field, turn: Turn, left: FenceCount?) -> Bool {
 
 // Neither side has won yet.
 pub spec fn is_in_play(field: Field) -> Bool {
-  is_inland(field, field.goat) and not is_shut_in(field, field.goat, open_cells(field))
+  is_unfenced(field, field.goat)
+    and is_inland(field, field.goat)
+    and not is_shut_in(field, field.goat, open_cells(field))
 }
 
 // The player can pen the goat, whatever it does, with this fence and then the spare ones.
@@ -86,6 +89,8 @@ spec fn open_rows(field: Field, rows: Int) -> SpecSet<Cell> {
     result.has(cell) == (cell.row < rows and is_unfenced(field, cell))
   }
 
+  claim result.size() <= open_in_rows(field.ground.rows[..rows])
+
   if rows == 0 { return SpecSet<Cell>() }
   open_rows(field, rows - 1).union(open_in_row(field, rows - 1, field.ground.rows[rows - 1].size))
 }
@@ -93,6 +98,10 @@ spec fn open_rows(field: Field, rows: Int) -> SpecSet<Cell> {
 spec fn open_in_row(field: Field, row: Size, end: Size) -> SpecSet<Cell> {
   claim every cell: Cell {
     result.has(cell) == (cell.row == row and cell.x < end and is_unfenced(field, cell))
+  }
+
+  claim if row < field.ground.rows.size and end <= field.ground.rows[row].size {
+    result.size() <= field.ground.rows[row][..end].count(ground => ground == :open)
   }
 
   if end == 0 { return SpecSet<Cell>() }
@@ -171,4 +180,89 @@ proof fn stays_enclosed(field: Field, open: SpecSet<Cell>, inside: SpecSet<Cell>
   claim inside.has(path[path.size - 1])
 
   if path.size > 1 { stays_enclosed(field, open, inside, path[..path.size - 1]) }
+}
+
+// Whatever can be won with some fences can be won with more, and with no limit.
+pub proof fn more_fences_help(
+  field: Field,
+  turn: Turn,
+  goat: Cell,
+  open: SpecSet<Cell>,
+  fewer: FenceCount,
+  more: FenceCount?,
+) {
+  require fewer <= (more else fewer)
+  decreases (fewer, Int(turn))
+  claim if can_be_penned(field, turn, goat, open, fewer) {
+    can_be_penned(field, turn, goat, open, more)
+  }
+
+  if turn == :goat {
+    prove every step: Cell {
+      if can_be_penned(field, :player, step, open, fewer) {
+        can_be_penned(field, :player, step, open, more)
+      }
+    } by {
+      more_fences_help(field, :player, step, open, fewer, more)
+    }
+  } else if fewer > 0 {
+    prove every fence: Cell {
+      if can_be_penned(field, :goat, goat, open.without(fence), fewer - 1) {
+        can_be_penned(field, :goat, goat, open.without(fence), one_fewer(more))
+      }
+    } by {
+      more_fences_help(field, :goat, goat, open.without(fence), fewer - 1, one_fewer(more))
+    }
+  }
+}
+
+// A fence for every open cell but the goat's is as good as no limit.
+pub proof fn ample_is_enough(
+  field: Field,
+  turn: Turn,
+  goat: Cell,
+  open: SpecSet<Cell>,
+  left: FenceCount,
+) {
+  require open.has(goat), left >= open.size() - 1
+  decreases (left, Int(turn))
+  claim if can_be_penned(field, turn, goat, open, none) {
+    can_be_penned(field, turn, goat, open, left)
+  }
+
+  if turn == :goat {
+    prove every step: Cell {
+      if open.has(step) and can_be_penned(field, :player, step, open, none) {
+        can_be_penned(field, :player, step, open, left)
+      }
+    } by {
+      ample_is_enough(field, :player, step, open, left)
+    }
+  } else {
+    prove every fence: Cell {
+      if open.has(fence)
+          and fence != goat
+          and can_be_penned(field, :goat, goat, open.without(fence), none) {
+        left > 0 and can_be_penned(field, :goat, goat, open.without(fence), left - 1)
+      }
+    } by {
+      prove open.without(fence).without(goat).size() == open.size() - 2
+      ample_is_enough(field, :goat, goat, open.without(fence), left - 1)
+    }
+  }
+}
+
+// The game is lost if the fences run out while it's still in play, with either side to move.
+pub proof fn none_is_too_few(field: Field) {
+  require is_in_play(field)
+  claim not is_winnable(field, :player, 0) and not is_winnable(field, :goat, 0)
+
+  (goat, open) = (field.goat, open_cells(field))
+  prove every walk: Walk {
+    if leads_out(field, goat, open, walk.cells) { not is_winnable(field, :goat, 0) }
+  } by {
+    rest = Walk { cells: walk.cells[1..] }
+    prove leads_out(field, walk.cells[1], open, rest.cells)
+    prove not can_be_penned(field, :player, walk.cells[1], open, 0)
+  }
 }

@@ -21,7 +21,7 @@ import ./grid { Cell, Patch }
 import ./holdout { Holdout }
 import ./mask { Mask, has_rim }
 import ./playout
-import ./rules { can_be_penned }
+import ./rules { can_be_penned, is_winnable, more_fences_help, open_cells, way_out_leads_back }
 import ./search { Escape, Search, is_zone }
 import ./stall { can_stall, holds_out, room_helps, room_helps_stall }
 import ./window {
@@ -394,4 +394,25 @@ pub fn Solver.play_out_within(edit self, fences: FenceCount, goat: Goat) -> List
     :side_22(view) => view.play_out_within(@field, fences, goat, edit @budget)
     :side_31(view) => view.play_out_within(@field, fences, goat, edit @budget)
   }
+}
+
+// An escape from any number of fences also holds out against a limited number.
+pub proof fn escape_holds_out(field: Field, answer: Answer, left: FenceCount) {
+  require answer.escapes(field, none)
+  claim answer.escapes(field, left)
+
+  prove every open: SpecSet<Cell> {
+    if can_be_penned(field, :player, answer.step, open, left) {
+      can_be_penned(field, :player, answer.step, open, none)
+    }
+  } by {
+    more_fences_help(field, :player, answer.step, open, left, none)
+  }
+}
+
+pub proof fn answer_saves_the_goat(field: Field, answer: Answer, left: FenceCount?) {
+  require answer.escapes(field, left), is_unfenced(field, field.goat)
+  claim not is_winnable(field, :goat, left)
+
+  way_out_leads_back(field, field.goat, answer.step, open_cells(field), left)
 }
