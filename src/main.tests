@@ -571,6 +571,18 @@ test "a run searches what it needs or what it's allowed, and says if it was stop
   })
 }
 
+test "the limit is just as exact with --fences" with scenarios {
+  with_tool(() => {
+    (input, fences) = (drawing_of(centered(u64(each(0..3)), each(7, 13), 35)), each(3, 10))
+    needed = positions_in(run_command("--fences {fences}", input: input).stdout)
+    for limit in [0, 1, needed / 3, needed / 2, needed - 1, needed, needed + 1] {
+      output = run_command("--fences {fences} --max-positions {limit}", input: input).stdout
+      expect positions_in(output) == min(limit, needed)
+      expect output.contains("reached its limit") == (limit < needed)
+    }
+  })
+}
+
 // This report has no count, so the solver is asked how many positions it takes.
 test "the limit is just as exact with the goat to move" with scenarios {
   with_tool(() => {

@@ -268,3 +268,21 @@ test "with the goat to move, the verdict is about its next step" {
   too_long = with_fence(lane(40, true), Cell { row: 0, x: 4 })
   expect solve(Game { field: too_long, turn: :goat }, plenty).verdict == :undecided
 }
+
+test "par may be known though its best play depends on an edge that's out of sight" {
+  var field = open_field(60, 60)
+  for cell in field.goat.neighbors()[1..] { field = with_fence(field, cell) }
+  text = solve_field(field, Request { ..plenty, finds_par: true }).text
+  expect text.starts_with("winnable: par is 1\n\n") and text.contains("Still undecided (?)")
+  expect text.ends_with(
+    "no sample game, since the goat can run out of the cells that are searched."
+  )
+}
+
+test "a limited game has its zones shown as holding out, with either side to move" {
+  for turn in Turn.all {
+    text = solve(Game { field: parse(paddock.utf8_lossy()), turn, allowance: 3 }, with_zones).text
+    expect text.contains("holds out as long as this zone (o) is open")
+    expect not text.contains("escapes") and not text.contains("gets away")
+  }
+}

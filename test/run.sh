@@ -43,3 +43,13 @@ check 0 'winnable: the goat is penned' hardest --play "$moves"
 
 open_field 1000 > huge
 check 0 'starting with 999,999 of the 999,999 fences' huge
+check 0 'Fences left: 999999 of 999999' huge --fences 999999
+check 3 'The goat can run out of the 31 by 31 cells' huge --fences 3
+check 3 'undecided: par is at least 1' huge --par
+
+# Eight fences are too few on all of these, and an escape makes any number too few.
+open_field 31 > widest
+check 1 'Fences left: 8 of 8' classic --fences 8
+check 1 'Fences left: 8 of 8' widest --fences 8
+check 1 'Fences left: 50 of 50' classic --fences 50 --max-positions 10000
+check 3 'undecided: par is at least' hardest --par --max-positions 300000
