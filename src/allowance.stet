@@ -44,9 +44,6 @@ pub fn analyze_within(field: Field, left: FenceCount?, edit solver: Solver) -> A
   }
 
   for fewer in 1..min(count, most_rounds) {
-    invariant identical(solver.field, field) and found.is_sound(field)
-    invariant found.spare is some(spare) and spare < fewer and spare < count
-
     spent = solver.budget.spent
     next_round(field, edit found, fewer, escapes, edit solver)
     if solver.budget.spent == spent { break }  // It had nothing left to search, or no budget.

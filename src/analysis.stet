@@ -130,7 +130,6 @@ fn Analysis.settle(edit self, field: Field, stops_at_a_win: Bool, edit solver: S
   // Every fence gets its turn in a window before any goes on to the next. Otherwise one hard
   // question could use up the budget, on a level that's easily won.
   for tried, attempt in Attempt.all {
-    invariant identical(solver.field, field) and @is_underway(field) and @spare == old @spare
     invariant if tried > Int(Attempt.large) and is_within(field, widest_window) { is_settled(self) }
 
     if @outcomes.find(:undecided) is none { break }

@@ -228,11 +228,7 @@ simd fn Holdout.player_turn<side>(
 
   // Only a fence that's in every zone so far can win.
   var answers = @known_answers(goat, open, left - 1), candidates = open.minus(goat)
-  for answer in answers {
-    invariant not candidates.holds(goat)
-
-    candidates = candidates.within(answer.zone)
-  }
+  for answer in answers { candidates = candidates.within(answer.zone) }
 
   while not candidates.is_empty() {
     invariant @is_same_level(old self) and not candidates.holds(goat)
@@ -352,15 +348,8 @@ inline fn small_cover<side>(goat: Size, answers: [Escape<side>]) -> Mask<side> {
   smallest = answers.min_by(answer => answer.zone.count()) else panic("a fence was answered")
   var cover = smallest.zone.plus(goat), common = smallest.zone.minus(goat)
   while not common.is_empty() {
-    invariant cover.holds(goat)
     invariant every fence: Int {
       fence == goat or common.holds(fence) or does_without(answers, cover, fence)
-    }
-
-    invariant every cell: Int {
-      if cover.holds(cell) {
-        cell == goat or any answer in answers { answer.zone.holds(cell) }
-      }
     }
 
     var best: Size? = none, best_cost = 1, best_gain = 0

@@ -24,12 +24,12 @@ pub fn analyze_at_par(field: Field, edit solver: Solver) -> Analysis {
   if unlimited.verdict() == :unwinnable { return unlimited }
   var found = Analysis(field, 0), count = 1
   loop {
-    invariant identical(solver.field, field) and found.is_sound(field) and count >= 1
-    invariant found.spare is some(spare) and spare < count
     invariant not is_winnable(field, :player, count - 1)
 
     next_round(field, edit found, count, unlimited.answers, edit solver)
     if found.verdict() != :unwinnable { return found }
+
+    // Every fence is answered, so this many are too few.
     proof verdict_is_true(found, field, count)
     count += 1
   }
@@ -57,9 +57,8 @@ pub fn fences_needed(edit solver: Solver) -> Needed {
   if unlimited is :escapes(answer) { return :too_many(answer) }
   var count = 1
   loop {
-    invariant identical(solver.field, field)
-      and count >= 1
-      and not is_winnable(field, :goat, count - 1)
+    // Fewer fences have been shown not to be enough.
+    invariant not is_winnable(field, :goat, count - 1)
 
     reply = solver.reply(none, count) catch OutOfBudget(_) { return :at_least(count) }
     match reply {

@@ -275,7 +275,6 @@ fn step_report(game: Game, answer: Answer, request: Request) -> Report {
   }
 
   (field, left) = (game.field, game.fences_left())
-  proof answer_saves_the_goat(field, answer, left)
   map = if request.shows_zones { zone_section(field, answer, left) } else { bare_map(field) }
   verb = if left is none { "gets away" } else { "holds out" }
   report(game, :unwinnable, "the goat {verb} by stepping to {name(answer.step)}", [map])

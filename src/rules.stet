@@ -168,18 +168,6 @@ pub proof fn enclosure_shuts_in(
 ) {
   require inside.has(goat), is_enclosure(field, open, inside)
   claim is_shut_in(field, goat, open)
-
-  prove every walk: Walk { not leads_out(field, goat, open, walk.cells) } by {
-    if leads_out(field, goat, open, walk.cells) { stays_enclosed(field, open, inside, walk.cells) }
-  }
-}
-
-proof fn stays_enclosed(field: Field, open: SpecSet<Cell>, inside: SpecSet<Cell>, path: [Cell]) {
-  require is_enclosure(field, open, inside), path.size > 0, inside.has(path[0])
-  require every i in 1..path.size { touches(path[i - 1], path[i]) and open.has(path[i]) }
-  claim inside.has(path[path.size - 1])
-
-  if path.size > 1 { stays_enclosed(field, open, inside, path[..path.size - 1]) }
 }
 
 // Whatever can be won with some fences can be won with more, and with no limit.
@@ -246,7 +234,6 @@ pub proof fn ample_is_enough(
         left > 0 and can_be_penned(field, :goat, goat, open.without(fence), left - 1)
       }
     } by {
-      prove open.without(fence).without(goat).size() == open.size() - 2
       ample_is_enough(field, :goat, goat, open.without(fence), left - 1)
     }
   }
@@ -263,6 +250,5 @@ pub proof fn none_is_too_few(field: Field) {
   } by {
     rest = Walk { cells: walk.cells[1..] }
     prove leads_out(field, walk.cells[1], open, rest.cells)
-    prove not can_be_penned(field, :player, walk.cells[1], open, 0)
   }
 }

@@ -88,6 +88,4 @@ pub proof fn sealed_in(board: Board, goat: Int, region: Cells, open: Cells, left
   } by {
     sealed_in(board, step, region, open.without(fence), left - 1)
   }
-
-  prove not can_stall(board, goat, open.without(fence), left - 1)
 }

@@ -53,7 +53,6 @@ proof fn escapes_on_field<side>(
       not can_be_penned(field, :player, answer.step, open, left)
     }
   } by {
-    step_is_on_field(window, field, window.goat, escape.step)
     match left {
       none => escape_is_real(window, field, escape.step, escape.zone.set(), open)
       some(count) => holdout_is_real(

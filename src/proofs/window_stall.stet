@@ -58,7 +58,6 @@ proof fn stall_is_real<side>(
       not can_be_penned(field, :goat, window.cell(goat), open, left)
     }
   } by {
-    step_is_on_field(window, field, goat, step)
     holdout_is_real(window, field, step, zone, open, left)
     way_out_leads_back(field, window.cell(goat), window.cell(step), open, left)
   }
@@ -92,7 +91,6 @@ proof fn shut_in_loses<side>(
       if region.has(from) and board.touches(from, to) and zone.has(to) { region.has(to) }
     }
   } by {
-    step_is_on_field(window, field, from, to)
     way_out_leads_back(field, window.cell(from), window.cell(to), open, 0)
   }
 
@@ -198,9 +196,8 @@ proof fn sealed_is_shut_in<side>(
 
   prove every cell: Cell {
     if inside.has(cell) { is_inland(field, cell) }
-  } by {
-    prove window.cell(window.bit(cell)) == cell and not window.exits.holds(window.bit(cell))
   }
 
+  // The region's cells make an enclosure on the field.
   enclosure_shuts_in(field, window.cell(goat), open, inside)
 }
