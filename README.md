@@ -41,6 +41,40 @@ input and 3 for undecided. A search is undecided if it reaches `--max-positions`
 default), or if the goat can only get away by reaching the rim of the 31 by 31 cells around it, on
 a drawing larger than that.
 
+## Limited fences, and par
+    tmp/main levels/paddock.txt --fences 6   # can it be won with six fences?
+    tmp/main levels/paddock.txt --par        # winnable: par is 7
+
+`--fences N` gives the player N fences for the whole game. Those of `--play` count, and drawn ones
+don't. The goat has to be penned by the time the last is down, so it needn't escape: it can hold out
+by stalling. It may step back onto its own cell, so on a zone's map the `G` has to stay open too.
+
+`--par` finds the smallest N that's winnable, and shows the fences that keep to it and the best play
+of both sides. If the search ends first, it says `undecided: par is at least 5`, and exits with 3.
+A level that can't be won at all gets the usual report. The two options can't be combined.
+
+This is how far they reach at the default limit, on random drafts with the goat in the middle:
+
+| Field | Question | Left unfinished | Average | Slowest |
+|-|-|-:|-:|-:|
+| 11 by 11 | `--fences 8` | none of 1,000 | 40 ms | 1.5 s |
+| 11 by 11 | `--fences 9` | none of 100 | 0.5 s | 25 s |
+| 11 by 11 | `--fences 10` | 4 of 100 | 2.5 s | 60 s |
+| 11 by 11 | `--fences 20` | 14 of 40 | 13 s | 50 s |
+| 11 by 11 | `--par` | 29 of 100, all with a par of 10 or more | 10 s | 50 s |
+| 13 by 13 | `--fences 8` | none of 300 | 0.1 s | 2 s |
+| 21 by 21 | `--fences 8` | 5 of 100 | 5 s | 30 s |
+
+- Finding a par takes about as long as `--fences` at that par. Of 12,000 more drafts of 11 across,
+  in three shapes and some with gaps, the hardest at 8 fences took 384,000 positions and 4 s.
+- A level that's unwinnable anyway is quick with any allowance. So is an allowance that covers every
+  open cell, since that's the game with no limit.
+- Reaching the default limit takes 15 to 60 s, so lower `--max-positions` for a batch of drafts.
+- A goat only counts as holding out if it keeps a path to the edge within the 31 by 31 cells around
+  it. In the middle of a larger field, wins are still found, but the rest is undecided.
+
+`python3 bench/reach.py tmp/main square-11 1000 --fences 8` measures a row of the table.
+
 ## How it works
 - **Zones** (src/search.stet). Each escape returns a mask of the cells that it needs. Only a fence
   that's inside every such zone can win, so the others aren't tried. Zones are also remembered, and
@@ -54,6 +88,9 @@ a drawing larger than that.
   wander.
 - **Windows** (src/solver.stet). The search looks at 11 by 11 cells, which fit in two words, and
   only widens to 15 or 31 where that doesn't settle a fence, with the window's rim open or shut.
+- **Limited fences** (src/holdout.stet) have a search of their own, in which the goat may turn back,
+  and each zone and pen is for one number of fences. It tries one fence, then two and so on
+  (src/allowance.stet, src/par.stet), in the smallest window that the whole field fits in.
 
 These times are for a whole run on one core with AVX-512, with the goat in the middle. With only
 AVX2, a long search takes up to 1.7 times as long.
@@ -73,30 +110,37 @@ times a batch of 1,300 draft levels, which takes about 2 s, and at most 5 MB for
 ## What's proved, and what isn't
 src/rules.stet says what it means to win, by trying every fence and every step. The claims about
 verdicts come down to that, so it's the file to check against the spec. They cover every field, on
-all five sizes of bitboard, and any `--max-positions`.
+all five sizes of bitboard, any `--fences` and any `--max-positions`.
 
 **Proved:**
 - A level that's called winnable can be won whatever the goat does, and one that's called
   unwinnable can't be won. That holds with either side to move. A search that didn't finish can
   only leave things undecided.
+- With `--fences`, that's with the fences left. Here and below, to escape is then to hold out.
+- The par on the first line is exact: that many fences are sure to pen the goat, counting those of
+  `--play`, and no smaller number is. "At least" never overstates it.
+- More fences never hurt: what can be won with some can be won with more, or with no limit.
 - The report begins with that verdict, and the exit code is the one for it.
 - When it's the player's turn, every possible fence gets an outcome. A winning one wins against
   every goat move. An answered one loses to the step that's given, even if it was skipped and never
   searched.
-- An answer escapes as long as its zone is open, even if every other cell is fenced.
+- An answer escapes as long as its zone is open, even if every other cell is fenced. With limited
+  fences, the cell that the goat steps from has to be open too.
 - On the map of winning fences, a `*` wins, a `.` loses and a `?` is undecided. On the map of
   answers, a number stands for a step that escapes from that fence. A zone's map has an `o` on just
   its cells.
 - With `--zones`, the zone of every answer is printed, and so is the goat's if it's to move and gets
   away. Each answered fence lies outside its answer's zone, and its number on the map of answers is
-  that answer's step. No two answers have the same step and the same cells.
+  that answer's step. No two answers have the same step and the same cells. A report that only gives
+  a bound on par has no zones.
 - A run has one budget, which is the number given by `--max-positions`, and never spends more.
 - If the drawing has at most 31 rows and is at most 62 characters wide, a verdict or a fence is only
   left undecided if the search has used up its budget. A slanted field is wider than its rows are,
   so a rhombus of 22 by 22 cells is already too wide for this.
 - The goat counts as penned exactly when no open path leads from it to the edge, and as escaped
   exactly when it's on the edge.
-- A move is accepted exactly when it's legal, and it changes only what it should.
+- A move is accepted exactly when it's legal, and it changes only what it should. Each fence counts
+  against the allowance, and no move is legal once that's used up.
 - The report is on the game after every move of `--play`, made in order. If any move is refused,
   there's no report.
 
@@ -109,22 +153,29 @@ finish. They don't show that a search ends, or that it never panics.
 
 **Checked on every run,** with a panic if it fails:
 - A sample game is replayed by the rules before it's printed, and has to end with the goat penned.
+  It has to keep within the fences left, and with `--par` to use exactly that many.
 - The search never goes on from an exit, starts from a fenced cell, or reuses the block that marks
-  the end of a shelf. The proofs rely on those checks.
+  the end of a shelf. Nor is it asked about a position that lacks one of the level's fences. The
+  proofs rely on those checks.
 
 **Only tested:**
 - Reading the drawing and the options, naming cells, and splitting each `--play` into its moves.
 - That each position that's searched is charged to the budget, and that the report only says that it
   reached its limit when it did.
 - That each answer's zone is printed just once, in the order that they were found.
-- The report's other words: the counts, the list of winning fences, the steps that it names, the
-  labels around a map, and which other maps it includes. The tests read these back from the output.
+- The report's other words: the counts, the "Fences left" line, the list of winning fences, the
+  steps that it names, the labels around a map, and which other maps it includes. The tests read
+  these back from the output.
 - That a larger drawing is settled wherever the widest window is enough.
-- Which sample game is shown, and that its goat takes a shortest route.
+- Which sample game is shown, and that its goat takes a shortest route. With `--par`, that it's the
+  best play of both sides.
+- That `--par` gives the usual report on a level that can't be won, and the zones of `--fences` at
+  par on one that can. That its bound is the highest that the search has shown.
 - How fast the search is. That takes in the guide's guesses, that a lookup finds every zone and pen
   that fits, and that each fence is answered from the narrowest window that has an escape.
 
 The tests also check the proved parts by other means. They compare the solver with a model that
 tries every move, on up to about 15 open cells, and with a plainer, slower search (src/plain.tests)
 on every size of bitboard. On fields of about 30 open cells, they play its winning fences against
-every move that the goat has (src/advice.tests).
+every move that the goat has (src/advice.tests). With limited fences, the outcomes, zones, par and
+best play are all compared with the model.
