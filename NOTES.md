@@ -30,7 +30,8 @@
 - The goat has escaped once it stands on an edge cell, which is a cell with fewer than six neighbors
   in the drawing. Edge cells can be fenced like any others.
 - A field may have any shape.
-- A field of up to 13 across has to be quick. A larger one may be undecided at the default limit.
+- With no limit on the fences, a field of up to 13 across has to be quick. A larger one may be
+  undecided at the default limit.
 - Searching the 31 by 31 cells around the goat is enough. What's beyond that has to be called
   undecided, and README.md has to give the limit.
 - A goat that starts on the edge has escaped, so the level is unwinnable. One that starts penned
