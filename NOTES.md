@@ -1,11 +1,10 @@
 # Notes
 
 ## Open questions about the spec
-1. With a limit on the fences, the goat may need to step back onto the cell that it's on now. A
-   zone's map draws that cell as `G`, never as `o`, and it's taken to be open along with the zone.
-   Is that what "even if every other cell is fenced" means?
-2. Holding out needs an open path to the field's real edge. So where no edge is within the 31 by 31
-   cells around the goat, even `--fences 1` may be undecided. Is that enough for large fields?
+1. The ticket has `--unique` go by the fences marked `*`, and doesn't mention those marked `?`. Any
+   of those might win too, so rule 5 comes first. With a `?` and at most one `*`, the line begins
+   `undecided:` and the exit code is 3. With a `?` and several, it's `not unique: at least 2 fences
+   win`, with exit code 4. Is that what's wanted for a batch of drafts?
 
 ## Rules that must always hold
 1. A level that's marked winnable can be won, whatever the goat does, from each fence that's listed.
@@ -22,6 +21,8 @@
 10. Par is exact: that many fences are sure to pen the goat, and one fewer aren't. "At least" never
     overstates it.
 11. `--fences` and `--par` change nothing about a run that has neither, in its answers or its speed.
+    Nor does `--unique` about a run without it.
+12. The fence that `--unique` names really wins. It's only called unique if every other fence loses.
 
 ## Other rules
 - The player moves first, and neither side may pass.
@@ -61,7 +62,11 @@
   commas or spaces. Each is either made or refused, and one after the game is over is refused.
 - With `--fences N`, the fences of `--play` count and drawn ones don't. The goat has to be penned by
   the time the last is down, and may stall until then. The sample game uses at most those left.
-- Once none is left, the game is over, with either side to move. A goat that's penned or on the edge
+- With a limit on the fences, the goat's own cell counts as open along with a zone, though the
+  zone's map draws it as `G`.
+- Holding out needs an open path to the field's real edge. So `--fences` may be undecided where no
+  edge is within the 31 by 31 cells around the goat.
+- Once no fence is left, the game is over, with either side to move. A goat that's penned or on the edge
   is reported as that, and otherwise the fences have run out.
 - Every report of `--fences` has "Fences left" as its second line. Its numbers have no commas, and N
   can be any whole number below 2^63.
@@ -77,3 +82,12 @@
 - On a field of up to 11 by 11, these have to be settled in seconds at the default limit: an
   allowance or a par of up to 8, a level that's unwinnable anyway, and an allowance that covers
   every open cell.
+- `--unique` prints one line in place of the report, about the fences that the report would mark
+  with `*` under the same options. The exit code is 0 for one, 4 for several and 1 for none. Its
+  count has commas, as the report's does, and there's no "Fences left" line.
+- If one fence wins and others are undecided, `--unique` says `undecided: e3 wins, but 2 other
+  fences might too`. If none is known to win, it has the first line of the undecided report.
+- With `--par`, the words "wins" and "win" in that line are followed by the par, which counts the
+  fences of `--play`.
+- `--unique` is refused with `--zones`, with the goat to move, and once the game is over. That takes
+  in a goat that's drawn penned or on the edge, and `--fences 0`.
