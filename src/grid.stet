@@ -48,6 +48,18 @@ pub fn Grid.find<T: Plain + Equal>(self, wanted: T) -> Cell? {
   none
 }
 
+// Lists them in reading order.
+pub fn Grid.find_all<T: Plain + Equal>(self, wanted: T) -> List<Cell> {
+  var cells = List<Cell>()
+  for row, line in @rows {
+    for x, value in line {
+      if value == wanted { cells.push(Cell { row, x }) }
+    }
+  }
+
+  cells
+}
+
 pub inline fn Grid.map<T: Plain, U: Plain>(self, f: fn(T) -> U) -> Grid<U> {
   Grid { rows: @rows.map(line => line.map(f)) }
 }

@@ -5,6 +5,12 @@ test "a grid has nothing beyond the ends of its rows" {
   expect grid.get(Cell { row, x }) is none
 }
 
+test "every place with a value is found, in reading order" {
+  grid = Grid { rows: [[1, 2, 1], [], [1]] }
+  expect grid.find_all(1) == [Cell { row: 0, x: 0 }, Cell { row: 0, x: 2 }, Cell { row: 2, x: 0 }]
+  expect grid.find_all(3).is_empty()
+}
+
 test "a patch agrees with the built-in Set" (places: List<(u8, u8)>) {
   corner = Cell { row: 5, x: 7 }
   var patch = Patch(corner), cells = Set<Cell>()

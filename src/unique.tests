@@ -1,0 +1,99 @@
+import ./drawing { parse }
+import ./field { Field }
+import ./game { Turn }
+import ./model
+import ./samples { cells_of, clearing, lane, open_field, with_fence }
+
+const plenty = 5_000_000
+const paddock: [u8] = embed "../levels/paddock.txt"
+
+// A goat that's already penned is refused before any search.
+fn levels() -> List<Field> {
+  List
+    .filled_by(60, seed => clearing(u64(seed), 6 + seed % 6))
+    .filter(field => not field.is_penned())
+}
+
+// Tries every fence on the model, and words the answer as the ticket does.
+fn modeled(field: Field, allowance: Int?, ending: Str) -> (Uniqueness, Text) {
+  wins = cells_of(field)
+    .keys()
+    .filter(cell => field.is_open(cell) and cell != field.goat)
+    .filter(cell => model.goat_loses(with_fence(field, cell), allowance.map(count => count - 1)))
+  match wins.size {
+    0 => (:unwinnable, "unwinnable: no fence wins")
+    1 => (:unique, "unique: only {name(wins[0])} wins{ending}")
+    else => (:not_unique, "not unique: {wins.size} fences win{ending}")
+  }
+}
+
+test "the line is the model's, with or without a limit on the fences" {
+  allowance: Int? = each(none, some(2), some(4), some(9))
+  var verdicts = Set<Uniqueness>()
+  for field in levels() {
+    finding = judge(Game { field, allowance }, plenty, false)
+    expect (finding.verdict, finding.text) == modeled(field, allowance, "")
+    verdicts.add(finding.verdict)
+  }
+
+  expect verdicts.size == 3
+}
+
+test "the line is the model's at par, which counts the fences that were played" {
+  var verdicts = Set<Uniqueness>()
+  for index, field in levels() {
+    (placed, fewest) = (index % 3, model.fewest_fences(field, :player))
+    ending = if fewest is some(more) { " at par {placed + more}" } else { "" }
+    finding = judge(Game { field, placed }, plenty, true)
+    expect (finding.verdict, finding.text) == modeled(field, fewest, ending)
+    verdicts.add(finding.verdict)
+  }
+
+  expect verdicts.size == 3
+}
+
+test "a search that's cut short is undecided, or else has the full search's verdict" {
+  finds_par = each(false, true)
+  var misleading = 0
+  for field in levels() {
+    full = judge(Game { field }, plenty, finds_par)
+    for limit in 0..40 {
+      finding = judge(Game { field }, limit, finds_par)
+      expect finding.verdict == :undecided or finding.verdict == full.verdict
+      expect finding.verdict is :undecided | :not_unique or finding == full
+      misleading += Int(finding.text.ends_with("might too") and full.verdict == :not_unique)
+    }
+  }
+
+  // These had found just one of several winning fences.
+  expect misleading > 0
+}
+
+test "one winning fence isn't called unique until the others are settled" {
+  game = Game { field: parse(paddock.utf8_lossy()) }
+  expect judge(game, 0, false).text == "undecided: the search didn't finish"
+  expect judge(game, 14, false).text == "undecided: e3 wins, but 1 other fence might too"
+  expect judge(game, 15, false).text == "unique: only e3 wins"
+  expect judge(game, 0, true).text == "undecided: par is at least 1"
+}
+
+test "a fence that depends on cells out of sight leaves it undecided" {
+  expect judge(Game { field: lane(40, true) }, plenty, false).verdict == :undecided
+
+  var field = open_field(60, 60)
+  for cell in field.goat.neighbors()[1..] { field = with_fence(field, cell) }
+  expect judge(Game { field }, plenty, true).text
+    == "undecided: af31 wins at par 1, but 3,593 other fences might too"
+}
+
+test "there has to be a fence to choose" {
+  field = parse(paddock.utf8_lossy())
+  expect judge(Game { field, turn: :goat }, plenty, each(false, true)) fails :goat_to_move
+
+  turn = each(Turn.all)
+  for over in [parse("G ."), parse(" # #\n# G #\n # #")] {
+    expect judge(Game { field: over, turn }, plenty, each(false, true)) fails :game_over
+  }
+
+  expect judge(Game { field, turn, allowance: 2, placed: 2 }, plenty, false) fails :game_over
+}
