@@ -1,6 +1,7 @@
 // Says in one line whether just one fence wins.
 import ./allowance { analyze_within }
 import ./analysis { Analysis }
+import ./budget { Budget }
 import ./drawing { name }
 import ./game { FenceCount, Game }
 import ./par { analyze_at_par }
@@ -10,7 +11,7 @@ pub type Uniqueness = unique | not_unique | unwinnable | undecided
 
 pub type Finding { pub readonly verdict: Uniqueness, pub readonly text: Text }
 
-pub table NoChoice | message: Str {
+pub table NoChoice | message: LogLine {
   game_over        | "the game is over"
   goat_to_move     | "--play ends on a fence"
 }
@@ -18,6 +19,10 @@ pub table NoChoice | message: Str {
 // Makes the same search as the report does, and leaves out the sample game.
 pub fn judge(game: Game, max_positions: Size, finds_par: Bool) -> Finding {
   require not finds_par or game.allowance is none
+
+  // All of the searching comes out of one budget.
+  claim Budget.new.calls.size <= 1
+  claim before Budget.new(limit) { limit == max_positions }
 
   field = game.field
   if field.has_escaped() or field.is_penned() or game.fences_left() == 0 { fail NoChoice.game_over }

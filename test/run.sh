@@ -16,6 +16,7 @@ check() {
 }
 
 check 0 usage --help
+check 0 "With --unique, it's 0 if just one fence wins, and 4 if several do." --help
 check 2 'no such file or folder' missing
 
 # Draws an open square field with the goat in the middle.
@@ -40,12 +41,15 @@ open_field 13 > hardest
 check 0 'Winning fences (*): e1 f1 g1 h1 d2 d12 e13 f13 g13 h13' hardest
 moves=$(sed -n '/^A sample game/{n;p;}' out)
 check 0 'winnable: the goat is penned' hardest --play "$moves"
+check 4 'not unique: 10 fences win' hardest --unique
 
 open_field 1000 > huge
 check 0 'starting with 999,999 of the 999,999 fences' huge
 check 0 'Fences left: 999999 of 999999' huge --fences 999999
 check 3 'The goat can run out of the 31 by 31 cells' huge --fences 3
 check 3 'undecided: par is at least 1' huge --par
+check 4 'not unique: 999,999 fences win' huge --unique
+check 3 'undecided: par is at least 1' huge --unique --par
 
 # Eight fences are too few on all of these, and an escape makes any number too few.
 open_field 31 > widest
