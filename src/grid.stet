@@ -50,9 +50,19 @@ pub fn Grid.find<T: Plain + Equal>(self, wanted: T) -> Cell? {
 
 // Lists them in reading order.
 pub fn Grid.find_all<T: Plain + Equal>(self, wanted: T) -> List<Cell> {
+  claim every cell: Cell { result.has(cell) == (@get(cell) == wanted) }
+  claim every i in 1..result.size { result[i - 1] != result[i] }
+
   var cells = List<Cell>()
   for row, line in @rows {
+    invariant every cell: Cell { cells.has(cell) == (cell.row < row and @get(cell) == wanted) }
+
     for x, value in line {
+      invariant every cell: Cell {
+        cells.has(cell)
+          == ((cell.row < row or (cell.row == row and cell.x < x)) and @get(cell) == wanted)
+      }
+
       if value == wanted { cells.push(Cell { row, x }) }
     }
   }

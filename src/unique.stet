@@ -1,11 +1,14 @@
 // Says in one line whether just one fence wins.
 import ./allowance { analyze_within }
-import ./analysis { Analysis }
+import ./analysis { Analysis, is_settled }
 import ./budget { Budget }
 import ./drawing { name }
+import ./field { Field, is_unfenced, is_within }
 import ./game { FenceCount, Game }
+import ./grid { Cell }
 import ./par { analyze_at_par }
-import ./solver { Solver }
+import ./rules { fence_wins, is_in_play, is_winnable, one_fewer, shut_in_is_penned }
+import ./solver { Solver, widest_window }
 
 pub type Uniqueness = unique | not_unique | unwinnable | undecided
 
@@ -16,19 +19,78 @@ pub table NoChoice | message: LogLine {
   goat_to_move     | "--play ends on a fence"
 }
 
+spec fn is_a_win(field: Field, fence: Cell, spare: FenceCount?) -> Bool {
+  is_unfenced(field, fence) and fence != field.goat and fence_wins(field, fence, spare)
+}
+
+// The line is true for a player who has the spare fences after the next one.
+spec fn is_true(finding: Finding, field: Field, spare: FenceCount?) -> Bool {
+  match finding.verdict {
+    :unique => any fence: Cell {
+      finding.text.starts_with("unique: only {name(fence)} wins")
+        and every other: Cell { is_a_win(field, other, spare) == (other == fence) }
+    }
+    :not_unique => finding.text.starts_with("not unique: ") and any one: Cell {
+      is_a_win(field, one, spare)
+        and any other: Cell { other != one and is_a_win(field, other, spare) }
+    }
+    :unwinnable => finding.text == "unwinnable: no fence wins"
+      and every fence: Cell { not is_a_win(field, fence, spare) }
+    :undecided => finding.text.starts_with("undecided: ")
+  }
+}
+
+// The line is about the fences that keep to par. It gives par exactly, or else a bound that doesn't
+// overstate it.
+spec fn is_true_at_par(finding: Finding, game: Game) -> Bool {
+  if finding.verdict == :unwinnable { return is_true(finding, game.field, none) }
+  any spare: FenceCount {
+    is_true(finding, game.field, spare)
+      and not is_winnable(game.field, :player, spare)
+      and gives_par(finding, game.field, spare, game.placed + spare + 1)
+  }
+}
+
+spec fn gives_par(finding: Finding, field: Field, spare: FenceCount?, total: Int) -> Bool {
+  if finding.verdict != :undecided { return finding.text.ends_with(" at par {total}") }
+  finding.text == "undecided: par is at least {total}" or any fence: Cell {
+    is_a_win(field, fence, spare)
+      and finding.text.starts_with("undecided: {name(fence)} wins at par {total},")
+  }
+}
+
 // Makes the same search as the report does, and leaves out the sample game.
 pub fn judge(game: Game, max_positions: Size, finds_par: Bool) -> Finding {
   require not finds_par or game.allowance is none
+  require game.field.is_open(game.field.goat)
+  claim succeeds == (game.turn == :player and is_in_play(game.field) and game.fences_left() != 0)
+  claim if succeeds and finds_par { is_true_at_par(result, game) }
+  claim if succeeds and not finds_par { is_true(result, game.field, one_fewer(game.fences_left())) }
 
   // All of the searching comes out of one budget.
   claim Budget.new.calls.size <= 1
   claim before Budget.new(limit) { limit == max_positions }
 
   field = game.field
+  proof shut_in_is_penned(field)
   if field.has_escaped() or field.is_penned() or game.fences_left() == 0 { fail NoChoice.game_over }
 
   if game.turn == :goat { fail NoChoice.goat_to_move }
   var solver = Solver(field, max_positions)
+  search(game, finds_par, edit solver)
+}
+
+fn search(game: Game, finds_par: Bool, edit solver: Solver) -> Finding {
+  proved require identical(solver.field, game.field)
+    and is_in_play(game.field)
+    and game.fences_left() != 0
+  claim if finds_par { is_true_at_par(result, game) }
+  claim if not finds_par { is_true(result, game.field, one_fewer(game.fences_left())) }
+  claim if result.verdict == :undecided {
+    solver.budget.is_spent() or not is_within(game.field, widest_window)
+  }
+
+  field = game.field
   if not finds_par {
     return describe(analyze_within(field, game.fences_left(), edit solver), none)
   }
@@ -40,6 +102,18 @@ pub fn judge(game: Game, max_positions: Size, finds_par: Bool) -> Finding {
 
 // An undecided fence might win, so it rules out both "unique" and "unwinnable".
 fn describe(found: Analysis, par: FenceCount?) -> Finding {
+  claim every field: Field {
+    if found.is_sound(field) { is_true(result, field, found.spare) }
+  }
+
+  claim (result.verdict == :unwinnable) == (found.verdict() == :unwinnable)
+  claim if is_settled(found) { result.verdict != :undecided }
+  claim every field: Field {
+    if found.is_sound(field) and par is some(total) and result.verdict != :unwinnable {
+      gives_par(result, field, found.spare, total)
+    }
+  }
+
   wins = found.outcomes.find_all(:wins)
   undecided = found.outcomes.find_all(:undecided).size
   at_par = if par is some(total) { " at par {total}" } else { "" }
