@@ -55,8 +55,6 @@ pub fn Grid.find_all<T: Plain + Equal>(self, wanted: T) -> List<Cell> {
 
   var cells = List<Cell>()
   for row, line in @rows {
-    invariant every cell: Cell { cells.has(cell) == (cell.row < row and @get(cell) == wanted) }
-
     for x, value in line {
       invariant every cell: Cell {
         cells.has(cell)

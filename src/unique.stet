@@ -7,7 +7,7 @@ import ./field { Field, is_unfenced, is_within }
 import ./game { FenceCount, Game }
 import ./grid { Cell }
 import ./par { analyze_at_par }
-import ./rules { fence_wins, is_in_play, is_winnable, one_fewer, shut_in_is_penned }
+import ./rules { fence_wins, is_in_play, is_winnable, one_fewer }
 import ./solver { Solver, widest_window }
 
 pub type Uniqueness = unique | not_unique | unwinnable | undecided
@@ -72,9 +72,7 @@ pub fn judge(game: Game, max_positions: Size, finds_par: Bool) -> Finding {
   claim before Budget.new(limit) { limit == max_positions }
 
   field = game.field
-  proof shut_in_is_penned(field)
   if field.has_escaped() or field.is_penned() or game.fences_left() == 0 { fail NoChoice.game_over }
-
   if game.turn == :goat { fail NoChoice.goat_to_move }
   var solver = Solver(field, max_positions)
   search(game, finds_par, edit solver)
