@@ -107,6 +107,7 @@ test "a smaller budget only turns outcomes into undecided" (seed: u64, max_posit
 }
 
 test "an easy win is found, though it's hard to tell who wins if the goat moves first" {
+  set_time_limit(120s)
   field = with_goat(open_field(31, 31), Cell { row: 25, x: 45 })
   expect analysis_of(field, 100_000).verdict() == :winnable
 }

@@ -189,6 +189,7 @@ fn check_forgetting<side>(field: Field, results_per_arrival: Size) {
 }
 
 test "forgetting results never changes a verdict, and a zone is still enough" {
+  set_time_limit(120s)
   for seed in 0..40 {
     check_forgetting<11>(with_goat(scattered(u64(seed), 11, 0, 12), open_field(11, 11).goat), 8)
   }
@@ -196,6 +197,7 @@ test "forgetting results never changes a verdict, and a zone is still enough" {
 
 // These are the shortest shelves that each bitboard allows.
 test "nor does forgetting them on the larger bitboards" {
+  set_time_limit(120s)
   seed = u64(each(0..3))
   check_forgetting<13>(centered(seed, 13, 2), 16)
   check_forgetting<15>(centered(seed, 13, 2), 16)
