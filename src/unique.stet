@@ -36,7 +36,11 @@ spec fn is_true(finding: Finding, field: Field, spare: FenceCount?) -> Bool {
     }
     :unwinnable => finding.text == "unwinnable: no fence wins"
       and every fence: Cell { not is_a_win(field, fence, spare) }
-    :undecided => finding.text.starts_with("undecided: ")
+    :undecided => finding.text == "undecided: the search didn't finish"
+      or finding.text.starts_with("undecided: par is at least ")
+      or any fence: Cell {
+        is_a_win(field, fence, spare) and finding.text.starts_with("undecided: {name(fence)} wins")
+      }
   }
 }
 
