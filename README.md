@@ -37,9 +37,9 @@ A cell is named by its column and row. In a shifted row, the column's letter is 
 `--play` can be repeated, so `--play e3 --play c5` is the same as `--play e3,c5`.
 
 With no file, it reads standard input. The exit code is 0 for winnable, 1 for unwinnable, 2 for bad
-input and 3 for undecided. A search is undecided if it reaches `--max-positions` (5 million by
-default), or if the goat can only get away by reaching the rim of the 31 by 31 cells around it, on
-a drawing larger than that.
+input and 3 for undecided. With `--unique`, it's 4 if several fences win. A search is undecided if
+it reaches `--max-positions` (5 million by default), or if the goat can only get away by reaching
+the rim of the 31 by 31 cells around it, on a drawing larger than that.
 
 ## Limited fences, and par
     tmp/main levels/paddock.txt --fences 6   # can it be won with six fences?
@@ -74,6 +74,27 @@ This is how far they reach at the default limit, on random drafts with the goat 
   it. In the middle of a larger field, wins are still found, but the rest is undecided.
 
 `python3 bench/reach.py tmp/main square-11 1000 --fences 8` measures a row of the table.
+
+## Is the first fence unique?
+    tmp/main levels/paddock.txt --unique         # unique: only e3 wins
+    tmp/main levels/paddock.txt --unique --par   # unique: only e3 wins at par 7
+
+`--unique` prints one line in place of the report, going by the report's marks:
+
+| Winning (`*`) | Undecided (`?`) | Line | Exit code |
+|-|-|-|-:|
+| one | none | `unique: only e3 wins` | 0 |
+| several | none | `not unique: 4 fences win` | 4 |
+| none | none | `unwinnable: no fence wins` | 1 |
+| one | some | `undecided: e3 wins, but 2 other fences might too` | 3 |
+| several | some | `not unique: at least 4 fences win` | 4 |
+| none | some | `undecided: the search didn't finish`, or `undecided: par is at least 5` | 3 |
+
+After `--play`, it's about the next fence. With `--fences`, it counts the fences that win within the
+allowance. With `--par`, it counts those that keep to par, and gives the par.
+
+It's refused, with exit code 2, if `--play` ends on a fence or the game is already over, and it
+can't be combined with `--zones`.
 
 ## How it works
 - **Zones** (src/search.stet). Each escape returns a mask of the cells that it needs. Only a fence
@@ -133,6 +154,10 @@ all five sizes of bitboard, any `--fences` and any `--max-positions`.
   away. Each answered fence lies outside its answer's zone, and its number on the map of answers is
   that answer's step. No two answers have the same step and the same cells. A report that only gives
   a bound on par has no zones.
+- A fence that `--unique` names wins against every goat move, and if it's called unique, every other
+  fence loses. "Not unique" means that at least two win, and "unwinnable" that none does. With
+  `--par`, to win is to keep to par, and the par or its bound is right, as above. The exit code is
+  the one for the line, and a game is refused just when there's no fence to choose.
 - A run has one budget, which is the number given by `--max-positions`, and never spends more.
 - If the drawing has at most 31 rows and is at most 62 characters wide, a verdict or a fence is only
   left undecided if the search has used up its budget. A slanted field is wider than its rows are,
@@ -166,6 +191,8 @@ finish. They don't show that a search ends, or that it never panics.
 - The report's other words: the counts, the "Fences left" line, the list of winning fences, the
   steps that it names, the labels around a map, and which other maps it includes. The tests read
   these back from the output.
+- The counts in the line of `--unique`, when it says "at least" of them, and that it agrees with the
+  report's marks when the search is cut short.
 - That a larger drawing is settled wherever the widest window is enough.
 - Which sample game is shown, and that its goat takes a shortest route. With `--par`, that it's the
   best play of both sides.
@@ -178,4 +205,4 @@ The tests also check the proved parts by other means. They compare the solver wi
 tries every move, on up to about 15 open cells, and with a plainer, slower search (src/plain.tests)
 on every size of bitboard. On fields of about 30 open cells, they play its winning fences against
 every move that the goat has (src/advice.tests). With limited fences, the outcomes, zones, par and
-best play are all compared with the model.
+best play are all compared with the model, and so is the line of `--unique`.
