@@ -130,42 +130,38 @@ times a batch of 1,300 draft levels, which takes about 2 s, and at most 5 MB for
 
 ## What's proved, and what isn't
 src/rules.stet says what it means to win, by trying every fence and every step. The claims about
-verdicts come down to that, so it's the file to check against the spec. They cover every field, on
-all five sizes of bitboard, any `--fences` and any `--max-positions`.
+verdicts come down to that, so it's the file to check against the spec. They cover every field, any
+`--fences` and any `--max-positions`. With `--fences`, "win" below means with the fences left, and
+"escape" means to hold out until they're gone.
 
 **Proved:**
 - A level that's called winnable can be won whatever the goat does, and one that's called
-  unwinnable can't be won. That holds with either side to move. A search that didn't finish can
-  only leave things undecided.
-- With `--fences`, that's with the fences left. Here and below, to escape is then to hold out.
+  unwinnable can't be won. That holds with either side to move, and even if the search is cut short.
+- The report's first word is that verdict, and the exit code is the one for it.
 - The par on the first line is exact: that many fences are sure to pen the goat, counting those of
   `--play`, and no smaller number is. "At least" never overstates it.
 - More fences never hurt: what can be won with some can be won with more, or with no limit.
-- The report begins with that verdict, and the exit code is the one for it.
-- When it's the player's turn, every possible fence gets an outcome. A winning one wins against
-  every goat move. An answered one loses to the step that's given, even if it was skipped and never
-  searched.
-- An answer escapes as long as its zone is open, even if every other cell is fenced. With limited
-  fences, the cell that the goat steps from has to be open too.
-- On the map of winning fences, a `*` wins, a `.` loses and a `?` is undecided. On the map of
-  answers, a number stands for a step that escapes from that fence. A zone's map has an `o` on just
-  its cells.
-- With `--zones`, the zone of every answer is printed, and so is the goat's if it's to move and gets
-  away. Each answered fence lies outside its answer's zone, and its number on the map of answers is
-  that answer's step. No two answers have the same step and the same cells. A report that only gives
-  a bound on par has no zones.
+- No fence is overlooked. On the map of winning fences, a `*` wins against every goat move, a `.`
+  loses and a `?` is undecided. On the map of answers, a number stands for a step that escapes from
+  that fence. That holds even for a fence that was skipped and never searched.
+- Each of the goat's answers has a zone, and the fences that it answers lie outside it. The step
+  escapes as long as the zone is open, even if every other cell is fenced. With limited fences, the
+  cell that the goat steps from has to be open too.
+- A zone's map has an `o` on just its cells. No two answers have the same step and the same cells.
+- With `--zones`, the report has a section for each answer, or for the goat's escape if it's to move
+  and gets away. A report that only gives a bound on par needn't have any.
 - A fence that `--unique` names wins against every goat move, and if it's called unique, every other
   fence loses. "Not unique" means that at least two win, and "unwinnable" that none does. With
   `--par`, to win is to keep to par, and the par or its bound is right, as above. The exit code is
-  the one for the line, and a game is refused just when there's no fence to choose.
-- A run has one budget, which is the number given by `--max-positions`, and never spends more.
-- If the drawing has at most 31 rows and is at most 62 characters wide, a verdict or a fence is only
-  left undecided if the search has used up its budget. A slanted field is wider than its rows are,
-  so a rhombus of 22 by 22 cells is already too wide for this.
+  the one for the line. It says that there's no fence to choose just when that's so.
+- A run's count of positions never goes past `--max-positions`.
+- If the drawing has at most 31 rows and is at most 62 characters wide, the search only leaves a
+  verdict or a fence undecided once it has reached that limit. A slanted field is wider than its
+  rows are, so a rhombus of 22 by 22 cells is already too wide for this.
 - The goat counts as penned exactly when no open path leads from it to the edge, and as escaped
   exactly when it's on the edge.
-- A move is accepted exactly when it's legal, and it changes only what it should. Each fence counts
-  against the allowance, and no move is legal once that's used up.
+- An illegal move is never accepted, and a legal one changes only what it should. Each fence counts
+  against `--fences`, and no move is legal once they're used up.
 - The report is on the game after every move of `--play`, made in order. If any move is refused,
   there's no report.
 
@@ -174,26 +170,29 @@ On the way, it's proved that the goat never needs to come back beside a cell tha
 true, and that a window shows the field as it is. The longer proofs are in src/proofs.
 
 **Where the proofs stop:** they start from the field as it was read, and they're about runs that
-finish. They don't show that a search ends, or that it never panics.
+finish. They don't show that a search ends, or that it never panics. They cover how each map is
+drawn, but not that the report prints it.
 
 **Checked on every run,** with a panic if it fails:
 - A sample game is replayed by the rules before it's printed, and has to end with the goat penned.
   It has to keep within the fences left, and with `--par` to use exactly that many.
-- The search never goes on from an exit, starts from a fenced cell, or reuses the block that marks
-  the end of a shelf. Nor is it asked about a position that lacks one of the level's fences. The
-  proofs rely on those checks.
+- The search never goes on from an exit or starts from a fenced cell, no fence of the level is ever
+  taken away, and its lists of zones and pens keep their ends. The proofs rely on those checks.
 
 **Only tested:**
 - Reading the drawing and the options, naming cells, and splitting each `--play` into its moves.
-- That each position that's searched is charged to the budget, and that the report only says that it
-  reached its limit when it did.
-- That each answer's zone is printed just once, in the order that they were found.
-- The report's other words: the counts, the "Fences left" line, the list of winning fences, the
-  steps that it names, the labels around a map, and which other maps it includes. The tests read
-  these back from the output.
+- That a good drawing with legal moves is searched, and isn't refused or called undecided untried.
+- That each position that's searched is counted, and that the report only says that it reached its
+  limit when it did.
+- That the report prints the right maps. With `--zones`, that each section shows its own step and
+  zone, just once, and in the order that they were found.
+- The report's other words: the reason after the verdict, such as "the goat is penned", the counts,
+  the "Fences left" line, the list of winning fences, the steps that it names and the labels around
+  a map. The tests read these back from the output.
 - The counts in the line of `--unique`, when it says "at least" of them, and that it agrees with the
   report's marks when the search is cut short.
-- That a larger drawing is settled wherever the widest window is enough.
+- That a drawing of more than 31 rows or 62 characters is settled wherever the 31 by 31 cells around
+  the goat are enough.
 - Which sample game is shown, and that its goat takes a shortest route. With `--par`, that it's the
   best play of both sides.
 - That `--par` gives the usual report on a level that can't be won, and the zones of `--fences` at
