@@ -68,3 +68,90 @@ one or two such notches, none reached the limit, and the hardest took 2.1 millio
 - Four slips, planted together in a copy, all passed `stet prove`: a zone's section drawn without
   its zone, "the goat is penned" said of one that only can be, "undecided" with no search made, and
   a legal move refused. The program has none of them. README.md now calls those parts only tested.
+
+## 2027-01-09, a second look, at f37e628
+There's one more bug, which also leaves a report unfinished. I saw no wrong verdict and no panic.
+No code has changed since the review above, so its bug and its questions are still open.
+
+### Bug: a par of 8 on 11 by 11 isn't settled at the default limit
+Run this rhombus with `--fences 8`, or with `--par`. It's a wall with eight openings, and has four
+fences inside.
+
+    # # # . # # # # # . .
+     # . . . . . . . . . #
+      # . . . . . . # . . #
+       # . . . . . . . # . #
+        # . . . . . . . . . .
+         # . . G . . . . . . #
+          # . . . . . # . . . .
+           # . . # . . . . . . #
+            # . . . . . . . . . #
+             # . . . . . . . . . .
+              # # . # # # # . # # #
+
+- **The right answer** is `starting with 14 of the 84 fences`, with no `?` and with a sample game,
+  in seconds. NOTES.md promises that at the default limit, for an allowance or a par of up to 8 on a
+  field of up to 11 by 11. With `--max-positions 40000000`, the program lists d1 j1 k1 i2 j2 m5 g6
+  h6 h7 n7 n10 o10 h11 m11, after 5,443,404 positions.
+- **The program** stops at 5,000,000 positions, after 50 to 65 s. It lists 8 of the 14, leaves 12
+  fences as `?` and has no sample game. `--par --unique` says `not unique: at least 8 fences win at
+  par 8`.
+
+This goes past question 1 above, whose level did finish. Walls with a few openings are a hard kind,
+and an author could well draw one. Of 1,903 random ones on 11 by 11, none reached the limit with
+`--fences 8`, but 56 took more than the 384,000 positions of README.md's hardest draft, and one took
+3 million and 40 s. Small changes to the hardest gave this level, and three more like it.
+
+### For the owner to decide
+1. **A generous allowance can make an easy level undecided.** With no options, every fence wins
+   this one. That takes 17 positions, the sample game has 16 fences, and `--fences 90` is as quick.
+   But `--fences 89` says `undecided` after 44 s, with every fence a `?`, and 12, 20 and 60 are
+   undecided too. The notes promise nothing between 8 and every open cell.
+
+       # # . # # # . # # # .
+        # . . . . . . . . . #
+       . . . . . . . . . . #
+        # . . . . . . . . . #
+       # . . . . . . . . . .
+        # . . . . G . . . . #
+       . . . . . . . . . . #
+        # . . . . . . . . . #
+       # . . . . . . . . . .
+        # . . . . . . . . . #
+       # . # # # . # # # . #
+
+2. **A first row that has lost its indent can change the verdict, with no warning.** That happens
+   when text is pasted or trimmed. README.md asks for a shift of one character between rows, but any
+   odd shift is read as another shape. This level is `not unique: 17 fences win`, and without the
+   first row's four spaces it's `unwinnable: no fence wins`. Trimming changed the exit code of
+   `--unique` for 9 of 400 such hexagons.
+
+           . # # . .
+          . . . . . .
+         . . . . . . .
+        . # . . . # . #
+       . . . . G # # . .
+        . . . # . # . .
+         . . . # # . #
+          . . . . # .
+           . . . # .
+
+3. **On a field over 31 across, following the sample game can turn winnable into undecided.** The
+   cells that are searched move with the goat. It happened on 8 of the 8,000 levels below, and each
+   report said that the goat can run out of those cells.
+
+### What I tried
+- 8,000 levels of 7 to 40 rows, as mazes, corridors, rings and walls with openings, at a limit of
+  40,000 positions, with no options, `--fences` and `--par`. In about 200,000 runs, I checked these:
+  - Each sample game starts on a `*`, ends in a pen and matches its last map. Except with `--par`,
+    its goat takes a shortest route.
+  - Given to `--play` in part, it's never unwinnable, and never gets another par or best play.
+  - A zone, drawn as a level of its own with all else fenced, is never winnable.
+  - Verdicts and marks never conflict when a level is turned over, or set in a larger drawing.
+- Changing drafts a few cells at a time to slow down two other questions. A level that's unwinnable
+  anyway took at most 232,007 positions with `--fences 8`, on 11 to 21 across. One with a par of up
+  to 6 took at most 26,641 with no options, on 21 and 25 across.
+- Four reports under valgrind, which has no AVX-512. They were the same to the byte.
+- 1,998 moves of `--play` on 1,000 by 1,000, large allowances there, and columns of three letters.
+- UTF-16, Latin-1 in a comment, no-break spaces, a slow pipe, closed input, a file named `--par`,
+  and control characters in a move.
