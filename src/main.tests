@@ -9,6 +9,7 @@ import ./window { Window }
 
 const level = ". # #\n # G .\n. # .\n"  // The goat is beside two exits.
 const paddock: [u8] = embed "../levels/paddock.txt"
+const wall: [u8] = embed "../levels/wall.txt"
 const yard = """
      # . . .
     # # . . .
@@ -32,7 +33,7 @@ fn with_tool(scene: fn()) {
   scenarios.run(
     main,
     autostart: false,
-    files: [("level", level), ("paddock", paddock), ("yard", yard)],
+    files: [("level", level), ("paddock", paddock), ("wall", wall), ("yard", yard)],
     scene,
   )
 }
@@ -272,6 +273,17 @@ test "an allowance that covers every open cell only changes the report's words" 
       plain_run.stdout.replace("escapes", "holds out").cut('\n') else panic("one line")
     expect run_command("{file} --zones --fences {fences}")
       == CommandResult { ..plain_run, stdout: "{first}\nFences left: {fences} of {fences}\n{rest}" }
+  })
+}
+
+test "every fence wins a walled level, if enough are left to close its openings" with scenarios {
+  with_tool(() => {
+    args = "wall --fences {each(11, 20, 89)} --max-positions 10000"
+    expect run_command("{args} --unique")
+      == CommandResult { exit_code: 4, stdout: "not unique: 90 fences win\n" }
+    expect run_command(args).stdout.contains("(*): any\n\nA sample game")
+    expect run_command("{args} --play f2").stdout
+      .starts_with("winnable: the goat can be penned, wherever it steps")
   })
 }
 

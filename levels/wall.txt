@@ -1,0 +1,12 @@
+// A wall with ten openings. After any first fence, closing them pens the goat.
+# # . # # # . # # # .
+ # . . . . . . . . . #
+. . . . . . . . . . #
+ # . . . . . . . . . #
+# . . . . . . . . . .
+ # . . . . G . . . . #
+. . . . . . . . . . #
+ # . . . . . . . . . #
+# . . . . . . . . . .
+ # . . . . . . . . . #
+# . # # # . # # # . #
