@@ -2,7 +2,8 @@ import ./analysis { Outcome }
 import ./grid { Cell }
 import ./model
 import ./samples {
-  centered, clearing, open_field, outcomes_of, scattered, with_fence, with_goat, with_only,
+  centered, clearing, open_edge_cells, open_field, outcomes_of, scattered, walled, with_fence,
+  with_goat, with_only,
 }
 
 fn analysis_of(field: Field, left: FenceCount?, max_positions: Size = 5_000_000) -> Analysis {
@@ -10,8 +11,8 @@ fn analysis_of(field: Field, left: FenceCount?, max_positions: Size = 5_000_000)
   analyze_within(field, left, edit solver)
 }
 
-fn reply_of(field: Field, left: FenceCount) -> Reply {
-  var solver = Solver(field, 5_000_000)
+fn reply_of(field: Field, left: FenceCount, max_positions: Size = 5_000_000) -> Reply {
+  var solver = Solver(field, max_positions)
   reply_within(left, edit solver)
 }
 
@@ -85,6 +86,30 @@ test "an allowance that covers every open cell is as quick as none" (seed: u64) 
   unlimited = analyze(field, edit solver)
   ample = analysis_of(field, outcomes_of(unlimited).size, solver.budget.spent)
   expect ample.outcomes == unlimited.outcomes
+}
+
+// The limit is far too low to count the fences one by one.
+test "a fence wins if the edge can then be shut, and the allowance covers both" {
+  set_time_limit(120s)
+  var wins = 0, others = 0
+  for seed in 0..16 {
+    field = walled(u64(seed), 7 + seed % 5, 9 + seed % 2)
+    (edge, left) = (open_edge_cells(field), open_edge_cells(field).size + [0, 1, 1, 10][seed % 4])
+    outcomes = outcomes_of(analysis_of(field, left, 10_000))
+    for at, fence in outcomes.keys() {
+      is_sampled = at % 25 == seed or fence == edge[0] or field.goat.neighbors()[..2].has(fence)
+      if not is_sampled or left < edge.size + Int(not edge.has(fence)) { continue }
+      if model.goat_loses_at_edge(with_fence(field, fence)) {
+        expect outcomes[fence] == :wins
+        expect reply_of(with_fence(field, fence), left - 1, 10_000) is :loses
+        wins += 1
+      } else {
+        others += 1
+      }
+    }
+  }
+
+  expect wins >= 30 and others >= 5
 }
 
 test "eight fences are settled well within the default limit, on 11 by 11" {

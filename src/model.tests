@@ -3,7 +3,7 @@
 import ./field { Field }
 import ./game { Turn }
 import ./grid { Cell }
-import ./samples { cells_of, fences_of }
+import ./samples { cells_of, fences_of, open_edge_cells }
 
 // The cells are numbered, and a set of fences has a bit for each.
 type Model {
@@ -33,6 +33,36 @@ pub fn fewest_fences(field: Field, turn: Turn) -> Int? {
   }
 
   none
+}
+
+// With the goat to move, says whether it can be penned by fencing only edge cells. A set of fences
+// has a bit for each of those, so this is for fields with a dozen or so of them open.
+pub fn goat_loses_at_edge(field: Field) -> Bool {
+  var model = EdgeModel { field, exits: open_edge_cells(field), wins: Map() }
+  model.goat_loses(field.goat, 0)
+}
+
+type EdgeModel { field: read Field, exits: List<Cell>, wins: Map<(Cell, u64), Bool> }
+
+fn EdgeModel.goat_loses(edit self, goat: Cell, fences: u64) -> Bool {
+  for step in goat.neighbors() {
+    if @exits.find(step) is some(exit) and not has(fences, exit) { return false }
+  }
+
+  steps = goat.neighbors().filter(step => @field.is_open(step) and not @exits.has(step))
+  steps.all(step => @player_wins(step, fences))
+}
+
+// The nearest exit is tried first, only to save time.
+fn EdgeModel.player_wins(edit self, goat: Cell, fences: u64) -> Bool {
+  if @wins.get((goat, fences)) is some(known) { return known }
+  open = List
+    .filled_by(@exits.size, exit => exit)
+    .filter(exit => not has(fences, exit))
+    .sorted_by(exit => 3 * (@exits[exit].row - goat.row).pow(2) + (@exits[exit].x - goat.x).pow(2))
+  wins = open.is_empty() or open.any(exit => @goat_loses(goat, fences | bit(exit)))
+  @wins[(goat, fences)] = wins
+  wins
 }
 
 // The goat's cell is number 0.

@@ -67,6 +67,19 @@ pub fn centered(seed: u64, side: Size, percent: Int) -> Field {
   field
 }
 
+// Fences the whole edge but for some openings, and about a tenth of the other cells.
+pub fn walled(seed: u64, side: Size, openings: Size) -> Field {
+  var rng = random.new(seed), field = scattered(seed, side, 10, 100)
+  var edge = cells_of(field).keys().filter(cell => field.is_edge(cell))
+  rng.shuffle(edit edge)
+  for cell in edge[..openings] { field.ground.set(cell, :open) }
+  field
+}
+
+pub fn open_edge_cells(field: Field) -> List<Cell> {
+  cells_of(field).keys().filter(cell => field.is_open(cell) and field.is_edge(cell))
+}
+
 pub fn with_fence(field: Field, cell: Cell) -> Field {
   var fenced = copy field
   fenced.ground.set(cell, :fenced)
