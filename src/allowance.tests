@@ -1,4 +1,5 @@
 import ./analysis { Outcome }
+import ./drawing { name, parse }
 import ./grid { Cell }
 import ./model
 import ./samples {
@@ -110,6 +111,27 @@ test "a fence wins if the edge can then be shut, and the allowance covers both" 
   }
 
   expect wins >= 30 and others >= 5
+}
+
+// Every fence wins with no limit, but most need more fences inland, which takes long to count.
+test "the wins at the edge are kept if the limit is reached on the other fences" {
+  field = parse("""
+    # # # . # # # . # . #
+     # . . . . . . . . . #
+    . . . . . . . . . # #
+     . . . . # . . . . . #
+    # . . . . . . . . . #
+     # . # . . . . # . . .
+    # . . . . . . . . . #
+     # . G # . . . . . # .
+    # . . . . . . . . . #
+     . . # . . # . . # . #
+    # . . . # # # # . # #
+    """)
+  found = analysis_of(field, 13, 2000)
+  expect found.outcomes.find_all(:wins).map(fence => name(fence))
+    == ["c9", "a10", "b10", "b11", "c11"]
+  expect found.outcomes.find_all(:undecided).size == 78
 }
 
 test "eight fences are settled well within the default limit, on 11 by 11" {

@@ -53,6 +53,10 @@ pub fn Analysis.verdict(self) -> Verdict {
   if @outcomes.find(:undecided) is none { :unwinnable } else { :undecided }
 }
 
+pub fn Analysis.is_answered_apart_from(self, fences: [Cell]) -> Bool {
+  @outcomes.find(:undecided) is none and @outcomes.find_all(:wins).all(win => fences.has(win))
+}
+
 // Every fence starts out undecided, and stays so if the solver's budget ends before its turn. With
 // `stops_at_a_win`, it opens no wider window once the level is known to be winnable.
 pub fn analyze(field: Field, edit solver: Solver, stops_at_a_win: Bool = false) -> Analysis {
@@ -118,6 +122,13 @@ pub fn Analysis.limit_to(edit self, _field: Field, spare: FenceCount) {
 
   @spare = spare
   proof outcomes_are_right(self, _field)
+}
+
+// Takes in wins that were found by another search.
+pub fn Analysis.add_wins(edit self, _field: Field, fences: [Cell]) {
+  for fence in fences {
+    if @outcome(fence) == :undecided { @outcomes.set(fence, :wins) }
+  }
 }
 
 fn Analysis.settle(edit self, field: Field, stops_at_a_win: Bool, edit solver: Solver) {

@@ -15,6 +15,7 @@ part proofs/solver
 import ./budget { Budget }
 import ./chase { board_of }
 import ./counted_playout { Goat }
+import ./edge_search { EdgeSearch }
 import ./field { Field, is_unfenced, is_within, touches }
 import ./game { FenceCount }
 import ./grid { Cell, Patch }
@@ -104,15 +105,6 @@ fn View.new<side>(field: Field) -> View<side> {
   View { search: Search(window.goat, window.open, window.exits), window }
 }
 
-fn View.open_after<side>(self, fence: Cell?) -> Mask<side> {
-  claim every bit: Int {
-    result.holds(bit) == (@window.open.holds(bit) and @window.cell(bit) != fence)
-  }
-
-  if fence is some(cell) and @window.bit_of(cell) is some(bit) { return @window.open.minus(bit) }
-  @window.open
-}
-
 inline fn View.open_holdout<side>(edit self) {
   if @holdout is none {
     @holdout = Holdout(@window.goat, @window.open, @window.exits)
@@ -167,7 +159,7 @@ fn View.reply<side>(edit self, fence: Cell?, left: FenceCount?, edit budget: Bud
     result is not :leaves_window(_)
   }
 
-  open = @open_after(fence)
+  open = @window.open_after(fence)
   escape = @escape(open, left, edit budget) else {
     prove every field: Field {
       if @window.shows(field) { is_lost(field, fence, left) }
@@ -196,7 +188,7 @@ fn View.reply_with_rim_shut<side>(
 
   claim if fails { budget.is_spent() }
 
-  open = @open_after(fence).without(@window.false_exits)
+  open = @window.open_after(fence).without(@window.false_exits)
   escape = @escape(open, left, edit budget) else return :leaves_window(
     @window.patch_of(if fence is none { Mask<side>.empty() } else { open })
   )
@@ -288,7 +280,20 @@ spec fn AnyView.sees_all(self) -> Bool {
   }
 }
 
-pub type Solver { pub readonly field: read Field, views: [AnyView; 3], pub readonly budget: Budget }
+// The search that only fences the edge is quick enough on the widest window, so it has no other.
+type EdgeView { window: Window<widest_window>, search: EdgeSearch<widest_window> }
+
+fn EdgeView.new(field: Field) -> EdgeView {
+  window = Window<widest_window>(field)
+  EdgeView { search: EdgeSearch(window.goat, window.open, window.exits), window }
+}
+
+pub type Solver {
+  pub readonly field: read Field,
+  views: [AnyView; 3],
+  edge_view: EdgeView? = none,
+  pub readonly budget: Budget,
+}
   claim every view in @views { view.shows(@field) }
   claim if is_within(@field, widest_window) { @views[2].sees_all() }
   claim every method { identical(@field, old @field) }
@@ -362,6 +367,19 @@ pub fn Solver.reply(edit self, fence: Cell?, left: FenceCount? = none) -> Reply 
   }
 
   reply
+}
+
+// Says whether the player wins after this fence by fencing only the edge, with a fence left for
+// each of its open cells. With no fence, it's the goat's move on the field as it stands.
+pub fn Solver.wins_at_edge(edit self, fence: Cell?, left: FenceCount) -> Bool {
+  @open_edge_view()
+  edit view = @edge_view else panic("it has just been set up")
+  (goat, open) = (view.window.goat, view.window.open_after(fence))
+  view.search.wins(goat, open.plus(goat), left, edit @budget)
+}
+
+inline fn Solver.open_edge_view(edit self) {
+  if @edge_view is none { @edge_view = EdgeView(@field) }
 }
 
 // With the player to move, returns the moves of a game that pens the goat. Returns none if no

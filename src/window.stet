@@ -79,6 +79,15 @@ pub fn Window.bit_of<side>(self, cell: Cell) -> Size? {
   if is_inside { mask.bit_at<side>(row, x) } else { none }
 }
 
+pub fn Window.open_after<side>(self, fence: Cell?) -> Mask<side> {
+  claim every bit: Int {
+    result.holds(bit) == (@open.holds(bit) and @cell(bit) != fence)
+  }
+
+  if fence is some(cell) and @bit_of(cell) is some(bit) { return @open.minus(bit) }
+  @open
+}
+
 pub fn Window.cell_at<side>(self, bit: Size) -> Cell {
   claim if @has_cell(bit) { result == @cell(bit) }
 
