@@ -1,5 +1,5 @@
 // Puts a level's verdict into words and maps.
-import ./allowance { analyze_within, is_ample, reply_within }
+import ./allowance { analyze_within, is_ample, is_for_edge, reply_within }
 import ./analysis { Analysis, Verdict, is_settled, verdict_is_true }
 import ./budget { Budget, OutOfBudget }
 import ./counted_playout { Goat, OutOfSight }
@@ -397,6 +397,12 @@ fn sample_game(field: Field, left: FenceCount?, goat: Goat, edit solver: Solver)
 fn plan_game(field: Field, left: FenceCount?, goat: Goat, edit solver: Solver) -> List<Cell>? {
   count = left else return solver.play_out()
   if goat == :hasty and is_ample(field, count) { return solver.play_out() }
+  if goat == :hasty
+      and is_for_edge(field, count)
+      and solver.play_out_at_edge(count) is some(moves) {
+    return moves
+  }
+
   solver.play_out_within(count, goat)
 }
 

@@ -15,6 +15,7 @@ part proofs/solver
 import ./budget { Budget }
 import ./chase { board_of }
 import ./counted_playout { Goat }
+import ./edge_playout
 import ./edge_search { EdgeSearch }
 import ./field { Field, is_unfenced, is_within, touches }
 import ./game { FenceCount }
@@ -412,6 +413,13 @@ pub fn Solver.play_out_within(edit self, fences: FenceCount, goat: Goat) -> List
     :side_22(view) => view.play_out_within(@field, fences, goat, edit @budget)
     :side_31(view) => view.play_out_within(@field, fences, goat, edit @budget)
   }
+}
+
+// The same, fencing only the edge after the first move.
+pub fn Solver.play_out_at_edge(edit self, fences: FenceCount) -> List<Cell>? {
+  @open_edge_view()
+  edit view = @edge_view else panic("it has just been set up")
+  edge_playout.play_out(@field, view.window, edit view.search, fences, edit @budget)
 }
 
 // An escape from any number of fences also holds out against a limited number.

@@ -1,0 +1,40 @@
+import ./drawing { name, parse }
+import ./game { Game }
+import ./samples { cells_of, open_edge_cells, walled }
+import ./solver { Solver }
+
+// The referee refuses any move once the fences have run out.
+fn sample_game(field: Field, fences: FenceCount) -> List<Cell>? {
+  var solver = Solver(field, 100_000), game = Game { field, allowance: fences }
+  moves = try solver.play_out_at_edge(fences)
+  game.replay_win(moves)
+  moves
+}
+
+test "the player shuts the nearest opening first, and none that the goat can't reach" {
+  field = parse("# # # # # # # # .\n . . G . . . # #\n# # # # # # . # #")
+  expect sample_game(field, 9) is some(moves)
+    and moves.map(cell => name(cell)) == ["a2", "d2", "g3"]
+}
+
+test "there's a game just if some first fence wins at the edge" {
+  var first_inland = 0, games = 0
+  for seed in 0..200 {
+    field = walled(u64(seed), 7, 6 + seed % 10)
+    if field.is_penned() { continue }
+    fences = open_edge_cells(field).size + Int(seed % 3 > 0)
+    var solver = Solver(field, 100_000)
+    has_win = cells_of(field)
+      .keys()
+      .filter(cell => field.is_open(cell) and cell != field.goat)
+      .any(fence => solver.wins_at_edge(fence, fences - 1))
+    game = sample_game(field, fences)
+    expect (game is not none) == has_win
+    moves = game else continue
+    for at in 2..moves.size by 2 { expect field.is_edge(moves[at]) }
+    first_inland += Int(not field.is_edge(moves[0]))
+    games += 1
+  }
+
+  expect games >= 50 and first_inland >= 3
+}
