@@ -1,0 +1,39 @@
+"""Helps the scripts run the built program, $PROGRAM, on levels. A level maps (row, x) to a mark."""
+import os, subprocess, sys
+
+
+def parse(drawing):
+    rows = drawing.strip("\n").split("\n")
+    return {(row, x): mark for row, line in enumerate(rows) for x, mark in enumerate(line) if mark != " "}
+
+
+def draw(level):
+    left, rows = min(x for _, x in level), {}
+    for row, x in sorted(level):
+        rows[row] = rows.get(row, "").ljust(x - left) + level[row, x]
+    return "\n".join(rows.values()) + "\n"
+
+
+def four_ways(level):
+    """As it is, mirrored, upside down, and both."""
+    return [{(up * row, across * x): level[row, x] for row, x in level} for up in (1, -1) for across in (1, -1)]
+
+
+def check(level, options, *texts):
+    """The output has to be complete, have the texts, and take under 10 s of the processor's time."""
+    start = os.times().children_user
+    command = [os.environ["PROGRAM"], *options.split()]
+    run = subprocess.run(command, input=draw(level), capture_output=True, text=True)
+    seconds, output = os.times().children_user - start, run.stdout + run.stderr
+    faults = [f"{text!r} is missing" for text in texts if text not in output]
+    if run.returncode not in (0, 1, 4) or "limit" in output or "at least" in output:
+        faults.append("it isn't settled")
+    if seconds >= 10:
+        faults.append(f"it took {seconds:.0f} s")
+    if faults:
+        sys.exit(f"With '{options}', {' and '.join(faults)}:\n{draw(level)}\n{output}")
+
+
+def check_four_ways(level, options, *texts):
+    for turned in four_ways(level):
+        check(turned, options, *texts)

@@ -1,0 +1,44 @@
+#!/usr/bin/env python3
+"""Eight fences are settled in seconds on 11 by 11, even where a wall gives the goat room to stall."""
+import sys
+
+sys.dont_write_bytecode = True
+from levels import check, check_four_ways, parse
+
+EIGHT_OPENINGS = """
+# # # . # # # # # . .
+ # . . . . . . . . . #
+  # . . . . . . # . . #
+   # . . . . . . . # . #
+    # . . . . . . . . . .
+     # . . G . . . . . . #
+      # . . . . . # . . . .
+       # . . # . . . . . . #
+        # . . . . . . . . . #
+         # . . . . . . . . . .
+          # # . # # # # . # # #
+"""
+
+LONG_WALL = """
+. # # # # # # # # . #
+ . . . . . . . . . . #
+# . . . . . . G . . #
+ . . # . . . . . # . #
+# . . . . . . . # . #
+ . . . . . . . . . # .
+. . . . . . . . . # .
+ . . . . . # . . # . #
+. # . . . . # . . # .
+ . . # . . . . . . . .
+# . # # # # # # # # .
+"""
+
+eight_openings, long_wall = parse(EIGHT_OPENINGS), parse(LONG_WALL)
+check(eight_openings, "--fences 8", "(*): d1 j1 k1 i2 j2 m5 g6 h6 h7 n7 n10 o10 h11 m11\n")
+check(eight_openings, "--unique --fences 8", "not unique: 14 fences win\n")
+check(eight_openings, "--unique --fences 7", "unwinnable: no fence wins\n")
+check(eight_openings, "--unique --par", "not unique: 14 fences win at par 8\n")
+check(long_wall, "--unique --par", "not unique: 15 fences win at par 8\n")
+check_four_ways(eight_openings, "--fences 8", "starting with 14 of the 84 fences", "A sample game")
+check_four_ways(eight_openings, "--par", "winnable: par is 8\n", "A sample game")
+check_four_ways(long_wall, "--par", "winnable: par is 8\n", "A sample game")
