@@ -37,3 +37,23 @@ def check(level, options, *texts):
 def check_four_ways(level, options, *texts):
     for turned in four_ways(level):
         check(turned, options, *texts)
+
+
+STEPS = [(0, 2), (1, 1), (1, -1), (0, -2), (-1, -1), (-1, 1)]
+
+
+def open_field(side, is_rhombus):
+    return {(row, 2 * i + (row if is_rhombus else row % 2)): "." for row in range(side) for i in range(side)}
+
+
+def edge_of(level):
+    return [(row, x) for row, x in level if any((row + down, x + across) not in level for down, across in STEPS)]
+
+
+def tweaked(level, rng):
+    """Moves a fence or an opening by one cell, as an author would in the next draft."""
+    while True:
+        (row, x), (down, across) = rng.choice(list(level)), rng.choice(STEPS)
+        a, b = (row, x), (row + down, x + across)
+        if {level[a], level.get(b)} == {".", "#"} and (a in edge_of(level)) == (b in edge_of(level)):
+            return {**level, a: level[b], b: level[a]}

@@ -1,9 +1,9 @@
 #!/usr/bin/env python3
 """Eight fences are settled in seconds on 11 by 11, even where a wall gives the goat room to stall."""
-import sys
+import random, sys
 
 sys.dont_write_bytecode = True
-from levels import check, check_four_ways, parse
+from levels import check, check_four_ways, parse, tweaked
 
 EIGHT_OPENINGS = """
 # # # . # # # # # . .
@@ -42,3 +42,8 @@ check(long_wall, "--unique --par", "not unique: 15 fences win at par 8\n")
 check_four_ways(eight_openings, "--fences 8", "starting with 14 of the 84 fences", "A sample game")
 check_four_ways(eight_openings, "--par", "winnable: par is 8\n", "A sample game")
 check_four_ways(long_wall, "--par", "winnable: par is 8\n", "A sample game")
+
+# The drafts around these have to leave room below the limit, too.
+rng = random.Random(1)
+for level in [eight_openings, long_wall] * 4:
+    check(tweaked(level, rng), "--fences 8 --max-positions 1000000")
