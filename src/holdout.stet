@@ -15,9 +15,10 @@ import ./search { Escape, lists_neighbors }
 import ./stall {
   can_stall, has_way_out, holds_out, is_sealed, room_helps, room_helps_stall, sealed_in,
 }
+import ./zone_list { ZoneList }
 
 // What's known of a goat that has just stepped to some cell, with some number of fences to come.
-type Known<side> { zones: List<Mask<side>> = [], pens: List<Mask<side>> = [] }
+type Known<side> { zones: ZoneList<side> = ZoneList<side>(), pens: List<Mask<side>> = [] }
 
 // `cells` is the zone if the goat holds out on `cell`, and otherwise the pen.
 data Result<side> { holds_out: Bool, cell: Size, cells: Mask<side> }
@@ -131,15 +132,14 @@ inline fn Holdout.known_answers<side>(
     is_answer(@exits, goat, answer, left) and open.holds_all(answer.zone)
   }
 
-  var answers = List<Escape<side>>(), steps = @around[goat].within(open)
+  var answers = List<Escape<side>>(), steps = @around[goat].within(open), fences = List<Size>()
+  @unfenced.without(open).for_each(fence => fences.push(fence))
   while steps.first() is some(step) {
     invariant @around[goat].holds_all(steps)
 
     steps = steps.minus(step)
     known = @known.get((step, left)) else continue
-    for zone in known.zones {
-      if zone.is_subset_of(open) { answers.push(Escape { step, zone }) }
-    }
+    known.zones.for_each_within(open, fences, zone => answers.push(Escape { step, zone }))
   }
 
   answers
@@ -366,16 +366,22 @@ inline fn small_cover<side>(goat: Size, answers: [Escape<side>]) -> Mask<side> {
   cover
 }
 
-// A search takes fewer positions the more it keeps, but each lookup reads them all.
-inline fn results_per_cell<side>() -> Size {
+// A search takes fewer positions the more it keeps, but each lookup reads all of a cell's pens.
+inline fn pens_per_cell<side>() -> Size {
   if side <= 22 { 1024 } else { 256 }
+}
+
+// A goat that stalls inside a wall needs thousands of zones for a cell, and each one that's
+// forgotten has to be found again. So these are only limited to save memory.
+inline fn zones_per_cell<side>() -> Size {
+  if side <= 22 { 8192 } else { 512 }
 }
 
 inline fn Holdout.remember<side>(edit self, found: Result<side>, left: FenceCount) {
   proved require @is_true(found, left)
 
   edit known = @known.get_or_insert((found.cell, left), Known {})
-  edit results = if found.holds_out { known.zones } else { known.pens }
-  if results.size == results_per_cell<side>() { results.remove_range(0, results.size / 2) }
-  results.push(found.cells)
+  if found.holds_out { return known.zones.add(found.cells, zones_per_cell<side>()) }
+  if known.pens.size == pens_per_cell<side>() { known.pens.remove_range(0, known.pens.size / 2) }
+  known.pens.push(found.cells)
 }

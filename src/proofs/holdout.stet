@@ -8,7 +8,7 @@ spec fn is_true_of<side>(
   goat: Int,
   left: FenceCount,
 ) -> Bool {
-  (every zone in known.zones { is_zone(exits, goat, zone, left) })
+  (every zone in known.zones.zones { is_zone(exits, goat, zone, left) })
     and every pen in known.pens { is_pen(unfenced, exits, goat, pen, left) }
 }
 
