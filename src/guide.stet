@@ -196,5 +196,5 @@ pub inline fn Guide.pick_fence<side>(
     if not choices.within(preferred).is_empty() { choices = choices.within(preferred) }
   }
 
-  Mask<side>.of(choices.min_by(bit => u16(32 * @distance(bit, goat) + @distance(bit, @start))))
+  Mask<side>.of(choices.min_by(bit => u32(32 * @distance(bit, goat) + @distance(bit, @start))))
 }

@@ -29,7 +29,7 @@ pub type Holdout<side> {
   // The cells that had no fence when the level began.
   pub readonly unfenced: Mask<side>,
   guide: Guide<side>,
-  // The order in which to try the steps.
+  // The order in which to try steps that look equally safe.
   ranks: List<u16>,
   // The neighbors of each cell.
   around: List<Mask<side>>,
@@ -174,7 +174,7 @@ inline fn Holdout.goat_turn<side>(
       }
     }
 
-    step = steps.min_by(cell => @ranks[cell])
+    step = steps.min_by(cell => @threat_to(cell, open, left))
     steps = steps.minus(step)
     needed = @known_pen(step, open, left) else {
       found = @player_turn(step, open, left, edit budget)
@@ -189,6 +189,14 @@ inline fn Holdout.goat_turn<side>(
   }
 
   Result { holds_out: false, cell: goat, cells: pen }
+}
+
+// A step is safest where the fewest pens are close to shut. Each cell that a pen still lacks makes
+// it a quarter as much of a threat.
+inline fn Holdout.threat_to<side>(self, step: Size, open: Mask<side>, left: FenceCount) -> u32 {
+  known = @known.get((step, left)) else return @ranks[step]
+  threat = known.pens.sum(pen => 1024 >> (2 * min(pen.within(open).count(), 6)))
+  u32(threat * bit_count<side>() + @ranks[step])
 }
 
 inline fn Holdout.known_pen<side>(

@@ -147,7 +147,7 @@ pub inline fn Mask.for_each<side>(self, visit: fn(Size)) {
 }
 
 // Returns the first of the cells that cost the least.
-pub inline fn Mask.min_by<side>(self, cost: fn(Size) -> u16) -> Size {
+pub inline fn Mask.min_by<side>(self, cost: fn(Size) -> u32) -> Size {
   claim if not @holds_none() { @holds(result) }
 
   var best = Int.max_value()
