@@ -119,8 +119,15 @@ inline fn large_pen<side>() -> Size {
   if side < 15 { 40 } else { 10 }
 }
 
+// Where the goat only just gets away, each first fence needs the same zones and pens, and
+// forgetting them repeats the search for every one. So a long search may keep this many times more.
+// On a field of over 13 across, the longer lookups cost more than that saves.
+inline fn shelf_growth<side>(open: Mask<side>) -> Size {
+  if open.count() >= 13 * 13 { 1 } else if side <= 15 { 8 } else { 16 }
+}
+
 // The search can then be asked about any position that has at least these fences. Keeping more
-// zones and pens for an arrival saves few positions, and each lookup reads them all.
+// zones and pens for an arrival seldom saves many positions, and each lookup reads them all.
 pub fn Search.new<side>(
   goat: Size,
   open: Mask<side>,
@@ -135,7 +142,8 @@ pub fn Search.new<side>(
 
   unfenced = open.plus(goat)
   var known = List.filled(6 * bit_count<side>(), Known {})
-  var store = Store<side>(if side <= 15 { results_per_arrival } else { results_per_arrival / 2 })
+  capacity = if side <= 15 { results_per_arrival } else { results_per_arrival / 2 }
+  var store = Store<side>(capacity, shelf_growth(open))
 
   // An exit is a zone by itself.
   var unlisted = exits.within(open)

@@ -33,6 +33,9 @@ inline fn Shelf.block<side>(self) -> u32 { @latest / u32(lanes<side>()) }
 
 pub type Store<side> {
   max_length: Size,
+  // What `max_length` becomes once many blocks have been forgotten, and how many have so far.
+  later_length: Size,
+  forgotten: Size = 0,
   blocks: List<Block<side>>,
   links: List<Link>,
   labels: ProofOnly<List<Int>>,
@@ -76,9 +79,13 @@ pub spec fn Store.remembers<side>(self, label: Int, cells: SpecSet<Int>) -> Bool
   }
 }
 
-// A shelf that has `capacity` masks forgets a block of them to make room.
-pub fn Store.new<side>(capacity: Size) -> Store<side> {
-  require capacity >= 2 * lanes<side>()
+// An ordinary draft is settled before this many blocks are forgotten.
+const many_blocks = 10_000
+
+// A shelf that has `capacity` masks forgets a block of them to make room. Once that has happened
+// many times, the shelves may grow `growth` times as long.
+pub fn Store.new<side>(capacity: Size, growth: Size = 1) -> Store<side> {
+  require capacity >= 2 * lanes<side>(), growth >= 1
   claim every label: Int {
     every cells: SpecSet<Int> { not result.remembers(label, cells) }
   }
@@ -89,7 +96,8 @@ pub fn Store.new<side>(capacity: Size) -> Store<side> {
   links.reserve(4096)
   blocks.push(block_of<side>(u64.max_value()))
   links.push(Link { older: 0, length: 0 })
-  Store { max_length: capacity / lanes<side>(), blocks, links, labels: proof_only([0]) }
+  max_length = capacity / lanes<side>()
+  Store { max_length, later_length: growth * max_length, blocks, links, labels: proof_only([0]) }
 }
 
 pub inline fn Store.add<side>(
@@ -177,6 +185,8 @@ fn Store.reuse_block<side>(edit self, latest: u32) -> Size {
   @links[newer].older = @links[reused].older
   @links[reused] = Link { older: latest, length: @links[latest].length }
   @blocks[reused] = block_of<side>(u64.max_value())
+  @forgotten += 1
+  if @forgotten == many_blocks { @max_length = @later_length }
   reused
 }
 

@@ -74,6 +74,17 @@ test "a full shelf keeps its oldest and newest masks, and takes no more memory" 
   expect store.blocks.size == 5
 }
 
+test "once it has forgotten many blocks, a store keeps longer shelves, but no longer than it may" {
+  var store = Store<11>(8, 4), shelf = Shelf()
+  for count in 0..4 * many_blocks + 100 {
+    if count == 4 * many_blocks { expect store.blocks.size == 1 + 2 }
+    store.add(edit shelf, Mask<11>.of(count % 100), proof_only(0))
+  }
+
+  expect store.blocks.size == 1 + 8
+  expect store.one_within(shelf, Mask<11>.of(each(88..100))) is not none
+}
+
 test "a cover leaves out a mask that isn't needed" {
   var store = Store<11>(32), shelf = Shelf(), finds = Finds()
   for zone in [mask_of<11>([1, 2, 9, 10]), mask_of<11>([1, 2]), mask_of<11>([3])] {
