@@ -19,12 +19,27 @@ def four_ways(level):
     return [{(up * row, across * x): level[row, x] for row, x in level} for up in (1, -1) for across in (1, -1)]
 
 
-def check(level, options, *texts):
-    """The output has to be complete, have the texts, and take under 10 s of the processor's time."""
+def timed_run(level, options):
+    """Returns the finished process, and the processor's time that it took."""
     start = os.times().children_user
     command = [os.environ["PROGRAM"], *options.split()]
     run = subprocess.run(command, input=draw(level), capture_output=True, text=True)
-    seconds, output = os.times().children_user - start, run.stdout + run.stderr
+    return run, os.times().children_user - start
+
+
+def skip_unless_optimized():
+    """Without --thorough, `stet test` makes a build that takes a second on this level, and not 40 ms."""
+    _, seconds = timed_run({**open_field(13, is_rhombus=False), (6, 12): "G"}, "--unique")
+    if seconds > 0.5 and "SKIP_FILE" in os.environ:
+        with open(os.environ["SKIP_FILE"], "w") as reason:
+            reason.write("it times the optimized build, so run it with --thorough")
+        sys.exit(0)
+
+
+def check(level, options, *texts):
+    """The output has to be complete, have the texts, and take under 10 s."""
+    run, seconds = timed_run(level, options)
+    output = run.stdout + run.stderr
     faults = [f"{text!r} is missing" for text in texts if text not in output]
     if run.returncode not in (0, 1, 4) or "limit" in output or "at least" in output:
         faults.append("it isn't settled")

@@ -3,7 +3,9 @@
 import random, sys
 
 sys.dont_write_bytecode = True
-from levels import check, check_four_ways, edge_of, four_ways, open_field, parse, tweaked
+from levels import check, check_four_ways, edge_of, four_ways, open_field, parse, skip_unless_optimized, tweaked
+
+skip_unless_optimized()
 
 NOTCHED = """
 . . . . .     . . # . . .

@@ -3,7 +3,9 @@
 import random, sys
 
 sys.dont_write_bytecode = True
-from levels import check, edge_of, open_field
+from levels import check, edge_of, open_field, skip_unless_optimized
+
+skip_unless_optimized()
 
 
 def random_wall(rng):

@@ -3,7 +3,9 @@
 import random, sys
 
 sys.dont_write_bytecode = True
-from levels import check, check_four_ways, parse, tweaked
+from levels import check, check_four_ways, parse, skip_unless_optimized, tweaked
+
+skip_unless_optimized()
 
 EIGHT_OPENINGS = """
 # # # . # # # # # . .
