@@ -7,7 +7,7 @@ import ./budget { OutOfBudget }
 import ./field { Field, is_within }
 import ./game { FenceCount }
 import ./grid { Cell }
-import ./rules { ample_is_enough, is_winnable, more_fences_help, one_fewer, open_cells }
+import ./rules { ample_is_enough, fence_wins, is_winnable, more_fences_help, one_fewer, open_cells }
 import ./solver { Answer, Reply, Solver, escape_holds_out, widest_window }
 
 // Up to this many fences are quick to settle, which the game with no limit may not be on a large
@@ -78,6 +78,10 @@ pub fn analyze_within(field: Field, left: FenceCount?, edit solver: Solver) -> A
 // Returns those of the fences after which the spare ones can shut the edge, as far as the budget
 // lasts.
 fn wins_at_edge(fences: [Cell], spare: FenceCount, edit solver: Solver) -> List<Cell> {
+  spec field = old solver.field
+  claim every fence in result { fence_wins(field, fence, spare) }
+  claim identical(solver.field, field)
+
   var wins = List<Cell>()
   if fences.is_empty() { return wins }
   needs_no_fence = solver.wins_at_edge(none, spare) catch OutOfBudget(_) { return wins }

@@ -54,6 +54,10 @@ pub fn Analysis.verdict(self) -> Verdict {
 }
 
 pub fn Analysis.is_answered_apart_from(self, fences: [Cell]) -> Bool {
+  claim if result {
+    is_settled(self) and every cell: Cell { @outcome(cell) != :wins or fences.has(cell) }
+  }
+
   @outcomes.find(:undecided) is none and @outcomes.find_all(:wins).all(win => fences.has(win))
 }
 
@@ -106,8 +110,10 @@ pub fn Analysis.retry(
 // Takes the outcomes of the game with no limit for those with one, which has to make no difference.
 pub fn Analysis.limit_to(edit self, _field: Field, spare: FenceCount) {
   proved require @is_sound(_field) and @spare is none
-  proved require (every fence: Cell { @outcome(fence) != :wins })
-    or spare >= open_cells(_field).size() - 2
+  proved require spare >= open_cells(_field).size() - 2 or every fence: Cell {
+    if @outcome(fence) == :wins { fence_wins(_field, fence, spare) }
+  }
+
   claim @is_sound(_field) and @spare == spare and identical(@outcomes, old @outcomes)
 
   prove every answer in @answers { answer.escapes(_field, spare) } by {
@@ -117,7 +123,9 @@ pub fn Analysis.limit_to(edit self, _field: Field, spare: FenceCount) {
   prove every fence: Cell {
     if @outcome(fence) == :wins { fence_wins(_field, fence, spare) }
   } by {
-    ample_is_enough(_field, :goat, _field.goat, open_cells(_field).without(fence), spare)
+    if spare >= open_cells(_field).size() - 2 {
+      ample_is_enough(_field, :goat, _field.goat, open_cells(_field).without(fence), spare)
+    }
   }
 
   @spare = spare
@@ -126,9 +134,18 @@ pub fn Analysis.limit_to(edit self, _field: Field, spare: FenceCount) {
 
 // Takes in wins that were found by another search.
 pub fn Analysis.add_wins(edit self, _field: Field, fences: [Cell]) {
+  proved require @is_sound(_field) and every fence in fences { fence_wins(_field, fence, @spare) }
+  claim @is_sound(_field) and @spare == old @spare
+  claim if is_settled(old self) { is_settled(self) }
+
   for fence in fences {
+    invariant @is_underway(_field) and @spare == old @spare
+    invariant if is_settled(old self) { is_settled(self) }
+
     if @outcome(fence) == :undecided { @outcomes.set(fence, :wins) }
   }
+
+  proof outcomes_are_right(self, _field)
 }
 
 fn Analysis.settle(edit self, field: Field, stops_at_a_win: Bool, edit solver: Solver) {

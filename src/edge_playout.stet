@@ -18,6 +18,8 @@ pub fn play_out<side>(
   fences: FenceCount,
   edit budget: Budget,
 ) -> List<Cell>? {
+  claim search.exits == old search.exits
+
   var field = copy start, open = window.open.plus(window.goat), moves = List<Cell>()
   for left in reverse 0..fences {
     goat = window.bit_of(field.goat) else panic("a goat that loses in a window stays inside it")

@@ -139,7 +139,13 @@ inline fn Holdout.known_answers<side>(
 
     steps = steps.minus(step)
     known = @known.get((step, left)) else continue
-    known.zones.for_each_within(open, fences, zone => answers.push(Escape { step, zone }))
+    known.zones.for_each_within(open, fences, zone => {
+      invariant every answer in answers {
+        is_answer(@exits, goat, answer, left) and open.holds_all(answer.zone)
+      }
+
+      answers.push(Escape { step, zone })
+    })
   }
 
   answers

@@ -283,8 +283,11 @@ spec fn AnyView.sees_all(self) -> Bool {
 
 // The search that only fences the edge is quick enough on the widest window, so it has no other.
 type EdgeView { window: Window<widest_window>, search: EdgeSearch<widest_window> }
+  claim @search.exits == @window.exits
 
 fn EdgeView.new(field: Field) -> EdgeView {
+  claim result.window.shows(field)
+
   window = Window<widest_window>(field)
   EdgeView { search: EdgeSearch(window.goat, window.open, window.exits), window }
 }
@@ -296,6 +299,7 @@ pub type Solver {
   pub readonly budget: Budget,
 }
   claim every view in @views { view.shows(@field) }
+  claim if @edge_view is some(view) { view.window.shows(@field) }
   claim if is_within(@field, widest_window) { @views[2].sees_all() }
   claim every method { identical(@field, old @field) }
 
@@ -373,10 +377,17 @@ pub fn Solver.reply(edit self, fence: Cell?, left: FenceCount? = none) -> Reply 
 // Says whether the player wins after this fence by fencing only the edge, with a fence left for
 // each of its open cells. With no fence, it's the goat's move on the field as it stands.
 pub fn Solver.wins_at_edge(edit self, fence: Cell?, left: FenceCount) -> Bool {
+  claim if succeeds and result { is_lost(@field, fence, left) }
+  claim if fails { @budget.is_spent() }
+
   @open_edge_view()
   edit view = @edge_view else panic("it has just been set up")
   (goat, open) = (view.window.goat, view.window.open_after(fence))
-  view.search.wins(goat, open.plus(goat), left, edit @budget)
+  if not view.search.wins(goat, open.plus(goat), left, edit @budget) { return false }
+  spec board = board_of(view.window.exits)
+  proof room_helps_stall(board, goat, open.set().with_key(goat), open.plus(goat).set(), left)
+  proof loses_on_field(view.window, @field, fence, open, left)
+  true
 }
 
 inline fn Solver.open_edge_view(edit self) {

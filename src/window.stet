@@ -80,6 +80,10 @@ pub fn Window.bit_of<side>(self, cell: Cell) -> Size? {
 }
 
 pub fn Window.open_after<side>(self, fence: Cell?) -> Mask<side> {
+  proved require every bit: Int {
+    if @open.holds(bit) { @has_cell(bit) }
+  }
+
   claim every bit: Int {
     result.holds(bit) == (@open.holds(bit) and @cell(bit) != fence)
   }

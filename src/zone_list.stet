@@ -20,6 +20,8 @@ pub fn ZoneList.new<side>() -> ZoneList<side> { ZoneList { zones: [], rows: [], 
 
 // A list that has `capacity` zones forgets the older half of them to make room.
 pub inline fn ZoneList.add<side>(edit self, zone: Mask<side>, capacity: Size) {
+  claim every kept in @zones { kept == zone or (old @zones).has(kept) }
+
   if @zones.size == capacity {
     @zones.remove_range(0, capacity / 2)
     @rows.clear()
