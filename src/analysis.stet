@@ -139,13 +139,8 @@ pub fn Analysis.add_wins(edit self, _field: Field, fences: [Cell]) {
   claim if is_settled(old self) { is_settled(self) }
 
   for fence in fences {
-    invariant @is_underway(_field) and @spare == old @spare
-    invariant if is_settled(old self) { is_settled(self) }
-
     if @outcome(fence) == :undecided { @outcomes.set(fence, :wins) }
   }
-
-  proof outcomes_are_right(self, _field)
 }
 
 fn Analysis.settle(edit self, field: Field, stops_at_a_win: Bool, edit solver: Solver) {

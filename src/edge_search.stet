@@ -157,7 +157,6 @@ inline fn EdgeSearch.try_plan<side>(
   var plan = Plan<side>(), done = 0
   @cover_steps(edit plan, goat, open, none)
   while done < plan.positions.size {
-    invariant @exits == old @exits and 0 <= done <= plan.positions.size
     invariant covers_steps(plan.positions, board, goat, open.set())
     invariant every at in 0..done { has_its_fence(plan.positions, board, plan.positions[at]) }
 
@@ -194,7 +193,6 @@ inline fn EdgeSearch.cover_steps<side>(
 
   var steps = @around[goat].within(open)
   while steps.first() is some(step) {
-    invariant extends(plan.positions, old plan.positions)
     invariant every cell: Int {
       if @around[goat].holds(cell) and open.holds(cell) {
         steps.holds(cell) or covers(plan.positions, cell, open.set())

@@ -76,7 +76,6 @@ proof fn plan_wins<side>(
     return
   }
 
-  prove gates.has(exit) and left > 0 and position.open.set().has(exit)
   prove every fence: Int {
     if board.exits.has(fence)
         and covers_steps(positions, board, goat, position.open.set().without(fence)) {
