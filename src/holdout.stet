@@ -23,14 +23,19 @@ type Known<side> { zones: ZoneList<side> = ZoneList<side>(), pens: List<Mask<sid
 // `cells` is the zone if the goat holds out on `cell`, and otherwise the pen.
 data Result<side> { holds_out: Bool, cell: Size, cells: Mask<side> }
 
+// Against fewer fences than this, the goat holds out soonest by keeping clear of pens, above all
+// inside a wall. Against more, heading for the exits can take a twentieth of the positions.
+const many_fences = 8
+
 // The goat's own cell counts as open in all of these methods, since it can come back to it.
 pub type Holdout<side> {
   pub readonly exits: Mask<side>,
   // The cells that had no fence when the level began.
   pub readonly unfenced: Mask<side>,
   guide: Guide<side>,
-  // The order in which to try steps that look equally safe.
+  // The order in which to try the steps, unless the goat is wary of pens.
   ranks: List<u16>,
+  is_wary: Bool = false,
   // The neighbors of each cell.
   around: List<Mask<side>>,
   // By the goat's cell and the number of fences left.
@@ -109,6 +114,7 @@ pub simd fn Holdout.answer<side>(
     return smallest
   }
 
+  @is_wary = left < many_fences
   reply = @goat_turn(goat, open, left, edit budget)
   if reply.holds_out { return Escape { step: reply.cell, zone: reply.cells } }
   proof room_helps_stall(
@@ -180,7 +186,7 @@ inline fn Holdout.goat_turn<side>(
       }
     }
 
-    step = steps.min_by(cell => @threat_to(cell, open, left))
+    step = steps.min_by(cell => @cost_of(cell, open, left))
     steps = steps.minus(step)
     needed = @known_pen(step, open, left) else {
       found = @player_turn(step, open, left, edit budget)
@@ -197,9 +203,10 @@ inline fn Holdout.goat_turn<side>(
   Result { holds_out: false, cell: goat, cells: pen }
 }
 
-// A step is safest where the fewest pens are close to shut. Each cell that a pen still lacks makes
-// it a quarter as much of a threat.
-inline fn Holdout.threat_to<side>(self, step: Size, open: Mask<side>, left: FenceCount) -> u32 {
+// Returns what it costs to try a step. A wary goat starts where the fewest pens are close to shut.
+// Each cell that a pen still lacks makes it a quarter as much of a threat.
+inline fn Holdout.cost_of<side>(self, step: Size, open: Mask<side>, left: FenceCount) -> u32 {
+  if not @is_wary { return @ranks[step] }
   known = @known.get((step, left)) else return @ranks[step]
   threat = known.pens.sum(pen => 1024 >> (2 * min(pen.within(open).count(), 6)))
   u32(threat * bit_count<side>() + @ranks[step])

@@ -3,7 +3,7 @@
 import random, sys
 
 sys.dont_write_bytecode = True
-from levels import check, edge_of, open_field, skip_unless_optimized
+from levels import check, edge_of, open_field, parse, skip_unless_optimized
 
 skip_unless_optimized()
 
@@ -21,3 +21,19 @@ def random_wall(rng):
 rng = random.Random(1)
 for _ in range(200):
     check(random_wall(rng), "--fences 8 --max-positions 500000")
+
+# What's quickest inside a wall mustn't slow down a draft with many exits, at more fences.
+MANY_EXITS = """
+# . # # . # . . # # #
+ . . . . . # . . . . #
+# . . . . . . . . . .
+ . . . . . . . # . . #
+. . . . . . . . . . .
+ . . . . . G . . . . .
+# . # . . . . . . . .
+ . # . . . . . . . . #
+# . . . . . # . . . .
+ . . . . . . . # . . .
+. . # . # # # # # # #
+"""
+check(parse(MANY_EXITS), "--fences 10 --max-positions 1000000")
