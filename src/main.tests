@@ -151,6 +151,24 @@ test "bad input is refused" with scenarios {
   })
 }
 
+test "a first row that has lost its indent is read just as it's drawn" with scenarios {
+  with_tool(() => {
+    input = """
+      . # # . .
+         . . . . . .
+        . . . . . . .
+       . # . . . # . #
+      . . . . G # # . .
+       . . . # . # . .
+        . . . # # . #
+         . . . . # .
+          . . . # .
+      """
+    expect run_command("--unique", input: input).stdout == "unwinnable: no fence wins\n"
+    expect run_command("--unique", input: "    {input}").stdout == "not unique: 17 fences win\n"
+  })
+}
+
 test "a goat that's to move holds out against one fence too few" with scenarios {
   with_tool(() => {
     stdout = """

@@ -1,5 +1,5 @@
 #!/usr/bin/env python3
-"""Eight fences are settled in seconds on 11 by 11, even where a wall gives the goat room to stall."""
+"""Walled levels of 11 by 11 are settled in seconds, though the goat has room to stall."""
 import random, sys
 
 sys.dont_write_bytecode = True
@@ -34,6 +34,23 @@ LONG_WALL = """
  . . # . . . . . . . .
 # . # # # # # # # # .
 """
+
+TEN_OPENINGS = """
+# # . # # # . # # # .
+ # . . . . . . . . . #
+. . . . . . . . . . #
+ # . . . . . . . . . #
+# . . . . . . . . . .
+ # . . . . G . . . . #
+. . . . . . . . . . #
+ # . . . . . . . . . #
+# . . . . . . . . . .
+ # . . . . . . . . . #
+# . # # # . # # # . #
+"""
+
+for fences in (11, 20, 89):
+    check_four_ways(parse(TEN_OPENINGS), f"--fences {fences}", "starting with 90 of the 90 fences", "A sample game")
 
 eight_openings, long_wall = parse(EIGHT_OPENINGS), parse(LONG_WALL)
 check(eight_openings, "--fences 8", "(*): d1 j1 k1 i2 j2 m5 g6 h6 h7 n7 n10 o10 h11 m11\n")
