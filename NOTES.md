@@ -1,10 +1,7 @@
 # Notes
 
 ## Open questions about the spec
-1. The ticket has `--unique` go by the fences marked `*`, and doesn't mention those marked `?`. Any
-   of those might win too, so rule 5 comes first. With a `?` and at most one `*`, the line begins
-   `undecided:` and the exit code is 3. With a `?` and several, it's `not unique: at least 2 fences
-   win`, with exit code 4. Is that what's wanted for a batch of drafts?
+None.
 
 ## Rules that must always hold
 1. A level that's marked winnable can be won, whatever the goat does, from each fence that's listed.
@@ -15,7 +12,8 @@
 5. A search that didn't finish is labeled undecided, and is never passed off as a win or a loss.
 6. The verdict is about the game after every move that was given, or else the run is refused.
 7. `--zones` accounts for every answered fence, and shows no escape twice.
-8. A run never searches more positions than `--max-positions` allows.
+8. A run never searches more positions than `--max-positions` allows, and all of its searching is
+   counted.
 9. A level that's winnable with `--fences N` can be won with that many, whatever the goat does. One
    that's unwinnable can't be.
 10. Par is exact: that many fences are sure to pen the goat, and one fewer aren't. "At least" never
@@ -30,9 +28,13 @@
   unwinnable might still be won against a goat that always takes a shortest route.
 - The goat has escaped once it stands on an edge cell, which is a cell with fewer than six neighbors
   in the drawing. Edge cells can be fenced like any others.
-- A field may have any shape.
-- With no limit on the fences, a field of up to 13 across has to be quick. A larger one may be
-  undecided at the default limit.
+- A field may have any shape. A drawing is read just as it's drawn, even if it has lost an indent or
+  its last rows, and README.md has to warn of that.
+- With no limit on the fences, a field of up to 13 across has to be settled in seconds. A larger one
+  may be undecided at the default limit.
+- "In seconds" means a full report within 10 s, at the default limit of 5 million positions,
+  whichever way round the level is drawn. It has no `?`, and has a sample game if it's winnable.
+  README.md has to name any levels that are known to miss such a promise, and say how often.
 - Searching the 31 by 31 cells around the goat is enough. What's beyond that has to be called
   undecided, and README.md has to give the limit.
 - A goat that starts on the edge has escaped, so the level is unwinnable. One that starts penned
@@ -82,11 +84,16 @@
 - On a field of up to 11 by 11, these have to be settled in seconds at the default limit: an
   allowance or a par of up to 8, a level that's unwinnable anyway, and an allowance that covers
   every open cell.
+- On a field of up to 11 by 11, at the default limit, a fence is marked `*` if the player is then
+  sure to win by fencing only edge cells, and the fences left cover it and every open edge cell.
+  The sample game may then be one that fences the edge. Other large allowances may be undecided, and
+  README.md has to say so, and what to run instead.
 - `--unique` prints one line in place of the report, about the fences that the report would mark
   with `*` under the same options. The exit code is 0 for one, 4 for several and 1 for none. Its
   count has commas, as the report's does, and there's no "Fences left" line.
 - If one fence wins and others are undecided, `--unique` says `undecided: e3 wins, but 2 other
-  fences might too`. If none is known to win, it has the first line of the undecided report.
+  fences might too`. If none is known to win, it has the first line of the undecided report. If
+  several win and others are undecided, it says `not unique: at least 2 fences win`.
 - With `--par`, the words "wins" and "win" in that line are followed by the par, which counts the
   fences of `--play`.
 - `--unique` is refused with `--zones`, with the goat to move, and once the game is over. That takes

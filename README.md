@@ -30,6 +30,11 @@ space between cells, and shift each row one character from the row above. `//` b
 
 A cell is named by its column and row. In a shifted row, the column's letter is just to its left.
 
+**A drawing is read just as it's drawn,** since a field may have any shape. A first row that has
+lost its indent, as pasted text often does, or a file that's cut short, is read as another field,
+with no warning and maybe another verdict. The report's map shows what was read. `--unique` has no
+map, so check a doubtful draft without it.
+
     tmp/main levels/paddock.txt --play e3,c5          # what wins if the goat steps to c5 instead?
     tmp/main levels/open-11.txt --zones               # the goat's answers, and the cells they need
     tmp/main levels/open-13.txt --max-positions 1000  # gives up early, and says undecided
@@ -58,15 +63,23 @@ This is how far they reach at the default limit, on random drafts with the goat 
 | Field | Question | Left unfinished | Average | Slowest |
 |-|-|-:|-:|-:|
 | 11 by 11 | `--fences 8` | none of 1,000 | 40 ms | 1.5 s |
-| 11 by 11 | `--fences 9` | none of 100 | 0.5 s | 25 s |
-| 11 by 11 | `--fences 10` | 4 of 100 | 2.5 s | 60 s |
-| 11 by 11 | `--fences 20` | 14 of 40 | 13 s | 50 s |
-| 11 by 11 | `--par` | 29 of 100, all with a par of 10 or more | 10 s | 50 s |
+| 11 by 11 | `--fences 9` | none of 100 | 0.1 s | 3 s |
+| 11 by 11 | `--fences 10` | 1 of 100 | 1 s | 20 s |
+| 11 by 11 | `--fences 20` | 7 of 40 | 7 s | 35 s |
+| 11 by 11 | `--par` | 23 of 100, all with a par of 10 or more | 7 s | 30 s |
 | 13 by 13 | `--fences 8` | none of 300 | 0.1 s | 2 s |
-| 21 by 21 | `--fences 8` | 5 of 100 | 5 s | 30 s |
+| 21 by 21 | `--fences 8` | none of 100 | 1 s | 9 s |
 
-- Finding a par takes about as long as `--fences` at that par. Of 12,000 more drafts of 11 across,
-  in three shapes and some with gaps, the hardest at 8 fences took 384,000 positions and 4 s.
+- **On an open draft, a large allowance is usually undecided,** or leaves fences as `?`. Of 24
+  winnable drafts of 11 by 11 with 4 to 15 fences drawn, `--fences 60` called 11 undecided and left
+  8 more unfinished. To learn whether a level can be won, run it with no `--fences`. To learn
+  whether it can be won quickly, run `--fences 8`, since a fence that wins with 8 wins with more.
+- A walled level is different. On a field of up to 121 open cells, such as 11 by 11, a fence is
+  marked `*` if the player can then win by fencing only the edge, and the allowance covers that
+  fence and every open edge cell. So `tmp/main levels/wall.txt --fences 20` is settled at once, as
+  were 998 of 1,000 random walls. A fence that needs more fences inland still has to be counted out.
+  If that reaches the limit, it's left as `?`, and there's no sample game.
+- Finding a par takes about as long as `--fences` at that par.
 - A level that's unwinnable anyway is quick with any allowance. So is an allowance that covers every
   open cell, since that's the game with no limit.
 - Reaching the default limit takes 15 to 60 s, so lower `--max-positions` for a batch of drafts.
@@ -111,7 +124,10 @@ can't be combined with `--zones`.
   only widens to 15 or 31 where that doesn't settle a fence, with the window's rim open or shut.
 - **Limited fences** (src/holdout.stet) have a search of their own, in which the goat may turn back,
   and each zone and pen is for one number of fences. It tries one fence, then two and so on
-  (src/allowance.stet, src/par.stet), in the smallest window that the whole field fits in.
+  (src/allowance.stet, src/par.stet), in the smallest window that the whole field fits in. A goat
+  that stalls needs thousands of zones, which are looked up by an index (src/zone_list.stet).
+- **Wins at the edge** (src/edge_search.stet) need no counting, since each open edge cell takes one
+  fence at most. That search only has to show that the goat never gets to one first.
 
 These times are for a whole run on one core with AVX-512, with the goat in the middle. With only
 AVX2, a long search takes up to 1.7 times as long.
@@ -127,6 +143,20 @@ AVX2, a long search takes up to 1.7 times as long.
 The hardest kind is an open field of 15 or more across, with a few gaps inside it. Some of those are
 undecided at the default limit, which takes up to 10 s to reach. `python3 bench/batch.py tmp/main`
 times a batch of 1,300 draft levels, which takes about 2 s, and at most 5 MB for a run.
+
+### The hardest small levels
+NOTES.md promises a full report within 10 s for a field of up to 13 across, and for up to 8 fences
+on 11 by 11. No level is known to miss that. It's measured and not proved, so one might, above all
+on a slower processor. The last column is the worst that came of changing hard drafts a cell at a
+time.
+
+| Kind | Question | Left unfinished | Hardest at random | Hardest found |
+|-|-|-:|-:|-:|
+| 11 by 11, a wall with 7 to 12 openings | `--fences 8` | none of 2,000 | 610,000 positions, 5 s | 680,000, 6 s |
+| 13 across, with notches or gaps | no options | none of 5,000 | 340,000 positions, 1 s | 590,000, 4 s |
+
+The Python scripts in test/ try such levels. They time the optimized build, so they only run with
+`stet test --thorough --scripts`.
 
 ## What's proved, and what isn't
 src/rules.stet says what it means to win, by trying every fence and every step. The claims about
@@ -166,8 +196,9 @@ verdicts come down to that, so it's the file to check against the spec. They cov
   there's no report.
 
 On the way, it's proved that the goat never needs to come back beside a cell that it has left
-(src/chase.stet), that floods keep all that an escape needs, that every remembered zone and pen is
-true, and that a window shows the field as it is. The longer proofs are in src/proofs.
+(src/chase.stet), that floods keep all that an escape needs, that every remembered zone and pen
+that a verdict rests on is true, that a win at the edge takes no more fences than are left, and that
+a window shows the field as it is. The longer proofs are in src/proofs.
 
 **Where the proofs stop:** they start from the field as it was read, and they're about runs that
 finish. They don't show that a search ends, or that it never panics. They cover how each map is
@@ -193,10 +224,13 @@ drawn, but not that the report prints it.
   report's marks when the search is cut short.
 - That a drawing of more than 31 rows or 62 characters is settled wherever the 31 by 31 cells around
   the goat are enough.
+- That every win at the edge is found, and before the default limit. Those that are found are
+  proved to win.
 - Which sample game is shown, and that its goat takes a shortest route. With `--par`, that it's the
   best play of both sides.
 - That `--par` gives the usual report on a level that can't be won, and the zones of `--fences` at
-  par on one that can. That its bound is the highest that the search has shown.
+  par on one that can, unless par is over 8 and covers the open edge cells. That its bound is the
+  highest that the search has shown.
 - How fast the search is. That takes in the guide's guesses, that a lookup finds every zone and pen
   that fits, and that each fence is answered from the narrowest window that has an escape.
 
@@ -204,4 +238,5 @@ The tests also check the proved parts by other means. They compare the solver wi
 tries every move, on up to about 15 open cells, and with a plainer, slower search (src/plain.tests)
 on every size of bitboard. On fields of about 30 open cells, they play its winning fences against
 every move that the goat has (src/advice.tests). With limited fences, the outcomes, zones, par and
-best play are all compared with the model, and so is the line of `--unique`.
+best play are all compared with the model, and so is the line of `--unique`. Wins at the edge are
+compared with a model that tries every edge fence, on fields with up to 10 openings.
