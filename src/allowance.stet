@@ -2,6 +2,9 @@
 //
 // Each number of fences is tried in turn. A win with fewer is a win with more, and takes far less
 // search. It's also how par is found, so `--par` and `--fences` at par give the same answers.
+//
+// That doesn't reach far beyond eight fences. So where there's one for each open edge cell, the
+// fences that win by shutting the edge are found first, and then there may be nothing to count.
 import ./analysis { Analysis, analyze, is_settled }
 import ./budget { OutOfBudget }
 import ./field { Field, is_within }
