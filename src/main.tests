@@ -70,6 +70,67 @@ test "--play makes moves before the search" with scenarios {
   })
 }
 
+test "a goat that has stepped to the edge has escaped" with scenarios {
+  with_tool(() => {
+    stdout = """
+      unwinnable: the goat is on the edge, so it has escaped
+
+         a b c
+      1  . # #
+      2   # . #
+      3  . # G
+
+      """
+    expect run_command("level --play c2,c3") == CommandResult { exit_code: 1, stdout }
+  })
+}
+
+test "a drawing may have comments, blank lines and gaps, and a move capitals" with scenarios {
+  with_tool(() => {
+    input = """
+      // A pond at the east end.
+          # # # #
+         # . . . #
+
+        # . . . . #
+       # . G . .   #  // the pond
+        # . . . . #
+         # . . . #
+          # # # #
+      """
+    stdout = """
+      winnable: the goat can be penned, starting with 16 of the 16 fences
+
+         a b c d e f g
+      1     # # # #
+      2    # * * * #
+      3   # * * * * #
+      4  # * * G #   #
+      5   # * * * * #
+      6    # * * * #
+      7     # # # #
+
+      Winning fences (*): any
+
+      A sample game, with each fence and the goat's step after it:
+        e3,d5 e5
+
+         a b c d e f g
+      1     # # # #
+      2    # . . . #
+      3   # . . . # #
+      4  # . . . #   #
+      5   # . . G # #
+      6    # . . . #
+      7     # # # #
+
+      Searched 3 positions, and had to try 0 of the 16 fences.
+
+      """
+    expect run_command("--play 'E4 D4'", input: input) == CommandResult { stdout }
+  })
+}
+
 test "a second --play goes on from the first" with scenarios {
   with_tool(() => {
     stdout = """
@@ -104,6 +165,29 @@ test "a second --play goes on from the first" with scenarios {
     expect run_command("paddock --play e3 --play c5") == CommandResult { stdout }
     expect run_command("paddock --play e3,c5 --play c6 --play g4")
       == refusal("move 4, g4: the goat can only step to a neighbor")
+  })
+}
+
+test "with no positions to search, every fence is undecided" with scenarios {
+  with_tool(() => {
+    stdout = """
+      undecided: the search didn't finish
+
+         a b c d e f g
+      1     ? ? ? ?
+      2    ? ? # ? ?
+      3   # # ? ? ? ?
+      4  ? ? ? G ? ? ?
+      5   ? # ? ? ? ?
+      6    ? ? # # #
+      7     ? ? ? ?
+
+      Still undecided (?): 29 fences. The search reached its limit, which --max-positions can raise.
+
+      Searched 0 positions, and had to try 0 of the 29 fences.
+
+      """
+    expect run_command("paddock --max-positions 0") == CommandResult { exit_code: 3, stdout }
   })
 }
 
@@ -148,6 +232,8 @@ test "bad input is refused" with scenarios {
     expect run_command("", input: ". .") == refusal("the field has no goat: draw it as G")
     expect run_command("", input: "G G")
       == refusal("line 1, character 3: there's more than one goat")
+    expect run_command("", input: "// Two goats.\n . . .\n. G G .\n . . .\n")
+      == refusal("line 3, character 5: there's more than one goat")
   })
 }
 
@@ -283,6 +369,47 @@ test "every report of --fences says how many are left" with scenarios {
   })
 }
 
+test "with one fence, the goat holds out along whichever path is left" with scenarios {
+  with_tool(() => {
+    input = """
+       # # # # # #
+      . . . G . . .
+       # # # # # #
+      """
+    stdout = """
+      unwinnable: the goat has an answer to every fence
+      Fences left: 1 of 1
+
+         a b c d e f g
+      1   # # # # # #
+      2  1 1 1 G 4 4 4
+      3   # # # # # #
+
+      The goat's answers, by the number on the cell that's fenced:
+        1: step to e2 (3 fences)
+        4: step to c2 (3 fences)
+
+      A step to c2 holds out as long as this zone (o) is open:
+
+         a b c d e f g
+      1   # # # # # #
+      2  o o o G . . .
+      3   # # # # # #
+
+      A step to e2 holds out as long as this zone (o) is open:
+
+         a b c d e f g
+      1   # # # # # #
+      2  . . . G o o o
+      3   # # # # # #
+
+      Searched 4 positions, and had to try 1 of the 6 fences.
+
+      """
+    expect run_command("--fences 1 --zones", input: input) == CommandResult { exit_code: 1, stdout }
+  })
+}
+
 test "an allowance that covers every open cell only changes the report's words" with scenarios {
   with_tool(() => {
     (file, fences) = (each("paddock", "level"), each(29, 30, Int.max_value()))
@@ -302,6 +429,50 @@ test "every fence wins a walled level, if enough are left to close its openings"
     expect run_command(args).stdout.contains("(*): any\n\nA sample game")
     expect run_command("{args} --play f2").stdout
       .starts_with("winnable: the goat can be penned, wherever it steps")
+  })
+}
+
+test "the sample game of a walled level closes its openings" with scenarios {
+  with_tool(() => {
+    stdout = """
+      winnable: the goat can be penned, starting with 90 of the 90 fences
+      Fences left: 11 of 11
+
+          a b c d e f g h i j k
+       1  # # * # # # * # # # *
+       2   # * * * * * * * * * #
+       3  * * * * * * * * * * #
+       4   # * * * * * * * * * #
+       5  # * * * * * * * * * *
+       6   # * * * * G * * * * #
+       7  * * * * * * * * * * #
+       8   # * * * * * * * * * #
+       9  # * * * * * * * * * *
+      10   # * * * * * * * * * #
+      11  # * # # # * # # # * #
+
+      Winning fences (*): any
+
+      A sample game, with each fence and the goat's step after it:
+        g1,g5 k5,f4 c1,g3 k1,f3 a3,e3 a7,d4 b11,d5 f11,e5 k9,f5 j11
+
+          a b c d e f g h i j k
+       1  # # # # # # # # # # #
+       2   # . . . . . . . . . #
+       3  # . . . . . . . . . #
+       4   # . . . . . . . . . #
+       5  # . . . . G . . . . #
+       6   # . . . . . . . . . #
+       7  # . . . . . . . . . #
+       8   # . . . . . . . . . #
+       9  # . . . . . . . . . #
+      10   # . . . . . . . . . #
+      11  # # # # # # # # # # #
+
+      Searched 669 positions, and had to try 0 of the 90 fences.
+
+      """
+    expect run_command("wall --fences 11") == CommandResult { stdout }
   })
 }
 
@@ -488,6 +659,28 @@ test "as the limit rises, --par gives higher bounds, then par, and then the rest
         + ["winnable: par is 7?", "winnable: par is 7"]
     expect run_command("paddock --par --play e3 --max-positions 0").stdout
       .starts_with("undecided: par is at least 2\n")
+  })
+}
+
+test "a bound on par counts the fences of --play" with scenarios {
+  with_tool(() => {
+    stdout = """
+      undecided: par is at least 2
+
+         a b c d e f g
+      1     . . . .
+      2    . . # . .
+      3   # # . . # .
+      4  . . . G . . .
+      5   . # . . . .
+      6    . . # # #
+      7     . . . .
+
+      The search reached its limit, which --max-positions can raise.
+
+      """
+    expect run_command("paddock --par --play e3 --max-positions 0")
+      == CommandResult { exit_code: 3, stdout }
   })
 }
 
