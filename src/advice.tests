@@ -1,16 +1,11 @@
 // Takes the solver at its word, and plays its advice against every move that the other side has.
 // Only the referee says who has won. Unlike the plain search, this assumes nothing about where the
 // goat goes, and unlike the model, it isn't limited to a dozen or so open cells.
-import ./analysis { Analysis, analyze }
-import ./drawing { parse }
 import ./field { Field }
 import ./game { Game }
 import ./grid { Cell }
-import ./samples { centered, outcomes_of, scattered }
+import ./samples { analysis_of, centered, outcomes_of, paddock, plenty, scattered }
 import ./solver { Solver }
-
-const plenty = 10_000_000
-const paddock: [u8] = embed "../levels/paddock.txt"
 
 // The positions that have been played out, each as the goat's cell and then all that it can reach.
 type Seen = Set<List<Cell>>
@@ -32,11 +27,6 @@ fn after(game: Game, move: Cell) -> Game {
   var next = copy game
   next.play(move)
   next
-}
-
-fn analysis_of(field: Field) -> Analysis {
-  var solver = Solver(field, plenty)
-  analyze(field, edit solver)
 }
 
 // The goat is to move, and is said to lose.
@@ -66,7 +56,7 @@ fn try_fences(game: Game, edit seen: Seen) {
 }
 
 test "the sample level's winning fence pens the goat, wherever it wanders" {
-  var game = Game { field: parse(paddock.utf8_lossy()) }, seen: Seen = Set()
+  var game = Game { field: paddock() }, seen: Seen = Set()
   game.play(Cell { row: 2, x: 9 })
   try_every_step(game, edit seen)
   expect seen.size > 100

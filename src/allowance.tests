@@ -3,16 +3,11 @@ import ./drawing { name, parse }
 import ./grid { Cell }
 import ./model
 import ./samples {
-  centered, clearing, open_edge_cells, open_field, outcomes_of, scattered, walled, with_fence,
-  with_goat, with_only,
+  analysis_of, centered, clearing, open_edge_cells, open_field, outcomes_of, plenty, scattered,
+  walled, with_fence, with_goat, with_only,
 }
 
-fn analysis_of(field: Field, left: FenceCount?, max_positions: Size = 5_000_000) -> Analysis {
-  var solver = Solver(field, max_positions)
-  analyze_within(field, left, edit solver)
-}
-
-fn reply_of(field: Field, left: FenceCount, max_positions: Size = 5_000_000) -> Reply {
+fn reply_of(field: Field, left: FenceCount, max_positions: Size = plenty) -> Reply {
   var solver = Solver(field, max_positions)
   reply_within(left, edit solver)
 }
@@ -83,7 +78,7 @@ test "a level that's unwinnable anyway is quick, however many fences there are" 
 
 test "an allowance that covers every open cell is as quick as none" (seed: u64) {
   field = scattered(seed, 11, 10, 30)
-  var solver = Solver(field, 5_000_000)
+  var solver = Solver(field, plenty)
   unlimited = analyze(field, edit solver)
   ample = analysis_of(field, outcomes_of(unlimited).size, solver.budget.spent)
   expect ample.outcomes == unlimited.outcomes

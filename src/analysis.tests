@@ -3,12 +3,8 @@ import ./drawing { name, parse }
 import ./game { Game }
 import ./model
 import ./samples {
-  outcomes_of, cells_of, lane, open_field, scattered, with_fence, with_gaps, with_goat, with_only,
-}
-
-fn analysis_of(field: Field, max_positions: Size = 10_000_000) -> Analysis {
-  var solver = Solver(field, max_positions)
-  analyze(field, edit solver)
+  analysis_of, cells_of, lane, open_field, outcomes_of, plenty, scattered, with_fence, with_gaps,
+  with_goat, with_only,
 }
 
 fn Analysis.fences(self, wanted: Outcome) -> List<Text> {
@@ -75,7 +71,7 @@ fn check_outcome(field: Field, analysis: Analysis, fence: Cell, outcome: Outcome
 test "a skipped fence has the same outcome as when it's searched afresh" (seed: u64) {
   field = scattered(seed, 8, 10, 30)
   for fence, outcome in outcomes_of(analysis_of(field)) {
-    var solver = Solver(with_fence(field, fence), 10_000_000)
+    var solver = Solver(with_fence(field, fence), plenty)
     expect outcome != :undecided and (outcome == :wins) == (solver.reply(none) == :loses)
   }
 }
@@ -98,7 +94,7 @@ fn mirrored(field: Field, cell: Cell) -> Cell { Cell { ..cell, x: field.width - 
 
 test "a smaller budget only turns outcomes into undecided" (seed: u64, max_positions: u8) {
   field = scattered(seed, 9, 10, 40)
-  (full, cut_short) = (analysis_of(field), analysis_of(field, max_positions))
+  (full, cut_short) = (analysis_of(field), analysis_of(field, limit: max_positions))
   expect cut_short.verdict() == :undecided or cut_short.verdict() == full.verdict()
   expect outcomes_of(cut_short).size == outcomes_of(full).size
   for fence, outcome in outcomes_of(cut_short) {
@@ -109,13 +105,13 @@ test "a smaller budget only turns outcomes into undecided" (seed: u64, max_posit
 test "an easy win is found, though it's hard to tell who wins if the goat moves first" {
   set_time_limit(120s)
   field = with_goat(open_field(31, 31), Cell { row: 25, x: 45 })
-  expect analysis_of(field, 100_000).verdict() == :winnable
+  expect analysis_of(field, limit: 100_000).verdict() == :winnable
 }
 
 test "an easy escape is found, though it's hard to tell where the goat's other steps lead" {
   gaps = [Cell { row: 9, x: 13 }, Cell { row: 10, x: 20 }, Cell { row: 15, x: 13 }]
   field = with_goat(with_gaps(open_field(21, 12), gaps), Cell { row: 6, x: 14 })
-  expect analysis_of(field, 10_000).verdict() == :unwinnable
+  expect analysis_of(field, limit: 10_000).verdict() == :unwinnable
 }
 
 // After a fence on the edge, one ladder ends in a corner and the other runs out of the window.
@@ -125,7 +121,7 @@ test "an escape that stays in the widest window is found, though another leaves 
 }
 
 test "a search that can't finish is undecided" {
-  expect analysis_of(open_field(11, 11), each(0, 1, 300)).verdict() == :undecided
+  expect analysis_of(open_field(11, 11), limit: each(0, 1, 300)).verdict() == :undecided
 
   too_long = analysis_of(lane(40, each(true, false)))
   expect too_long.verdict() == :undecided and too_long.fences(:undecided) == ["c1"]

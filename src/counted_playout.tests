@@ -1,12 +1,14 @@
 import ./drawing { name, parse }
 import ./game { Game }
 import ./model
-import ./samples { cells_of, clearing, lane, open_field, with_fence, with_goat }
+import ./samples {
+  cells_of, clearing, lane, legal_fences, open_field, plenty, with_fence, with_goat,
+}
 import ./solver { Solver }
 
 // The referee refuses any move once the fences have run out.
 fn sample_game(field: Field, fences: FenceCount, goat: Goat = :hasty) -> List<Text>? {
-  var solver = Solver(field, 5_000_000), game = Game { field, allowance: fences }
+  var solver = Solver(field, plenty), game = Game { field, allowance: fences }
   moves = try solver.play_out_within(fences, goat)
   game.replay_win(moves)
   moves.map(cell => name(cell))
@@ -36,14 +38,11 @@ test "a game may need any of the windows" {
     and moves.size == 2 * length + 1
 }
 
-// Follows the ticket's words, and asks the model about every move.
+// Plays by the rule for par's sample game in NOTES.md, and asks the model about every move.
 fn best_game(start: Field, par: Int) -> List<Text> {
   var field = copy start, moves = List<Text>()
   for left in reverse 0..par {
-    fence = cells_of(field)
-        .keys()
-        .filter(cell => field.is_open(cell) and cell != field.goat)
-        .first_where(cell => model.goat_loses(with_fence(field, cell), left))
+    fence = legal_fences(field).first_where(cell => model.goat_loses(with_fence(field, cell), left))
       else panic("no fence keeps to par")
     field = with_fence(field, fence)
     moves.push(name(fence))

@@ -1,6 +1,6 @@
 import ./drawing { name, parse }
 import ./game { Game }
-import ./samples { cells_of, open_edge_cells, walled }
+import ./samples { legal_fences, open_edge_cells, walled }
 import ./solver { Solver }
 
 // The referee refuses any move once the fences have run out.
@@ -24,10 +24,7 @@ test "there's a game just if some first fence wins at the edge" {
     if field.is_penned() { continue }
     fences = open_edge_cells(field).size + Int(seed % 3 > 0)
     var solver = Solver(field, 100_000)
-    has_win = cells_of(field)
-      .keys()
-      .filter(cell => field.is_open(cell) and cell != field.goat)
-      .any(fence => solver.wins_at_edge(fence, fences - 1))
+    has_win = legal_fences(field).any(fence => solver.wins_at_edge(fence, fences - 1))
     game = sample_game(field, fences)
     expect (game is not none) == has_win
     moves = game else continue

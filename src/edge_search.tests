@@ -1,7 +1,7 @@
 import ./drawing { parse }
 import ./field { Field }
 import ./model
-import ./samples { cells_of, clearing, open_edge_cells, open_field, walled, with_fence }
+import ./samples { clearing, open_edge_cells, open_field, walled, with_fence }
 import ./window { Window }
 
 fn wins_on(field: Field, left: FenceCount, max_positions: Size = 100_000) -> Bool {

@@ -3,13 +3,12 @@ import random
 import server/scenarios { CommandResult, run_command }
 import ./grid { Cell }
 import ./plain
-import ./samples { centered, cells_of }
+import ./samples { centered, legal_fences, paddock, paddock_drawing, plenty }
 import ./solver { Solver }
 import ./window { Window }
 
 const level = ". # #\n # G .\n. # .\n"  // The goat is beside two exits.
-const paddock: [u8] = embed "../levels/paddock.txt"
-const wall: [u8] = embed "../levels/wall.txt"
+const wall: Str = embed "../levels/wall.txt"
 const yard = """
      # . . .
     # # . . .
@@ -33,7 +32,7 @@ fn with_tool(scene: fn()) {
   scenarios.run(
     main,
     autostart: false,
-    files: [("level", level), ("paddock", paddock), ("wall", wall), ("yard", yard)],
+    files: [("level", level), ("paddock", paddock_drawing), ("wall", wall), ("yard", yard)],
     scene,
   )
 }
@@ -793,7 +792,7 @@ test "the headline, marks, lists and exit code all agree with the plain search" 
       window = Window<11>(field)
       var search = plain.Search.new(window.exits)
       winning = search.winning_fences(window.goat, window.open).map(bit => window.cell_at(bit))
-      fences = cells_of(field).keys().filter(cell => field.is_open(cell) and cell != field.goat)
+      fences = legal_fences(field)
 
       ran = run_command("", input: drawing_of(field))
       expect ran.exit_code == Int(winning.is_empty())
@@ -813,7 +812,7 @@ test "the headline, marks, lists and exit code all agree with the plain search" 
 test "whatever the limit, the exit code and the words match the marks" with scenarios {
   with_tool(() => {
     field = centered(u64(each(0..6)), 7, 20)
-    fences = cells_of(field).keys().filter(cell => field.is_open(cell) and cell != field.goat)
+    fences = legal_fences(field)
     full = run_command("", input: drawing_of(field))
     for limit in 0..30 {
       ran = run_command("--max-positions {limit}", input: drawing_of(field))
@@ -864,9 +863,9 @@ test "whatever the limit, --unique goes by the report's marks" with scenarios {
     option = each("", "--par", "--fences 7")
     drafts = List.filled_by(10, seed => centered(u64(seed), 7, 35))
     var lines = ""
-    for field in drafts + [drawing.parse(paddock.utf8_lossy()), drawing.parse(level)] {
-      fences = cells_of(field).keys().filter(cell => field.is_open(cell) and cell != field.goat)
-      for limit in List.filled_by(30, i => i) + [50, 100, 200, 5_000_000] {
+    for field in drafts + [paddock(), drawing.parse(level)] {
+      fences = legal_fences(field)
+      for limit in List.filled_by(30, i => i) + [50, 100, 200, plenty] {
         (args, input) = ("{option} --max-positions {limit}", drawing_of(field))
         ran = run_command("{args} --unique", input: input)
         expect ran == unique_by_report(run_command(args, input: input).stdout.lines(), fences)
@@ -914,7 +913,7 @@ test "the limit is just as exact with --fences" with scenarios {
 // This report has no count, so the solver is asked how many positions it takes.
 test "the limit is just as exact with the goat to move" with scenarios {
   with_tool(() => {
-    var game = Game { field: drawing.parse(paddock.utf8_lossy()) }
+    var game = Game { field: paddock() }
     fence = each(Cell { row: 2, x: 9 }, Cell { row: 4, x: 5 })
     game.play(fence)
     var solver = Solver(game.field, 1000)
@@ -930,10 +929,8 @@ test "the limit is just as exact with the goat to move" with scenarios {
 // Picks a legal move, in a game that isn't over.
 fn pick_move(game: Game, edit rng: random.Rng) -> Cell {
   field = game.field
-  cells = cells_of(field)
-    .keys()
-    .filter(cell => field.is_open(cell) and cell != field.goat)
-    .filter(cell => game.turn == :player or field.goat.neighbors().has(cell))
+  cells =
+    legal_fences(field).filter(cell => game.turn == :player or field.goat.neighbors().has(cell))
   rng.choice(cells) else panic("a goat that isn't penned has an open neighbor")
 }
 
@@ -961,7 +958,7 @@ test "however --play is split up, each move is made in order, or refused by its 
       move = pick_move(game, edit rng)
       game.play(move)
       moves.push(move)
-      solved = report.solve(game, report.Request { max_positions: 5_000_000 })
+      solved = report.solve(game, report.Request { max_positions: plenty })
       expect run_command(play_options(moves, edit rng), input: drawing_of(field))
         == CommandResult { exit_code: exit_code(solved.verdict), stdout: "{solved.text}\n" }
     }

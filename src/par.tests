@@ -1,27 +1,19 @@
-import ./allowance { analyze_within }
 import ./model
-import ./samples { centered, clearing, lane, open_field }
+import ./samples { analysis_of, centered, lane, open_field, plenty, unpenned_clearings }
 
-fn at_par(field: Field, max_positions: Size = 5_000_000) -> Analysis {
+fn at_par(field: Field, max_positions: Size = plenty) -> Analysis {
   var solver = Solver(field, max_positions)
   analyze_at_par(field, edit solver)
 }
 
-fn needed(field: Field, max_positions: Size = 5_000_000) -> Needed {
+fn needed(field: Field, max_positions: Size = plenty) -> Needed {
   var solver = Solver(field, max_positions)
   fences_needed(edit solver)
 }
 
-// A goat that's already penned is reported before any search.
-fn levels() -> List<Field> {
-  List
-    .filled_by(100, seed => clearing(u64(seed), 6 + seed % 8))
-    .filter(field => not field.is_penned())
-}
-
 test "par is the model's, with either side to move" {
   var pars = Set<Int?>()
-  for field in levels() {
+  for field in unpenned_clearings(100, 8) {
     (found, fewest) = (at_par(field), model.fewest_fences(field, :player))
     expect found.spare.map(spare => spare + 1) == fewest
     expect found.verdict() == if fewest is none { :unwinnable } else { :winnable }
@@ -36,7 +28,7 @@ test "par is the model's, with either side to move" {
 }
 
 test "a search that's cut short never overstates par, and says more the longer it goes on" {
-  for field in levels().first_items(20) {
+  for field in unpenned_clearings(100, 8).first_items(20) {
     (full, with_goat_first) = (at_par(field), needed(field))
     var highest = 0
     for limit in 0..200 by 3 {
@@ -61,8 +53,7 @@ test "the outcomes and zones are those of an allowance of par" {
     if field.is_penned() { continue }
     found = at_par(field)
     spare = found.spare else continue
-    var solver = Solver(field, 5_000_000)
-    within = analyze_within(field, spare + 1, edit solver)
+    within = analysis_of(field, spare + 1)
     expect found.outcomes == within.outcomes and found.answers == within.answers
     compared += 1
   }

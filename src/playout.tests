@@ -2,12 +2,12 @@ import ./drawing { name, parse }
 import ./field { Field }
 import ./game { Game }
 import ./grid { Cell }
-import ./samples { cells_in, cells_of, lane, open_field, scattered, with_gaps, with_goat }
+import ./samples { cells_in, cells_of, lane, open_field, plenty, scattered, with_gaps, with_goat }
 import ./solver { Solver }
 import ./window { Window }
 
 fn sample_game(field: Field) -> List<Text>? {
-  var solver = Solver(field, 10_000_000), game = Game { field }
+  var solver = Solver(field, plenty), game = Game { field }
   moves = try solver.play_out()
   game.replay_win(moves)
   moves.map(cell => name(cell))
@@ -34,7 +34,7 @@ test "the goat heads for the field's edge, and not for the rim of the window" {
 }
 
 test "a sample game is legal, and ends with the goat penned" (seed: u64) {
-  var game = Game { field: scattered(seed, 13, 20, 50) }, solver = Solver(game.field, 10_000_000)
+  var game = Game { field: scattered(seed, 13, 20, 50) }, solver = Solver(game.field, plenty)
   moves = solver.play_out() else return
   for move in moves { game.play(move) }
   expect game.field.is_penned()
@@ -65,7 +65,7 @@ test "on a field of any size, each of the goat's steps brings it one nearer to t
     var game = Game { field: if gap == whole.goat { whole } else { with_gaps(whole, [gap]) } }
     if game.field.has_escaped() { continue }
 
-    var solver = Solver(copy game.field, 10_000_000)
+    var solver = Solver(copy game.field, plenty)
     for move in solver.play_out() else [] {
       before = copy game
       game.play(move)

@@ -1,10 +1,9 @@
 import ./drawing { parse }
 import ./grid { Cell }
-import ./samples { lane, open_field, with_fence }
+import ./samples { lane, open_field, paddock, plenty, with_fence }
 
-const plenty = Request { max_positions: 10_000_000 }
-const with_zones = Request { ..plenty, shows_zones: true }
-const paddock: [u8] = embed "../levels/paddock.txt"
+const usual = Request { max_positions: plenty }
+const with_zones = Request { ..usual, shows_zones: true }
 const small_hexagon = """
     . . .
    . . . .
@@ -16,7 +15,7 @@ const small_hexagon = """
 fn solve_field(field: Field, request: Request) -> Report { solve(Game { field }, request) }
 
 test "a winnable level lists its winning fences" {
-  expect solve_field(parse(paddock.utf8_lossy()), plenty).text == """
+  expect solve_field(paddock(), usual).text == """
     winnable: the goat can be penned, starting with 1 of the 29 fences
 
        a b c d e f g
@@ -165,8 +164,8 @@ test "a step is shown with each of its zones" {
 }
 
 test "a winnable level shows the zones that answer its other fences, after the sample game" {
-  field = parse(paddock.utf8_lossy())
-  (before, some(last_line)) = solve_field(field, plenty).text.cut_last('\n') else panic("one line")
+  field = paddock()
+  (before, some(last_line)) = solve_field(field, usual).text.cut_last('\n') else panic("one line")
   zones = """
     A step to d3 escapes as long as this zone (o) is open:
 
@@ -240,7 +239,7 @@ test "a game that's over needs no search" {
 }
 
 test "a goat that can't win is only called penned once its last path is shut" {
-  text = solve_field(parse(" # # # #\n# G . . .\n # # # #"), plenty).text
+  text = solve_field(parse(" # # # #\n# G . . .\n # # # #"), usual).text
   expect text.starts_with("winnable: the goat can be penned") and text.contains("(*): any\n")
 }
 
@@ -248,31 +247,31 @@ test "an undecided level says why" {
   cut_short = solve_field(open_field(11, 11), Request { max_positions: 100 })
   expect cut_short.verdict == :undecided and cut_short.text.starts_with("undecided: ")
   expect cut_short.text.contains("(?): 120 fences. The search reached its limit")
-  expect solve_field(lane(40, true), plenty).text
+  expect solve_field(lane(40, true), usual).text
     .contains("(?): 1 fence. The goat can run out of the 31 by")
 }
 
 test "a list of winning fences that's unfinished says so" {
-  text = solve_field(parse(paddock.utf8_lossy()), Request { max_positions: 12 }).text
+  text = solve_field(paddock(), Request { max_positions: 12 }).text
   expect text.starts_with("winnable: the goat can be penned, starting with at least 1 of")
   expect text.contains("Still undecided") and text.contains("There's no sample game")
 }
 
 test "with the goat to move, the verdict is about its next step" {
   game = Game { field: parse(" # . #\n# G . #\n # # #"), turn: :goat }
-  expect solve(game, plenty).text.starts_with("unwinnable: the goat gets away by stepping to b1\n")
+  expect solve(game, usual).text.starts_with("unwinnable: the goat gets away by stepping to b1\n")
   expect solve(game, Request { max_positions: 0 }).verdict == :undecided
-  expect solve(Game { field: parse(" # # # #\n# G . . .\n # # # #"), turn: :goat }, plenty).verdict
+  expect solve(Game { field: parse(" # # # #\n# G . . .\n # # # #"), turn: :goat }, usual).verdict
     == :winnable
 
   too_long = with_fence(lane(40, true), Cell { row: 0, x: 4 })
-  expect solve(Game { field: too_long, turn: :goat }, plenty).verdict == :undecided
+  expect solve(Game { field: too_long, turn: :goat }, usual).verdict == :undecided
 }
 
 test "par may be known though its best play depends on an edge that's out of sight" {
   var field = open_field(60, 60)
   for cell in field.goat.neighbors()[1..] { field = with_fence(field, cell) }
-  text = solve_field(field, Request { ..plenty, finds_par: true }).text
+  text = solve_field(field, Request { ..usual, finds_par: true }).text
   expect text.starts_with("winnable: par is 1\n\n") and text.contains("Still undecided (?)")
   expect text.ends_with(
     "no sample game, since the goat can run out of the cells that are searched."
@@ -281,7 +280,7 @@ test "par may be known though its best play depends on an edge that's out of sig
 
 test "a limited game has its zones shown as holding out, with either side to move" {
   for turn in Turn.all {
-    text = solve(Game { field: parse(paddock.utf8_lossy()), turn, allowance: 3 }, with_zones).text
+    text = solve(Game { field: paddock(), turn, allowance: 3 }, with_zones).text
     expect text.contains("holds out as long as this zone (o) is open")
     expect not text.contains("escapes") and not text.contains("gets away")
   }

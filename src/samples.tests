@@ -1,11 +1,21 @@
-// Fields for the tests of several modules.
+// Fields and helpers that the tests of several modules share.
 import random
+import ./allowance { analyze_within }
 import ./analysis { Analysis, Outcome }
 import ./drawing
 import ./field { Field, Ground }
+import ./game { FenceCount }
 import ./grid { Cell, Grid }
 import ./mask { Mask }
+import ./solver { Solver }
 import ./window { Window }
+
+// A limit on the positions that no test should reach. It's the command's default.
+pub const plenty = 5_000_000
+
+pub const paddock_drawing: Str = embed "../levels/paddock.txt"
+
+pub fn paddock() -> Field { drawing.parse(paddock_drawing) }
 
 // In reading order.
 pub fn cells_of(field: Field) -> Set<Cell> {
@@ -23,8 +33,18 @@ pub fn fences_of(field: Field) -> Set<Cell> {
   cells_of(field).filter(cell => not field.is_open(cell))
 }
 
+// Lists the cells that the player may fence next, in reading order.
+pub fn legal_fences(field: Field) -> List<Cell> {
+  cells_of(field).keys().filter(cell => field.is_open(cell) and cell != field.goat)
+}
+
 pub fn cells_in<side>(window: Window<side>, cells: Mask<side>) -> Set<Cell> {
   Set.of(window.patch_of(cells).cells())
+}
+
+pub fn analysis_of(field: Field, left: FenceCount? = none, limit: Size = plenty) -> Analysis {
+  var solver = Solver(field, limit)
+  analyze_within(field, left, edit solver)
 }
 
 // Has each possible fence, in reading order.
@@ -120,6 +140,14 @@ pub fn clearing(seed: u64, size: Size) -> Field {
   }
 
   with_only(field, Set.of(open))
+}
+
+// Some clearings of 6 cells and up, for the model. Those on which the goat starts penned are left
+// out, since they need no search.
+pub fn unpenned_clearings(count: Size, sizes: Size) -> List<Field> {
+  List
+    .filled_by(count, seed => clearing(u64(seed), 6 + seed % sizes))
+    .filter(field => not field.is_penned())
 }
 
 // A lane along the top edge, in which each step threatens a new exit, and so forces the next fence.

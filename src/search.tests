@@ -3,10 +3,10 @@ import ./field { Field }
 import ./grid { Cell }
 import ./model
 import ./plain
-import ./samples { cells_in, cells_of, centered, open_field, scattered, with_goat, with_only }
+import ./samples {
+  cells_in, cells_of, centered, open_field, plenty, scattered, with_goat, with_only,
+}
 import ./window { Window }
-
-const plenty = 10_000_000
 
 // The model takes about twice as long for each open cell.
 const model_cells = 15

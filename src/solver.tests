@@ -1,7 +1,5 @@
 import ./drawing { name }
-import ./samples { lane, open_field, scattered, with_only }
-
-const plenty = 10_000_000
+import ./samples { lane, open_field, plenty, scattered, with_only }
 
 // The goat starts beside the exit c1, so this is the only fence worth trying.
 fn reply_in_lane(length: Size, is_open_at_end: Bool) -> Reply {

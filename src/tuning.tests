@@ -1,23 +1,23 @@
 // Compares the whole solver with the plain search, which sees the whole field at once.
 import random
-import ./analysis { analyze }
 import ./drawing { parse }
 import ./field { Field }
 import ./grid { Cell }
 import ./plain
-import ./samples { cells_of, outcomes_of, open_field, scattered, with_gaps, with_goat }
+import ./samples {
+  analysis_of, cells_of, centered, open_field, outcomes_of, paddock, plenty, scattered, with_gaps,
+  with_goat,
+}
 import ./solver { Solver }
 import ./window { Window }
-
-const plenty = 10_000_000
 
 fn check_fences<side>(field: Field) {
   window = Window<side>(field)
   expect window.false_exits.is_empty()
 
-  var search = plain.Search.new(window.exits), solver = Solver(field, plenty)
+  var search = plain.Search.new(window.exits)
   winning = search.winning_fences(window.goat, window.open).map(bit => window.cell_at(bit))
-  for fence, outcome in outcomes_of(analyze(field, edit solver)) {
+  for fence, outcome in outcomes_of(analysis_of(field)) {
     expect outcome != :undecided and (outcome == :wins) == winning.has(fence)
   }
 }
@@ -29,19 +29,15 @@ fn check_game(field: Field) {
     == (plain.play_out<11>(field) else plain.play_out<15>(field) else plain.play_out<31>(field))
 }
 
-const paddock: [u8] = embed "../levels/paddock.txt"
-
 test "the sample levels" {
-  field = each(parse(paddock.utf8_lossy()), open_field(11, 11))
+  field = each(paddock(), open_field(11, 11))
   check_fences<11>(field)
   check_game(field)
 }
 
 test "draft levels, with the goat in the middle" {
   for seed in 0..12 {
-    middle = open_field(11, 11).goat
-    var field = with_goat(scattered(u64(seed), 11, 8, 8), middle)
-    field.ground.set(middle, :open)
+    field = centered(u64(seed), 11, 8)
     check_fences<11>(field)
     check_game(field)
   }
@@ -70,8 +66,8 @@ test "fields that just fit, and just don't fit, on the bitboards between the win
 // Returns how many fences the goat can answer without leaving this window.
 fn check_near_answers<side>(field: Field) -> Int {
   window = Window<side>(field)
-  var search = plain.Search.new(window.exits), solver = Solver(field, plenty), answered = 0
-  found = analyze(field, edit solver)
+  var search = plain.Search.new(window.exits), answered = 0
+  found = analysis_of(field)
   for fence, outcome in outcomes_of(found) {
     open = if window.bit_of(fence) is some(bit) { window.open.minus(bit) } else { window.open }
     if search.escape(window.goat, open.without(window.false_exits)) is none { continue }
@@ -106,9 +102,9 @@ fn check_wide(field: Field) -> (Int, Int, Int) {
   window = Window<31>(field)
   expect not window.false_exits.is_empty()
 
-  var search = plain.Search.new(window.exits), solver = Solver(field, plenty)
+  var search = plain.Search.new(window.exits)
   var answered = 0, undecided = 0, wins = 0
-  for fence, outcome in outcomes_of(analyze(field, edit solver)) {
+  for fence, outcome in outcomes_of(analysis_of(field)) {
     open = if window.bit_of(fence) is some(bit) { window.open.minus(bit) } else { window.open }
     if search.escape(window.goat, open.without(window.false_exits)) is not none {
       expect outcome is :answered(_)

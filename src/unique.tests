@@ -2,23 +2,11 @@ import ./drawing { parse }
 import ./field { Field }
 import ./game { Turn }
 import ./model
-import ./samples { cells_of, clearing, lane, open_field, with_fence }
+import ./samples { lane, legal_fences, open_field, paddock, plenty, unpenned_clearings, with_fence }
 
-const plenty = 5_000_000
-const paddock: [u8] = embed "../levels/paddock.txt"
-
-// A goat that's already penned is refused before any search.
-fn levels() -> List<Field> {
-  List
-    .filled_by(60, seed => clearing(u64(seed), 6 + seed % 6))
-    .filter(field => not field.is_penned())
-}
-
-// Tries every fence on the model, and words the answer as the ticket does.
+// Tries every fence on the model, and words the answer as README.md's table does.
 fn modeled(field: Field, allowance: Int?, ending: Str) -> (Uniqueness, Text) {
-  wins = cells_of(field)
-    .keys()
-    .filter(cell => field.is_open(cell) and cell != field.goat)
+  wins = legal_fences(field)
     .filter(cell => model.goat_loses(with_fence(field, cell), allowance.map(count => count - 1)))
   match wins.size {
     0 => (:unwinnable, "unwinnable: no fence wins")
@@ -30,7 +18,7 @@ fn modeled(field: Field, allowance: Int?, ending: Str) -> (Uniqueness, Text) {
 test "the line is the model's, with or without a limit on the fences" {
   allowance: Int? = each(none, some(2), some(4), some(9))
   var verdicts = Set<Uniqueness>()
-  for field in levels() {
+  for field in unpenned_clearings(60, 6) {
     finding = judge(Game { field, allowance }, plenty, false)
     expect (finding.verdict, finding.text) == modeled(field, allowance, "")
     verdicts.add(finding.verdict)
@@ -41,7 +29,7 @@ test "the line is the model's, with or without a limit on the fences" {
 
 test "the line is the model's at par, which counts the fences that were played" {
   var verdicts = Set<Uniqueness>()
-  for index, field in levels() {
+  for index, field in unpenned_clearings(60, 6) {
     (placed, fewest) = (index % 3, model.fewest_fences(field, :player))
     ending = if fewest is some(more) { " at par {placed + more}" } else { "" }
     finding = judge(Game { field, placed }, plenty, true)
@@ -55,7 +43,7 @@ test "the line is the model's at par, which counts the fences that were played" 
 test "a search that's cut short is undecided, or else has the full search's verdict" {
   finds_par = each(false, true)
   var misleading = 0
-  for field in levels() {
+  for field in unpenned_clearings(60, 6) {
     full = judge(Game { field }, plenty, finds_par)
     for limit in 0..40 {
       finding = judge(Game { field }, limit, finds_par)
@@ -70,7 +58,7 @@ test "a search that's cut short is undecided, or else has the full search's verd
 }
 
 test "one winning fence isn't called unique until the others are settled" {
-  game = Game { field: parse(paddock.utf8_lossy()) }
+  game = Game { field: paddock() }
   expect judge(game, 0, false).text == "undecided: the search didn't finish"
   expect judge(game, 14, false).text == "undecided: e3 wins, but 1 other fence might too"
   expect judge(game, 15, false).text == "unique: only e3 wins"
@@ -87,7 +75,7 @@ test "a fence that depends on cells out of sight leaves it undecided" {
 }
 
 test "there has to be a fence to choose" {
-  field = parse(paddock.utf8_lossy())
+  field = paddock()
   expect judge(Game { field, turn: :goat }, plenty, each(false, true)) fails :goat_to_move
 
   turn = each(Turn.all)

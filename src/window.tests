@@ -1,13 +1,12 @@
 import ./drawing { parse }
-import ./samples { cells_in, cells_of, open_field, scattered }
+import ./samples { cells_in, cells_of, legal_fences, open_field, scattered }
 
 test "a field that fits is copied whole" (seed: u64) {
   field = scattered(seed, 11, 20, 20)
   window = Window<11>(field)
   expect window.cell_at(window.goat) == field.goat and window.false_exits.is_empty()
   expect cells_in(window, window.exits) == cells_of(field).filter(cell => field.is_edge(cell))
-  expect cells_in(window, window.open)
-    == cells_of(field).filter(cell => field.is_open(cell) and cell != field.goat)
+  expect cells_in(window, window.open) == Set.of(legal_fences(field))
 }
 
 test "a field fits whichever of its rows are shifted" {
