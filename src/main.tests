@@ -3,6 +3,7 @@ import random
 import server/scenarios { CommandResult, run_command }
 import ./grid { Cell }
 import ./plain
+import ./printed { Marks, drawing_of, first_marks, name_of, positions_in }
 import ./samples { centered, legal_fences, paddock, paddock_drawing, plenty }
 import ./solver { Solver }
 import ./window { Window }
@@ -735,44 +736,24 @@ test "--unique and --zones can't both be given" with scenarios {
   })
 }
 
-// The rest reads the output back as an author would, with no help from the code that writes it.
-
-fn drawing_of(field: Field) -> Text {
-  var text = ""
-  for row, line in field.ground.rows {
-    for x, ground in line {
-      text.add(if Cell { row, x } == field.goat { "G" } else { [" ", ".", "#"][Int(ground)] })
-    }
-
-    text.add("\n")
-  }
-
-  text
-}
-
-fn name_of(cell: Cell) -> Text { "{Char(u8('a' + cell.x / 2))}{cell.row + 1}" }
-
-// A map of up to nine rows begins on the fourth line, and each row's number takes three characters.
-fn mark_at(lines: [Str], cell: Cell) -> u8 { lines[3 + cell.row][3 + cell.x] }
-
-fn check_wins(lines: [Str], fences: [Cell], winning: [Cell]) {
+fn check_wins(lines: [Str], marks: Marks, fences: [Cell], winning: [Cell]) {
   expect lines[0]
     == "winnable: the goat can be penned, starting with {winning.size} of the {fences.size} fences"
   for fence in fences {
-    expect mark_at(lines, fence) == if winning.has(fence) { '*' } else { '.' }
+    expect marks[fence] == if winning.has(fence) { '*' } else { '.' }
   }
 
   names = if winning == fences { "any" } else { winning.map(cell => name_of(cell)).join(" ") }
   expect lines.has("Winning fences (*): {names}")
 }
 
-fn check_answers(lines: [Str], fences: [Cell], window: Window<11>) {
+fn check_answers(lines: [Str], marks: Marks, fences: [Cell], window: Window<11>) {
   expect lines[0] == "unwinnable: the goat has an answer to every fence"
 
   var search = plain.Search.new(window.exits)
   for fence in fences {
-    mark = mark_at(lines, fence)
-    count = fences.count(other => mark_at(lines, other) == mark).with_noun("fence", "fences")
+    mark = marks[fence]
+    count = fences.count(other => marks[other] == mark).with_noun("fence", "fences")
     [step] = window.cell_at(window.goat)
         .neighbors()
         .filter(cell => lines.has("  {Char(mark)}: step to {name_of(cell)} ({count})"))
@@ -797,11 +778,11 @@ test "the headline, marks, lists and exit code all agree with the plain search" 
       ran = run_command("", input: drawing_of(field))
       expect ran.exit_code == Int(winning.is_empty())
       by_exit_code[ran.exit_code] += 1
-      lines = ran.stdout.lines()
+      (lines, marks) = (ran.stdout.lines(), first_marks(ran.stdout, field))
       if winning.is_empty() {
-        check_answers(lines, fences, window)
+        check_answers(lines, marks, fences, window)
       } else {
-        check_wins(lines, fences, winning)
+        check_wins(lines, marks, fences, winning)
       }
     }
 
@@ -814,12 +795,13 @@ test "whatever the limit, the exit code and the words match the marks" with scen
     field = centered(u64(each(0..6)), 7, 20)
     fences = legal_fences(field)
     full = run_command("", input: drawing_of(field))
+    full_marks = first_marks(full.stdout, field)
     for limit in 0..30 {
       ran = run_command("--max-positions {limit}", input: drawing_of(field))
-      lines = ran.stdout.lines()
-      unknown = fences.count(fence => mark_at(lines, fence) == '?')
-      wins = fences.filter(fence => mark_at(lines, fence) == '*')
-      expect wins.all(fence => mark_at(full.stdout.lines(), fence) == '*')
+      (lines, marks) = (ran.stdout.lines(), first_marks(ran.stdout, field))
+      unknown = fences.count(fence => marks[fence] == '?')
+      wins = fences.filter(fence => marks[fence] == '*')
+      expect wins.all(fence => full_marks[fence] == '*')
       expect ran.exit_code == if wins.size > 0 { 0 } else if unknown > 0 { 3 } else { 1 }
       expect ran.exit_code == 3 or ran.exit_code == full.exit_code
       expect lines[0].contains("at least") == (wins.size > 0 and unknown > 0)
@@ -829,10 +811,10 @@ test "whatever the limit, the exit code and the words match the marks" with scen
 }
 
 // Works out what --unique should say, from the marks and the first line of the report.
-fn unique_by_report(lines: [Str], fences: [Cell]) -> CommandResult {
-  map = lines[Int(lines[1].starts_with("Fences left"))..]
-  wins = fences.filter(fence => mark_at(map, fence) == '*')
-  unknown = fences.count(fence => mark_at(map, fence) == '?')
+fn unique_by_report(report: Str, field: Field) -> CommandResult {
+  (lines, marks, fences) = (report.lines(), first_marks(report, field), legal_fences(field))
+  wins = fences.filter(fence => marks[fence] == '*')
+  unknown = fences.count(fence => marks[fence] == '?')
   ending = if lines[0].strip_prefix("winnable: par is ") is some(par) {
     " at par {par}"
   } else {
@@ -864,11 +846,10 @@ test "whatever the limit, --unique goes by the report's marks" with scenarios {
     drafts = List.filled_by(10, seed => centered(u64(seed), 7, 35))
     var lines = ""
     for field in drafts + [paddock(), drawing.parse(level)] {
-      fences = legal_fences(field)
       for limit in List.filled_by(30, i => i) + [50, 100, 200, plenty] {
         (args, input) = ("{option} --max-positions {limit}", drawing_of(field))
         ran = run_command("{args} --unique", input: input)
-        expect ran == unique_by_report(run_command(args, input: input).stdout.lines(), fences)
+        expect ran == unique_by_report(run_command(args, input: input).stdout, field)
         lines.add(ran.stdout)
       }
     }
@@ -877,11 +858,6 @@ test "whatever the limit, --unique goes by the report's marks" with scenarios {
       expect lines.contains(kind)
     }
   })
-}
-
-fn positions_in(output: Str) -> Int {
-  (_, some(rest)) = output.cut_text("\nSearched ") else panic("the report has no count")
-  rest.cut(' ').0.replace(",", "").to_int() else panic("the count isn't a number")
 }
 
 // The larger fields take several windows, and the winnable ones a sample game.

@@ -4,17 +4,11 @@ import ./drawing
 import ./field { Field }
 import ./game { Game }
 import ./grid { Cell }
+import ./printed { first_marks, marks_on }
 import ./report { Request }
-import ./samples { cells_of, scattered }
+import ./samples { scattered }
 
 data ShownZone { step: Text, cells: List<Cell> }
-
-// A map's rows come last, and each begins with its number and two spaces.
-fn marks_on(map: Str, field: Field) -> Map<Cell, u8> {
-  lines = map.lines()
-  (top, left) = (lines.size - field.height(), "{field.height()}  ".size)
-  Map.of(cells_of(field).keys(), cell => (cell, lines[top + cell.row][left + cell.x]))
-}
 
 fn zones_in(text: Str, field: Field) -> List<ShownZone> {
   paragraphs = text.split_text("\n\n").list()
@@ -60,7 +54,7 @@ test "each answered fence is outside a zone that's shown, for the step with its 
     field = draft(seed)
     text = report_with_zones(Game { field }, if seed % 4 == 0 { seed / 8 } else { 20_000 })
     zones = zones_in(text, field)
-    for fence, mark in marks_on(text.split_text("\n\n").list()[1], field) {
+    for fence, mark in first_marks(text, field) {
       if mark is '#' | 'G' | '*' | '?' { continue }
 
       // The map of winning fences has a . for an answered fence, and no number.
