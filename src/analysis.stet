@@ -108,13 +108,15 @@ pub fn Analysis.retry(
 }
 
 // Takes the outcomes of the game with no limit for those with one, which has to make no difference.
-pub fn Analysis.limit_to(edit self, _field: Field, spare: FenceCount) {
+pub fn Analysis.limited_to(take self, _field: Field, spare: FenceCount) -> Analysis {
   proved require @is_sound(_field) and @spare is none
   proved require spare >= open_cells(_field).size() - 2 or every fence: Cell {
     if @outcome(fence) == :wins { fence_wins(_field, fence, spare) }
   }
 
-  claim @is_sound(_field) and @spare == spare and identical(@outcomes, old @outcomes)
+  claim result.is_sound(_field)
+    and result.spare == spare
+    and identical(result.outcomes, old @outcomes)
 
   prove every answer in @answers { answer.escapes(_field, spare) } by {
     escape_holds_out(_field, answer, spare)
@@ -130,6 +132,7 @@ pub fn Analysis.limit_to(edit self, _field: Field, spare: FenceCount) {
 
   @spare = spare
   proof outcomes_are_right(self, _field)
+  self
 }
 
 // Takes in wins that were found by another search.

@@ -1,5 +1,5 @@
 // Puts a level's verdict into words and maps.
-import ./allowance { analyze_within, is_ample, is_for_edge, reply_within }
+import ./allowance { analyze_within, play_out_within, reply_within }
 import ./analysis { Analysis, Verdict, is_settled, verdict_is_true }
 import ./budget { Budget, OutOfBudget }
 import ./counted_playout { Goat, OutOfSight }
@@ -372,7 +372,7 @@ fn winning_fences(field: Field, found: Analysis, counts: Counts) -> List<Text> {
 }
 
 fn sample_game(field: Field, left: FenceCount?, goat: Goat, edit solver: Solver) -> List<Text> {
-  planned = plan_game(field, left, goat, edit solver) catch e {
+  planned = play_out_within(left, goat, edit solver) catch e {
     reason: Text = match e {
       OutOfBudget(_) => "the search reached its limit"
       OutOfSight(_) => "the goat can run out of the cells that are searched"
@@ -392,18 +392,6 @@ fn sample_game(field: Field, left: FenceCount?, goat: Goat, edit solver: Solver)
   }
 
   [turns, bare_map(game.field)]
-}
-
-fn plan_game(field: Field, left: FenceCount?, goat: Goat, edit solver: Solver) -> List<Cell>? {
-  count = left else return solver.play_out()
-  if goat == :hasty and is_ample(field, count) { return solver.play_out() }
-  if goat == :hasty
-      and is_for_edge(field, count)
-      and solver.play_out_at_edge(count) is some(moves) {
-    return moves
-  }
-
-  solver.play_out_within(count, goat)
 }
 
 fn goat_answers(field: Field, found: Analysis) -> List<Text> {
