@@ -53,6 +53,37 @@ pub fn Analysis.verdict(self) -> Verdict {
   if @outcomes.find(:undecided) is none { :unwinnable } else { :undecided }
 }
 
+// How many fences there are, and how many have each outcome.
+pub data Counts { fences: Size = 0, wins: Size = 0, undecided: Size = 0 }
+
+pub fn Analysis.counts(self) -> Counts {
+  // These decide whether a report says "at least" or "any", and whether a win is unique.
+  claim (result.undecided == 0) == is_settled(self)
+  claim result.wins < result.fences or every cell: Cell { @outcome(cell) is :wins | :not_a_fence }
+  claim (result.wins > 0) == any cell: Cell { @outcome(cell) == :wins }
+  claim (result.wins > 1) == any one: Cell {
+    @outcome(one) == :wins and any other: Cell { other != one and @outcome(other) == :wins }
+  }
+
+  var counts = Counts {}
+  spec var wins: [Cell] = []
+  for row, line in @outcomes.rows {
+    invariant counts_up_to(self, counts, wins, row, 0)
+
+    for x, outcome in line {
+      invariant counts_up_to(self, counts, wins, row, x)
+
+      prove @outcome(Cell { row, x }) == outcome
+      spec wins = if outcome == :wins { wins + [Cell { row, x }] } else { wins }
+      counts.fences += Int(outcome != :not_a_fence)
+      counts.wins += Int(outcome == :wins)
+      counts.undecided += Int(outcome == :undecided)
+    }
+  }
+
+  counts
+}
+
 pub fn Analysis.is_answered_apart_from(self, fences: [Cell]) -> Bool {
   claim if result {
     is_settled(self) and every cell: Cell { @outcome(cell) != :wins or fences.has(cell) }
@@ -311,6 +342,21 @@ fn Analysis.answer_outside_zone(edit self, answer: Answer, edit untried: List<Ce
   }
 
   untried.retain(fence => answer.zone.has(fence))
+}
+
+// The counts take in every place that comes before this one in reading order.
+spec fn counts_up_to(found: Analysis, counts: Counts, wins: [Cell], row: Int, x: Int) -> Bool {
+  counts.wins == wins.size <= counts.fences
+    and (wins.size < 2 or wins[0] != wins[1])
+    and (counts.undecided == 0 or not is_settled(found))
+    and every cell: Cell {
+      is_seen = cell.row < row or (cell.row == row and cell.x < x)
+      wins.has(cell) == (is_seen and found.outcome(cell) == :wins)
+        and if is_seen {
+          (counts.undecided > 0 or found.outcome(cell) != :undecided)
+            and (counts.wins < counts.fences or found.outcome(cell) is :wins | :not_a_fence)
+        }
+    }
 }
 
 // A fence is only given an answer whose zone it leaves open.

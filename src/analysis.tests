@@ -3,8 +3,8 @@ import ./drawing { name, parse }
 import ./game { Game }
 import ./model
 import ./samples {
-  analysis_of, cells_of, lane, open_field, outcomes_of, plenty, scattered, with_fence, with_gaps,
-  with_goat, with_only,
+  analysis_of, cells_of, lane, open_field, outcomes_of, paddock, plenty, scattered, with_fence,
+  with_gaps, with_goat, with_only,
 }
 
 fn Analysis.fences(self, wanted: Outcome) -> List<Text> {
@@ -21,6 +21,11 @@ test "the goat escapes from the open 11 by 11 field, and not from 15 by 15" {
   expect classic.verdict() == :unwinnable and outcomes_of(classic).size == 120
   expect classic.searched.size < 30
   expect analysis_of(open_field(15, 15)).verdict() == :winnable
+}
+
+test "the counts leave out the goat's cell and the fences that are drawn" {
+  expect analysis_of(paddock()).counts() == Counts { fences: 29, wins: 1 }
+  expect analysis_of(paddock(), limit: 12).counts() == Counts { fences: 29, wins: 1, undecided: 1 }
 }
 
 test "an answer is only merged with one that has the same step and cells, from any window" {

@@ -1,6 +1,6 @@
 // Puts a level's verdict into words and maps.
 import ./allowance { analyze_within, play_out_within, reply_within }
-import ./analysis { Analysis, Verdict, is_settled, verdict_is_true }
+import ./analysis { Analysis, Counts, Verdict, is_settled, verdict_is_true }
 import ./budget { Budget, OutOfBudget }
 import ./counted_playout { Goat, OutOfSight }
 import ./drawing { add_name, name }
@@ -118,33 +118,6 @@ pub fn solve(game: Game, request: Request) -> Report {
   }
 }
 
-// How many fences there are, and how many have each outcome.
-type Counts { fences: Size = 0, wins: Size = 0, undecided: Size = 0 }
-
-fn Counts.new(found: Analysis) -> Counts {
-  // These are the counts that decide whether the report says "at least", or "any".
-  claim every cell: Cell {
-    (result.undecided > 0 or found.outcome(cell) != :undecided)
-      and (result.wins < result.fences or found.outcome(cell) is :wins | :not_a_fence)
-  }
-
-  var counts = Counts {}
-  for row, line in found.outcomes.rows {
-    invariant counts.wins <= counts.fences and every cell: Cell {
-      if cell.row < row {
-        (counts.undecided > 0 or found.outcome(cell) != :undecided)
-          and (counts.wins < counts.fences or found.outcome(cell) is :wins | :not_a_fence)
-      }
-    }
-
-    counts.fences += line.count(outcome => outcome != :not_a_fence)
-    counts.wins += line.count(outcome => outcome == :wins)
-    counts.undecided += line.count(outcome => outcome == :undecided)
-  }
-
-  counts
-}
-
 fn player_to_move(game: Game, edit solver: Solver, request: Request) -> Report {
   proved require identical(solver.field, game.field)
     and is_in_play(game.field)
@@ -184,7 +157,7 @@ fn fence_report(game: Game, found: Analysis, edit solver: Solver, request: Reque
   claim if result.verdict == :undecided { solver.budget.is_spent() == old solver.budget.is_spent() }
 
   proof verdict_is_true(found, game.field, game.fences_left())
-  (verdict, counts) = (found.verdict(), Counts(found))
+  (verdict, counts) = (found.verdict(), found.counts())
   var sections = fence_sections(game.field, found, :hasty, edit solver, request)
   positions = solver.budget.spent.with_noun("position", "positions")
   sections.push(
@@ -209,7 +182,7 @@ fn fence_sections(
   claim result.size > 0
   claim if found.verdict() != :winnable { identical(solver.budget, old solver.budget) }
 
-  (verdict, counts) = (found.verdict(), Counts(found))
+  (verdict, counts) = (found.verdict(), found.counts())
   var sections = if verdict == :winnable {
     winning_fences(field, found, counts)
   } else {

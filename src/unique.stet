@@ -1,6 +1,6 @@
 // Says in one line whether just one fence wins.
 import ./allowance { analyze_within }
-import ./analysis { Analysis, is_settled }
+import ./analysis { Analysis, Counts, is_settled }
 import ./budget { Budget }
 import ./drawing { name }
 import ./field { Field, is_unfenced, is_within }
@@ -116,12 +116,26 @@ fn describe(found: Analysis, par: FenceCount?) -> Finding {
     }
   }
 
-  wins = found.outcomes.find_all(:wins)
-  undecided = found.outcomes.find_all(:undecided).size
+  Counts { wins, undecided, .. } = found.counts()
   at_par = if par is some(total) { " at par {total}" } else { "" }
-  match wins {
-    [] if undecided == 0 => Finding { verdict: :unwinnable, text: "unwinnable: no fence wins" }
-    [] => {
+  if wins > 1 {
+    at_least = if undecided == 0 { "" } else { "at least " }
+    text = "not unique: {at_least}{wins.with_commas()} fences win{at_par}"
+    return Finding { verdict: :not_unique, text }
+  }
+
+  match found.outcomes.find(:wins) {
+    some(fence) if undecided == 0 => Finding {
+      verdict: :unique,
+      text: "unique: only {name(fence)} wins{at_par}",
+    }
+    some(fence) => {
+      others = undecided.with_noun("other fence", "other fences")
+      text = "undecided: {name(fence)} wins{at_par}, but {others} might too"
+      Finding { verdict: :undecided, text }
+    }
+    none if undecided == 0 => Finding { verdict: :unwinnable, text: "unwinnable: no fence wins" }
+    none => {
       known = if par is some(total) {
         "par is at least {total}"
       } else {
@@ -129,20 +143,6 @@ fn describe(found: Analysis, par: FenceCount?) -> Finding {
       }
 
       Finding { verdict: :undecided, text: "undecided: {known}" }
-    }
-    [fence] if undecided == 0 => Finding {
-      verdict: :unique,
-      text: "unique: only {name(fence)} wins{at_par}",
-    }
-    [fence] => {
-      others = undecided.with_noun("other fence", "other fences")
-      text = "undecided: {name(fence)} wins{at_par}, but {others} might too"
-      Finding { verdict: :undecided, text }
-    }
-    else => {
-      at_least = if undecided == 0 { "" } else { "at least " }
-      text = "not unique: {at_least}{wins.size.with_commas()} fences win{at_par}"
-      Finding { verdict: :not_unique, text }
     }
   }
 }
