@@ -28,6 +28,20 @@ pub fn Game.fences_left(self) -> FenceCount? {
   (try @allowance) - @placed
 }
 
+pub type Ending = escaped | penned | out_of_fences
+
+// Returns none while the game goes on. The last fence may pen the goat, so that's looked at first.
+pub fn Game.ending(self) -> Ending? {
+  claim (result == :escaped) == @field.has_escaped()
+  claim (result == :penned) == (not @field.has_escaped() and @field.is_penned())
+  claim (result is none)
+    == (not @field.has_escaped() and not @field.is_penned() and @fences_left() != 0)
+
+  if @field.has_escaped() { return :escaped }
+  if @field.is_penned() { return :penned }
+  if @fences_left() == 0 { :out_of_fences } else { none }
+}
+
 // Fences the cell if it's the player's turn, and otherwise moves the goat there.
 pub fn Game.play(edit self, cell: Cell) {
   spec before = old @field
@@ -52,10 +66,7 @@ pub fn Game.play(edit self, cell: Cell) {
     }
   }
 
-  if @field.is_penned() or @field.has_escaped() or @fences_left() == 0 {
-    fail IllegalMove.game_over
-  }
-
+  if @ending() is not none { fail IllegalMove.game_over }
   if not @field.is_open(cell) { fail IllegalMove.not_open }
   if cell == @field.goat { fail IllegalMove.goat_is_there }
   match @turn {

@@ -37,6 +37,11 @@ test "the last fence may pen the goat, and nobody moves after it" {
   expect after("a1 c2", 1) fails :game_over
 }
 
+test "a game ends when the goat is out or penned, or else when the fences run out" {
+  expect after("a1 c2").ending() is none and after("a1 c2 b2 d2 e2 e3").ending() == :escaped
+  expect after("d2", 1).ending() == :penned and after("a1", 1).ending() == :out_of_fences
+}
+
 test "an illegal move is refused" {
   expect after("b1") fails :not_open
   expect after("b2") fails :goat_is_there

@@ -91,22 +91,23 @@ pub fn solve(game: Game, request: Request) -> Report {
   claim before Budget.new(limit) { limit == request.max_positions }
 
   field = game.field
-  if field.has_escaped() {
-    return report(game, :unwinnable, "the goat is on the edge, so it has escaped", [
-      bare_map(field),
-    ])
-  }
 
   // The referee's test is the one that the rules mean.
   proof shut_in_is_penned(field)
-  if field.is_penned() {
-    if request.finds_par { return par_report(game, 0, [bare_map(field)]) }
-    return report(game, :winnable, "the goat is penned", [bare_map(field)])
-  }
-
-  if game.fences_left() == 0 {
-    proof none_is_too_few(field)
-    return report(game, :unwinnable, "the fences have run out", [bare_map(field)])
+  match game.ending() {
+    some(:escaped) => return report(
+      game,
+      :unwinnable,
+      "the goat is on the edge, so it has escaped",
+      [bare_map(field)],
+    )
+    some(:penned) if request.finds_par => return par_report(game, 0, [bare_map(field)])
+    some(:penned) => return report(game, :winnable, "the goat is penned", [bare_map(field)])
+    some(:out_of_fences) => {
+      proof none_is_too_few(field)
+      return report(game, :unwinnable, "the fences have run out", [bare_map(field)])
+    }
+    none => {}
   }
 
   var solver = Solver(field, request.max_positions)

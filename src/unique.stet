@@ -76,7 +76,7 @@ pub fn judge(game: Game, max_positions: Size, finds_par: Bool) -> Finding {
   claim before Budget.new(limit) { limit == max_positions }
 
   field = game.field
-  if field.has_escaped() or field.is_penned() or game.fences_left() == 0 { fail NoChoice.game_over }
+  if game.ending() is not none { fail NoChoice.game_over }
   if game.turn == :goat { fail NoChoice.goat_to_move }
   var solver = Solver(field, max_positions)
   search(game, finds_par, edit solver)
