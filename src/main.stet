@@ -8,6 +8,7 @@ import ./field { Field }
 import ./game { FenceCount, Game }
 import ./report
 import ./rules { is_winnable }
+import ./solution { Request }
 import ./unique { Uniqueness }
 
 // Works out whether a runaway goat can be fenced in. Draw the field with . for an open cell, # for
@@ -107,9 +108,7 @@ fn main() -> u8 {
     }
   }
 
-  claim before unique.judge(game, _, _) {
-    last play_moves returned played and identical(game, played)
-  }
+  claim before unique.judge(game, _) { last play_moves returned played and identical(game, played) }
 
   claim every unique.judge returned finding {
     match finding.verdict {
@@ -150,11 +149,11 @@ fn main() -> u8 {
       and request.finds_par == options.par
   }
 
-  claim before unique.judge(_, max_positions, finds_par) {
+  claim before unique.judge(_, request) {
     last cli.read<Options> returned options
       and options.unique
-      and max_positions == options.max_positions
-      and finds_par == options.par
+      and request.max_positions == options.max_positions
+      and request.finds_par == options.par
   }
 
   claim never uses Budget.new except [report.solve, unique.judge]
@@ -164,19 +163,19 @@ fn main() -> u8 {
     return io.report(bad_input_code, "goat: {system.unquoted_line(e.message)}")
   }
 
+  request = Request {
+    max_positions: options.max_positions,
+    shows_zones: options.zones,
+    finds_par: options.par,
+  }
+
   if options.unique {
-    finding = unique.judge(game, options.max_positions, options.par) catch e {
+    finding = unique.judge(game, request) catch e {
       return io.report(bad_input_code, "goat: --unique has no fence to choose, since {e.message}")
     }
 
     Console.print(finding.text)
     return unique_exit_code(finding.verdict)
-  }
-
-  request = report.Request {
-    max_positions: options.max_positions,
-    shows_zones: options.zones,
-    finds_par: options.par,
   }
 
   solved = report.solve(game, request)

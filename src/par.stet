@@ -4,8 +4,8 @@ import ./allowance { next_round }
 import ./analysis { Analysis, analyze, is_settled, verdict_is_true }
 import ./budget { OutOfBudget }
 import ./field { Field, is_within }
-import ./game { FenceCount }
-import ./rules { is_in_play, is_winnable, none_is_too_few }
+import ./game { FenceCount, Game }
+import ./rules { is_in_play, is_winnable, more_fences_help, none_is_too_few, open_cells }
 import ./solver { Answer, Solver, answer_saves_the_goat, widest_window }
 
 // With the player to move, returns the analysis for the first number of fences that isn't known to
@@ -70,4 +70,32 @@ pub fn fences_needed(edit solver: Solver) -> Needed {
       :leaves_window(_) => return :at_least(count)
     }
   }
+}
+
+// Par also counts the fences that have been played, so this adds those to some more. One fewer than
+// those more has to be too few.
+pub fn with_played(game: Game, more: FenceCount) -> FenceCount {
+  proved require more == 0 or not is_winnable(game.field, game.turn, more - 1)
+  claim result == game.placed + more and needs_at_least(game, result)
+  claim if is_winnable(game.field, game.turn, more) {
+    is_enough(game, result) and is_winnable(game.field, game.turn, none)
+  }
+
+  spec (goat, open) = (game.field.goat, open_cells(game.field))
+  proof more_fences_help(game.field, game.turn, goat, open, more, none)
+  total = game.placed + more
+  prove every fewer in game.placed..total { not is_enough(game, fewer) } by {
+    more_fences_help(game.field, game.turn, goat, open, fewer - game.placed, more - 1)
+  }
+
+  total
+}
+
+// `--fences` with this number would be winnable.
+pub spec fn is_enough(game: Game, total: FenceCount) -> Bool {
+  total >= game.placed and is_winnable(game.field, game.turn, total - game.placed)
+}
+
+pub spec fn needs_at_least(game: Game, total: FenceCount) -> Bool {
+  every fewer in 0..total { not is_enough(game, fewer) }
 }

@@ -1,4 +1,5 @@
 import ./drawing { parse }
+import ./game { Turn }
 import ./grid { Cell }
 import ./samples { lane, open_field, paddock, plenty, with_fence }
 

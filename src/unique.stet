@@ -1,14 +1,14 @@
 // Says in one line whether just one fence wins.
-import ./allowance { analyze_within }
 import ./analysis { Analysis, Counts, is_settled }
 import ./budget { Budget }
 import ./drawing { name }
 import ./field { Field, is_unfenced, is_within }
 import ./game { FenceCount, Game }
 import ./grid { Cell }
-import ./par { analyze_at_par }
-import ./rules { fence_wins, is_in_play, is_winnable, one_fewer }
-import ./solver { Solver, widest_window }
+import ./report { undecided_headline }
+import ./rules { fence_wins, is_in_play, is_winnable, one_fewer, shut_in_is_penned }
+import ./solution { Request }
+import ./solver { widest_window }
 
 pub type Uniqueness = unique | not_unique | unwinnable | undecided
 
@@ -64,42 +64,28 @@ spec fn gives_par(finding: Finding, field: Field, spare: FenceCount?, total: Int
 }
 
 // Makes the same search as the report does, and leaves out the sample game.
-pub fn judge(game: Game, max_positions: Size, finds_par: Bool) -> Finding {
-  require not finds_par or game.allowance is none
+pub fn judge(game: Game, request: Request) -> Finding {
+  require not request.finds_par or game.allowance is none
   require game.field.is_open(game.field.goat)
   claim succeeds == (game.turn == :player and is_in_play(game.field) and game.fences_left() != 0)
-  claim if succeeds and finds_par { is_true_at_par(result, game) }
-  claim if succeeds and not finds_par { is_true(result, game.field, one_fewer(game.fences_left())) }
+  claim if succeeds and request.finds_par { is_true_at_par(result, game) }
+  claim if succeeds and not request.finds_par {
+    is_true(result, game.field, one_fewer(game.fences_left()))
+  }
+
+  claim if succeeds and result.verdict == :undecided and is_within(game.field, widest_window) {
+    every solution.find returned solved { solved.reached_limit }
+  }
 
   // All of the searching comes out of one budget.
   claim Budget.new.calls.size <= 1
-  claim before Budget.new(limit) { limit == max_positions }
+  claim before Budget.new(limit) { limit == request.max_positions }
 
-  field = game.field
-  if game.ending() is not none { fail NoChoice.game_over }
-  if game.turn == :goat { fail NoChoice.goat_to_move }
-  var solver = Solver(field, max_positions)
-  search(game, finds_par, edit solver)
-}
-
-fn search(game: Game, finds_par: Bool, edit solver: Solver) -> Finding {
-  proved require identical(solver.field, game.field)
-    and is_in_play(game.field)
-    and game.fences_left() != 0
-  claim if finds_par { is_true_at_par(result, game) }
-  claim if not finds_par { is_true(result, game.field, one_fewer(game.fences_left())) }
-  claim if result.verdict == :undecided {
-    solver.budget.is_spent() or not is_within(game.field, widest_window)
-  }
-
-  field = game.field
-  if not finds_par {
-    return describe(analyze_within(field, game.fences_left(), edit solver), none)
-  }
-
-  // Par also counts the fences that have been played.
-  found = analyze_at_par(field, edit solver)
-  describe(found, found.spare.map(spare => game.placed + spare + 1))
+  proof shut_in_is_penned(game.field)
+  if game.turn == :goat and game.ending() is none { fail NoChoice.goat_to_move }
+  solved = solution.find(game, request, plays_sample_game: false)
+  :fences(found) = solved.detail else fail NoChoice.game_over
+  describe(found, solved.par)
 }
 
 // An undecided fence might win, so it rules out both "unique" and "unwinnable".
@@ -135,14 +121,6 @@ fn describe(found: Analysis, par: FenceCount?) -> Finding {
       Finding { verdict: :undecided, text }
     }
     none if undecided == 0 => Finding { verdict: :unwinnable, text: "unwinnable: no fence wins" }
-    none => {
-      known = if par is some(total) {
-        "par is at least {total}"
-      } else {
-        "the search didn't finish"
-      }
-
-      Finding { verdict: :undecided, text: "undecided: {known}" }
-    }
+    none => Finding { verdict: :undecided, text: "undecided: {undecided_headline(par)}" }
   }
 }

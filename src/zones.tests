@@ -5,8 +5,9 @@ import ./field { Field }
 import ./game { Game }
 import ./grid { Cell }
 import ./printed { first_marks, marks_on }
-import ./report { Request }
+import ./report
 import ./samples { scattered }
+import ./solution { Request }
 
 data ShownZone { step: Text, cells: List<Cell> }
 

@@ -7,6 +7,7 @@ import ../main { refusal, with_tool }
 import ../printed { drawing_of, name_of }
 import ../report
 import ../samples { centered, legal_fences, plenty }
+import ../solution { Request }
 
 test "--play makes moves before the search" with scenarios {
   with_tool(() => {
@@ -103,7 +104,7 @@ test "however --play is split up, each move is made in order, or refused by its 
       move = pick_move(game, edit rng)
       game.play(move)
       moves.push(move)
-      solved = report.solve(game, report.Request { max_positions: plenty })
+      solved = report.solve(game, Request { max_positions: plenty })
       exit_code: u8 = match solved.verdict {
         :winnable => 0
         :unwinnable => 1
