@@ -1,12 +1,12 @@
-// Plays a won game to its end, when the fences are limited. The player always takes the first
-// fence, in reading order, that needs the fewest more.
+// Picks the moves of a sample game in which the fences are limited. The player always takes the
+// first fence, in reading order, that needs the fewest more.
 import ./budget { Budget }
 import ./field { Field }
 import ./game { FenceCount }
 import ./grid { Cell }
 import ./holdout { Holdout }
 import ./mask { Mask }
-import ./playout { step_toward_edge }
+import ./playout { Position, Round }
 import ./search { Escape }
 import ./window { Window }
 
@@ -17,8 +17,7 @@ pub type Goat = hasty | stubborn
 // The best move can't be told, since it depends on what's outside the window.
 pub type OutOfSight {}
 
-// Returns fences and steps in turn, ending with the fence that pens the goat. Returns none if that
-// many fences don't win in this window.
+// Returns none if that many fences don't win in this window.
 pub fn play_out<side>(
   start: Field,
   window: Window<side>,
@@ -29,37 +28,22 @@ pub fn play_out<side>(
 ) -> List<Cell>? {
   claim search.exits == old search.exits
 
-  var play = Play {
-    window,
-    field: start,
-    open: window.open.plus(window.goat),
-    is_exact: goat == :stubborn,
-  }
-
-  var left = fences, moves = List<Cell>()
-  loop {
+  var left = fences
+  playout.play_out(start, window, position => {
+    play = Play { position, is_exact: goat == :stubborn }
     (fence, spare) = try play.quickest_win(left, edit search, edit budget)
-    play.put_down(fence)
-    moves.push(fence)
     left = spare
-    nearest = step_toward_edge(play.field) else return moves
-    play.field.goat = match goat {
-      :hasty => nearest
-      :stubborn => play.stubborn_step(left, edit search, edit budget)
-    }
+    if goat == :hasty or spare == 0 { return Round { fence } }
 
-    moves.push(play.field.goat)
-  }
+    var fenced = copy position
+    fenced.put_down(fence)
+    step = Play { position: fenced, is_exact: true }.stubborn_step(spare, edit search, edit budget)
+    Round { fence, step }
+  })
 }
 
-// The game so far. `open` includes the goat's cell. If it `is_exact`, holding out by a false exit
-// doesn't count.
-type Play<side> { window: read Window<side>, field: Field, open: Mask<side>, is_exact: Bool }
-
-fn Play.put_down<side>(edit self, fence: Cell) {
-  @field.ground.set(fence, :fenced)
-  if @window.bit_of(fence) is some(bit) { @open = @open.minus(bit) }
-}
+// If it `is_exact`, holding out by a false exit doesn't count.
+type Play<side> { position: read Position<side>, is_exact: Bool }
 
 // Returns the fence, and how many more it needs.
 fn Play.quickest_win<side>(
@@ -70,7 +54,7 @@ fn Play.quickest_win<side>(
 ) -> (Cell, FenceCount)? {
   least = if @is_exact { left - 1 } else { 0 }
   for spare in least..left {
-    if @first_win(@field.goat, spare, edit search, edit budget) is some(fence) {
+    if @first_win(@position.field.goat, spare, edit search, edit budget) is some(fence) {
       return (fence, spare)
     }
   }
@@ -85,8 +69,8 @@ fn Play.stubborn_step<side>(
   edit search: Holdout<side>,
   edit budget: Budget,
 ) -> Cell {
-  for step in @field.goat.neighbors().sorted_by(cell => (cell.row, cell.x)) {
-    if not @field.is_open(step) { continue }
+  for step in @position.field.goat.neighbors().sorted_by(cell => (cell.row, cell.x)) {
+    if not @position.field.is_open(step) { continue }
     if left == 1 or @first_win(step, left - 2, edit search, edit budget) is none { return step }
   }
 
@@ -101,19 +85,19 @@ fn Play.first_win<side>(
   edit search: Holdout<side>,
   edit budget: Budget,
 ) -> Cell? {
-  goat = @window.bit_of(cell) else panic("a goat that loses in a window stays inside it")
+  goat = @position.bit_of_goat(cell)
 
   // If the goat loses just by having to move, any fence will do, even one outside the window.
-  unhindered = @answer(goat, @open, spare, edit search, edit budget) else {
-    var others = copy @field.ground
+  unhindered = @answer(goat, @position.open, spare, edit search, edit budget) else {
+    var others = copy @position.field.ground
     others.set(cell, :fenced)
     return others.find(:open)
   }
 
   var candidates = unhindered.zone.minus(goat)
   while candidates.first() is some(fence) {
-    answer = @answer(goat, @open.minus(fence), spare, edit search, edit budget)
-      else return @window.cell_at(fence)
+    answer = @answer(goat, @position.open.minus(fence), spare, edit search, edit budget)
+      else return @position.window.cell_at(fence)
     candidates = candidates.within(answer.zone)
   }
 
@@ -129,8 +113,8 @@ fn Play.answer<side>(
   edit budget: Budget,
 ) -> Escape<side>? {
   found = try search.answer(goat, open, left, edit budget)
-  if not @is_exact or found.zone.within(@window.false_exits).is_empty() { return found }
-  real = search.answer(goat, open.without(@window.false_exits), left, edit budget)
+  if not @is_exact or found.zone.within(@position.window.false_exits).is_empty() { return found }
+  real = search.answer(goat, open.without(@position.window.false_exits), left, edit budget)
     else fail OutOfSight {}
   real
 }

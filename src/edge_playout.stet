@@ -1,16 +1,14 @@
-// Plays a won game to its end, with a player who fences only the edge after the first move, and a
-// goat that always takes a shortest route.
+// Picks the fences of a sample game in which the player fences only the edge after the first move.
 import ./budget { Budget }
 import ./edge_search { EdgeSearch }
 import ./field { Field }
 import ./game { FenceCount }
 import ./grid { Cell }
 import ./mask { Mask }
-import ./playout { step_toward_edge }
+import ./playout { Round }
 import ./window { Window }
 
-// Returns fences and steps in turn, ending with the fence that pens the goat. Returns none if that
-// many fences don't win this way.
+// Returns none if that many fences don't win this way.
 pub fn play_out<side>(
   start: Field,
   window: Window<side>,
@@ -20,18 +18,14 @@ pub fn play_out<side>(
 ) -> List<Cell>? {
   claim search.exits == old search.exits
 
-  var field = copy start, open = window.open.plus(window.goat), moves = List<Cell>()
-  for left in reverse 0..fences {
-    goat = window.bit_of(field.goat) else panic("a goat that loses in a window stays inside it")
-    fence = try first_win(goat, open, left, edit search, edit budget)
-    open = open.minus(fence)
-    field.ground.set(window.cell_at(fence), :fenced)
-    moves.push(window.cell_at(fence))
-    field.goat = step_toward_edge(field) else return moves
-    moves.push(field.goat)
-  }
-
-  none
+  var left = fences
+  playout.play_out(start, window, position => {
+    if left == 0 { return none }
+    left -= 1
+    goat = position.bit_of_goat(position.field.goat)
+    fence = try first_win(goat, position.open, left, edit search, edit budget)
+    Round { fence: window.cell_at(fence) }
+  })
 }
 
 // Returns the nearest exit that wins, or if there's none, the nearest other fence that does.

@@ -22,10 +22,10 @@ import ./game { FenceCount }
 import ./grid { Cell, Patch }
 import ./holdout { Holdout }
 import ./mask { Mask, has_rim }
-import ./playout
 import ./rules { can_be_penned, is_winnable, more_fences_help, open_cells, way_out_leads_back }
 import ./search { Escape, Search, is_zone }
 import ./stall { can_stall, holds_out, room_helps, room_helps_stall }
+import ./unlimited_playout
 import ./window {
   Window, answer_is_shown, escape_is_real, holdout_is_real, stall_is_shown, step_is_on_field,
 }
@@ -221,7 +221,7 @@ fn View.answer<side>(self, escape: Escape<side>, _left: FenceCount?) -> Answer {
 }
 
 fn View.play_out<side>(edit self, field: Field, edit budget: Budget) -> List<Cell>? {
-  playout.play_out(field, @window, edit @search, edit budget)
+  unlimited_playout.play_out(field, @window, edit @search, edit budget)
 }
 
 fn View.play_out_within<side>(
