@@ -121,11 +121,11 @@ pub fn reply_within(left: FenceCount?, edit solver: Solver) -> Reply {
 // give the best play, which a stubborn goat calls for.
 pub fn play_out_within(left: FenceCount?, goat: Goat, edit solver: Solver) -> List<Cell>? {
   count = left else return solver.play_out()
-  if goat == :stubborn { return solver.play_out_within(count, goat) }
+  if goat == :stubborn { return solver.play_out(count, goat) }
   match kind_of(solver.field, count) {
     :ample => solver.play_out()
-    :many_for_edge => solver.play_out_at_edge(count) else solver.play_out_within(count, goat)
-    :few | :few_for_edge | :many => solver.play_out_within(count, goat)
+    :many_for_edge => solver.play_out_at_edge(count) else solver.play_out(count, goat)
+    :few | :few_for_edge | :many => solver.play_out(count, goat)
   }
 }
 

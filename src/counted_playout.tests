@@ -9,7 +9,7 @@ import ./solver { Solver }
 // The referee refuses any move once the fences have run out.
 fn sample_game(field: Field, fences: FenceCount, goat: Goat = :hasty) -> List<Text>? {
   var solver = Solver(field, plenty), game = Game { field, allowance: fences }
-  moves = try solver.play_out_within(fences, goat)
+  moves = try solver.play_out(fences, goat)
   game.replay_win(moves)
   moves.map(cell => name(cell))
 }

@@ -88,10 +88,35 @@ pub spec fn Reply.is_right(self, field: Field, fence: Cell?, left: FenceCount?) 
   }
 }
 
-// `holdout` is only set up if the fences are limited.
-type View<side> { window: Window<side>, search: Search<side>, holdout: Holdout<side>? = none }
-  claim @search.exits == @window.exits
-  claim if @holdout is some(limited) { limited.exits == @window.exits }
+// Most runs only need one window and one search, so each is set up when it's first used.
+fn on_demand<T>(edit slot: T?, set_up: fn() -> T) -> edit T {
+  if slot is none { slot = set_up() }
+  slot else panic("it has just been set up")
+}
+
+type Searches<side> {
+  search: Search<side>? = none,
+  holdout: Holdout<side>? = none,
+  edge_search: EdgeSearch<side>? = none,
+}
+
+fn Searches.unlimited<side>(edit self, window: Window<side>) -> edit Search<side> {
+  on_demand(edit @search, () => Search(window.goat, window.open, window.exits))
+}
+
+fn Searches.counted<side>(edit self, window: Window<side>) -> edit Holdout<side> {
+  on_demand(edit @holdout, () => Holdout(window.goat, window.open, window.exits))
+}
+
+fn Searches.at_edge<side>(edit self, window: Window<side>) -> edit EdgeSearch<side> {
+  on_demand(edit @edge_search, () => EdgeSearch(window.goat, window.open, window.exits))
+}
+
+// A window, and the searches on it.
+type View<side> { window: Window<side>, searches: Searches<side> = Searches {} }
+  claim if @searches.search is some(search) { search.exits == @window.exits }
+  claim if @searches.holdout is some(search) { search.exits == @window.exits }
+  claim if @searches.edge_search is some(search) { search.exits == @window.exits }
   claim has_rim(@window.open, @window.exits) and mask.is_placed(@window.goat, @window.exits)
   claim every method { identical(@window, old @window) }
   claim every bit: Int {
@@ -102,14 +127,7 @@ fn View.new<side>(field: Field) -> View<side> {
   claim result.window.shows(field)
   claim if is_within(field, side) { result.window.false_exits.holds_none() }
 
-  window = Window<side>(field)
-  View { search: Search(window.goat, window.open, window.exits), window }
-}
-
-inline fn View.open_holdout<side>(edit self) {
-  if @holdout is none {
-    @holdout = Holdout(@window.goat, @window.open, @window.exits)
-  }
+  View { window: Window<side>(field) }
 }
 
 // Neither the open cells nor the zone include the goat's.
@@ -127,12 +145,10 @@ inline fn View.escape<side>(
   claim if fails { budget.is_spent() }
 
   goat = @window.goat
-  count = left else return @search.escape(goat, open, edit budget)
-  @open_holdout()
-  edit holdout = @holdout else panic("it has just been set up")
+  count = left else return @searches.unlimited(@window).escape(goat, open, edit budget)
   spec board = board_of(@window.exits)
   proof room_helps_stall(board, goat, open.set().with_key(goat), open.plus(goat).set(), count)
-  found = try holdout.answer(goat, open.plus(goat), count, edit budget)
+  found = try @searches.counted(@window).answer(goat, open.plus(goat), count, edit budget)
   zone = found.zone.minus(goat)
   proof room_helps(board, found.step, found.zone.set(), zone.set().with_key(goat), count)
   Escape { step: found.step, zone }
@@ -220,26 +236,60 @@ fn View.answer<side>(self, escape: Escape<side>, _left: FenceCount?) -> Answer {
   answer
 }
 
-fn View.play_out<side>(edit self, field: Field, edit budget: Budget) -> List<Cell>? {
-  unlimited_playout.play_out(field, @window, edit @search, edit budget)
+fn View.wins_at_edge<side>(edit self, fence: Cell?, left: FenceCount, edit budget: Budget) -> Bool {
+  claim every field: Field {
+    if succeeds and result and @window.shows(field) { is_lost(field, fence, left) }
+  }
+
+  claim if fails { budget.is_spent() }
+
+  (goat, open) = (@window.goat, @window.open_after(fence))
+  if not @searches.at_edge(@window).wins(goat, open.plus(goat), left, edit budget) { return false }
+  spec board = board_of(@window.exits)
+  proof room_helps_stall(board, goat, open.set().with_key(goat), open.plus(goat).set(), left)
+  prove every field: Field {
+    if @window.shows(field) { is_lost(field, fence, left) }
+  } by {
+    loses_on_field(@window, field, fence, open, left)
+  }
+
+  true
 }
 
-fn View.play_out_within<side>(
+fn View.play_out<side>(
   edit self,
   field: Field,
-  fences: FenceCount,
+  left: FenceCount?,
   goat: Goat,
   edit budget: Budget,
 ) -> List<Cell>? {
-  @open_holdout()
-  edit holdout = @holdout else panic("it has just been set up")
-  counted_playout.play_out(field, @window, edit holdout, fences, goat, edit budget)
+  fences = left else return unlimited_playout.play_out(
+    field,
+    @window,
+    edit @searches.unlimited(@window),
+    edit budget,
+  )
+  counted_playout.play_out(
+    field,
+    @window,
+    edit @searches.counted(@window),
+    fences,
+    goat,
+    edit budget,
+  )
 }
 
-// A window is only set up when it's first used. If the whole field fits on a smaller bitboard than
-// the window's, that's used in its place.
+fn View.play_out_at_edge<side>(
+  edit self,
+  field: Field,
+  fences: FenceCount,
+  edit budget: Budget,
+) -> List<Cell>? {
+  edge_playout.play_out(field, @window, edit @searches.at_edge(@window), fences, edit budget)
+}
+
+// If the whole field fits on a smaller bitboard than the window's, that's used in its place.
 type AnyView =
-  | unopened
   | side_11(View<11>)
   | side_13(View<13>)
   | side_15(View<15>)
@@ -264,7 +314,6 @@ fn AnyView.new(field: Field, size: WindowSize) -> AnyView {
 
 spec fn AnyView.shows(self, field: Field) -> Bool {
   match self {
-    :unopened => true
     :side_11(view) => view.window.shows(field)
     :side_13(view) => view.window.shows(field)
     :side_15(view) => view.window.shows(field)
@@ -277,37 +326,39 @@ spec fn AnyView.sees_all(self) -> Bool {
   match self {
     :side_22(view) => view.window.false_exits.holds_none()
     :side_31(view) => view.window.false_exits.holds_none()
-    else => self is :unopened
+    else => false
   }
 }
 
-// The search that only fences the edge is quick enough on the widest window, so it has no other.
-type EdgeView { window: Window<widest_window>, search: EdgeSearch<widest_window> }
-  claim @search.exits == @window.exits
+// There's a view for each `WindowSize`. The edge search is quick enough on the widest bitboard, so
+// it's built for no other, and has a view of its own.
+type Views { by_size: [AnyView?; 3] = [none, none, none], widest: View<widest_window>? = none }
 
-fn EdgeView.new(field: Field) -> EdgeView {
-  claim result.window.shows(field)
+fn Views.of_size(edit self, size: WindowSize, field: Field) -> edit AnyView {
+  on_demand(edit @by_size[Int(size)], () => AnyView(field, size))
+}
 
-  window = Window<widest_window>(field)
-  EdgeView { search: EdgeSearch(window.goat, window.open, window.exits), window }
+fn Views.for_edge(edit self, field: Field) -> edit View<widest_window> {
+  on_demand(edit @widest, () => View<widest_window>(field))
 }
 
 pub type Solver {
   pub readonly field: read Field,
-  views: [AnyView; 3],
-  edge_view: EdgeView? = none,
+  views: Views = Views {},
   pub readonly budget: Budget,
 }
-  claim every view in @views { view.shows(@field) }
-  claim if @edge_view is some(view) { view.window.shows(@field) }
-  claim if is_within(@field, widest_window) { @views[2].sees_all() }
+  claim every slot in @views.by_size {
+    if slot is some(view) { view.shows(@field) }
+  }
+  claim if @views.widest is some(view) { view.window.shows(@field) }
+  claim if is_within(@field, widest_window) and @views.by_size[2] is some(view) { view.sees_all() }
   claim every method { identical(@field, old @field) }
 
 pub fn Solver.new(field: read Field, max_positions: Size) -> Solver {
   require not field.has_escaped()
   claim identical(result.field, field)
 
-  Solver { field, views: [:unopened, :unopened, :unopened], budget: Budget(max_positions) }
+  Solver { field, budget: Budget(max_positions) }
 }
 
 // With no fence, it's the goat's move on the field as it stands.
@@ -323,22 +374,13 @@ pub fn Solver.reply_in(
     result is not :leaves_window(_)
   }
 
-  at = @open(attempt.size)
-  match edit @views[at] {
-    :unopened => panic("the window has just been opened")
+  match edit @views.of_size(attempt.size, @field) {
     :side_11(view) => view.reply_in(attempt, fence, left, edit @budget)
     :side_13(view) => view.reply_in(attempt, fence, left, edit @budget)
     :side_15(view) => view.reply_in(attempt, fence, left, edit @budget)
     :side_22(view) => view.reply_in(attempt, fence, left, edit @budget)
     :side_31(view) => view.reply_in(attempt, fence, left, edit @budget)
   }
-}
-
-// Returns the window's place in `views`.
-fn Solver.open(edit self, size: WindowSize) -> Size {
-  at = Int(size)
-  if @views[at] is :unopened { @views[at] = AnyView(@field, size) }
-  at
 }
 
 // The smallest window that takes in the whole field, or else the largest.
@@ -380,57 +422,34 @@ pub fn Solver.wins_at_edge(edit self, fence: Cell?, left: FenceCount) -> Bool {
   claim if succeeds and result { is_lost(@field, fence, left) }
   claim if fails { @budget.is_spent() }
 
-  @open_edge_view()
-  edit view = @edge_view else panic("it has just been set up")
-  (goat, open) = (view.window.goat, view.window.open_after(fence))
-  if not view.search.wins(goat, open.plus(goat), left, edit @budget) { return false }
-  spec board = board_of(view.window.exits)
-  proof room_helps_stall(board, goat, open.set().with_key(goat), open.plus(goat).set(), left)
-  proof loses_on_field(view.window, @field, fence, open, left)
-  true
+  @views.for_edge(@field).wins_at_edge(fence, left, edit @budget)
 }
 
-inline fn Solver.open_edge_view(edit self) {
-  if @edge_view is none { @edge_view = EdgeView(@field) }
-}
-
-// With the player to move, returns the moves of a game that pens the goat. Returns none if no
-// window has a win.
-pub fn Solver.play_out(edit self) -> List<Cell>? {
+// With the player to move, returns the moves of a game that pens the goat with the fences left.
+// Returns none if no window has such a win.
+pub fn Solver.play_out(edit self, left: FenceCount? = none, goat: Goat = :hasty) -> List<Cell>? {
+  if left is not none { return @play_out_in(@fitting_size(), left, goat) }
   if @field.is_penned() { return [] }
-  @play_out_in(:small) else @play_out_in(:medium) else @play_out_in(:large)
-}
-
-fn Solver.play_out_in(edit self, size: WindowSize) -> List<Cell>? {
-  at = @open(size)
-  match edit @views[at] {
-    :unopened => panic("the window has just been opened")
-    :side_11(view) => view.play_out(@field, edit @budget)
-    :side_13(view) => view.play_out(@field, edit @budget)
-    :side_15(view) => view.play_out(@field, edit @budget)
-    :side_22(view) => view.play_out(@field, edit @budget)
-    :side_31(view) => view.play_out(@field, edit @budget)
+  for size in WindowSize.all {
+    if @play_out_in(size, none, goat) is some(moves) { return moves }
   }
+
+  none
 }
 
-// The same, with at most this many fences.
-pub fn Solver.play_out_within(edit self, fences: FenceCount, goat: Goat) -> List<Cell>? {
-  at = @open(@fitting_size())
-  match edit @views[at] {
-    :unopened => panic("the window has just been opened")
-    :side_11(view) => view.play_out_within(@field, fences, goat, edit @budget)
-    :side_13(view) => view.play_out_within(@field, fences, goat, edit @budget)
-    :side_15(view) => view.play_out_within(@field, fences, goat, edit @budget)
-    :side_22(view) => view.play_out_within(@field, fences, goat, edit @budget)
-    :side_31(view) => view.play_out_within(@field, fences, goat, edit @budget)
+fn Solver.play_out_in(edit self, size: WindowSize, left: FenceCount?, goat: Goat) -> List<Cell>? {
+  match edit @views.of_size(size, @field) {
+    :side_11(view) => view.play_out(@field, left, goat, edit @budget)
+    :side_13(view) => view.play_out(@field, left, goat, edit @budget)
+    :side_15(view) => view.play_out(@field, left, goat, edit @budget)
+    :side_22(view) => view.play_out(@field, left, goat, edit @budget)
+    :side_31(view) => view.play_out(@field, left, goat, edit @budget)
   }
 }
 
 // The same, fencing only the edge after the first move.
 pub fn Solver.play_out_at_edge(edit self, fences: FenceCount) -> List<Cell>? {
-  @open_edge_view()
-  edit view = @edge_view else panic("it has just been set up")
-  edge_playout.play_out(@field, view.window, edit view.search, fences, edit @budget)
+  @views.for_edge(@field).play_out_at_edge(@field, fences, edit @budget)
 }
 
 // An escape from any number of fences also holds out against a limited number.
