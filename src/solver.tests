@@ -1,5 +1,6 @@
 import ./drawing { name }
 import ./samples { lane, open_field, plenty, scattered, with_only }
+import ./view { View }
 
 // The goat starts beside the exit c1, so this is the only fence worth trying.
 fn reply_in_lane(length: Size, is_open_at_end: Bool) -> Reply {

@@ -1,5 +1,5 @@
 // Why the search's result in a window is the right reply on the field.
-part of solver
+part of view
 
 // The zone, with the cell that the goat steps from if the fences are limited, is enough for it.
 spec fn is_escape<side>(window: Window<side>, escape: Escape<side>, left: FenceCount?) -> Bool {
