@@ -12,8 +12,7 @@ import ./budget { Budget }
 import ./chase { Board, Cells, board_of }
 import ./game { FenceCount }
 import ./guide { Guide, Hints }
-import ./mask { Mask, bit_count }
-import ./search { lists_neighbors }
+import ./mask { Mask, bit_count, lists_neighbors }
 import ./stall { can_stall, holds_out, sealed_in }
 
 // The player is to move. `open` includes the goat's cell. `parent` is where the position before
@@ -71,7 +70,7 @@ pub fn EdgeSearch.new<side>(goat: Size, open: Mask<side>, exits: Mask<side>) -> 
   EdgeSearch {
     exits,
     guide: Guide(goat, open.plus(goat), exits),
-    around: List.filled_by(bit_count<side>(), bit => Mask<side>.of(bit).neighbors()),
+    around: mask.neighbor_table<side>(),
     zones: List.filled_by(bit_count<side>(), bit => {
       if exits.has(bit) { [Mask<side>.of(bit)] } else { List<Mask<side>>() }
     }),

@@ -10,8 +10,8 @@ import ./budget { Budget }
 import ./chase { Cells, board_of }
 import ./game { FenceCount }
 import ./guide { Guide, Hints }
-import ./mask { Mask, bit_count, has_rim }
-import ./search { Escape, lists_neighbors }
+import ./mask { Mask, bit_count, has_rim, lists_neighbors }
+import ./search { Escape }
 import ./stall {
   can_stall, has_way_out, holds_out, is_sealed, room_helps, room_helps_stall, sealed_in,
 }
@@ -83,7 +83,7 @@ pub fn Holdout.new<side>(goat: Size, open: Mask<side>, exits: Mask<side>) -> Hol
     unfenced,
     guide: Guide(goat, unfenced, exits),
     ranks: guide.ranks_by_exits(unfenced, exits),
-    around: List.filled_by(bit_count<side>(), bit => Mask<side>.of(bit).neighbors()),
+    around: mask.neighbor_table<side>(),
     known: Map(),
   }
 }

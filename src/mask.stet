@@ -227,6 +227,26 @@ pub inline fn Mask.neighbors<side>(self) -> Mask<side> {
   touched
 }
 
+// Lists the neighbors of each cell. A search reads this at every position, so for speed each one
+// owns its table. Few runs set up two searches on the same bitboard.
+pub fn neighbor_table<side>() -> List<Mask<side>> {
+  claim result.size == bit_count<side>() and lists_neighbors(result)
+
+  List.filled_by(bit_count<side>(), bit => Mask<side>.of(bit).neighbors())
+}
+
+pub spec fn lists_neighbors<side>(around: [Mask<side>]) -> Bool {
+  every at in 0..around.size {
+    every cell: Int {
+      around[at].holds(cell)
+        == (is_bit<side>(cell)
+          and ((at - cell).abs() == 1
+            or (at - cell).abs() == side
+            or (at - cell).abs() == side + 1))
+    }
+  }
+}
+
 pub spec fn is_bit<side>(bit: Int) -> Bool { 0 <= bit < (side * side + side / 2 + 127) / 128 * 128 }
 
 // The claims see a mask only through this.

@@ -17,7 +17,7 @@ import ./budget { Budget }
 import ./chase { Board, Cells, answers_a_pass, board_of, room_helps, room_helps_answer, steps_into }
 import ./flood { Arrivals, direction_of, is_onward, keeps_every_escape, left_of, right_of }
 import ./guide { Directions, Guide, Hints }
-import ./mask { Direction, Mask, bit_count, has_rim }
+import ./mask { Direction, Mask, bit_count, has_rim, lists_neighbors }
 import ./store { Finds, Shelf, Store, only_learns }
 
 // The zone includes the step, but not the cell that the goat steps from.
@@ -165,7 +165,7 @@ pub fn Search.new<side>(
     unfenced,
     viable: flood.viable(unfenced, exits),
     guide: Guide(goat, unfenced, exits),
-    around: List.filled_by(bit_count<side>(), bit => Mask<side>.of(bit).neighbors()),
+    around: mask.neighbor_table<side>(),
     known,
     store,
     first_steps: guide.first_steps(goat, unfenced, exits),

@@ -78,6 +78,7 @@ inline fn least_freeing<side>(ranked: [(Int, Mask<side>)], candidates: Mask<side
 // longer ones, but no length makes up for another route.
 inline fn worth<side>(route: Mask<side>) -> Int { mask.bit_count<side>() - route.count() }
 
+// `around` is a copy of the search's table, which can't be borrowed while the search is edited.
 // `rings` is scratch space, for the cells at each distance from the goat.
 type Router<side> { exits: Mask<side>, around: List<Mask<side>>, rings: List<Mask<side>> = [] }
 

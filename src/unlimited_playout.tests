@@ -82,11 +82,7 @@ test "on a field of any size, each of the goat's steps brings it one nearer to t
 test "the flood finds a route just when the goat isn't penned" (seed: u64) {
   field = scattered(seed, 11, 45, 70)
   window = Window<11>(field)
-  var router = Router {
-    exits: window.exits,
-    around: Search(window.goat, window.open, window.exits).around,
-  }
-
+  var router = Router { exits: window.exits, around: mask.neighbor_table<11>() }
   var route = cells_in(window, router.shortest_route(window.goat, window.open))
   expect route.is_empty() == field.is_penned()
 

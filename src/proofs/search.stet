@@ -26,18 +26,6 @@ spec fn is_true<side>(unfenced: Mask<side>, exits: Mask<side>, label: Int, cells
   is_pen(unfenced, exits, goat - mask.offset<side>(heading), goat, cells)
 }
 
-pub spec fn lists_neighbors<side>(around: [Mask<side>]) -> Bool {
-  every at in 0..around.size {
-    every cell: Int {
-      around[at].holds(cell)
-        == (mask.is_bit<side>(cell)
-          and ((at - cell).abs() == 1
-            or (at - cell).abs() == side
-            or (at - cell).abs() == side + 1))
-    }
-  }
-}
-
 spec fn lists_steps<side>(known: [Known], viable: Arrivals<side>) -> Bool {
   every at in 0..known.size {
     if known[at].has_listed_steps { has_viable_steps(known[at].steps, viable, at / 6, at % 6) }
