@@ -1,17 +1,7 @@
 import ./drawing { name, parse }
-import ./game { Game }
 import ./model
 import ./samples {
-  cells_of, clearing, lane, legal_fences, open_field, plenty, with_fence, with_goat,
-}
-import ./solver { Solver }
-
-// The referee refuses any move once the fences have run out.
-fn sample_game(field: Field, fences: FenceCount, goat: Goat = :hasty) -> List<Text>? {
-  var solver = Solver(field, plenty), game = Game { field, allowance: fences }
-  moves = try solver.play_out(fences, goat)
-  game.replay_win(moves)
-  moves.map(cell => name(cell))
+  cells_of, clearing, lane, legal_fences, open_field, sample_game, with_fence, with_goat,
 }
 
 test "spare fences aren't used" {

@@ -1,20 +1,12 @@
 import ./drawing { name, parse }
-import ./game { Game }
-import ./samples { legal_fences, open_edge_cells, walled }
+import ./samples { legal_fences, open_edge_cells, refereed, walled }
 import ./solver { Solver }
-
-// The referee refuses any move once the fences have run out.
-fn sample_game(field: Field, fences: FenceCount) -> List<Cell>? {
-  var solver = Solver(field, 100_000), game = Game { field, allowance: fences }
-  moves = try solver.play_out_at_edge(fences)
-  game.replay_win(moves)
-  moves
-}
 
 test "the player shuts the nearest opening first, and none that the goat can't reach" {
   field = parse("# # # # # # # # .\n . . G . . . # #\n# # # # # # . # #")
-  expect sample_game(field, 9) is some(moves)
-    and moves.map(cell => name(cell)) == ["a2", "d2", "g3"]
+  var solver = Solver(field, 100_000)
+  expect solver.play_out_at_edge(9) is some(moves)
+    and refereed(field, 9, moves) == ["a2", "d2", "g3"]
 }
 
 test "there's a game just if some first fence wins at the edge" {
@@ -25,9 +17,11 @@ test "there's a game just if some first fence wins at the edge" {
     fences = open_edge_cells(field).size + Int(seed % 3 > 0)
     var solver = Solver(field, 100_000)
     has_win = legal_fences(field).any(fence => solver.wins_at_edge(fence, fences - 1))
-    game = sample_game(field, fences)
+    var fresh = Solver(field, 100_000)
+    game = fresh.play_out_at_edge(fences)
     expect (game is not none) == has_win
     moves = game else continue
+    _ = refereed(field, fences, moves)
     for at in 2..moves.size by 2 { expect field.is_edge(moves[at]) }
     first_inland += Int(not field.is_edge(moves[0]))
     games += 1

@@ -2,9 +2,10 @@
 import random
 import ./allowance { analyze_within }
 import ./analysis { Analysis, Outcome }
-import ./drawing
+import ./counted_playout { Goat }
+import ./drawing { name }
 import ./field { Field, Ground }
-import ./game { FenceCount }
+import ./game { FenceCount, Game }
 import ./grid { Cell, Grid }
 import ./mask { Mask }
 import ./solver { Solver }
@@ -45,6 +46,19 @@ pub fn cells_in<side>(window: Window<side>, cells: Mask<side>) -> Set<Cell> {
 pub fn analysis_of(field: Field, left: FenceCount? = none, limit: Size = plenty) -> Analysis {
   var solver = Solver(field, limit)
   analyze_within(field, left, edit solver)
+}
+
+// Returns the names of its moves, once the referee has checked them.
+pub fn sample_game(field: Field, left: FenceCount? = none, goat: Goat = :hasty) -> List<Text>? {
+  var solver = Solver(field, plenty)
+  refereed(field, left, try solver.play_out(left, goat))
+}
+
+// The moves have to be legal, keep within the allowance and pen the goat. Returns their names.
+pub fn refereed(field: Field, allowance: FenceCount?, moves: [Cell]) -> List<Text> {
+  var game = Game { field, allowance }
+  game.replay_win(moves)
+  moves.map(cell => name(cell))
 }
 
 // Has each possible fence, in reading order.

@@ -2,16 +2,11 @@ import ./drawing { name, parse }
 import ./field { Field }
 import ./game { Game }
 import ./grid { Cell }
-import ./samples { cells_in, cells_of, lane, open_field, plenty, scattered, with_gaps, with_goat }
+import ./samples {
+  cells_in, cells_of, lane, open_field, plenty, sample_game, scattered, with_gaps, with_goat,
+}
 import ./solver { Solver }
 import ./window { Window }
-
-fn sample_game(field: Field) -> List<Text>? {
-  var solver = Solver(field, plenty), game = Game { field }
-  moves = try solver.play_out()
-  game.replay_win(moves)
-  moves.map(cell => name(cell))
-}
 
 test "a fence that pens the goat at once is chosen, though others win too" {
   expect sample_game(parse(" # # # #\n# G . . .\n # . # #\n# # # #")) is some([_])
