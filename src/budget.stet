@@ -1,6 +1,6 @@
 // Counts the positions that a run searches, and stops it at its limit.
 
-// It can't be copied or wound back, so no search can use the same allowance twice.
+// It can't be copied or wound back, so no search can spend the same positions twice.
 pub unique type Budget { pub readonly limit: Size, pub readonly spent: Size = 0 }
   claim @spent <= @limit
   claim every method { @limit == old @limit and @spent >= old @spent }

@@ -47,6 +47,10 @@ pub inline fn Hints.for_lost_step<side>() -> Hints<side> {
   Hints { sure: Mask<side>.full(), likely: Mask<side>.empty() }
 }
 
+// No distance is as large as this, so `first * outweighs_distance + distance` goes by `first`, and
+// only uses the distance to break a tie.
+const outweighs_distance = 32
+
 pub type Guide<side> {
   // Where the goat stood when the level began.
   start: Size,
@@ -83,7 +87,8 @@ inline fn Guide.distance<side>(self, a: Size, b: Size) -> Int {
   @distances[bit_count<side>() + a - b]
 }
 
-// Lists the viable steps for a goat that arrived in this direction, nearest to an exit first.
+// Lists the viable steps for a goat that arrived in this direction, nearest to an exit first. Of
+// two that are as near, the first is the one that's further from where the goat started.
 pub inline fn Guide.steps_onward<side>(
   self,
   goat: Size,
@@ -98,10 +103,13 @@ pub inline fn Guide.steps_onward<side>(
 
   claim result.items().size <= 3
 
+  // A step is packed into one key, so that `min` and `max` can sort the three with no branch. From
+  // the top, it has the rank, two bits of `i` to break ties, and three bits for the direction. A
+  // step that isn't viable is -1.
   var keys = [-1; 3], steps = Directions()
   for i, direction in [heading, left_of(heading), right_of(heading)] {
     cell = goat + mask.offset<side>(direction)
-    rank = 32 * Int(@depths[cell]) + side - @distance(cell, @start)
+    rank = outweighs_distance * Int(@depths[cell]) + side - @distance(cell, @start)
     if viable[direction].has(cell) { keys[i] = (4 * rank + i) * 8 + direction }
   }
 
@@ -125,6 +133,9 @@ pub fn first_steps<side>(goat: Size, open: Mask<side>, exits: Mask<side>) -> [Di
   claim every direction in 0..6 { result.has(direction) }
 
   var directions: [Direction; 6] = [0, 1, 2, 3, 4, 5], pull = [0; 6]
+
+  // The exits within each of eight distances are counted. Each count weighs eight times as much as
+  // the next, so the nearer exits matter most.
   for direction in directions {
     var reached = Mask<side>.of(goat + mask.offset<side>(direction))
     for _ in 0..8 {
@@ -144,6 +155,8 @@ pub fn ranks_by_exits<side>(open: Mask<side>, exits: Mask<side>) -> List<u16> {
     if open.has(bit) and exits.has(bit) { 1.0 } else { 0.0 }
   })
 
+  // A few passes for each row let the chances spread across the board. Dividing the six neighbors'
+  // total by 7 loses a little at each step, which favors the short walks.
   for _ in 0..4 * side {
     open.without(exits).for_each(bit => {
       var total = 0.0
@@ -196,5 +209,7 @@ pub inline fn Guide.pick_fence<side>(
     if not choices.within(preferred).is_empty() { choices = choices.within(preferred) }
   }
 
-  Mask<side>.of(choices.min_by(bit => u32(32 * @distance(bit, goat) + @distance(bit, @start))))
+  Mask<side>.of(
+    choices.min_by(bit => u32(outweighs_distance * @distance(bit, goat) + @distance(bit, @start)))
+  )
 }

@@ -204,7 +204,8 @@ inline fn Holdout.goat_turn<side>(
 }
 
 // Returns what it costs to try a step. A wary goat starts where the fewest pens are close to shut.
-// Each cell that a pen still lacks makes it a quarter as much of a threat.
+// Each cell that a pen still lacks makes it a quarter as much of a threat, down to none at six.
+// The ranks are all below `bit_count`, so they only break ties.
 inline fn Holdout.cost_of<side>(self, step: Size, open: Mask<side>, left: FenceCount) -> u32 {
   if not @is_wary { return @ranks[step] }
   known = @known.get((step, left)) else return @ranks[step]
@@ -373,6 +374,8 @@ inline fn small_cover<side>(goat: Size, answers: [Escape<side>]) -> Mask<side> {
       fence == goat or common.holds(fence) or does_without(answers, cover, fence)
     }
 
+    // The least cost for its gain is found by cross-multiplying. The 1 in a cost makes zones that
+    // add no cell compare by their gains, and the 8 keeps that 1 small beside the cost of a cell.
     var best: Size? = none, best_cost = 1, best_gain = 0
     for at, answer in answers {
       (cost, gain) =

@@ -7,12 +7,19 @@
 // Directions are numbered clockwise from east, in the order of `Cell.neighbors`.
 pub type Direction = Int where 0 <= it < 6
 
-// An 11 by 11 square takes two words, 15 by 15 takes four, and 31 by 31 takes sixteen. The count is
-// even, since the compiler only keeps whole vectors in registers.
+// The words have room for `bit_count`, whose formula is repeated since a size can't call a
+// function. An 11 by 11 square takes two words, 15 by 15 takes four, and 31 by 31 takes sixteen.
+// The count is even, since the compiler only keeps whole vectors in registers.
 pub data Mask<side> { words: [u64; (side * side + side / 2 + 127) / 128 * 2] }
 
-// Every cell's bit is below this.
+// Every cell's bit is below this. There's a bit for each cell, and a spare one every two rows.
 pub inline fn bit_count<side>() -> Size { side * side + side / 2 }
+
+// No mask has more bits than this, which is the sixteen words of the widest.
+const most_bits = 1024
+
+// The array's size comes from the type that's expected, so that its formula needn't be repeated.
+pub inline fn filled<T: Plain, size>(item: T) -> [T; size] { [item; size] }
 
 // Returns the bit for a place in the square. As in a drawing, `x` counts half cells.
 pub fn bit_at<side>(row: Int, x: Int) -> Int {
@@ -29,7 +36,7 @@ pub inline fn offset<side>(direction: Direction) -> Int {
 pub inline fn Mask.empty<side>() -> Mask<side> {
   claim result.holds_none()
 
-  Mask { words: [0; (side * side + side / 2 + 127) / 128 * 2] }
+  Mask<side> { words: filled(0) }
 }
 
 // This has the bits that belong to no cell, too.
@@ -150,12 +157,13 @@ pub inline fn Mask.for_each<side>(self, visit: fn(Size)) {
 pub inline fn Mask.min_by<side>(self, cost: fn(Size) -> u32) -> Size {
   claim if not @holds_none() { @holds(result) }
 
+  // Each cell's bit is packed below its cost, so that one `min` picks both, with no branch.
   var best = Int.max_value()
   for i, word in @words {
     invariant if best == Int.max_value() {
       every k in 0..i { @words[k] == 0 }
     } else {
-      0 <= best and @holds(best % 1024)
+      0 <= best and @holds(best % most_bits)
     }
 
     var rest = word
@@ -164,16 +172,16 @@ pub inline fn Mask.min_by<side>(self, cost: fn(Size) -> u32) -> Size {
       invariant if best == Int.max_value() {
         rest == word and every k in 0..i { @words[k] == 0 }
       } else {
-        0 <= best and @holds(best % 1024)
+        0 <= best and @holds(best % most_bits)
       }
 
       bit = 64 * i + rest.trailing_zeros()
-      best = min(best, Int(cost(bit)) * 1024 + bit)
+      best = min(best, Int(cost(bit)) * most_bits + bit)
       rest &= rest - 1
     }
   }
 
-  best % 1024
+  best % most_bits
 }
 
 // Moves every cell one step.
@@ -247,6 +255,8 @@ pub spec fn lists_neighbors<side>(around: [Mask<side>]) -> Bool {
   }
 }
 
+// The bit is in one of a mask's words. The size is spelled out again so that the claims, which all
+// rest on this, don't depend on the code that they check.
 pub spec fn is_bit<side>(bit: Int) -> Bool { 0 <= bit < (side * side + side / 2 + 127) / 128 * 128 }
 
 // The claims see a mask only through this.

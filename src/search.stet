@@ -119,15 +119,18 @@ inline fn large_pen<side>() -> Size {
   if side < 15 { 40 } else { 10 }
 }
 
-// Where the goat only just gets away, each first fence needs the same zones and pens, and
-// forgetting them repeats the search for every one. So a long search may keep this many times more.
-// On a field of over 13 across, the longer lookups cost more than that saves.
+// Shelves start short, since each lookup reads a whole one, and an ordinary draft seldom misses
+// what they forget. But where the goat only just gets away, each first fence needs the same zones
+// and pens, and forgetting them repeats the search for every one. So a search that has forgotten
+// many may keep this many times more, which comes to 1,024 on any bitboard. On a field of over 13
+// across, the longer lookups cost more than that saves.
 inline fn shelf_growth<side>(open: Mask<side>) -> Size {
   if open.count() >= 13 * 13 { 1 } else if side <= 15 { 8 } else { 16 }
 }
 
-// The search can then be asked about any position that has at least these fences. Keeping more
-// zones and pens for an arrival seldom saves many positions, and each lookup reads them all.
+// The search can then be asked about any position that has at least these fences.
+// `results_per_arrival` is how long its shelves start out. It's halved on the larger bitboards,
+// whose masks take longer to read.
 pub fn Search.new<side>(
   goat: Size,
   open: Mask<side>,

@@ -4,20 +4,23 @@
 // lookup only finds what was added under that label. That it finds all of it is only tested.
 part proofs/store
 
-import ./mask { Mask, bit_count }
+import ./mask { Mask, bit_count, filled }
+
+const most_lanes = 8  // This many words fill the widest vector.
 
 // A row has the same word from each of eight masks, or from four on the smallest bitboard, whose
-// lists are seldom longer.
-type Row<side> = [u64; min(8, side / 12 * 4 + 4)]
+// lists are seldom longer. A size can't test `side` with an `if`, so this uses `side / 12`, which
+// is 0 just for that bitboard.
+type Row<side> = [u64; min(most_lanes, side / 12 * 4 + 4)]
 
-// A lane that has no mask yet has every bit set. As a zone it never fits, and as a pen it's true.
+// A block has a row for each word that `bit_count` reaches. Unlike a mask, it needn't round those
+// up to pairs. A lane that has no mask yet has every bit set. As a zone it never fits, and as a pen
+// it's true.
 type Block<side> = [Row<side>; (side * side + side / 2 + 63) / 64]
 
-inline fn row_of<side>(word: u64) -> Row<side> { [word; min(8, side / 12 * 4 + 4)] }
+inline fn row_of<side>(word: u64) -> Row<side> { filled(word) }
 
-inline fn block_of<side>(word: u64) -> Block<side> {
-  [row_of<side>(word); (side * side + side / 2 + 63) / 64]
-}
+inline fn block_of<side>(word: u64) -> Block<side> { filled(row_of<side>(word)) }
 
 inline fn lanes<side>() -> Size { row_of<side>(0).size }
 
@@ -208,7 +211,8 @@ pub inline fn Store.one_within<side>(self, shelf: Shelf, cells: Mask<side>) -> M
   none
 }
 
-// The blocks in which some masks were found. Once it's full, it ignores any more.
+// The blocks in which some masks were found. Once it's full, it ignores any more. The last slot is
+// spare, so that `add_if` can always write, and needs no branch.
 pub type Finds { blocks: [u32; 32], count: Int } where 0 <= count < 32
 
 // Every block that was found has one of these labels.
@@ -378,6 +382,10 @@ pub spec fn Store.does_without<side>(
   }
 }
 
+// A key has a mask's size above this many bits, which hold its block and lane. So the least key is
+// the smallest mask's, and finding it takes a vector `min` and no branch.
+const place_bits = 40
+
 // Returns the block and lane of the smallest mask within `cells` that lacks some of `common`.
 inline fn Store.smallest_lacking<side>(
   self,
@@ -396,8 +404,8 @@ inline fn Store.smallest_lacking<side>(
     sizes = counts_within<side>(block, Mask<side>.full())
     dropped = left_out_of<side>(block, common)
     for k in 0..lanes<side>() {
-      key = (sizes[k] << 40) | (u64(at) * 8 + u64(k))
-      prove key % (1 << 40) == at * 8 + k
+      key = (sizes[k] << place_bits) | (u64(at) * most_lanes + u64(k))
+      prove key % (1 << place_bits) == at * most_lanes + k
       prove if strays[k] == 0 { @is_key(finds, cells, key) }
       best[k] = if (strays[k] == 0) & (dropped[k] != 0) { min(best[k], key) } else { best[k] }
     }
@@ -406,7 +414,7 @@ inline fn Store.smallest_lacking<side>(
   var least = u64.max_value()
   for k in 0..lanes<side>() { least = min(least, best[k]) }
   if least == u64.max_value() { return none }
-  (Int(least % (1 << 40) / 8), Int(least % 8))
+  (Int(least % (1 << place_bits) / most_lanes), Int(least % most_lanes))
 }
 
 // The cells that some mask shares with a set, if it shares just one, and if it shares one or two.

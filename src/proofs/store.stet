@@ -35,7 +35,8 @@ spec fn Store.is_find<side>(self, finds: Finds, cells: Mask<side>, at: Int, lane
 spec fn Store.is_key<side>(self, finds: Finds, cells: Mask<side>, key: u64) -> Bool {
   opaque
 
-  key == u64.max_value() or @is_find(finds, cells, key % (1 << 40) / 8, key % 8)
+  key == u64.max_value()
+    or @is_find(finds, cells, key % (1 << place_bits) / most_lanes, key % most_lanes)
 }
 
 proof fn remembers_lane<side>(store: Store<side>, at: Int, lane: Int, cells: SpecSet<Int>) {
