@@ -44,6 +44,10 @@ type Known {
   is_wandering: Bool = false,
 }
 
+// The viable steps from an arrival. `cells` has them all. The first `count` of `arrivals` are the
+// ones that are open, and each has its shelf of zones at the same place in `zones`.
+type Steps<side> { cells: Mask<side>, arrivals: [Arrival; 3], zones: [Shelf; 3], count: Size }
+
 // `cells` is the zone if the goat escapes, and otherwise the pen.
 data Result<side> { escapes: Bool, cells: Mask<side> }
 
@@ -286,41 +290,21 @@ simd fn Search.player_turn<side>(
     if @known_pen(goat, open) is some(pen) { return @penned_in(goat, all_open, pen) }
   }
 
-  var steps = [Arrival {}; 3], zones = [Shelf(); 3], count = 0, viable_steps = Mask<side>.empty()
-  var directions = @steps_onward(goat)
-  while directions.pop_front() is some(direction) {
-    invariant 0 <= count <= 3 and @are_steps(goat.cell, steps[..count], open)
-    invariant every i in 0..count { @store.owns(zones[i], steps[i].cell) }
-    invariant every d in 0..6 {
-      directions.items().has(d) or @accounts_for(goat, d, steps[..count], viable_steps, open)
-    }
-
-    step = Arrival.from<side>(goat.cell, direction)
-    (steps[count], zones[count]) = (step, @known[step.index()].zones)
-    count += Int(open.has(step.cell))
-    viable_steps = viable_steps.plus(step.cell)
-  }
-
-  // If the goat has just one step, the player fences that.
-  if count < 2 {
-    pen = viable_steps.without(open)
-    proof fence_pens(self, goat, steps[..count], viable_steps, open, steps[0].cell, pen, pen)
-    return @penned_in(goat, all_open, pen)
+  steps = @steps_from(goat, open)
+  if steps.count < 2 {
+    return @penned_in(goat, all_open, @pen_of_one_step(goat, steps, open))
   }
 
   // Only a fence that's in every zone so far can win.
-  var finds = Finds(), candidates = @store.common_within(zones[..count], open, edit finds)
-  proof rules_out_fences(self, goat.cell, steps[..count], zones[..count], open, candidates)
-  proof answers_every_fence(@board(), goat.cell, steps[0].cell, open, candidates)
+  var finds = Finds(), candidates = @unanswered_fences(goat, steps, open, edit finds)
   if candidates.is_empty() { return @escaped(goat, finds, open) }
 
-  beyond = open.without(around)
-
   // With no choice of fence there's no need for hints, and these make it look up each step's pens.
+  (arrivals, beyond) = (steps.arrivals[..steps.count], open.without(around))
   has_choice = candidates.count() > 1
   var hints = [Hints<side>.for_lost_step(); 3]
   if has_choice {
-    for i, step in steps[..count] { hints[i] = @hints_for(step, beyond) }
+    for i, step in arrivals { hints[i] = @hints_for(step, beyond) }
   }
 
   loop {
@@ -329,33 +313,105 @@ simd fn Search.player_turn<side>(
     invariant answers_all_but(@board(), goat.cell, open, candidates)
 
     fence = if has_choice {
-      @guide.pick_fence(goat.cell, candidates, hints[..count])
+      @guide.pick_fence(goat.cell, candidates, hints[..steps.count])
     } else {
       candidates
     }
 
-    reply =
-      @goat_turn(goat.cell, steps[..count], edit hints, edit finds, beyond, fence, edit budget)
+    reply = @goat_turn(goat.cell, arrivals, edit hints, edit finds, beyond, fence, edit budget)
     if not reply.escapes {
-      pen = reply.cells.without(around).union(viable_steps.without(open)).without(fence)
-      proof fence_pens(
-        self,
-        goat,
-        steps[..count],
-        viable_steps,
-        open,
-        fence.set().keys().first() else -1,
-        reply.cells,
-        pen,
-      )
-      return @penned_in(goat, all_open, pen)
+      return @penned_in(goat, all_open, @pen_with_fence(goat, steps, open, fence, reply.cells))
     }
 
-    proof zone_answers(@board(), goat.cell, steps[..count], open, reply.cells)
+    proof zone_narrows(@board(), goat.cell, arrivals, open, candidates, reply.cells)
     candidates = candidates.within(reply.cells)
-    proof answers_every_fence(@board(), goat.cell, steps[0].cell, open, candidates)
     if candidates.is_empty() { return @escaped(goat, finds, open) }
   }
+}
+
+inline fn Search.steps_from<side>(edit self, goat: Arrival, open: Mask<side>) -> Steps<side> {
+  claim @has_every_step(result, goat, open) and identical(@store, old @store)
+  claim every i in 0..result.count { @store.owns(result.zones[i], result.arrivals[i].cell) }
+
+  var arrivals = [Arrival {}; 3], zones = [Shelf(); 3], count = 0, cells = Mask<side>.empty()
+  var directions = @steps_onward(goat)
+  while directions.pop_front() is some(direction) {
+    invariant 0 <= count <= 3 and @are_steps(goat.cell, arrivals[..count], open)
+    invariant every i in 0..count { @store.owns(zones[i], arrivals[i].cell) }
+    invariant every d in 0..6 {
+      directions.items().has(d) or @accounts_for(goat, d, arrivals[..count], cells, open)
+    }
+
+    // A closed step is written too, and then overwritten, which saves a branch.
+    step = Arrival.from<side>(goat.cell, direction)
+    (arrivals[count], zones[count]) = (step, @known[step.index()].zones)
+    count += Int(open.has(step.cell))
+    cells = cells.plus(step.cell)
+  }
+
+  Steps { cells, arrivals, zones, count }
+}
+
+// Returns the fences that none of the steps' remembered zones answers. `finds` gets those zones.
+inline fn Search.unanswered_fences<side>(
+  self,
+  goat: Arrival,
+  steps: Steps<side>,
+  open: Mask<side>,
+  edit finds: Finds,
+) -> Mask<side> {
+  proved require @has_every_step(steps, goat, open) and steps.count > 0
+  proved require every i in 0..steps.count { @store.owns(steps.zones[i], steps.arrivals[i].cell) }
+  proved require goat.cell < @around.size and @store.labels_all(finds, @around[goat.cell].set())
+  claim @store.labels_all(finds, @around[goat.cell].set())
+  claim answers_all_but(@board(), goat.cell, open, result)
+  claim if result.holds_none() { @board().escapes(goat.cell, open.set()) }
+
+  zones = steps.zones[..steps.count]
+  fences = @store.common_within(zones, open, edit finds)
+  proof rules_out_fences(self, goat.cell, steps.arrivals[..steps.count], zones, open, fences)
+  proof answers_every_fence(@board(), goat.cell, steps.arrivals[0].cell, open, fences)
+  fences
+}
+
+// If the goat has just one open step, the player fences that. So the closed ones make a pen.
+inline fn Search.pen_of_one_step<side>(
+  self,
+  goat: Arrival,
+  steps: Steps<side>,
+  open: Mask<side>,
+) -> Mask<side> {
+  proved require @is_turn(goat, steps, open) and steps.count < 2
+  claim @pens(goat, result) and not @board().escapes(goat.cell, open.set())
+
+  pen = steps.cells.without(open)
+  proof fence_pens(self, goat, steps, open, steps.arrivals[0].cell, pen, pen)
+  pen
+}
+
+// After the fence, each open step runs into one of `step_pens`. So those and the closed steps make
+// a pen. It can leave out the fence, and the cells beside the goat, to which it never comes back.
+inline fn Search.pen_with_fence<side>(
+  self,
+  goat: Arrival,
+  steps: Steps<side>,
+  open: Mask<side>,
+  fence: Mask<side>,
+  step_pens: Mask<side>,
+) -> Mask<side> {
+  proved require @is_turn(goat, steps, open) and goat.cell < @around.size
+  proved require fence.holds_one_at_most()
+  proved require @pens_each(
+    steps.arrivals[..steps.count],
+    step_pens,
+    open.without(@around[goat.cell]),
+    fence,
+  )
+  claim @pens(goat, result) and not @board().escapes(goat.cell, open.set())
+
+  pen = step_pens.without(@around[goat.cell]).union(steps.cells.without(open)).without(fence)
+  proof fence_pens(self, goat, steps, open, fence.set().keys().first() else -1, step_pens, pen)
+  pen
 }
 
 inline fn Search.hints_for<side>(self, step: Arrival, open: Mask<side>) -> Hints<side> {

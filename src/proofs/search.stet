@@ -131,6 +131,26 @@ spec fn Search.accounts_for<side>(
   }
 }
 
+spec fn Search.has_every_step<side>(
+  self,
+  steps: Steps<side>,
+  goat: Arrival,
+  open: Mask<side>,
+) -> Bool {
+  steps.count <= 3
+    and @are_steps(goat.cell, steps.arrivals[..steps.count], open)
+    and every d in 0..6 {
+      @accounts_for(goat, d, steps.arrivals[..steps.count], steps.cells, open)
+    }
+}
+
+// The player is to move, and these are the goat's steps.
+spec fn Search.is_turn<side>(self, goat: Arrival, steps: Steps<side>, open: Mask<side>) -> Bool {
+  not @exits.holds(goat.cell)
+    and @is_ahead(goat.origin<side>(), open)
+    and @has_every_step(steps, goat, open)
+}
+
 spec fn answers_all_but<side>(
   board: Board,
   goat: Int,
@@ -233,8 +253,7 @@ proof fn needs_two_steps(board: Board, goat: Int, open: Cells) {
 proof fn fence_pens<side>(
   search: Search<side>,
   goat: Arrival,
-  steps: [Arrival],
-  viable_steps: Mask<side>,
+  onward: Steps<side>,
   open: Mask<side>,
   fence: Int,
   pens: Mask<side>,
@@ -242,10 +261,11 @@ proof fn fence_pens<side>(
 ) {
   spec board = search.board()
 
-  require not search.exits.holds(goat.cell), search.is_ahead(goat.origin<side>(), open)
-  require search.are_steps(goat.cell, steps, open)
-  require every d in 0..6 { search.accounts_for(goat, d, steps, viable_steps, open) }
-  require every step in steps { step.cell == fence or search.pens(step, pens) }
+  require search.is_turn(goat, onward, open)
+  require every step in onward.arrivals[..onward.count] {
+    step.cell == fence or search.pens(step, pens)
+  }
+
   require every cell: Int {
     if pens.holds(cell) {
       pen.holds(cell) or cell == fence or board.touches(goat.cell, cell)
@@ -253,7 +273,7 @@ proof fn fence_pens<side>(
   }
 
   require every cell: Int {
-    if viable_steps.holds(cell) and not open.holds(cell) { pen.holds(cell) or cell == fence }
+    if onward.cells.holds(cell) and not open.holds(cell) { pen.holds(cell) or cell == fence }
   }
 
   require every cell: Int { not (pen.holds(cell) and open.holds(cell)) }
@@ -268,7 +288,7 @@ proof fn fence_pens<side>(
     d = direction_of<side>(goat.cell, cell)
     room_helps(board, cell, rest, board.beyond(goat.cell, search.unfenced.set()))
     prove is_onward(goat.direction, d) and search.viable[d].holds(cell)
-    prove search.accounts_for(goat, d, steps, viable_steps, open)
+    prove search.accounts_for(goat, d, onward.arrivals[..onward.count], onward.cells, open)
     room_helps(
       board,
       cell,
@@ -395,6 +415,30 @@ proof fn zone_answers<side>(
   } by {
     steps_into(board, goat, step.cell, zone.set(), open.set().without(fence))
   }
+}
+
+// After a step's zone, only the candidates inside it are left. If there are none, the goat escapes.
+proof fn zone_narrows<side>(
+  board: Board,
+  goat: Int,
+  steps: [Arrival],
+  open: Mask<side>,
+  candidates: Mask<side>,
+  zone: Mask<side>,
+) {
+  spec left = candidates.within(zone)
+
+  require board.side == side, open.holds_all(zone), answers_all_but(board, goat, open, candidates)
+  require steps.size > 0, open.holds(steps[0].cell)
+  require any step in steps {
+    step.origin<side>() == goat and is_zone(board, step.cell, zone.set())
+  }
+
+  claim answers_all_but(board, goat, open, left)
+  claim if left.holds_none() { board.escapes(goat, open.set()) }
+
+  zone_answers(board, goat, steps, open, zone)
+  answers_every_fence(board, goat, steps[0].cell, open, left)
 }
 
 // A pass is answered just as a fence on any open cell is.
