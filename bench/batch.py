@@ -7,16 +7,9 @@ verdicts, winning fences and sample games. The goat's answers may differ, as it 
 """
 import collections, os, random, subprocess, sys, time
 
-STEPS = [(0, 2), (1, 1), (1, -1), (0, -2), (-1, -1), (-1, 1)]
-
-
-def square(side):
-    return [(row, 2 * column + row % 2) for row in range(side) for column in range(side)]
-
-
-def hexagon(radius):
-    shifts = [abs(row - radius) for row in range(2 * radius + 1)]
-    return [(row, shift + 2 * i) for row, shift in enumerate(shifts) for i in range(len(shifts) - shift)]
+sys.dont_write_bytecode = True
+sys.path.insert(0, os.path.join(os.path.dirname(__file__), "..", "test"))
+from levels import draw, edge_of, middle_of, open_field
 
 
 def distance(a, b):
@@ -24,26 +17,27 @@ def distance(a, b):
     return max(rows, (rows + across) // 2)
 
 
-def drawing(cells, goat, fence_count):
-    fences, rows = random.sample([cell for cell in cells if cell != goat], fence_count), {}
-    for row, x in cells:
-        symbol = "G" if (row, x) == goat else "#" if (row, x) in fences else "."
-        rows[row] = rows.get(row, "").ljust(x) + symbol
-    return "\n".join(rows.values()) + "\n"
+def draft(field, goat, fence_count):
+    fences = random.sample([cell for cell in field if cell != goat], fence_count)
+    return {**field, **dict.fromkeys(fences, "#"), goat: "G"}
+
+
+def centered(shape, side, fewest_fences, most_fences):
+    field = open_field(shape, side)
+    return draft(field, middle_of(field), random.randint(fewest_fences, most_fences))
 
 
 def near_an_edge():
-    cells = square(random.randint(15, 21))
-    edge = [(row, x) for row, x in cells if any((row + a, x + b) not in cells for a, b in STEPS)]
-    steps = random.randint(3, 6)
-    goat = random.choice([c for c in cells if min(distance(c, e) for e in edge) == steps])
-    return drawing(cells, goat, random.randint(0, 20))
+    field = open_field("square", random.randint(15, 21))
+    edge, steps = edge_of(field), random.randint(3, 6)
+    goat = random.choice([c for c in field if min(distance(c, e) for e in edge) == steps])
+    return draft(field, goat, random.randint(0, 20))
 
 
 KINDS = [
-    ("11x11", 1000, lambda: drawing(square(11), (5, 11), random.randint(4, 15))),
-    ("hexagon", 200, lambda: drawing(hexagon(6), (6, 12), random.randint(2, 12))),
-    ("13x13", 50, lambda: drawing(square(13), (6, 12), random.randint(0, 8))),
+    ("11x11", 1000, lambda: centered("square", 11, 4, 15)),
+    ("hexagon", 200, lambda: centered("hexagon", 13, 2, 12)),
+    ("13x13", 50, lambda: centered("square", 13, 0, 8)),
     ("15-21", 50, near_an_edge),
 ]
 
@@ -56,11 +50,11 @@ def settled(output):
 random.seed(int(os.environ.get("SEED", 1)))
 os.makedirs("tmp/levels", exist_ok=True)
 builds, seconds = sys.argv[1:], collections.Counter()
-for kind, count, draw in KINDS:
+for kind, count, make in KINDS:
     for number in range(count):
         path, answers = f"tmp/levels/{kind}-{number}.txt", []
         with open(path, "w") as level:
-            level.write(draw())
+            level.write(draw(make()))
         for build in builds:
             start = time.perf_counter()
             run = subprocess.run([build, path], stdout=subprocess.PIPE)

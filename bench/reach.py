@@ -5,29 +5,23 @@
 The shape is square-N, hexagon-N or rhombus-N, for N cells across. Anything after the number of
 drafts is passed to the program. Runs are grouped by their verdict, or by their par.
 """
-import collections, concurrent.futures, random, subprocess, sys, time
+import collections, concurrent.futures, os, random, subprocess, sys, time
+
+sys.dont_write_bytecode = True
+sys.path.insert(0, os.path.join(os.path.dirname(__file__), "..", "test"))
+from levels import draw, middle_of, open_field
 
 
-def cells_of(shape, side):
-    if shape == "square":
-        return [(row, 2 * i + row % 2) for row in range(side) for i in range(side)]
-    if shape == "rhombus":
-        return [(row, 2 * i + row) for row in range(side) for i in range(side)]
-    shifts = [abs(row - side // 2) for row in range(side)]
-    return [(row, shift + 2 * i) for row, shift in enumerate(shifts) for i in range(side - shift)]
-
-
-# Every third draft has a mostly fenced edge, which leaves the goat the most room to stall.
-def draft(cells, seed):
-    rng, drawn, rows = random.Random(seed), set(cells), {}
-    goat, density = cells[len(cells) // 2], rng.uniform(0, 0.4)
+# Every third draft has a mostly fenced edge, which leaves the goat the most room to stall. Unlike
+# `edge_of`, this only looks above and below a cell, and README.md's table is for those drafts.
+def draft(field, seed):
+    rng, level = random.Random(seed), {}
+    density = rng.uniform(0, 0.4)
     edge_density = rng.uniform(0.5, 0.9) if seed % 3 == 0 else density
-    for row, x in cells:
-        is_inland = all((row + a, x + b) in drawn for a in (-1, 1) for b in (-1, 1))
-        is_fenced = rng.random() < (density if is_inland else edge_density)
-        symbol = "G" if (row, x) == goat else "#" if is_fenced else "."
-        rows[row] = rows.get(row, "").ljust(x) + symbol
-    return "\n".join(rows.values()) + "\n"
+    for row, x in field:
+        is_inland = all((row + a, x + b) in field for a in (-1, 1) for b in (-1, 1))
+        level[row, x] = "#" if rng.random() < (density if is_inland else edge_density) else "."
+    return {**level, middle_of(field): "G"}
 
 
 def run(level):
@@ -42,7 +36,7 @@ def run(level):
 
 program, name, count, *options = sys.argv[1:]
 shape, side = name.split("-")
-levels = [draft(cells_of(shape, int(side)), seed) for seed in range(int(count))]
+levels = [draw(draft(open_field(shape, int(side)), seed)) for seed in range(int(count))]
 times = collections.defaultdict(list)
 with concurrent.futures.ThreadPoolExecutor(4) as pool:
     for group, seconds in pool.map(run, levels):

@@ -1,10 +1,17 @@
-"""Helps the scripts run the built program, $PROGRAM, on levels. A level maps (row, x) to a mark."""
-import os, subprocess, sys
+"""Makes and draws levels, for the scripts here and in bench/. A level maps (row, x) to a mark."""
+import pathlib
+
+STEPS = [(0, 2), (1, 1), (1, -1), (0, -2), (-1, -1), (-1, 1)]
 
 
 def parse(drawing):
-    rows = drawing.strip("\n").split("\n")
+    rows = [line for line in drawing.splitlines() if line and not line.startswith("//")]
     return {(row, x): mark for row, line in enumerate(rows) for x, mark in enumerate(line) if mark != " "}
+
+
+def load(name):
+    """Reads one of the files in levels/."""
+    return parse((pathlib.Path(__file__).resolve().parent.parent / "levels" / name).read_text())
 
 
 def draw(level):
@@ -19,46 +26,18 @@ def four_ways(level):
     return [{(up * row, across * x): level[row, x] for row, x in level} for up in (1, -1) for across in (1, -1)]
 
 
-def timed_run(level, options):
-    """Returns the finished process, and the processor's time that it took."""
-    start = os.times().children_user
-    command = [os.environ["PROGRAM"], *options.split()]
-    run = subprocess.run(command, input=draw(level), capture_output=True, text=True)
-    return run, os.times().children_user - start
+def open_field(shape, side):
+    """A square, a rhombus or a hexagon that's `side` cells across, in reading order. It has no goat."""
+    level = {}
+    for row in range(side):
+        shift = {"square": row % 2, "rhombus": row, "hexagon": abs(row - side // 2)}[shape]
+        length = side - shift if shape == "hexagon" else side
+        level.update({(row, shift + 2 * i): "." for i in range(length)})
+    return level
 
 
-def skip_unless_optimized():
-    """Without --thorough, `stet test` makes a build that takes a second on this level, and not 40 ms."""
-    _, seconds = timed_run({**open_field(13, is_rhombus=False), (6, 12): "G"}, "--unique")
-    if seconds > 0.5 and "SKIP_FILE" in os.environ:
-        with open(os.environ["SKIP_FILE"], "w") as reason:
-            reason.write("it times the optimized build, so run it with --thorough")
-        sys.exit(0)
-
-
-def check(level, options, *texts):
-    """The output has to be complete, have the texts, and take under 10 s."""
-    run, seconds = timed_run(level, options)
-    output = run.stdout + run.stderr
-    faults = [f"{text!r} is missing" for text in texts if text not in output]
-    if run.returncode not in (0, 1, 4) or "limit" in output or "at least" in output:
-        faults.append("it isn't settled")
-    if seconds >= 10:
-        faults.append(f"it took {seconds:.0f} s")
-    if faults:
-        sys.exit(f"With '{options}', {' and '.join(faults)}:\n{draw(level)}\n{output}")
-
-
-def check_four_ways(level, options, *texts):
-    for turned in four_ways(level):
-        check(turned, options, *texts)
-
-
-STEPS = [(0, 2), (1, 1), (1, -1), (0, -2), (-1, -1), (-1, 1)]
-
-
-def open_field(side, is_rhombus):
-    return {(row, 2 * i + (row if is_rhombus else row % 2)): "." for row in range(side) for i in range(side)}
+def middle_of(level):
+    return sorted(level)[len(level) // 2]
 
 
 def edge_of(level):

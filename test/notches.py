@@ -3,7 +3,8 @@
 import random, sys
 
 sys.dont_write_bytecode = True
-from levels import check, check_four_ways, edge_of, four_ways, open_field, parse, skip_unless_optimized, tweaked
+from checks import check, check_four_ways, skip_unless_optimized
+from levels import edge_of, four_ways, middle_of, open_field, parse, tweaked
 
 skip_unless_optimized()
 
@@ -29,8 +30,8 @@ check_four_ways(notched, "", "starting with 20 of the 163 fences", "A sample gam
 
 
 def random_notches(rng):
-    level = open_field(13, is_rhombus=rng.random() < 0.75)
-    goat = sorted(level)[len(level) // 2]
+    level = open_field("rhombus" if rng.random() < 0.75 else "square", 13)
+    goat = middle_of(level)
     for cell in rng.sample(sorted(level), rng.randint(0, 4)):
         level[cell] = "#"
     for _ in range(rng.randint(1, 4)):

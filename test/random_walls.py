@@ -3,13 +3,14 @@
 import random, sys
 
 sys.dont_write_bytecode = True
-from levels import check, edge_of, open_field, parse, skip_unless_optimized
+from checks import check, skip_unless_optimized
+from levels import edge_of, open_field
 
 skip_unless_optimized()
 
 
 def random_wall(rng):
-    level = open_field(11, is_rhombus=rng.random() < 0.5)
+    level = open_field("rhombus" if rng.random() < 0.5 else "square", 11)
     edge = edge_of(level)
     inland = [cell for cell in level if cell not in edge]
     for cell in rng.sample(edge, len(edge) - rng.randint(7, 12)) + rng.sample(inland, rng.randint(0, 10)):
@@ -21,19 +22,3 @@ def random_wall(rng):
 rng = random.Random(1)
 for _ in range(200):
     check(random_wall(rng), "--fences 8 --max-positions 500000")
-
-# What's quickest inside a wall mustn't slow down a draft with many exits, at more fences.
-MANY_EXITS = """
-# . # # . # . . # # #
- . . . . . # . . . . #
-# . . . . . . . . . .
- . . . . . . . # . . #
-. . . . . . . . . . .
- . . . . . G . . . . .
-# . # . . . . . . . .
- . # . . . . . . . . #
-# . . . . . # . . . .
- . . . . . . . # . . .
-. . # . # # # # # # #
-"""
-check(parse(MANY_EXITS), "--fences 10 --max-positions 1000000")
