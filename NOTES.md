@@ -32,7 +32,8 @@ These are the ones that neither SPEC.md nor README.md gives.
 
 ### Options
 - The moves of `--play` may be separated by commas or spaces, and one after the game is over is
-  refused. An empty `--play` adds nothing, and a refusal counts its move from the start of the first.
+  refused. An empty `--play` adds nothing, and a refusal counts its move from the start of the
+  first.
 - Any option but `--play` that's repeated takes its last value.
 - `--fences` takes any whole number below 2^63. Its report always has "Fences left" as the second
   line, with no commas in the numbers.
