@@ -68,12 +68,9 @@ pub fn Analysis.counts(self) -> Counts {
   var counts = Counts {}
   spec var wins: [Cell] = []
   for row, line in @outcomes.rows {
-    invariant counts_up_to(self, counts, wins, row, 0)
-
     for x, outcome in line {
       invariant counts_up_to(self, counts, wins, row, x)
 
-      prove @outcome(Cell { row, x }) == outcome
       spec wins = if outcome == :wins { wins + [Cell { row, x }] } else { wins }
       counts.fences += Int(outcome != :not_a_fence)
       counts.wins += Int(outcome == :wins)

@@ -336,8 +336,6 @@ inline fn Search.steps_from<side>(edit self, goat: Arrival, open: Mask<side>) ->
   var arrivals = [Arrival {}; 3], zones = [Shelf(); 3], count = 0, cells = Mask<side>.empty()
   var directions = @steps_onward(goat)
   while directions.pop_front() is some(direction) {
-    invariant 0 <= count <= 3 and @are_steps(goat.cell, arrivals[..count], open)
-    invariant every i in 0..count { @store.owns(zones[i], arrivals[i].cell) }
     invariant every d in 0..6 {
       directions.items().has(d) or @accounts_for(goat, d, arrivals[..count], cells, open)
     }

@@ -95,6 +95,8 @@ fn player_to_move(game: Game, edit solver: Solver) -> Solution {
   proved require is_ready(game, solver)
 
   found = analyze_within(game.field, game.fences_left(), edit solver)
+
+  // The fences' outcomes add up to the level's verdict.
   proof verdict_is_true(found, game.field, game.fences_left())
   Solution { verdict: found.verdict(), detail: :fences(found) }
 }

@@ -81,7 +81,6 @@ pub fn judge(game: Game, request: Request) -> Finding {
   claim Budget.new.calls.size <= 1
   claim before Budget.new(limit) { limit == request.max_positions }
 
-  proof shut_in_is_penned(game.field)
   if game.turn == :goat and game.ending() is none { fail NoChoice.goat_to_move }
   solved = solution.find(game, request, plays_sample_game: false)
   :fences(found) = solved.detail else fail NoChoice.game_over

@@ -438,6 +438,8 @@ proof fn zone_narrows<side>(
   claim if left.holds_none() { board.escapes(goat, open.set()) }
 
   zone_answers(board, goat, steps, open, zone)
+
+  // With no candidate left, every fence has an answer.
   answers_every_fence(board, goat, steps[0].cell, open, left)
 }
 
