@@ -50,8 +50,8 @@ Build the command with `stet build`, and give it the file. With no file, it read
     Searched 22 positions, and had to try 4 of the 29 fences.
 
 A cell is named by its column and row. In a shifted row, the column's letter is just to its left. On
-the first map, a fence on a `*` wins, one on a `.` loses, and a `?` is undecided. The exit code is 0
-for winnable, 1 for unwinnable, 2 for bad input and 3 for undecided.
+the map of winning fences, a `*` wins, a `.` loses and a `?` is undecided. The exit code is 0 for
+winnable, 1 for unwinnable, 2 for bad input and 3 for undecided.
 
 A field may have any shape. Any cell with fewer than six neighbors is on the edge, even one beside a
 gap in the middle. The goat may step in any direction, so an unwinnable level might still be won
@@ -123,8 +123,8 @@ to hold out.
 **These are proved,** for every field and any options:
 - A level that's called winnable can be won whatever the goat does, and one that's called unwinnable
   can't be won. The report's first word and the exit code give that verdict.
-- Every mark on the first map is right, even for a fence that was skipped. On the map of the goat's
-  answers, each number stands for a step that escapes from that fence.
+- On the map of winning fences, every mark is right, even for a fence that was skipped. On the map
+  of the goat's answers, each number stands for a step that escapes from that fence.
 - Each answer's zone is enough for the goat, and the fences that it answers lie outside it.
   `--zones` has a section for each answer, unless the report only gives a bound on par. No two
   answers are the same, and a zone's map has an `o` on just its cells.
@@ -149,7 +149,7 @@ that a search ends, or that it never panics.
 **These are only tested:**
 - The drawing, the options and the moves are read correctly, and good input isn't refused.
 - The report prints the right maps, in the right order, with the right words and counts around them.
-  So does the line of `--unique`, for its counts and its "at least".
+  The counts in the line of `--unique` agree with the report's marks.
 - Every position that's searched is counted, and the report only says that it reached its limit when
   it did.
 - The goat of a sample game takes a shortest route, and with `--par` both sides play their best.
